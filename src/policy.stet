@@ -1,0 +1,69 @@
+// The rules of one workplace, as the council's secretary supplies them.
+import json { Json }
+import unicode
+import ./calendar { Calendar, Days }
+
+// Names are compared exactly, so one with a stray space would silently match nothing. They're also
+// printed, so a line break in one could forge a line of the report.
+pub type Name = Text where is_name(it), "must be one line of text, with no space at either end"
+
+fn is_name(text: Str) -> Bool {
+  not text.is_empty()
+    and unicode.trim(text) == text
+    and not text.char_list().any(char => char.is_unsafe_to_print())
+}
+
+pub type Kind = hire | transfer | regrade
+
+// What the employer wants to do. Two measures are the same only if all four fields are.
+pub data Measure { kind: Kind, person: Name, post: Name, grade: Name }
+
+pub Measure is Json
+
+// How the council is consulted about one kind of measure.
+pub data Procedure { required_information: Set<Name>, reply_days: Days, grounds: Set<Name> }
+  where reply_days >= 1, "needs a reply period of at least one day"
+
+pub data Council { seats: Size, quorum: Size }
+  where 1 <= quorum <= seats, "needs a quorum from 1 to the number of seats"
+
+pub data Policy {
+  council: Council,
+  calendar: Calendar = Calendar {},
+  hire: Procedure,
+  transfer: Procedure,
+  regrade: Procedure,
+}
+
+pub Policy is Json
+
+pub fn Policy.procedure(self, kind: Kind) -> read Procedure {
+  match kind {
+    :hire => @hire
+    :transfer => @transfer
+    :regrade => @regrade
+  }
+}
+
+// How a resolution was voted on. `convened` says that the meeting was properly called.
+pub data Vote { convened: Bool, present: Size, in_favour: Size }
+  where in_favour <= present, "has more votes in favour than members present"
+
+pub Vote is Json
+
+pub type VoteFlaw = not_convened | no_quorum | no_majority
+
+// Returns why a resolution wasn't properly adopted, or none if it was.
+pub fn Council.flaw_in(self, vote: Vote) -> VoteFlaw? {
+  claim (result is none) == @adopts(vote)
+
+  if not vote.convened { return :not_convened }
+  if vote.present < @quorum { return :no_quorum }
+  if vote.in_favour <= vote.present / 2 { return :no_majority }
+  none
+}
+
+// Those in favour have to outnumber everyone else who is present, so a tie fails.
+pub spec fn Council.adopts(self, vote: Vote) -> Bool {
+  vote.convened and vote.present >= @quorum and vote.in_favour > vote.present - vote.in_favour
+}
