@@ -2,6 +2,7 @@
 import json { Json }
 import unicode
 import ./calendar { Calendar, Days }
+import ./remark { Remark }
 
 // Names are compared exactly, so one with a stray space would silently match nothing. They're also
 // printed, so a line break in one could forge a line of the report.
@@ -51,10 +52,8 @@ pub data Vote { convened: Bool, present: Size, in_favour: Size }
 
 pub Vote is Json
 
-pub type VoteFlaw = not_convened | no_quorum | no_majority
-
 // Returns why a resolution wasn't properly adopted, or none if it was.
-pub fn Council.flaw_in(self, vote: Vote) -> VoteFlaw? {
+pub fn Council.flaw_in(self, vote: Vote) -> Remark? {
   claim (result is none) == @adopts(vote)
 
   if not vote.convened { return :not_convened }

@@ -1,6 +1,6 @@
 const council = Council { seats: 7, quorum: 4 }
 
-fn flaw(present: Size, in_favour: Size) -> VoteFlaw? {
+fn flaw(present: Size, in_favour: Size) -> Remark? {
   council.flaw_in(Vote { convened: true, present, in_favour })
 }
 

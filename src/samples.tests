@@ -1,7 +1,7 @@
 // Values that several test files use.
 import time { Date }
 import ./calendar { Calendar }
-import ./policy { Council, Policy, Procedure }
+import ./policy { Council, Measure, Policy, Procedure, Vote }
 
 // Day 1 is Monday, 1 March 2027.
 pub fn day(number: Int) -> Date {
@@ -24,3 +24,8 @@ pub const workplace = Policy {
   },
   regrade: Procedure { required_information: Set(), reply_days: 2, grounds: Set.of(["unlawful"]) },
 }
+
+pub const hire_ann = Measure { kind: :hire, person: "Ann", post: "Welder", grade: "E5" }
+
+pub const carried = Vote { convened: true, present: 5, in_favour: 3 }
+pub const tied = Vote { convened: true, present: 6, in_favour: 3 }

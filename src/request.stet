@@ -1,0 +1,127 @@
+// One request for consent, and what has become of it. Each step returns a remark if it had no
+// effect.
+import time { Date }
+import ./clock { ReplyClock }
+import ./policy { Measure, Name, Policy, Vote }
+import ./remark { Remark }
+
+// An objection that counted, with those of its grounds that the policy lists.
+pub data Objection { date: Date, grounds: List<Name> }
+
+// Silence isn't a decision, since it depends on the day that's asked about.
+pub type Decision = undecided | objected(Objection) | consented(Date)
+
+pub type Standing =
+  | awaiting_information
+  | awaiting_reply(last_day: Date)
+  | objected(Objection)
+  | consented(Date)
+  | silent(last_day: Date)
+
+pub fn Standing.is_consent(self) -> Bool {
+  match self {
+    :consented(_) | :silent(_) => true
+    :awaiting_information | :awaiting_reply(_) | :objected(_) => false
+  }
+}
+
+pub type Request {
+  pub readonly id: Name,
+  pub readonly measure: Measure,
+  pub readonly clock: ReplyClock,
+  pub readonly decision: Decision = :undecided,
+}
+  // No step changes what was submitted.
+  claim every method { @measure == old @measure }
+
+pub fn Request.new(
+  policy: Policy,
+  date: Date,
+  id: Name,
+  measure: Measure,
+  enclosed: [Name],
+) -> Request {
+  claim if succeeds { result.measure == measure and result.decision is :undecided }
+
+  clock = ReplyClock.new(policy.procedure(measure.kind), policy.calendar, date, enclosed)
+  Request { id, measure, clock }
+}
+
+pub fn Request.standing(self, today: Date) -> Standing {
+  claim (result is :silent(_)) == (@decision is :undecided and @clock.has_run_out(today))
+  claim result.is_consent() == (result is :silent(_) or @decision is :consented(_))
+
+  match @decision {
+    :objected(objection) => :objected(objection)
+    :consented(date) => :consented(date)
+    :undecided => {
+      period = @clock.period else return :awaiting_information
+      if period.is_over(today) {
+        :silent(period.last_day)
+      } else {
+        :awaiting_reply(period.last_day)
+      }
+    }
+  }
+}
+
+pub fn Request.has_consent(self, today: Date) -> Bool { @standing(today).is_consent() }
+
+pub fn Request.disclose(edit self, policy: Policy, date: Date, items: [Name]) -> Remark? {
+  claim @decision == old @decision
+
+  if @clock.disclose(policy.calendar, date, items) { none } else { @why_clock_ignores(date) }
+}
+
+pub fn Request.question(edit self, date: Date, item: Name) -> Remark? {
+  claim @decision == old @decision
+
+  // A question never takes back consent.
+  claim if (old self).has_consent(date) { @has_consent(date) }
+
+  if @clock.question(date, item) { none } else { @why_clock_ignores(date) }
+}
+
+fn Request.why_clock_ignores(self, date: Date) -> Remark {
+  if @clock.has_run_out(date) { :late } else { :not_required }
+}
+
+pub fn Request.object(
+  edit self,
+  policy: Policy,
+  date: Date,
+  vote: Vote,
+  grounds: [Name],
+) -> Remark? {
+  spec counts = not (old @clock).has_run_out(date)
+    and policy.council.adopts(vote)
+    and grounds.any(ground => policy.procedure((old @measure).kind).grounds.has(ground))
+  claim if counts and old @decision is :undecided {
+    @decision is :objected(_)
+  } else {
+    self == old self
+  }
+
+  // An objection never takes back consent.
+  claim if (old self).has_consent(date) { @has_consent(date) }
+
+  if @clock.has_run_out(date) { return :late }
+  if policy.council.flaw_in(vote) is some(flaw) { return flaw }
+  listed = grounds.filter(ground => policy.procedure(@measure.kind).grounds.has(ground))
+  if listed.is_empty() { return :no_listed_ground }
+  if @decision is not :undecided { return :already_decided }
+
+  @decision = :objected(Objection { date, grounds: listed })
+  none
+}
+
+// The council may consent at any time, which also lifts its own objection.
+pub fn Request.consent(edit self, policy: Policy, date: Date, vote: Vote) -> Remark? {
+  claim if policy.council.adopts(vote) { @decision is :consented(_) } else { self == old self }
+
+  if policy.council.flaw_in(vote) is some(flaw) { return flaw }
+  if @decision is :consented(_) { return :already_decided }
+
+  @decision = :consented(date)
+  none
+}

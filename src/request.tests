@@ -1,0 +1,60 @@
+import ./samples { carried, day, hire_ann, tied, workplace }
+
+// The reply period of this request ends on day 8.
+fn complete_request() -> Request {
+  Request.new(workplace, day(1), "R1", hire_ann, ["cv", "pay"])
+}
+
+fn incomplete_request() -> Request { Request.new(workplace, day(1), "R1", hire_ann, ["cv"]) }
+
+test "silence becomes consent on the day after the period" {
+  expect complete_request().standing(day(8)) == :awaiting_reply(day(8))
+  expect complete_request().standing(day(9)) == :silent(day(8))
+}
+
+test "silence about an incomplete request is never consent" {
+  expect incomplete_request().standing(day(9000)) == :awaiting_information
+}
+
+test "an objection on the last day blocks for good, on its listed grounds" {
+  var request = complete_request()
+  expect request.object(workplace, day(8), carried, ["dislike", "unlawful"]) is none
+  expect request.standing(day(9000)) == :objected(Objection { date: day(8), grounds: ["unlawful"] })
+}
+
+test "an objection that's late, not adopted or on no listed ground doesn't prevent consent" {
+  var request = complete_request()
+  expect request.object(workplace, day(2), tied, ["unlawful"]) == :no_majority
+  expect request.object(workplace, day(2), carried, ["dislike"]) == :no_listed_ground
+  expect request.object(workplace, day(2), carried, []) == :no_listed_ground
+  expect request.object(workplace, day(9), carried, ["unlawful"]) == :late
+  expect request.standing(day(9)) == :silent(day(8))
+}
+
+test "a ground that's listed for a hire doesn't block a transfer" {
+  var request = Request.new(workplace, day(1), "R1", Measure { ..hire_ann, kind: :transfer }, [])
+  expect request.object(workplace, day(2), carried, ["not advertised"]) == :no_listed_ground
+}
+
+test "an objection before the clock starts is timely, and outlasts the period" {
+  var request = incomplete_request()
+  expect request.object(workplace, day(30), carried, ["unlawful"]) is none
+  expect request.disclose(workplace, day(31), ["pay"]) is none
+  expect request.standing(day(90)) is :objected(_)
+}
+
+test "consent lifts an objection, and can't be taken back" {
+  var request = complete_request()
+  expect request.object(workplace, day(2), carried, ["unlawful"]) is none
+  expect request.consent(workplace, day(3), tied) == :no_majority
+  expect not request.has_consent(day(3))
+  expect request.consent(workplace, day(4), carried) is none
+  expect request.object(workplace, day(5), carried, ["unlawful"]) == :already_decided
+  expect request.standing(day(5)) == :consented(day(4))
+}
+
+test "a question that leaves the clock alone says why" {
+  var request = complete_request()
+  expect request.question(day(2), "photo") == :not_required
+  expect request.question(day(9), "pay") == :late
+}
