@@ -1,0 +1,35 @@
+// What the secretary records, and how it's written down: one JSON object on each line.
+import format
+import json { Json }
+import time { Date }
+import ./policy { Measure, Name, Vote }
+
+// `date` is the day on which the event reached the other side.
+pub data Event { date: Date, action: Action }
+
+pub type Action =
+  | request(Submission)
+  | disclosure(Disclosure)
+  | question(Question)
+  | objection(Opposition)
+  | consent(Resolution)
+  | withdrawal(Reference)
+
+pub Action is Json { tag = :member("type") }
+
+pub data Submission { request: Name, measure: Measure, enclosed: List<Name> = [] }
+pub data Disclosure { request: Name, items: List<Name> }
+pub data Question { request: Name, item: Name }
+pub data Opposition { request: Name, vote: Vote, grounds: List<Name> }
+pub data Resolution { request: Name, vote: Vote }
+pub data Reference { request: Name }
+
+data Line { date: Date, action: format.Flat<Action> }
+
+Line is Json
+
+// Unknown fields are refused, since a misspelled one would otherwise be lost without a word.
+pub fn Event.parse(text: [u8]) -> Event {
+  line = json.decode_strict<Line>(text)
+  Event { date: line.date, action: line.action.value }
+}
