@@ -24,6 +24,18 @@ pub data Opposition { request: Name, vote: Vote, grounds: List<Name> }
 pub data Resolution { request: Name, vote: Vote }
 pub data Reference { request: Name }
 
+// The id of the request that the action is about.
+pub fn Action.request_id(self) -> Name {
+  match self {
+    :request(step) => step.request
+    :disclosure(step) => step.request
+    :question(step) => step.request
+    :objection(step) => step.request
+    :consent(step) => step.request
+    :withdrawal(step) => step.request
+  }
+}
+
 data Line { date: Date, action: format.Flat<Action> }
 
 Line is Json

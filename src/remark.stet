@@ -8,4 +8,5 @@ pub table Remark   | text: Str {
   no_majority      | "no effect, as it had no majority of those present"
   no_listed_ground | "no effect, as it names no listed ground"
   already_decided  | "no effect, as the request was already decided"
+  closed           | "no effect, as the request was closed"
 }

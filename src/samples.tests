@@ -1,7 +1,8 @@
 // Values that several test files use.
 import time { Date }
 import ./calendar { Calendar }
-import ./policy { Council, Measure, Policy, Procedure, Vote }
+import ./journal { Event, Opposition, Reference, Resolution, Submission }
+import ./policy { Council, Measure, Name, Policy, Procedure, Vote }
 
 // Day 1 is Monday, 1 March 2027.
 pub fn day(number: Int) -> Date {
@@ -29,3 +30,23 @@ pub const hire_ann = Measure { kind: :hire, person: "Ann", post: "Welder", grade
 
 pub const carried = Vote { convened: true, present: 5, in_favour: 3 }
 pub const tied = Vote { convened: true, present: 6, in_favour: 3 }
+
+// A request with all of its information. For a hire on day 1, the reply period ends on day 8.
+pub fn asks(on: Int, request: Name = "R1", measure: Measure = hire_ann) -> Event {
+  Event {
+    date: day(on),
+    action: :request(Submission { request, measure, enclosed: ["cv", "pay"] }),
+  }
+}
+
+pub fn objects(on: Int, request: Name = "R1", vote: Vote = carried) -> Event {
+  Event { date: day(on), action: :objection(Opposition { request, vote, grounds: ["unlawful"] }) }
+}
+
+pub fn consents(on: Int, request: Name = "R1", vote: Vote = carried) -> Event {
+  Event { date: day(on), action: :consent(Resolution { request, vote }) }
+}
+
+pub fn withdraws(on: Int, request: Name = "R1") -> Event {
+  Event { date: day(on), action: :withdrawal(Reference { request }) }
+}
