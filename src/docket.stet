@@ -1,6 +1,7 @@
 // The library's entry point, which replays a journal and answers for each measure.
 import time { Date }
 import ./calendar { PastCalendar }
+import ./finding { Finding, InForce }
 import ./journal { Action, Event, Submission }
 import ./policy { Measure, Name, Policy, Vote }
 import ./remark { Remark }
@@ -13,6 +14,8 @@ pub table Mistake   | text: Str {
   already_requested | "a request for this measure is still open"
   too_many_present  | "more members were present than the council has seats"
   past_calendar     | "a period would end after 9999-12-31"
+  already_in_force  | "this measure has already started"
+  not_in_force      | "this measure isn't in force"
 }
 
 // `index` is the event's position in the list that was given to `replay`.
@@ -24,6 +27,7 @@ pub data Note { event: Event, remark: Remark }
 pub type Docket {
   pub readonly today: Date,
   pub readonly open: Map<Measure, Request> = Map(),
+  pub readonly in_force: Map<Measure, InForce> = Map(),
   pub readonly notes: List<Note> = [],
   pub readonly later_events: Size,  // How many events are dated after today, and so left out.
   ids: Map<Name, Measure> = Map(),  // Closed requests stay here, so that no id is used twice.
@@ -74,6 +78,8 @@ fn Docket.apply(edit self, policy: Policy, date: Date, action: Action) -> Remark
       @request(step.request).consent(policy, date, step.vote)
     }
     :withdrawal(step) => @withdraw(step.request)
+    :start(change) => @start(date, change.measure)
+    :end(change) => @end(date, change.measure)
   }
 }
 
@@ -104,9 +110,33 @@ fn Docket.withdraw(edit self, id: Name) -> Remark? {
   none
 }
 
-pub fn Docket.may_go_ahead(self, measure: Measure) -> Bool {
+fn Docket.start(edit self, date: Date, measure: Measure) -> Remark? {
+  claim if succeeds { @in_force.has(measure) }
+
+  if @in_force.has(measure) { fail Mistake.already_in_force }
+
+  @in_force[measure] = InForce { since: date }
+  if @open.get(measure) is some(request) and request.has_consent(date) { return none }
+  :without_permission
+}
+
+// A consent is used up when its measure ends. A request that has none yet stays open, so that an
+// employer who started too soon can undo the measure and wait.
+fn Docket.end(edit self, date: Date, measure: Measure) -> Remark? {
+  _ = @in_force.swap_remove(measure) else fail Mistake.not_in_force
+  if @open.get(measure) is some(request) and request.has_consent(date) {
+    _ = @open.swap_remove(measure)
+  }
+
+  none
+}
+
+// Answers for any measure, even one that the journal never mentions.
+pub fn Docket.finding(self, measure: Measure) -> Finding {
+  claim result.measure == measure
+
   // Consent covers exactly what was submitted.
-  claim result == any _, request in @open {
+  claim (result.verdict is :allowed) == any _, request in @open {
     request.measure.kind == measure.kind
       and request.measure.person == measure.person
       and request.measure.post == measure.post
@@ -114,5 +144,19 @@ pub fn Docket.may_go_ahead(self, measure: Measure) -> Bool {
       and request.has_consent(@today)
   }
 
-  @open.get(measure) is some(request) and request.has_consent(@today)
+  // What's in force without permission has to be undone.
+  claim (result.verdict is :must_undo)
+    == (@in_force.has(measure) and result.verdict is not :allowed)
+
+  Finding.new(measure, @open.get(measure), @in_force.get(measure), @today)
+}
+
+// One finding for each measure that's requested or in force, in order of person.
+pub fn Docket.findings(self) -> List<Finding> {
+  claim every measure, _ in @in_force { result.any(finding => finding.measure == measure) }
+  claim every measure, _ in @open { result.any(finding => finding.measure == measure) }
+
+  var measures = @open.keys() + @in_force.keys().filter(measure => not @open.has(measure))
+  measures.sort_by(it => (it.person[..], it.post[..], it.grade[..], Int(it.kind)))
+  measures.map(measure => @finding(measure))
 }

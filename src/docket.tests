@@ -1,6 +1,13 @@
-import ./samples { asks, consents, day, hire_ann, objects, withdraws, workplace }
+import ./finding { Verdict }
+import ./samples { asks, consents, day, ends, hire_ann, objects, starts, withdraws, workplace }
 
 fn on_day(today: Int, events: [Event]) -> Docket { replay(workplace, events, day(today)) }
+
+fn verdict_on(today: Int, events: [Event]) -> Verdict {
+  on_day(today, events).finding(hire_ann).verdict
+}
+
+fn Docket.may_go_ahead(self, measure: Measure) -> Bool { @finding(measure).verdict is :allowed }
 
 fn Docket.remarks(self) -> List<Remark> { @notes.map(note => note.remark) }
 
@@ -59,4 +66,34 @@ test "a mistake stops the replay, and says which event it's in" {
     index: 0,
     mistake: :past_calendar,
   }
+}
+
+test "a measure that was never requested has to be undone" {
+  expect verdict_on(1, []) == :blocked
+  expect verdict_on(1, [starts(1)]) == :must_undo
+  expect on_day(2, [starts(1), ends(2)]).findings().is_empty()
+}
+
+test "a measure that's started at another grade has to be undone, and the consent stands" {
+  lower = Measure { ..hire_ann, grade: "E4" }
+  findings = on_day(3, [asks(1), consents(2), starts(3, lower)]).findings()
+  expect findings.map(it => it.measure) == [lower, hire_ann]
+  expect findings.map(it => it.verdict) == [:must_undo, :allowed]
+}
+
+test "a measure that's started too soon has to be undone until consent comes" {
+  expect verdict_on(8, [asks(1), starts(8)]) == :must_undo
+  expect verdict_on(9, [asks(1), starts(8)]) == :allowed
+  expect on_day(9, [asks(1), starts(8)]).remarks() == [:without_permission]
+  expect on_day(9, [asks(1), starts(9)]).remarks() == []
+}
+
+test "a consent is used once, but undoing an early start keeps the request" {
+  expect verdict_on(30, [asks(1), starts(9), ends(20), starts(30)]) == :must_undo
+  expect verdict_on(30, [asks(1), starts(2), ends(3), starts(30)]) == :allowed
+}
+
+test "a measure can't start twice, or end before it starts" {
+  expect on_day(9, [starts(1), starts(2)]) fails BadEvent { index: 1, mistake: :already_in_force }
+  expect on_day(9, [starts(2), ends(1)]) fails BadEvent { index: 1, mistake: :not_in_force }
 }

@@ -14,6 +14,8 @@ pub type Action =
   | objection(Opposition)
   | consent(Resolution)
   | withdrawal(Reference)
+  | start(Change)
+  | end(Change)
 
 pub Action is Json { tag = :member("type") }
 
@@ -24,8 +26,11 @@ pub data Opposition { request: Name, vote: Vote, grounds: List<Name> }
 pub data Resolution { request: Name, vote: Vote }
 pub data Reference { request: Name }
 
-// The id of the request that the action is about.
-pub fn Action.request_id(self) -> Name {
+// What the employer actually did. It names no request, since it may differ from every one of them.
+pub data Change { measure: Measure }
+
+// The id of the request that the action names, or else the measure.
+pub fn Action.subject(self) -> Text {
   match self {
     :request(step) => step.request
     :disclosure(step) => step.request
@@ -33,6 +38,7 @@ pub fn Action.request_id(self) -> Name {
     :objection(step) => step.request
     :consent(step) => step.request
     :withdrawal(step) => step.request
+    :start(change) | :end(change) => "{change.measure}"
   }
 }
 

@@ -21,6 +21,10 @@ pub data Measure { kind: Kind, person: Name, post: Name, grade: Name }
 
 pub Measure is Json
 
+pub Measure is Shown {
+  fn text(self) -> Text { "{@kind.name} {@person} as {@post}, grade {@grade}" }
+}
+
 // How the council is consulted about one kind of measure.
 pub data Procedure { required_information: Set<Name>, reply_days: Days, grounds: Set<Name> }
   where reply_days >= 1, "needs a reply period of at least one day"

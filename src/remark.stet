@@ -1,12 +1,13 @@
-// Why an event didn't have the effect that its author may have expected.
+// What's worth saying about an event: usually why it didn't have the effect that was intended.
 
-pub table Remark   | text: Str {
-  late             | "no effect, as the reply period was over"
-  not_required     | "no effect, as it isn't about required information"
-  not_convened     | "no effect, as the meeting wasn't properly convened"
-  no_quorum        | "no effect, as the meeting had no quorum"
-  no_majority      | "no effect, as it had no majority of those present"
-  no_listed_ground | "no effect, as it names no listed ground"
-  already_decided  | "no effect, as the request was already decided"
-  closed           | "no effect, as the request was closed"
+pub table Remark     | text: Str {
+  late               | "no effect, as the reply period was over"
+  not_required       | "no effect, as it isn't about required information"
+  not_convened       | "no effect, as the meeting wasn't properly convened"
+  no_quorum          | "no effect, as the meeting had no quorum"
+  no_majority        | "no effect, as it had no majority of those present"
+  no_listed_ground   | "no effect, as it names no listed ground"
+  already_decided    | "no effect, as the request was already decided"
+  closed             | "no effect, as the request was closed"
+  without_permission | "the measure wasn't allowed at that time"
 }

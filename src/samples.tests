@@ -1,7 +1,7 @@
 // Values that several test files use.
 import time { Date }
 import ./calendar { Calendar }
-import ./journal { Event, Opposition, Reference, Resolution, Submission }
+import ./journal { Change, Event, Opposition, Reference, Resolution, Submission }
 import ./policy { Council, Measure, Name, Policy, Procedure, Vote }
 
 // Day 1 is Monday, 1 March 2027.
@@ -49,4 +49,12 @@ pub fn consents(on: Int, request: Name = "R1", vote: Vote = carried) -> Event {
 
 pub fn withdraws(on: Int, request: Name = "R1") -> Event {
   Event { date: day(on), action: :withdrawal(Reference { request }) }
+}
+
+pub fn starts(on: Int, measure: Measure = hire_ann) -> Event {
+  Event { date: day(on), action: :start(Change { measure }) }
+}
+
+pub fn ends(on: Int, measure: Measure = hire_ann) -> Event {
+  Event { date: day(on), action: :end(Change { measure }) }
 }
