@@ -2,7 +2,7 @@
 import time { Date }
 import ./calendar { PastCalendar }
 import ./finding { Finding, InForce }
-import ./journal { Action, Event, Submission }
+import ./journal { Action, Event, Ruling, Submission }
 import ./policy { Measure, Name, Policy, Vote }
 import ./remark { Remark }
 import ./request { Request }
@@ -16,6 +16,7 @@ pub table Mistake   | text: Str {
   past_calendar     | "a period would end after 9999-12-31"
   already_in_force  | "this measure has already started"
   not_in_force      | "this measure isn't in force"
+  no_application    | "no application about this request is before the tribunal"
 }
 
 // `index` is the event's position in the list that was given to `replay`.
@@ -77,6 +78,12 @@ fn Docket.apply(edit self, policy: Policy, date: Date, action: Action) -> Remark
       check_attendance(policy, step.vote)
       @request(step.request).consent(policy, date, step.vote)
     }
+    :application(step) => @request(step.request).apply_to_tribunal()
+    :application_dropped(step) => {
+      check_application(@request(step.request))
+      @request(step.request).drop_application()
+    }
+    :ruling(step) => @rule(policy, date, step)
     :withdrawal(step) => @withdraw(step.request)
     :start(change) => @start(date, change.measure)
     :end(change) => @end(date, change.measure)
@@ -85,6 +92,10 @@ fn Docket.apply(edit self, policy: Policy, date: Date, action: Action) -> Remark
 
 fn check_attendance(policy: Policy, vote: Vote) {
   if vote.present > policy.council.seats { fail Mistake.too_many_present }
+}
+
+fn check_application(request: Request) {
+  if not request.is_before_tribunal { fail Mistake.no_application }
 }
 
 // A step that names a closed request never reaches a later request for the same measure.
@@ -102,6 +113,24 @@ fn Docket.submit(edit self, policy: Policy, date: Date, step: Submission) -> Rem
   @open[step.measure] = Request.new(policy, date, step.request, step.measure, step.enclosed)
   @ids[step.request] = step.measure
   none
+}
+
+// Only an employer who was acting with permission gets time to undo the measure.
+fn Docket.rule(edit self, policy: Policy, date: Date, ruling: Ruling) -> Remark? {
+  edit request = @request(ruling.request)
+  check_application(request)
+  if not ruling.final { return :not_final }
+
+  was_allowed = request.has_consent(date)
+  remark = request.rule(date, ruling.outcome)
+  if was_allowed and not request.has_consent(date) {
+    measure = request.measure
+    if edit @in_force.get(measure) is some(in_force) {
+      in_force.undo_by = policy.calendar.period(date, policy.undo_days).last_day
+    }
+  }
+
+  remark
 }
 
 fn Docket.withdraw(edit self, id: Name) -> Remark? {

@@ -1,10 +1,18 @@
 import ./finding { Verdict }
-import ./samples { asks, consents, day, ends, hire_ann, objects, starts, withdraws, workplace }
+import ./samples {
+  applies, asks, consents, day, drops, ends, hire_ann, objects, rules, starts, withdraws, workplace,
+}
 
 fn on_day(today: Int, events: [Event]) -> Docket { replay(workplace, events, day(today)) }
 
 fn verdict_on(today: Int, events: [Event]) -> Verdict {
   on_day(today, events).finding(hire_ann).verdict
+}
+
+fn undo_by(today: Int, events: [Event]) -> Date? {
+  finding = on_day(today, events).finding(hire_ann)
+  expect finding.verdict == :must_undo
+  try finding.in_force?.undo_by
 }
 
 fn Docket.may_go_ahead(self, measure: Measure) -> Bool { @finding(measure).verdict is :allowed }
@@ -96,4 +104,43 @@ test "a consent is used once, but undoing an early start keeps the request" {
 test "a measure can't start twice, or end before it starts" {
   expect on_day(9, [starts(1), starts(2)]) fails BadEvent { index: 1, mistake: :already_in_force }
   expect on_day(9, [starts(2), ends(1)]) fails BadEvent { index: 1, mistake: :not_in_force }
+}
+
+test "only a final ruling replaces the council's consent" {
+  events = [
+    asks(1),
+    objects(2),
+    applies(3),
+    rules(10, :consent_replaced, final: false),
+    rules(40, :consent_replaced),
+  ]
+  expect verdict_on(39, events) == :blocked
+  expect on_day(39, events).remarks() == [:not_final]
+  expect verdict_on(40, events) == :allowed
+}
+
+test "a refusal outweighs silence, and leaves time to undo what was allowed" {
+  events = [asks(1), applies(2), starts(9), rules(10, :consent_refused)]
+  expect verdict_on(9, events) == :allowed
+  expect undo_by(10, events) == day(24)
+}
+
+test "there's no time to undo what was never allowed, or started after the refusal" {
+  expect undo_by(10, [asks(1), objects(2), applies(2), starts(9), rules(10, :consent_refused)])
+    is none
+  expect undo_by(10, [asks(1), applies(2), rules(10, :consent_refused), starts(10)]) is none
+}
+
+test "the council's own consent outweighs a refusal, before it or after" {
+  expect verdict_on(9, [asks(1), applies(2), rules(4, :consent_refused), consents(each(3, 5))])
+    == :allowed
+}
+
+test "the tribunal's steps need an application" {
+  step = each(rules(4, :consent_replaced), drops(4))
+  expect on_day(9, [step, asks(1)]) fails BadEvent { index: 0, mistake: :no_application }
+  expect on_day(9, [step, asks(1), applies(2), drops(3)]) fails BadEvent {
+    index: 0,
+    mistake: :no_application,
+  }
 }

@@ -4,7 +4,8 @@ import ./policy { Measure }
 import ./request { Request }
 
 // The employer has put a measure into effect, with or without permission.
-pub data InForce { since: Date }
+// `undo_by` is set when a ruling takes that permission away. Without it, undoing is due at once.
+pub data InForce { since: Date, undo_by: Date? = none }
 
 pub type Verdict = allowed | blocked | must_undo
 

@@ -13,6 +13,9 @@ pub type Action =
   | question(Question)
   | objection(Opposition)
   | consent(Resolution)
+  | application(Reference)
+  | application_dropped(Reference)
+  | ruling(Ruling)
   | withdrawal(Reference)
   | start(Change)
   | end(Change)
@@ -26,6 +29,10 @@ pub data Opposition { request: Name, vote: Vote, grounds: List<Name> }
 pub data Resolution { request: Name, vote: Vote }
 pub data Reference { request: Name }
 
+// A ruling is final once it can no longer be appealed.
+pub data Ruling { request: Name, outcome: Outcome, final: Bool }
+pub type Outcome = consent_replaced | consent_refused
+
 // What the employer actually did. It names no request, since it may differ from every one of them.
 pub data Change { measure: Measure }
 
@@ -37,7 +44,8 @@ pub fn Action.subject(self) -> Text {
     :question(step) => step.request
     :objection(step) => step.request
     :consent(step) => step.request
-    :withdrawal(step) => step.request
+    :ruling(step) => step.request
+    :application(step) | :application_dropped(step) | :withdrawal(step) => step.request
     :start(change) | :end(change) => "{change.measure}"
   }
 }

@@ -38,6 +38,7 @@ pub data Policy {
   hire: Procedure,
   transfer: Procedure,
   regrade: Procedure,
+  undo_days: Days,  // To undo a measure that was allowed until the tribunal ruled against it.
 }
 
 pub Policy is Json

@@ -10,4 +10,5 @@ pub table Remark     | text: Str {
   already_decided    | "no effect, as the request was already decided"
   closed             | "no effect, as the request was closed"
   without_permission | "the measure wasn't allowed at that time"
+  not_final          | "no effect, as the ruling isn't final"
 }

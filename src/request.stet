@@ -2,6 +2,7 @@
 // effect.
 import time { Date }
 import ./clock { ReplyClock }
+import ./journal { Outcome }
 import ./policy { Measure, Name, Policy, Vote }
 import ./remark { Remark }
 
@@ -9,7 +10,12 @@ import ./remark { Remark }
 pub data Objection { date: Date, grounds: List<Name> }
 
 // Silence isn't a decision, since it depends on the day that's asked about.
-pub type Decision = undecided | objected(Objection) | consented(Date)
+pub type Decision =
+  | undecided
+  | objected(Objection)
+  | consented(Date)
+  | replaced(Date)  // The tribunal consented in the council's place.
+  | refused(Date)   // The tribunal refused to.
 
 pub type Standing =
   | awaiting_information
@@ -17,11 +23,13 @@ pub type Standing =
   | objected(Objection)
   | consented(Date)
   | silent(last_day: Date)
+  | replaced(Date)
+  | refused(Date)
 
 pub fn Standing.is_consent(self) -> Bool {
   match self {
-    :consented(_) | :silent(_) => true
-    :awaiting_information | :awaiting_reply(_) | :objected(_) => false
+    :consented(_) | :silent(_) | :replaced(_) => true
+    :awaiting_information | :awaiting_reply(_) | :objected(_) | :refused(_) => false
   }
 }
 
@@ -30,9 +38,14 @@ pub type Request {
   pub readonly measure: Measure,
   pub readonly clock: ReplyClock,
   pub readonly decision: Decision = :undecided,
+  pub readonly is_before_tribunal: Bool = false,
 }
   // No step changes what was submitted.
   claim every method { @measure == old @measure }
+  // The council's own consent is never lost.
+  claim every method {
+    if old @decision is :consented(_) { @decision == old @decision }
+  }
 
 pub fn Request.new(
   policy: Policy,
@@ -49,11 +62,13 @@ pub fn Request.new(
 
 pub fn Request.standing(self, today: Date) -> Standing {
   claim (result is :silent(_)) == (@decision is :undecided and @clock.has_run_out(today))
-  claim result.is_consent() == (result is :silent(_) or @decision is :consented(_))
+  claim result.is_consent() == (result is :silent(_) or @decision is :consented(_) | :replaced(_))
 
   match @decision {
     :objected(objection) => :objected(objection)
     :consented(date) => :consented(date)
+    :replaced(date) => :replaced(date)
+    :refused(date) => :refused(date)
     :undecided => {
       period = @clock.period else return :awaiting_information
       if period.is_over(today) {
@@ -123,5 +138,36 @@ pub fn Request.consent(edit self, policy: Policy, date: Date, vote: Vote) -> Rem
   if @decision is :consented(_) { return :already_decided }
 
   @decision = :consented(date)
+  none
+}
+
+pub fn Request.apply_to_tribunal(edit self) -> Remark? {
+  claim @decision == old @decision and @clock == old @clock
+
+  @is_before_tribunal = true
+  none
+}
+
+pub fn Request.drop_application(edit self) -> Remark? {
+  claim @decision == old @decision and @clock == old @clock
+
+  @is_before_tribunal = false
+  none
+}
+
+// A final ruling outweighs an objection, silence and an earlier ruling.
+pub fn Request.rule(edit self, date: Date, outcome: Outcome) -> Remark? {
+  claim if old @decision is not :consented(_) {
+    @has_consent(date) == (outcome is :consent_replaced)
+  }
+
+  @is_before_tribunal = false
+  if @decision is :consented(_) { return :already_decided }
+
+  @decision = match outcome {
+    :consent_replaced => :replaced(date)
+    :consent_refused => :refused(date)
+  }
+
   none
 }

@@ -1,7 +1,7 @@
 // Values that several test files use.
 import time { Date }
 import ./calendar { Calendar }
-import ./journal { Change, Event, Opposition, Reference, Resolution, Submission }
+import ./journal { Change, Event, Opposition, Outcome, Reference, Resolution, Ruling, Submission }
 import ./policy { Council, Measure, Name, Policy, Procedure, Vote }
 
 // Day 1 is Monday, 1 March 2027.
@@ -24,6 +24,7 @@ pub const workplace = Policy {
     grounds: Set.of(["unlawful"]),
   },
   regrade: Procedure { required_information: Set(), reply_days: 2, grounds: Set.of(["unlawful"]) },
+  undo_days: 14,
 }
 
 pub const hire_ann = Measure { kind: :hire, person: "Ann", post: "Welder", grade: "E5" }
@@ -57,4 +58,16 @@ pub fn starts(on: Int, measure: Measure = hire_ann) -> Event {
 
 pub fn ends(on: Int, measure: Measure = hire_ann) -> Event {
   Event { date: day(on), action: :end(Change { measure }) }
+}
+
+pub fn applies(on: Int, request: Name = "R1") -> Event {
+  Event { date: day(on), action: :application(Reference { request }) }
+}
+
+pub fn drops(on: Int, request: Name = "R1") -> Event {
+  Event { date: day(on), action: :application_dropped(Reference { request }) }
+}
+
+pub fn rules(on: Int, outcome: Outcome, final: Bool = true, request: Name = "R1") -> Event {
+  Event { date: day(on), action: :ruling(Ruling { request, outcome, final }) }
 }
