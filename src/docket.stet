@@ -78,7 +78,12 @@ fn Docket.apply(edit self, policy: Policy, date: Date, action: Action) -> Remark
       check_attendance(policy, step.vote)
       @request(step.request).consent(policy, date, step.vote)
     }
-    :application(step) => @request(step.request).apply_to_tribunal()
+    :urgency(step) => @claim_urgency(policy, date, step.request)
+    :dispute(step) => {
+      check_attendance(policy, step.vote)
+      @request(step.request).dispute(policy, date, step.vote)
+    }
+    :application(step) => @request(step.request).apply_to_tribunal(date)
     :application_dropped(step) => {
       check_application(@request(step.request))
       @request(step.request).drop_application()
@@ -115,15 +120,26 @@ fn Docket.submit(edit self, policy: Policy, date: Date, step: Submission) -> Rem
   none
 }
 
+// Urgency can't be claimed as an afterthought for a measure that has long been in force.
+fn Docket.claim_urgency(edit self, policy: Policy, date: Date, id: Name) -> Remark? {
+  if @in_force.get(@request(id).measure) is some(in_force) {
+    if policy.calendar.period(in_force.since, policy.notice_days).is_over(date) {
+      return :late_notice
+    }
+  }
+
+  @request(id).claim_urgency(policy, date)
+}
+
 // Only an employer who was acting with permission gets time to undo the measure.
 fn Docket.rule(edit self, policy: Policy, date: Date, ruling: Ruling) -> Remark? {
   edit request = @request(ruling.request)
   check_application(request)
   if not ruling.final { return :not_final }
 
-  was_allowed = request.has_consent(date)
+  was_permitted = request.is_permitted(date)
   remark = request.rule(date, ruling.outcome)
-  if was_allowed and not request.has_consent(date) {
+  if was_permitted and not request.is_permitted(date) {
     measure = request.measure
     if edit @in_force.get(measure) is some(in_force) {
       in_force.undo_by = policy.calendar.period(date, policy.undo_days).last_day
@@ -145,7 +161,7 @@ fn Docket.start(edit self, date: Date, measure: Measure) -> Remark? {
   if @in_force.has(measure) { fail Mistake.already_in_force }
 
   @in_force[measure] = InForce { since: date }
-  if @open.get(measure) is some(request) and request.has_consent(date) { return none }
+  if @open.get(measure) is some(request) and request.is_permitted(date) { return none }
   :without_permission
 }
 
@@ -173,9 +189,13 @@ pub fn Docket.finding(self, measure: Measure) -> Finding {
       and request.has_consent(@today)
   }
 
+  // So does urgency.
+  claim (result.verdict is :allowed | :provisional)
+    == any _, request in @open { request.measure == measure and request.is_permitted(@today) }
+
   // What's in force without permission has to be undone.
   claim (result.verdict is :must_undo)
-    == (@in_force.has(measure) and result.verdict is not :allowed)
+    == (@in_force.has(measure) and result.verdict is not :allowed | :provisional)
 
   Finding.new(measure, @open.get(measure), @in_force.get(measure), @today)
 }

@@ -7,7 +7,7 @@ import ./request { Request }
 // `undo_by` is set when a ruling takes that permission away. Without it, undoing is due at once.
 pub data InForce { since: Date, undo_by: Date? = none }
 
-pub type Verdict = allowed | blocked | must_undo
+pub type Verdict = allowed | provisional | blocked | must_undo
 
 // `request` is the open request for exactly this measure.
 pub data Finding { measure: Measure, verdict: Verdict, request: Request?, in_force: InForce? }
@@ -20,6 +20,8 @@ pub fn Finding.new(
 ) -> Finding {
   verdict: Verdict = if request is some(open) and open.has_consent(today) {
     :allowed
+  } else if request is some(open) and open.urgency.holds(today) {
+    :provisional
   } else if in_force is none {
     :blocked
   } else {

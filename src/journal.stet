@@ -13,6 +13,8 @@ pub type Action =
   | question(Question)
   | objection(Opposition)
   | consent(Resolution)
+  | urgency(Notice)
+  | dispute(Resolution)
   | application(Reference)
   | application_dropped(Reference)
   | ruling(Ruling)
@@ -27,11 +29,12 @@ pub data Disclosure { request: Name, items: List<Name> }
 pub data Question { request: Name, item: Name }
 pub data Opposition { request: Name, vote: Vote, grounds: List<Name> }
 pub data Resolution { request: Name, vote: Vote }
+pub data Notice { request: Name, reason: Name }
 pub data Reference { request: Name }
 
 // A ruling is final once it can no longer be appealed.
 pub data Ruling { request: Name, outcome: Outcome, final: Bool }
-pub type Outcome = consent_replaced | consent_refused
+pub type Outcome = consent_replaced | consent_refused | not_urgent
 
 // What the employer actually did. It names no request, since it may differ from every one of them.
 pub data Change { measure: Measure }
@@ -43,7 +46,8 @@ pub fn Action.subject(self) -> Text {
     :disclosure(step) => step.request
     :question(step) => step.request
     :objection(step) => step.request
-    :consent(step) => step.request
+    :consent(step) | :dispute(step) => step.request
+    :urgency(step) => step.request
     :ruling(step) => step.request
     :application(step) | :application_dropped(step) | :withdrawal(step) => step.request
     :start(change) | :end(change) => "{change.measure}"

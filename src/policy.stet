@@ -38,7 +38,9 @@ pub data Policy {
   hire: Procedure,
   transfer: Procedure,
   regrade: Procedure,
-  undo_days: Days,  // To undo a measure that was allowed until the tribunal ruled against it.
+  notice_days: Days,  // To tell the council that a measure which has started is urgent.
+  filing_days: Days,  // To apply to the tribunal once an urgent measure is challenged.
+  undo_days: Days,    // To undo a measure that was allowed until the tribunal ruled against it.
 }
 
 pub Policy is Json

@@ -9,6 +9,10 @@ pub table Remark     | text: Str {
   no_listed_ground   | "no effect, as it names no listed ground"
   already_decided    | "no effect, as the request was already decided"
   closed             | "no effect, as the request was closed"
-  without_permission | "the measure wasn't allowed at that time"
+  without_permission | "no permission was on record when it started"
   not_final          | "no effect, as the ruling isn't final"
+  late_notice        | "no effect, as the measure had been in force for longer than the notice period"
+  urgency_settled    | "no effect, as urgency was already claimed or ruled out"
+  nothing_to_dispute | "no effect, as there was no unchallenged claim of urgency"
+  filed_late         | "too late to keep the urgent measure going"
 }

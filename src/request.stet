@@ -5,6 +5,7 @@ import ./clock { ReplyClock }
 import ./journal { Outcome }
 import ./policy { Measure, Name, Policy, Vote }
 import ./remark { Remark }
+import ./urgency { Urgency }
 
 // An objection that counted, with those of its grounds that the policy lists.
 pub data Objection { date: Date, grounds: List<Name> }
@@ -39,12 +40,30 @@ pub type Request {
   pub readonly clock: ReplyClock,
   pub readonly decision: Decision = :undecided,
   pub readonly is_before_tribunal: Bool = false,
+  pub readonly urgency: Urgency = :unclaimed,
 }
   // No step changes what was submitted.
   claim every method { @measure == old @measure }
   // The council's own consent is never lost.
   claim every method {
     if old @decision is :consented(_) { @decision == old @decision }
+  }
+
+  // An urgent measure can't sit out an objection, a refusal or a dropped application.
+  claim if @decision is :objected(_) { @urgency is not :unchallenged }
+  claim if @decision is :refused(_) { @urgency is :struck_down }
+  claim if @urgency is :defended {
+    @is_before_tribunal or @decision is :consented(_) | :replaced(_)
+  }
+
+  // Only the first challenge sets a deadline, and urgency that's lost stays lost.
+  claim every method {
+    match old @urgency {
+      :unclaimed | :unchallenged => true
+      :challenged(_) => @urgency == old @urgency or @urgency is :defended | :struck_down
+      :defended => @urgency is :defended | :abandoned | :struck_down
+      :abandoned | :struck_down => @urgency is :abandoned | :struck_down
+    }
   }
 
 pub fn Request.new(
@@ -82,6 +101,11 @@ pub fn Request.standing(self, today: Date) -> Standing {
 
 pub fn Request.has_consent(self, today: Date) -> Bool { @standing(today).is_consent() }
 
+// With consent, or provisionally.
+pub fn Request.is_permitted(self, today: Date) -> Bool {
+  @has_consent(today) or @urgency.holds(today)
+}
+
 pub fn Request.disclose(edit self, policy: Policy, date: Date, items: [Name]) -> Remark? {
   claim @decision == old @decision
 
@@ -112,7 +136,7 @@ pub fn Request.object(
     and policy.council.adopts(vote)
     and grounds.any(ground => policy.procedure((old @measure).kind).grounds.has(ground))
   claim if counts and old @decision is :undecided {
-    @decision is :objected(_)
+    if succeeds { @decision is :objected(_) }
   } else {
     self == old self
   }
@@ -126,6 +150,7 @@ pub fn Request.object(
   if listed.is_empty() { return :no_listed_ground }
   if @decision is not :undecided { return :already_decided }
 
+  if @urgency is :unchallenged { @urgency = @challenged_urgency(policy, date) }
   @decision = :objected(Objection { date, grounds: listed })
   none
 }
@@ -141,10 +166,58 @@ pub fn Request.consent(edit self, policy: Policy, date: Date, vote: Vote) -> Rem
   none
 }
 
-pub fn Request.apply_to_tribunal(edit self) -> Remark? {
+// An objection that already stands challenges the urgency from this day.
+pub fn Request.claim_urgency(edit self, policy: Policy, date: Date) -> Remark? {
   claim @decision == old @decision and @clock == old @clock
 
+  if @urgency is not :unclaimed { return :urgency_settled }
+
+  @urgency = if @decision is :objected(_) {
+    @challenged_urgency(policy, date)
+  } else {
+    :unchallenged
+  }
+
+  none
+}
+
+pub fn Request.dispute(edit self, policy: Policy, date: Date, vote: Vote) -> Remark? {
+  claim @decision == old @decision and @clock == old @clock
+  claim if policy.council.adopts(vote) and old @urgency is :unchallenged {
+    if succeeds { @urgency is :challenged(_) | :defended }
+  } else {
+    self == old self
+  }
+
+  if policy.council.flaw_in(vote) is some(flaw) { return flaw }
+  if @urgency is not :unchallenged { return :nothing_to_dispute }
+
+  @urgency = @challenged_urgency(policy, date)
+  none
+}
+
+// An application that's already pending answers a challenge on this date.
+fn Request.challenged_urgency(self, policy: Policy, date: Date) -> Urgency {
+  if @is_before_tribunal { return :defended }
+  :challenged(policy.calendar.period(date, policy.filing_days))
+}
+
+// One application asks the tribunal both to replace consent and to confirm any urgency.
+pub fn Request.apply_to_tribunal(edit self, date: Date) -> Remark? {
+  claim @decision == old @decision and @clock == old @clock
+  claim if old @urgency is :challenged(filing) {
+    (@urgency is :defended) == (time.days_between(date, filing.last_day) >= 0)
+  }
+
+  // Applying never revives a measure.
+  claim @is_permitted(date) == (old self).is_permitted(date)
+
   @is_before_tribunal = true
+  if @urgency is :challenged(filing) {
+    if filing.is_over(date) { return :filed_late }
+    @urgency = :defended
+  }
+
   none
 }
 
@@ -152,21 +225,31 @@ pub fn Request.drop_application(edit self) -> Remark? {
   claim @decision == old @decision and @clock == old @clock
 
   @is_before_tribunal = false
+  if @urgency is :defended { @urgency = :abandoned }
   none
 }
 
-// A final ruling outweighs an objection, silence and an earlier ruling.
+// A final ruling outweighs an objection, silence and an earlier ruling. One that only denies
+// urgency leaves the application for consent pending.
 pub fn Request.rule(edit self, date: Date, outcome: Outcome) -> Remark? {
   claim if old @decision is not :consented(_) {
-    @has_consent(date) == (outcome is :consent_replaced)
+    match outcome {
+      :consent_replaced => @has_consent(date)
+      :consent_refused => not @is_permitted(date)
+      :not_urgent => @is_permitted(date) == (old self).has_consent(date)
+    }
   }
 
-  @is_before_tribunal = false
+  if outcome is not :not_urgent { @is_before_tribunal = false }
   if @decision is :consented(_) { return :already_decided }
 
-  @decision = match outcome {
-    :consent_replaced => :replaced(date)
-    :consent_refused => :refused(date)
+  match outcome {
+    :consent_replaced => @decision = :replaced(date)
+    :consent_refused => {
+      @decision = :refused(date)
+      @urgency = :struck_down
+    }
+    :not_urgent => @urgency = :struck_down
   }
 
   none

@@ -1,7 +1,9 @@
 // Values that several test files use.
 import time { Date }
 import ./calendar { Calendar }
-import ./journal { Change, Event, Opposition, Outcome, Reference, Resolution, Ruling, Submission }
+import ./journal {
+  Change, Event, Notice, Opposition, Outcome, Reference, Resolution, Ruling, Submission,
+}
 import ./policy { Council, Measure, Name, Policy, Procedure, Vote }
 
 // Day 1 is Monday, 1 March 2027.
@@ -24,6 +26,8 @@ pub const workplace = Policy {
     grounds: Set.of(["unlawful"]),
   },
   regrade: Procedure { required_information: Set(), reply_days: 2, grounds: Set.of(["unlawful"]) },
+  notice_days: 1,
+  filing_days: 3,
   undo_days: 14,
 }
 
@@ -70,4 +74,12 @@ pub fn drops(on: Int, request: Name = "R1") -> Event {
 
 pub fn rules(on: Int, outcome: Outcome, final: Bool = true, request: Name = "R1") -> Event {
   Event { date: day(on), action: :ruling(Ruling { request, outcome, final }) }
+}
+
+pub fn urges(on: Int, request: Name = "R1") -> Event {
+  Event { date: day(on), action: :urgency(Notice { request, reason: "the line would stop" }) }
+}
+
+pub fn disputes(on: Int, request: Name = "R1", vote: Vote = carried) -> Event {
+  Event { date: day(on), action: :dispute(Resolution { request, vote }) }
 }

@@ -1,0 +1,90 @@
+import ./docket { Docket, replay }
+import ./finding { Verdict }
+import ./journal { Event, Outcome }
+import ./policy { Measure }
+import ./remark { Remark }
+import ./samples {
+  applies, asks, day, disputes, drops, hire_ann, objects, rules, starts, tied, urges, withdraws,
+  workplace,
+}
+
+// Ann is hired urgently on day 1, and the reply period ends on day 8.
+fn urgent_hire(today: Int, then: [Event]) -> Docket {
+  var events: List<Event> = [asks(1), urges(1), starts(1)]
+  events.extend(then)
+  replay(workplace, events, day(today))
+}
+
+fn Docket.verdict(self) -> Verdict { @finding(hire_ann).verdict }
+
+fn Docket.remarks(self) -> List<Remark> { @notes.map(note => note.remark) }
+
+fn Docket.undo_by(self) -> Date? { try @finding(hire_ann).in_force?.undo_by }
+
+test "an unchallenged measure continues until consent comes, for the submitted grade alone" {
+  expect urgent_hire(8, []).verdict() == :provisional
+  expect urgent_hire(8, []).remarks() == []
+  expect urgent_hire(8, []).finding(Measure { ..hire_ann, grade: "E4" }).verdict == :blocked
+  expect urgent_hire(9, []).verdict() == :allowed
+}
+
+test "a dispute or an objection gives the employer three days to apply" {
+  challenge = each(disputes(2), objects(2))
+  expect urgent_hire(5, [challenge]).verdict() == :provisional
+  expect urgent_hire(6, [challenge]).verdict() == :must_undo
+  expect urgent_hire(6, [challenge]).undo_by() is none
+  expect urgent_hire(6, [challenge, applies(each(1, 5))]).verdict() == :provisional
+}
+
+test "a dispute that isn't adopted challenges nothing" {
+  expect urgent_hire(8, [disputes(2, vote: tied)]).verdict() == :provisional
+}
+
+test "no later step revives a measure whose deadline was missed" {
+  docket = urgent_hire(7, [disputes(2), objects(5), disputes(5), applies(6), urges(7)])
+  expect docket.verdict() == :must_undo
+  expect docket.remarks() == [:nothing_to_dispute, :filed_late, :late_notice]
+}
+
+test "claiming urgency twice doesn't move the deadline" {
+  docket = urgent_hire(5, [disputes(1), urges(2)])
+  expect docket.verdict() == :must_undo
+  expect docket.remarks() == [:urgency_settled]
+}
+
+test "dropping the application ends the measure, even if it's filed again" {
+  expect urgent_hire(5, [objects(2), applies(3), drops(4), applies(5)]).verdict() == :must_undo
+}
+
+test "a final ruling against the measure leaves two weeks to undo it" {
+  outcome = each<Outcome>(:consent_refused, :not_urgent)
+  docket = urgent_hire(10, [objects(2), applies(3), rules(10, outcome)])
+  expect docket.verdict() == :must_undo
+  expect docket.undo_by() == day(24)
+}
+
+test "a second ruling doesn't extend the time to undo" {
+  events = [objects(2), applies(3), rules(10, :not_urgent), rules(20, :consent_refused)]
+  expect urgent_hire(20, events).undo_by() == day(24)
+}
+
+test "a measure that wasn't urgent can still get consent" {
+  events = [objects(2), applies(3), rules(10, :not_urgent), rules(20, :consent_replaced)]
+  expect urgent_hire(20, events).verdict() == :allowed
+}
+
+test "a new request doesn't rescue a measure that has to be undone" {
+  events = [objects(2), withdraws(10), asks(10, "R2"), urges(10, "R2")]
+  expect urgent_hire(10, events).verdict() == :must_undo
+}
+
+test "urgency may be claimed until the notice period ends" {
+  expect replay(workplace, [asks(1), starts(1), urges(2)], day(3)).verdict() == :provisional
+  expect replay(workplace, [asks(1), starts(1), urges(3)], day(3)).verdict() == :must_undo
+}
+
+test "urgency that's claimed over an objection is challenged from that day" {
+  events = [asks(1), objects(2), urges(15)]
+  expect replay(workplace, events, day(18)).verdict() == :provisional
+  expect replay(workplace, events, day(19)).verdict() == :blocked
+}
