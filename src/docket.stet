@@ -197,6 +197,11 @@ pub fn Docket.finding(self, measure: Measure) -> Finding {
   claim (result.verdict is :must_undo)
     == (@in_force.has(measure) and result.verdict is not :allowed | :provisional)
 
+  // Somebody acts next on every known measure that has no consent.
+  claim if result.verdict is not :allowed and (@open.has(measure) or @in_force.has(measure)) {
+    not result.next.is_empty()
+  }
+
   Finding.new(measure, @open.get(measure), @in_force.get(measure), @today)
 }
 

@@ -1,5 +1,6 @@
 // The answer for one measure.
 import time { Date }
+import ./duties { Task, tasks_for }
 import ./policy { Measure }
 import ./request { Request }
 
@@ -10,7 +11,13 @@ pub data InForce { since: Date, undo_by: Date? = none }
 pub type Verdict = allowed | provisional | blocked | must_undo
 
 // `request` is the open request for exactly this measure.
-pub data Finding { measure: Measure, verdict: Verdict, request: Request?, in_force: InForce? }
+pub data Finding {
+  measure: Measure,
+  verdict: Verdict,
+  request: Request?,
+  in_force: InForce?,
+  next: List<Task>,
+}
 
 pub fn Finding.new(
   measure: Measure,
@@ -28,5 +35,13 @@ pub fn Finding.new(
     :must_undo
   }
 
-  Finding { measure, verdict, request, in_force }
+  var next = List<Task>()
+  if verdict is :must_undo {
+    next.push(Task { duty: :undo, by: in_force?.undo_by else none })
+  }
+
+  if verdict is :allowed and in_force is none { next.push(Task { duty: :go_ahead }) }
+  if request is some(open) { next.append(tasks_for(open, today)) }
+
+  Finding { measure, verdict, request, in_force, next }
 }

@@ -1,0 +1,41 @@
+import ./docket { replay }
+import ./journal { Event, Question }
+import ./samples {
+  applies, asks, day, disputes, hire_ann, objects, rules, starts, urges, workplace,
+}
+
+fn next_on(today: Int, events: [Event]) -> List<Task> {
+  replay(workplace, events, day(today)).finding(hire_ann).next
+}
+
+fn task(duty: Duty, by: Int? = none) -> Task { Task { duty, by: by.map(number => day(number)) } }
+
+test "the turn passes from one side to the other" {
+  question = Event { date: day(2), action: :question(Question { request: "R1", item: "pay" }) }
+  events = [asks(1), question, objects(3), applies(4), rules(5, :consent_refused)]
+  expect next_on(1, events) == [task(:reply, by: 8)]
+  expect next_on(2, events) == [task(:supply_information)]
+  expect next_on(3, events) == [task(:apply_or_withdraw)]
+  expect next_on(4, events) == [task(:rule)]
+  expect next_on(5, events) == [task(:withdraw)]
+}
+
+test "nobody has to act once an allowed measure has started" {
+  expect next_on(9, [asks(1)]) == [task(:go_ahead)]
+  expect next_on(9, [asks(1), starts(9)]) == []
+}
+
+test "a disputed urgent measure has two clocks running" {
+  events = [asks(1), urges(1), starts(1), disputes(2)]
+  expect next_on(5, events) == [task(:defend_urgency, by: 5), task(:reply, by: 8)]
+  expect next_on(6, events) == [task(:undo), task(:reply, by: 8)]
+}
+
+test "consent ends the need to defend urgency" {
+  expect next_on(9, [asks(1), urges(1), starts(1), disputes(8)]) == []
+}
+
+test "undoing has a date when a ruling left time for it" {
+  events = [asks(1), urges(1), starts(1), objects(2), applies(3), rules(10, :not_urgent)]
+  expect next_on(10, events) == [task(:undo, by: 24), task(:rule)]
+}
