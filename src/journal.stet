@@ -39,6 +39,25 @@ pub type Outcome = consent_replaced | consent_refused | not_urgent
 // What the employer actually did. It names no request, since it may differ from every one of them.
 pub data Change { measure: Measure }
 
+// The action's "type" in the journal.
+pub fn Action.label(self) -> Str {
+  match self {
+    :request(_) => "request"
+    :disclosure(_) => "disclosure"
+    :question(_) => "question"
+    :objection(_) => "objection"
+    :consent(_) => "consent"
+    :urgency(_) => "urgency"
+    :dispute(_) => "dispute"
+    :application(_) => "application"
+    :application_dropped(_) => "application_dropped"
+    :ruling(_) => "ruling"
+    :withdrawal(_) => "withdrawal"
+    :start(_) => "start"
+    :end(_) => "end"
+  }
+}
+
 // The id of the request that the action names, or else the measure.
 pub fn Action.subject(self) -> Text {
   match self {

@@ -1,0 +1,53 @@
+import ./docket { replay }
+import ./journal { Event }
+import ./samples {
+  applies, asks, consents, day, disputes, drops, objects, rules, starts, urges, workplace,
+}
+
+fn report_on(today: Int, events: [Event]) -> Text { render(replay(workplace, events, day(today))) }
+
+test "a whole report" {
+  expect report_on(10, [asks(1), starts(2), objects(9), consents(11)]) == """
+    As of 2027-03-10
+    Left out: 1 event with a later date
+
+    ALLOWED (1)
+      hire Ann as Welder, grade E5
+        request   R1: consent by silence after 2027-03-08
+        clock     started 2027-03-01, last day 2027-03-08
+        in force  since 2027-03-02
+
+    ALLOWED PROVISIONALLY (0)
+
+    BLOCKED (0)
+
+    MUST BE UNDONE (0)
+
+    REMARKS
+      2027-03-02 start (hire Ann as Welder, grade E5): no permission was on record when it started
+      2027-03-09 objection (R1): no effect, as the reply period was over
+
+    """
+}
+
+test "an urgent measure is described at each stage" {
+  events = [asks(1), urges(1), starts(1), objects(2), applies(4), rules(10, :consent_refused)]
+  (today, line) = each(
+    (1, "urgency   claimed, and not challenged\n"),
+    (1, "next      council: consent or object by 2027-03-08\n"),
+    (2, "urgency   challenged on 2027-03-02\n"),
+    (2, "R1: the council objected on 2027-03-02 (unlawful)\n"),
+    (4, "urgency   challenged, and taken to the tribunal in time\n"),
+    (10, "R1: the tribunal refused consent on 2027-03-10\n"),
+    (10, "urgency   ruled out by the tribunal\n"),
+    (24, "employer: undo the measure by 2027-03-24\n"),
+    (25, "employer: undo the measure, overdue since the end of 2027-03-24\n"),
+  )
+  expect report_on(today, events).contains(line)
+}
+
+test "urgency that has lapsed says how" {
+  expect report_on(6, [asks(1), urges(1), disputes(2)]).contains("no application by 2027-03-05\n")
+  expect report_on(6, [asks(1), urges(1), disputes(2), applies(3), drops(4)])
+    .contains("lapsed when the application was dropped\n")
+}
