@@ -209,6 +209,7 @@ pub fn Docket.finding(self, measure: Measure) -> Finding {
 pub fn Docket.findings(self) -> List<Finding> {
   claim every measure, _ in @in_force { result.any(finding => finding.measure == measure) }
   claim every measure, _ in @open { result.any(finding => finding.measure == measure) }
+  claim every finding in result { finding.verdict == @finding(finding.measure).verdict }
 
   var measures = @open.keys() + @in_force.keys().filter(measure => not @open.has(measure))
   measures.sort_by(it => (it.person[..], it.post[..], it.grade[..], Int(it.kind)))

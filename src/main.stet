@@ -30,7 +30,9 @@ fn answer(policy_json: [u8], journal_lines: [u8], today: Date) -> Text {
     line_number += 1
     if line.trim().is_empty() { continue }
     event = Event.parse(line) catch e {
-      fail Invalid { message: "journal line {line_number}: {e}" }
+      // The JSON reader sees one line at a time, so its own line number would mislead.
+      reason = "{e}"
+      fail Invalid { message: "journal line {line_number}: {reason.trim_prefix("line 1: ")}" }
     }
 
     events.push(event)

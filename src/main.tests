@@ -47,6 +47,17 @@ test "a mistake in the journal names its line, and no report is printed" with sc
   })
 }
 
+test "an unknown field is reported with the journal's line alone" with scenarios {
+  with_demo(() => {
+    write_file("journal", demo_journal.replace(`"item":`, `"itme":`))
+    expect run_command(command)
+      == refusal("journal line 2: itme isn't allowed here. Did you mean item?")
+    write_file("journal", demo_journal.replace(`"item":`, `"x": 1, "item":`))
+    expect run_command(command)
+      == refusal("journal line 2: the name at column 61 isn't allowed here")
+  })
+}
+
 test "a policy that can't work is refused" with scenarios {
   (right, wrong, message) = each(
     (`"quorum": 4`, `"quorum": 8`, `"council": needs a quorum from 1 to the number of seats`),

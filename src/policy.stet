@@ -46,6 +46,10 @@ pub data Policy {
 pub Policy is Json
 
 pub fn Policy.procedure(self, kind: Kind) -> read Procedure {
+  claim if kind is :hire { result == @hire }
+  claim if kind is :transfer { result == @transfer }
+  claim if kind is :regrade { result == @regrade }
+
   match kind {
     :hire => @hire
     :transfer => @transfer

@@ -75,6 +75,15 @@ pub fn Request.new(
 ) -> Request {
   claim if succeeds { result.measure == measure and result.decision is :undecided }
 
+  // The clock waits for all that the policy requires of this kind of measure.
+  spec procedure = policy.procedure(measure.kind)
+  claim if succeeds { result.clock.reply_days == procedure.reply_days }
+  claim if succeeds {
+    every item in procedure.required_information {
+      result.clock.required.has(item) and (enclosed.has(item) or result.clock.missing.has(item))
+    }
+  }
+
   clock = ReplyClock.new(policy.procedure(measure.kind), policy.calendar, date, enclosed)
   Request { id, measure, clock }
 }
@@ -103,11 +112,27 @@ pub fn Request.has_consent(self, today: Date) -> Bool { @standing(today).is_cons
 
 // With consent, or provisionally.
 pub fn Request.is_permitted(self, today: Date) -> Bool {
+  // Against the council's objection, a measure continues only while the tribunal has the case or
+  // the employer still has time to bring it. Against the tribunal's refusal, it never does.
+  claim if result and @decision is :objected(_) {
+    @is_before_tribunal
+      or (@urgency is :challenged(filing) and time.days_between(today, filing.last_day) >= 0)
+  }
+
+  claim if @decision is :refused(_) { not result }
+  claim if @urgency is :unclaimed | :abandoned | :struck_down { result == @has_consent(today) }
+  claim if @urgency is :challenged(filing) and time.days_between(filing.last_day, today) >= 1 {
+    result == @has_consent(today)
+  }
+
   @has_consent(today) or @urgency.holds(today)
 }
 
 pub fn Request.disclose(edit self, policy: Policy, date: Date, items: [Name]) -> Remark? {
   claim @decision == old @decision
+
+  // A disclosure never takes back consent.
+  claim if (old self).has_consent(date) { @has_consent(date) }
 
   if @clock.disclose(policy.calendar, date, items) { none } else { @why_clock_ignores(date) }
 }
