@@ -29,3 +29,27 @@ are the ones that the owner is most likely to want changed.
    tribunal in time, and only until the tribunal rules against it.
 6. A measure that's in force without permission is always listed as one to undo.
 7. Nothing is left hanging: until a measure has consent, somebody is named to act next.
+
+## Other rules
+- Names, items and grounds are compared exactly, including their case. Each is one line of text,
+  with no space at either end.
+- A measure's kind is part of it, so consent to a transfer doesn't cover a hire.
+- Measures are independent, even if they're about the same person or the same post.
+- A measure has at most one open request, and an id is never used twice.
+- Withdrawing a request gives up its consent and its urgency. A later step that names it has no
+  effect, and is remarked on.
+- A consent is used up when its measure ends. If the measure ends before there's consent, the request
+  stays open. An unused consent doesn't expire.
+- The council can't take back its consent, but it can lift its objection by consenting.
+- A question needs no vote. A question or a disclosure after the reply period has no effect.
+- One listed ground is enough for an objection, whatever others it names.
+- Urgency can be claimed once for each request, even before the information is complete. The council
+  may dispute it at any time. A claim that nobody challenges lasts until there's consent.
+- An objection that counts challenges urgency just as a dispute does. Only the first challenge sets
+  a deadline, and an application that's already pending meets it.
+- Dropping the application ends a challenged measure at once, and applying again doesn't revive it.
+- A ruling needs a pending application, and the latest final ruling on consent stands. A ruling that
+  upholds urgency changes nothing, so there's no event for it.
+- Only a ruling gives time to undo a measure, and only if the measure was in force and permitted
+  until then. Anything else has to be undone at once.
+- The report lists requests that are open and measures that are in force, by person.
