@@ -30,11 +30,7 @@ pub fn Calendar.period(self, start: Date, days: Days) -> Period {
   claim if succeeds { not @is_closed(result.last_day) }
 
   var last_day = start.plus_days(days) else fail PastCalendar {}
-  while @is_closed(last_day) {
-    invariant time.days_between(start, last_day) >= days
-
-    last_day = last_day.plus_days(1) else fail PastCalendar {}
-  }
+  while @is_closed(last_day) { last_day = last_day.plus_days(1) else fail PastCalendar {} }
 
   Period { start, last_day }
 }
