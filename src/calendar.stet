@@ -19,7 +19,21 @@ pub data Period { start: Date, last_day: Date }
 pub data PastCalendar {}
 
 pub fn Calendar.is_closed(self, day: Date) -> Bool {
+  claim result == (@holidays.has(day) or @closed_on.has(weekday_of(day)))
+
   @holidays.has(day) or @closed_on.any(weekday => Int(weekday) + 1 == day.weekday())
+}
+
+spec fn weekday_of(day: Date) -> Weekday {
+  match day.weekday() {
+    1 => :monday
+    2 => :tuesday
+    3 => :wednesday
+    4 => :thursday
+    5 => :friday
+    6 => :saturday
+    else => :sunday
+  }
 }
 
 // The day of the event isn't counted, and a period that would end on a closed day runs on to the
@@ -29,10 +43,34 @@ pub fn Calendar.period(self, start: Date, days: Days) -> Period {
   claim if succeeds { result.start == start and result.lasts(days) }
   claim if succeeds { not @is_closed(result.last_day) }
 
+  // Nor does it run longer than it has to.
+  claim if succeeds { @is_period(result, start, days) }
+
   var last_day = start.plus_days(days) else fail PastCalendar {}
-  while @is_closed(last_day) { last_day = last_day.plus_days(1) else fail PastCalendar {} }
+  while @is_closed(last_day) {
+    invariant not @has_passed(start, days, last_day)
+
+    last_day = last_day.plus_days(1) else fail PastCalendar {}
+  }
 
   Period { start, last_day }
+}
+
+// A time limit has passed once an open day, at least `days` after its start, has come and gone.
+pub spec fn Calendar.has_passed(self, start: Date, days: Int, today: Date) -> Bool {
+  any day: Date {
+    time.days_between(start, day) >= days
+      and time.days_between(day, today) >= 1
+      and not @is_closed(day)
+  }
+}
+
+// True of the one period that's over exactly when that time limit has passed.
+pub spec fn Calendar.is_period(self, period: Period, start: Date, days: Int) -> Bool {
+  period.start == start
+    and period.lasts(days)
+    and not @is_closed(period.last_day)
+    and not @has_passed(start, days, period.last_day)
 }
 
 pub spec fn Period.lasts(self, days: Int) -> Bool { time.days_between(@start, @last_day) >= days }
