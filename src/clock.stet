@@ -27,7 +27,7 @@ pub fn ReplyClock.new(
     }
   }
 
-  claim if succeeds and result.period is some(period) { period.start == date }
+  claim if succeeds { result.starts_on(calendar, date) }
 
   required = procedure.required_information.keys()
   missing = required.filter(item => not enclosed.has(item))
@@ -38,6 +38,11 @@ pub fn ReplyClock.new(
   }
 
   ReplyClock { required, reply_days: procedure.reply_days, missing, period }
+}
+
+// The period, if it's running, is the whole one that starts on this date.
+pub spec fn ReplyClock.starts_on(self, calendar: Calendar, date: Date) -> Bool {
+  if @period is some(period) { calendar.is_period(period, date, @reply_days) }
 }
 
 pub fn ReplyClock.has_run_out(self, today: Date) -> Bool {
@@ -54,19 +59,12 @@ pub fn ReplyClock.has_run_out(self, today: Date) -> Bool {
 // More on a required item shows that the information wasn't complete before, so a period that's
 // running starts again. Returns false if the disclosure doesn't bear on the clock.
 pub fn ReplyClock.disclose(edit self, calendar: Calendar, date: Date, items: [Name]) -> Bool {
-  claim @required == old @required and @reply_days == old @reply_days
+  claim if succeeds { @follows_disclosure(old self, calendar, date, items) }
   claim if succeeds {
     result == (not (old self).has_run_out(date) and items.any(item => @required.has(item)))
   }
 
-  claim if fails or not result { self == old self }
-  claim if succeeds and result {
-    every item: Name {
-      @missing.has(item) == ((old @missing).has(item) and not items.has(item))
-    }
-  }
-
-  claim if succeeds and result and @period is some(period) { period.start == date }
+  claim if fails { self == old self }
 
   if @has_run_out(date) or not items.any(item => @required.has(item)) { return false }
 
@@ -76,21 +74,47 @@ pub fn ReplyClock.disclose(edit self, calendar: Calendar, date: Date, items: [Na
   true
 }
 
+// A timely disclosure of a required item supplies the items that it lists, and no others.
+pub spec fn ReplyClock.follows_disclosure(
+  self,
+  before: ReplyClock,
+  calendar: Calendar,
+  date: Date,
+  items: [Name],
+) -> Bool {
+  if before.has_run_out(date) or not items.any(item => before.required.has(item)) {
+    return self == before
+  }
+
+  @required == before.required
+    and @reply_days == before.reply_days
+    and @starts_on(calendar, date)
+    and every item: Name {
+      @missing.has(item) == (before.missing.has(item) and not items.has(item))
+    }
+}
+
 // A question about a required item says that the item is incomplete, so the period that seemed to
 // be running never started. Returns false if the question doesn't bear on the clock.
 pub fn ReplyClock.question(edit self, date: Date, item: Name) -> Bool {
-  claim @required == old @required and @reply_days == old @reply_days
+  claim @follows_question(old self, date, item)
   claim result == (not (old self).has_run_out(date) and @required.has(item))
-  claim if not result { self == old self }
-  claim if result {
-    every other: Name {
-      @missing.has(other) == ((old @missing).has(other) or other == item)
-    }
-  }
 
   if @has_run_out(date) or not @required.has(item) { return false }
 
   if not @missing.has(item) { @missing.push(item) }
   @period = none
   true
+}
+
+// A timely question about a required item makes that item missing, and no other.
+pub spec fn ReplyClock.follows_question(self, before: ReplyClock, date: Date, item: Name) -> Bool {
+  if before.has_run_out(date) or not before.required.has(item) { return self == before }
+
+  @required == before.required
+    and @reply_days == before.reply_days
+    and @period is none
+    and every other: Name {
+      @missing.has(other) == (before.missing.has(other) or other == item)
+    }
 }

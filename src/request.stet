@@ -43,7 +43,9 @@ pub type Request {
   pub readonly urgency: Urgency = :unclaimed,
 }
   // No step changes what was submitted.
-  claim every method { @measure == old @measure }
+  claim every method { @id == old @id and @measure == old @measure }
+  // Only questions and disclosures move the clock.
+  claim every method except [disclose, question] { @clock == old @clock }
   // The council's own consent is never lost.
   claim every method {
     if old @decision is :consented(_) { @decision == old @decision }
@@ -73,16 +75,25 @@ pub fn Request.new(
   measure: Measure,
   enclosed: [Name],
 ) -> Request {
-  claim if succeeds { result.measure == measure and result.decision is :undecided }
+  claim if succeeds { result.id == id and result.measure == measure }
+  claim if succeeds {
+    result.decision is :undecided and result.urgency is :unclaimed
+  }
 
-  // The clock waits for all that the policy requires of this kind of measure.
+  claim if succeeds { not result.is_before_tribunal }
+
+  // The clock waits for just what the policy requires of this kind of measure.
   spec procedure = policy.procedure(measure.kind)
   claim if succeeds { result.clock.reply_days == procedure.reply_days }
   claim if succeeds {
-    every item in procedure.required_information {
-      result.clock.required.has(item) and (enclosed.has(item) or result.clock.missing.has(item))
+    every item: Name {
+      result.clock.required.has(item) == procedure.required_information.has(item)
+        and result.clock.missing.has(item)
+          == (result.clock.required.has(item) and not enclosed.has(item))
     }
   }
+
+  claim if succeeds { result.clock.starts_on(policy.calendar, date) }
 
   clock = ReplyClock.new(policy.procedure(measure.kind), policy.calendar, date, enclosed)
   Request { id, measure, clock }
@@ -130,6 +141,9 @@ pub fn Request.is_permitted(self, today: Date) -> Bool {
 
 pub fn Request.disclose(edit self, policy: Policy, date: Date, items: [Name]) -> Remark? {
   claim @decision == old @decision
+  claim if succeeds {
+    @clock.follows_disclosure(old @clock, policy.calendar, date, items)
+  }
 
   // A disclosure never takes back consent.
   claim if (old self).has_consent(date) { @has_consent(date) }
@@ -139,6 +153,7 @@ pub fn Request.disclose(edit self, policy: Policy, date: Date, items: [Name]) ->
 
 pub fn Request.question(edit self, date: Date, item: Name) -> Remark? {
   claim @decision == old @decision
+  claim @clock.follows_question(old @clock, date, item)
 
   // A question never takes back consent.
   claim if (old self).has_consent(date) { @has_consent(date) }
@@ -193,7 +208,7 @@ pub fn Request.consent(edit self, policy: Policy, date: Date, vote: Vote) -> Rem
 
 // An objection that already stands challenges the urgency from this day.
 pub fn Request.claim_urgency(edit self, policy: Policy, date: Date) -> Remark? {
-  claim @decision == old @decision and @clock == old @clock
+  claim @decision == old @decision
 
   if @urgency is not :unclaimed { return :urgency_settled }
 
@@ -207,7 +222,7 @@ pub fn Request.claim_urgency(edit self, policy: Policy, date: Date) -> Remark? {
 }
 
 pub fn Request.dispute(edit self, policy: Policy, date: Date, vote: Vote) -> Remark? {
-  claim @decision == old @decision and @clock == old @clock
+  claim @decision == old @decision
   claim if policy.council.adopts(vote) and old @urgency is :unchallenged {
     if succeeds { @urgency is :challenged(_) | :defended }
   } else {
@@ -229,7 +244,7 @@ fn Request.challenged_urgency(self, policy: Policy, date: Date) -> Urgency {
 
 // One application asks the tribunal both to replace consent and to confirm any urgency.
 pub fn Request.apply_to_tribunal(edit self, date: Date) -> Remark? {
-  claim @decision == old @decision and @clock == old @clock
+  claim @decision == old @decision
   claim if old @urgency is :challenged(filing) {
     (@urgency is :defended) == (time.days_between(date, filing.last_day) >= 0)
   }
@@ -247,7 +262,7 @@ pub fn Request.apply_to_tribunal(edit self, date: Date) -> Remark? {
 }
 
 pub fn Request.drop_application(edit self) -> Remark? {
-  claim @decision == old @decision and @clock == old @clock
+  claim @decision == old @decision
 
   @is_before_tribunal = false
   if @urgency is :defended { @urgency = :abandoned }
