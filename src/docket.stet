@@ -1,8 +1,9 @@
 // The library's entry point, which replays a journal and answers for each measure.
 import time { Date }
 import ./calendar { PastCalendar }
+import ./effects { is_routed, names }
 import ./finding { Finding, InForce }
-import ./journal { Action, Event, Ruling, Submission }
+import ./journal { Event, Ruling, Submission }
 import ./policy { Measure, Name, Policy, Vote }
 import ./remark { Remark }
 import ./request { Request }
@@ -35,6 +36,8 @@ pub type Docket {
 }
   // A request is only ever found under the measure that it submitted.
   claim every measure, request in @open { request.measure == measure }
+  // Its id leads to it, so no two open requests share one.
+  claim every measure, request in @open { @ids.get(request.id) == measure }
 
 // Events are taken by date, and those of one day in the order given.
 pub fn replay(policy: Policy, events: [Event], today: Date) -> Docket {
@@ -61,12 +64,26 @@ pub fn replay(policy: Policy, events: [Event], today: Date) -> Docket {
 type Closed {}
 
 fn Docket.record(edit self, policy: Policy, event: Event) {
-  outcome = @apply(policy, event.date, event.action) catch Closed(_) { Remark.closed }
+  claim if succeeds { is_routed(@open, old @open, policy, event) }
+
+  // A request is never lost in another, and nothing names an id before its request does.
+  claim if succeeds and event.action is :request(step) {
+    not (old @open).has(step.measure) and not (old @ids).has(step.request)
+  }
+
+  claim if succeeds {
+    every id: Name { @ids.has(id) == ((old @ids).has(id) or names(event, id)) }
+  }
+
+  outcome = @apply(policy, event) catch Closed(_) { Remark.closed }
   if outcome is some(remark) { @notes.push(Note { event, remark }) }
 }
 
-fn Docket.apply(edit self, policy: Policy, date: Date, action: Action) -> Remark? {
-  match action {
+fn Docket.apply(edit self, policy: Policy, event: Event) -> Remark? {
+  claim if succeeds { is_routed(@open, old @open, policy, event) }
+
+  date = event.date
+  match event.action {
     :request(step) => @submit(policy, date, step)
     :disclosure(step) => @request(step.request).disclose(policy, date, step.items)
     :question(step) => @request(step.request).question(date, step.item)
@@ -122,6 +139,17 @@ fn Docket.submit(edit self, policy: Policy, date: Date, step: Submission) -> Rem
 
 // Urgency can't be claimed as an afterthought for a measure that has long been in force.
 fn Docket.claim_urgency(edit self, policy: Policy, date: Date, id: Name) -> Remark? {
+  // A first claim is ignored exactly when the notice period has passed.
+  claim if succeeds {
+    every measure, before in old @open {
+      if before.id == id and before.urgency is :unclaimed {
+        (@open[measure].urgency is :unclaimed)
+          == (@in_force.get(measure) is some(in_force)
+            and policy.calendar.has_passed(in_force.since, policy.notice_days, date))
+      }
+    }
+  }
+
   if @in_force.get(@request(id).measure) is some(in_force) {
     if policy.calendar.period(in_force.since, policy.notice_days).is_over(date) {
       return :late_notice

@@ -1,0 +1,154 @@
+// What one event does to the request that it names. These are terms for claims, and never run.
+import time { Date }
+import ./clock { ReplyClock }
+import ./journal { Event, Outcome, Submission }
+import ./policy { Kind, Measure, Name, Policy }
+import ./request { Request }
+
+pub spec fn names(event: Event, id: Name) -> Bool {
+  match event.action {
+    :request(step) => step.request == id
+    :disclosure(step) => step.request == id
+    :question(step) => step.request == id
+    :objection(step) => step.request == id
+    :consent(step) | :dispute(step) => step.request == id
+    :urgency(step) => step.request == id
+    :ruling(step) => step.request == id
+    :application(step) | :application_dropped(step) | :withdrawal(step) => step.request == id
+    :start(_) | :end(_) => false
+  }
+}
+
+pub spec fn is_adopted_consent(policy: Policy, event: Event) -> Bool {
+  event.action is :consent(step) and policy.council.adopts(step.vote)
+}
+
+// Properly adopted, and on a ground that's listed for this kind of measure. It may still be late.
+pub spec fn is_proper_objection(policy: Policy, kind: Kind, event: Event) -> Bool {
+  event.action is :objection(step)
+    and policy.council.adopts(step.vote)
+    and step.grounds.any(ground => policy.procedure(kind).grounds.has(ground))
+}
+
+pub spec fn is_final(event: Event, outcome: Outcome) -> Bool {
+  event.action is :ruling(step) and step.final and step.outcome == outcome
+}
+
+// An event reaches the request that it names, and leaves every other as it was. Only a `request`
+// opens one, for just its own measure.
+pub spec fn is_routed(
+  after: Map<Measure, Request>,
+  before: Map<Measure, Request>,
+  policy: Policy,
+  event: Event,
+) -> Bool {
+  every measure: Measure {
+    match before.get(measure) {
+      none if event.action is :request(step) and step.measure == measure =>
+        after.get(measure) is some(request) and is_fresh(request, policy, event.date, step)
+      none => not after.has(measure)
+      some(was) if closes(event, was) => not after.has(measure)
+      some(was) if names(event, was.id) =>
+        after.get(measure) is some(request) and follows(request, was, policy, event)
+      some(was) => after.get(measure) == was
+    }
+  }
+}
+
+// The request as it's made, with nothing decided.
+pub spec fn is_fresh(request: Request, policy: Policy, date: Date, step: Submission) -> Bool {
+  procedure = policy.procedure(step.measure.kind)
+  request.id == step.request
+    and request.measure == step.measure
+    and request.decision is :undecided
+    and request.urgency is :unclaimed
+    and not request.is_before_tribunal
+    and request.clock.reply_days == procedure.reply_days
+    and request.clock.starts_on(policy.calendar, date)
+    and every item: Name {
+      request.clock.required.has(item) == procedure.required_information.has(item)
+        and request.clock.missing.has(item)
+          == (request.clock.required.has(item) and not step.enclosed.has(item))
+    }
+}
+
+// The request has taken this event, as of the event's own date.
+pub spec fn follows(after: Request, before: Request, policy: Policy, event: Event) -> Bool {
+  after.id == before.id
+    and after.measure == before.measure
+    and clock_follows(after.clock, before.clock, policy, event)
+    and decision_follows(after, before, policy, event)
+    and after.is_before_tribunal == is_pending_after(before.is_before_tribunal, event)
+    and urgency_follows(after, before, policy, event)
+}
+
+spec fn clock_follows(after: ReplyClock, before: ReplyClock, policy: Policy, event: Event) -> Bool {
+  match event.action {
+    :disclosure(step) => after.follows_disclosure(before, policy.calendar, event.date, step.items)
+    :question(step) => after.follows_question(before, event.date, step.item)
+    else => after == before
+  }
+}
+
+spec fn decision_follows(after: Request, before: Request, policy: Policy, event: Event) -> Bool {
+  if before.decision is :consented(_) { return after.decision == before.decision }
+  if is_adopted_consent(policy, event) { return after.decision == :consented(event.date) }
+  if is_final(event, :consent_replaced) { return after.decision == :replaced(event.date) }
+  if is_final(event, :consent_refused) { return after.decision == :refused(event.date) }
+  if blocks(policy, event, before) {
+    return after.decision is :objected(objection) and objection.date == event.date
+  }
+
+  after.decision == before.decision
+}
+
+spec fn blocks(policy: Policy, event: Event, request: Request) -> Bool {
+  request.decision is :undecided
+    and is_proper_objection(policy, request.measure.kind, event)
+    and not request.clock.has_run_out(event.date)
+}
+
+pub spec fn is_pending_after(was_pending: Bool, event: Event) -> Bool {
+  if event.action is :application(_) { return true }
+  was_pending
+    and event.action is not :application_dropped(_)
+    and not is_final(event, :consent_replaced)
+    and not is_final(event, :consent_refused)
+}
+
+spec fn urgency_follows(after: Request, before: Request, policy: Policy, event: Event) -> Bool {
+  if (is_final(event, :consent_refused) or is_final(event, :not_urgent))
+      and before.decision is not :consented(_) {
+    return after.urgency is :struck_down
+  }
+
+  is_challenged = if before.is_before_tribunal {
+    after.urgency is :defended
+  } else {
+    after.urgency is :challenged(period)
+      and policy.calendar.is_period(period, event.date, policy.filing_days)
+  }
+
+  // Whether a notice comes in time depends on other events, so `Docket.claim_urgency` claims that.
+  takes_notice = event.action is :urgency(_) and after.urgency is not :unclaimed
+  match before.urgency {
+    :unclaimed if takes_notice and before.decision is :objected(_) => is_challenged
+    :unclaimed if takes_notice => after.urgency is :unchallenged
+    :unchallenged if blocks(policy, event, before) => is_challenged
+    :unchallenged if event.action is :dispute(step) and policy.council.adopts(step.vote) =>
+      is_challenged
+    :challenged(filing) if event.action is :application(_) and not filing.is_over(event.date) =>
+      after.urgency is :defended
+    :defended if event.action is :application_dropped(_) => after.urgency is :abandoned
+    else => after.urgency == before.urgency
+  }
+}
+
+// A withdrawal closes a request, and so does the end of a measure that has consent.
+pub spec fn closes(event: Event, request: Request) -> Bool {
+  match event.action {
+    :withdrawal(step) => step.request == request.id
+    :end(change) => change.measure == request.measure and request.has_consent(event.date)
+    else => false
+  }
+}
