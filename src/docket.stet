@@ -39,15 +39,35 @@ pub type Docket {
   // Its id leads to it, so no two open requests share one.
   claim every measure, request in @open { @ids.get(request.id) == measure }
 
-// Events are taken by date, and those of one day in the order given.
-pub fn replay(policy: Policy, events: [Event], today: Date) -> Docket {
+// The positions of the events up to today. They're taken by date, and those of one day in the order
+// given.
+fn due_in_order(events: [Event], today: Date) -> List<Size> {
+  claim every index in result { index < events.size }
+  claim every index, event in events { result.has(index) == (event.date <= today) }
+  claim every later in 0..result.size {
+    every earlier in 0..later {
+      (first, second) = (result[earlier], result[later])
+      events[first].date < events[second].date
+        or (events[first].date == events[second].date and first < second)
+    }
+  }
+
   var due = List<Size>()
   for index, event in events {
+    invariant every listed in due { listed < index }
+    invariant every later in 0..due.size {
+      every earlier in 0..later { due[earlier] < due[later] }
+    }
+
     if event.date <= today { due.push(index) }
   }
 
   due.sort_by(index => events[index].date)
+  due
+}
 
+pub fn replay(policy: Policy, events: [Event], today: Date) -> Docket {
+  due = due_in_order(events, today)
   var docket = Docket { today, later_events: events.size - due.size }
   for index in due {
     docket.record(policy, events[index]) catch e {
