@@ -3,6 +3,7 @@ import time { Date }
 import ./calendar { PastCalendar }
 import ./effects { is_routed, names }
 import ./finding { Finding, InForce }
+import ./history { all_agree, all_keep_up, comes_next }
 import ./journal { Event, Ruling, Submission }
 import ./policy { Measure, Name, Policy, Vote }
 import ./remark { Remark }
@@ -67,15 +68,32 @@ fn due_in_order(events: [Event], today: Date) -> List<Size> {
 }
 
 pub fn replay(policy: Policy, events: [Event], today: Date) -> Docket {
+  spec history = due_in_order(events, today).map(index => events[index])
+  claim if succeeds { result.today == today }
+
+  // Each open request is what the events that name it make it, whatever the other events are.
+  claim if succeeds { all_agree(result.open, policy, history) }
+
   due = due_in_order(events, today)
   var docket = Docket { today, later_events: events.size - due.size }
-  for index in due {
+  for at, index in due {
+    invariant docket.today == today
+    invariant all_agree(docket.open, policy, history[..at])
+    invariant every id: Name {
+      docket.ids.has(id) == history[..at].any(event => names(event, id))
+    }
+
+    spec before = docket
     docket.record(policy, events[index]) catch e {
       fail match e {
         Mistake(mistake) => BadEvent { index, mistake }
         PastCalendar(_) => BadEvent { index, mistake: :past_calendar }
       }
     }
+
+    prove history[..at + 1] == history[..at] + [events[index]]
+    prove comes_next(history[..at], events[index])
+    proof all_keep_up(docket.open, before.open, policy, history[..at], events[index])
   }
 
   docket

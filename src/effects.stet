@@ -82,7 +82,12 @@ pub spec fn follows(after: Request, before: Request, policy: Policy, event: Even
     and urgency_follows(after, before, policy, event)
 }
 
-spec fn clock_follows(after: ReplyClock, before: ReplyClock, policy: Policy, event: Event) -> Bool {
+pub spec fn clock_follows(
+  after: ReplyClock,
+  before: ReplyClock,
+  policy: Policy,
+  event: Event,
+) -> Bool {
   match event.action {
     :disclosure(step) => after.follows_disclosure(before, policy.calendar, event.date, step.items)
     :question(step) => after.follows_question(before, event.date, step.item)

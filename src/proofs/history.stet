@@ -1,0 +1,133 @@
+// Why the docket agrees with its history after each event, if it did before.
+part of history
+
+proof fn ends_on_time(clock: ReplyClock, policy: Policy, kind: Kind, steps: [Event], today: Date) {
+  require clock_agrees(clock, policy, kind, steps)
+  claim clock.has_run_out(today) == time_is_up(policy, kind, steps, today)
+}
+
+proof fn item_after(steps: [Event], event: Event) {
+  claim every item: Name {
+    has_item(steps + [event], item)
+      == (supplies(event, item) or (not questions(event, item) and has_item(steps, item)))
+  }
+}
+
+proof fn runs_once_complete(clock: ReplyClock, required: Set<Name>, steps: [Event]) {
+  require every item: Name {
+    clock.missing.has(item) == (required.has(item) and not has_item(steps, item))
+  }
+
+  claim (clock.period is not none) == every item in required { has_item(steps, item) }
+
+  prove if clock.period is none {
+    required.has(clock.missing[0]) and not has_item(steps, clock.missing[0])
+  }
+}
+
+proof fn clock_keeps_up(
+  after: ReplyClock,
+  before: ReplyClock,
+  policy: Policy,
+  kind: Kind,
+  steps: [Event],
+  event: Event,
+) {
+  require clock_agrees(before, policy, kind, steps), clock_follows(after, before, policy, event)
+  require event.action is not :request(_), every step in steps { step.date <= event.date }
+  claim clock_agrees(after, policy, kind, steps + [event])
+
+  ends_on_time(before, policy, kind, steps, event.date)
+  item_after(steps, event)
+  prove (steps + [event])[..steps.size] == steps
+  if before.has_run_out(event.date) { return }
+
+  required = policy.procedure(kind).required_information
+  prove not before.has_run_out(steps[steps.size - 1].date)
+  runs_once_complete(after, required, steps + [event])
+  is_relevant = any item in required { supplies(event, item) or questions(event, item) }
+  prove if not is_relevant { after == before }
+  prove if is_relevant { after.starts_on(policy.calendar, event.date) }
+}
+
+proof fn request_keeps_up(
+  after: Request,
+  before: Request,
+  policy: Policy,
+  steps: [Event],
+  event: Event,
+) {
+  require agrees(before, policy, steps), follows(after, before, policy, event)
+  require event.action is not :request(_), every step in steps { step.date <= event.date }
+  claim agrees(after, policy, steps + [event])
+
+  clock_keeps_up(after.clock, before.clock, policy, before.measure.kind, steps, event)
+}
+
+proof fn fresh_request_agrees(request: Request, policy: Policy, event: Event) {
+  require event.action is :request(step) and is_fresh(request, policy, event.date, step)
+  claim agrees(request, policy, [event])
+
+  item_after([], event)
+  runs_once_complete(request.clock, policy.procedure(request.measure.kind).required_information, [
+    event,
+  ])
+}
+
+proof fn steps_after(history: [Event], event: Event, id: Name) {
+  claim steps_of(history + [event], id)
+    == if names(event, id) { steps_of(history, id) + [event] } else { steps_of(history, id) }
+}
+
+// The event comes after all of the history, and if it's a request, its id is new.
+pub spec fn comes_next(history: [Event], event: Event) -> Bool {
+  every earlier in history {
+    earlier.date <= event.date
+      and not (event.action is :request(step) and names(earlier, step.request))
+  }
+}
+
+proof fn measure_keeps_up(
+  after: Map<Measure, Request>,
+  before: Map<Measure, Request>,
+  policy: Policy,
+  history: [Event],
+  event: Event,
+  measure: Measure,
+) {
+  require all_agree(before, policy, history), is_routed(after, before, policy, event)
+  require comes_next(history, event)
+  claim if after.get(measure) is some(request) {
+    agrees(request, policy, steps_of(history + [event], request.id))
+  }
+
+  request = after.get(measure) else return
+  steps = steps_of(history, request.id)
+  steps_after(history, event, request.id)
+  if before.get(measure) is some(was) {
+    prove agrees(was, policy, steps)
+    prove history.has(steps[0]) and names(steps[0], request.id)
+    if names(event, was.id) { request_keeps_up(request, was, policy, steps, event) }
+  } else {
+    prove steps.size == 0
+    fresh_request_agrees(request, policy, event)
+  }
+}
+
+pub proof fn all_keep_up(
+  after: Map<Measure, Request>,
+  before: Map<Measure, Request>,
+  policy: Policy,
+  history: [Event],
+  event: Event,
+) {
+  require all_agree(before, policy, history), is_routed(after, before, policy, event)
+  require comes_next(history, event)
+  claim all_agree(after, policy, history + [event])
+
+  prove every measure, request in after {
+    agrees(request, policy, steps_of(history + [event], request.id))
+  } by {
+    measure_keeps_up(after, before, policy, history, event, measure)
+  }
+}
