@@ -3,7 +3,7 @@ import time { Date }
 import ./calendar { PastCalendar }
 import ./effects { is_routed, names }
 import ./finding { Finding, InForce }
-import ./history { all_agree, all_keep_up, comes_next }
+import ./history { all_agree, all_keep_up, comes_next, consent_agrees, is_allowed, steps_of }
 import ./journal { Event, Ruling, Submission }
 import ./policy { Measure, Name, Policy, Vote }
 import ./remark { Remark }
@@ -71,8 +71,13 @@ pub fn replay(policy: Policy, events: [Event], today: Date) -> Docket {
   spec history = due_in_order(events, today).map(index => events[index])
   claim if succeeds { result.today == today }
 
-  // Each open request is what the events that name it make it, whatever the other events are.
+  // The right requests are open, and each is what the events that name it make it.
   claim if succeeds { all_agree(result.open, policy, history) }
+  claim if succeeds {
+    every measure: Measure {
+      (result.finding(measure).verdict is :allowed) == is_allowed(policy, history, measure, today)
+    }
+  }
 
   due = due_in_order(events, today)
   var docket = Docket { today, later_events: events.size - due.size }
@@ -96,7 +101,21 @@ pub fn replay(policy: Policy, events: [Event], today: Date) -> Docket {
     proof all_keep_up(docket.open, before.open, policy, history[..at], events[index])
   }
 
+  prove history[..due.size] == history
+  proof verdicts_agree(docket, policy, history)
   docket
+}
+
+proof fn verdicts_agree(docket: Docket, policy: Policy, history: [Event]) {
+  require all_agree(docket.open, policy, history)
+  claim every measure: Measure {
+    (docket.finding(measure).verdict is :allowed)
+      == is_allowed(policy, history, measure, docket.today)
+  } by {
+    if docket.open.get(measure) is some(request) {
+      consent_agrees(request, policy, steps_of(history, request.id), docket.today)
+    }
+  }
 }
 
 type Closed {}

@@ -3,8 +3,11 @@
 // name one request.
 import time { Date }
 import ./clock { ReplyClock }
-import ./effects { clock_follows, follows, is_fresh, is_routed, names }
-import ./journal { Event, Submission }
+import ./effects {
+  clock_follows, closes, follows, is_adopted_consent, is_final, is_fresh, is_proper_objection,
+  is_routed, names,
+}
+import ./journal { Event }
 import ./policy { Kind, Measure, Name, Policy }
 import ./request { Request }
 
@@ -60,6 +63,65 @@ pub spec fn time_is_up(policy: Policy, kind: Kind, steps: [Event], today: Date) 
     and policy.calendar.has_passed(start, policy.procedure(kind).reply_days, today)
 }
 
+// Some objection was timely, properly adopted and on a listed ground.
+pub spec fn is_objected(policy: Policy, kind: Kind, steps: [Event]) -> Bool {
+  last = steps.last() else return false
+  earlier = steps[..steps.size - 1]
+  is_objected(policy, kind, earlier)
+    or (is_proper_objection(policy, kind, last)
+      and not time_is_up(policy, kind, earlier, last.date))
+}
+
+// Whether the latest final ruling on consent replaced it, or none if there's no such ruling.
+pub spec fn is_replaced(steps: [Event]) -> Bool? {
+  last = steps.last() else return none
+  if is_final(last, :consent_replaced) { return true }
+  if is_final(last, :consent_refused) { return false }
+  is_replaced(steps[..steps.size - 1])
+}
+
+// The council's own consent comes first, then the tribunal's ruling, and then silence.
+pub spec fn has_consent(policy: Policy, kind: Kind, steps: [Event], today: Date) -> Bool {
+  if steps.any(step => is_adopted_consent(policy, step)) { return true }
+  if is_replaced(steps) is some(replaced) { return replaced }
+  time_is_up(policy, kind, steps, today) and not is_objected(policy, kind, steps)
+}
+
+// The id of the request for this measure that has been made, and neither withdrawn nor used up.
+pub spec fn open_id(policy: Policy, history: [Event], measure: Measure) -> Name? {
+  last = history.last() else return none
+  if last.action is :request(step) and step.measure == measure { return step.request }
+
+  earlier = history[..history.size - 1]
+  id = try open_id(policy, earlier, measure)
+  is_closed = match last.action {
+    :withdrawal(step) => step.request == id
+    :end(change) => change.measure == measure
+      and has_consent(policy, measure.kind, steps_of(earlier, id), last.date)
+    else => false
+  }
+
+  if is_closed { none } else { id }
+}
+
+pub spec fn is_allowed(policy: Policy, history: [Event], measure: Measure, today: Date) -> Bool {
+  open_id(policy, history, measure) is some(id)
+    and has_consent(policy, measure.kind, steps_of(history, id), today)
+}
+
+pub spec fn decision_agrees(request: Request, policy: Policy, steps: [Event]) -> Bool {
+  if steps.any(step => is_adopted_consent(policy, step)) {
+    return request.decision is :consented(_)
+  }
+
+  if is_replaced(steps) is some(replaced) {
+    return if replaced { request.decision is :replaced(_) } else { request.decision is :refused(_) }
+  }
+
+  if is_objected(policy, request.measure.kind, steps) { return request.decision is :objected(_) }
+  request.decision is :undecided
+}
+
 pub spec fn clock_agrees(clock: ReplyClock, policy: Policy, kind: Kind, steps: [Event]) -> Bool {
   procedure = policy.procedure(kind)
   last = steps.last() else return false
@@ -80,8 +142,21 @@ pub spec fn agrees(request: Request, policy: Policy, steps: [Event]) -> Bool {
   steps.size > 0
     and submits(steps[0], request.id, request.measure)
     and clock_agrees(request.clock, policy, request.measure.kind, steps)
+    and decision_agrees(request, policy, steps)
 }
 
 pub spec fn all_agree(open: Map<Measure, Request>, policy: Policy, history: [Event]) -> Bool {
-  every _, request in open { agrees(request, policy, steps_of(history, request.id)) }
+  every measure: Measure { entry_agrees(open.get(measure), policy, history, measure) }
+}
+
+pub spec fn entry_agrees(
+  entry: Request?,
+  policy: Policy,
+  history: [Event],
+  measure: Measure,
+) -> Bool {
+  request = entry else return open_id(policy, history, measure) is none
+  open_id(policy, history, measure) == request.id
+    and request.measure == measure
+    and agrees(request, policy, steps_of(history, request.id))
 }

@@ -62,6 +62,16 @@ proof fn request_keeps_up(
   claim agrees(after, policy, steps + [event])
 
   clock_keeps_up(after.clock, before.clock, policy, before.measure.kind, steps, event)
+  ends_on_time(before.clock, policy, before.measure.kind, steps, event.date)
+  prove (steps + [event])[..steps.size] == steps
+  prove decision_agrees(after, policy, steps + [event])
+}
+
+pub proof fn consent_agrees(request: Request, policy: Policy, steps: [Event], today: Date) {
+  require agrees(request, policy, steps)
+  claim request.has_consent(today) == has_consent(policy, request.measure.kind, steps, today)
+
+  ends_on_time(request.clock, policy, request.measure.kind, steps, today)
 }
 
 proof fn fresh_request_agrees(request: Request, policy: Policy, event: Event) {
@@ -95,21 +105,26 @@ proof fn measure_keeps_up(
   event: Event,
   measure: Measure,
 ) {
-  require all_agree(before, policy, history), is_routed(after, before, policy, event)
+  require entry_agrees(before.get(measure), policy, history, measure),
+    is_routed(after, before, policy, event)
   require comes_next(history, event)
-  claim if after.get(measure) is some(request) {
-    agrees(request, policy, steps_of(history + [event], request.id))
-  }
+  require if event.action is :request(step) { not before.has(step.measure) }
+  claim entry_agrees(after.get(measure), policy, history + [event], measure)
 
-  request = after.get(measure) else return
-  steps = steps_of(history, request.id)
-  steps_after(history, event, request.id)
+  prove (history + [event])[..history.size] == history
+
   if before.get(measure) is some(was) {
-    prove agrees(was, policy, steps)
-    prove history.has(steps[0]) and names(steps[0], request.id)
-    if names(event, was.id) { request_keeps_up(request, was, policy, steps, event) }
-  } else {
-    prove steps.size == 0
+    steps = steps_of(history, was.id)
+    steps_after(history, event, was.id)
+    consent_agrees(was, policy, steps, event.date)
+    prove history.has(steps[0]) and names(steps[0], was.id)
+    if after.get(measure) is some(request) and names(event, was.id) {
+      request_keeps_up(request, was, policy, steps, event)
+    }
+  } else if after.get(measure) is some(request) {
+    steps_after(history, event, request.id)
+    prove every earlier in history { not names(earlier, request.id) }
+    prove steps_of(history, request.id).size == 0
     fresh_request_agrees(request, policy, event)
   }
 }
@@ -123,10 +138,11 @@ pub proof fn all_keep_up(
 ) {
   require all_agree(before, policy, history), is_routed(after, before, policy, event)
   require comes_next(history, event)
+  require if event.action is :request(step) { not before.has(step.measure) }
   claim all_agree(after, policy, history + [event])
 
-  prove every measure, request in after {
-    agrees(request, policy, steps_of(history + [event], request.id))
+  prove every measure: Measure {
+    entry_agrees(after.get(measure), policy, history + [event], measure)
   } by {
     measure_keeps_up(after, before, policy, history, event, measure)
   }
