@@ -2,6 +2,7 @@
 import time { Date }
 import ./calendar { PastCalendar }
 import ./effects { is_routed, names }
+import ./evidence { bears_out, is_borne_out, is_history_of, file_of, shows_consent }
 import ./finding { Finding, InForce }
 import ./history { all_agree, all_keep_up, comes_next, consent_agrees, is_allowed, steps_of }
 import ./journal { Event, Ruling, Submission }
@@ -79,6 +80,21 @@ pub fn replay(policy: Policy, events: [Event], today: Date) -> Docket {
     }
   }
 
+  // No period, objection or consent is made up, or borrowed from another request or measure.
+  claim if succeeds {
+    every _, request in result.open { is_borne_out(request, policy, events, today) }
+  }
+
+  claim if succeeds {
+    every measure: Measure {
+      if result.finding(measure).verdict is :allowed {
+        any id: Name {
+          shows_consent(policy, file_of(events, id, today), id, measure, today)
+        }
+      }
+    }
+  }
+
   due = due_in_order(events, today)
   var docket = Docket { today, later_events: events.size - due.size }
   for at, index in due {
@@ -102,6 +118,12 @@ pub fn replay(policy: Policy, events: [Event], today: Date) -> Docket {
   }
 
   prove history[..due.size] == history
+  prove is_history_of(history, events, today)
+  prove every measure, request in docket.open { is_borne_out(request, policy, events, today) } by {
+    prove docket.open.get(measure) == request
+    bears_out(request, policy, history, events, today)
+  }
+
   proof verdicts_agree(docket, policy, history)
   docket
 }

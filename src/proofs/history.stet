@@ -1,7 +1,13 @@
 // Why the docket agrees with its history after each event, if it did before.
 part of history
 
-proof fn ends_on_time(clock: ReplyClock, policy: Policy, kind: Kind, steps: [Event], today: Date) {
+pub proof fn ends_on_time(
+  clock: ReplyClock,
+  policy: Policy,
+  kind: Kind,
+  steps: [Event],
+  today: Date,
+) {
   require clock_agrees(clock, policy, kind, steps)
   claim clock.has_run_out(today) == time_is_up(policy, kind, steps, today)
 }

@@ -1,0 +1,81 @@
+// What a journal has to hold before an answer may rest on it. These terms for claims look only at
+// dates, and not at the order of events, so they share none of the replay's bookkeeping.
+import time { Date }
+import ./effects { is_adopted_consent, is_final, is_proper_objection, names }
+import ./history {
+  agrees, all_agree, has_consent, has_item, is_allowed, is_objected, is_replaced, open_id,
+  questions, reply_start, steps_of, submits, supplies, time_is_up, ends_on_time,
+}
+import ./journal { Event }
+import ./policy { Kind, Measure, Name, Policy }
+import ./request { Request }
+
+part proofs/evidence
+
+// The events up to today that name this request.
+pub spec fn file_of(events: [Event], id: Name, today: Date) -> [Event] {
+  events.filter(event => names(event, id) and event.date <= today)
+}
+
+// Every required item had been supplied by `start`, and wasn't then questioned in the reply days.
+pub spec fn was_complete(policy: Policy, kind: Kind, file: [Event], start: Date) -> Bool {
+  procedure = policy.procedure(kind)
+  every item in procedure.required_information {
+    was_supplied(file, item, start, procedure.reply_days)
+  }
+}
+
+spec fn was_supplied(file: [Event], item: Name, start: Date, reply_days: Int) -> Bool {
+  any supply in file {
+    supplies(supply, item) and supply.date <= start and every event in file {
+      if questions(event, item) {
+        event.date <= supply.date or time.days_between(start, event.date) > reply_days
+      }
+    }
+  }
+}
+
+// The council had complete information for all of its days from `start`, and didn't object in them.
+spec fn was_silent(policy: Policy, kind: Kind, file: [Event], start: Date, today: Date) -> Bool {
+  reply_days = policy.procedure(kind).reply_days
+  was_complete(policy, kind, file, start)
+    and time.days_between(start, today) > reply_days
+    and every event in file {
+      if is_proper_objection(policy, kind, event) {
+        time.days_between(start, event.date) > reply_days
+      }
+    }
+}
+
+// Exactly this measure was submitted, and got a consent, a ruling or a whole silent period.
+pub spec fn shows_consent(
+  policy: Policy,
+  file: [Event],
+  id: Name,
+  measure: Measure,
+  today: Date,
+) -> Bool {
+  file.any(event => submits(event, id, measure))
+    and (file.any(event => is_adopted_consent(policy, event) or is_final(event, :consent_replaced))
+      or any start: Date { was_silent(policy, measure.kind, file, start, today) })
+}
+
+// A proper objection was made no later than the last day of the request's reply period.
+pub spec fn shows_objection(policy: Policy, file: [Event], request: Request) -> Bool {
+  any event in file {
+    is_proper_objection(policy, request.measure.kind, event)
+      and if request.clock.period is some(period) { event.date <= period.last_day }
+  }
+}
+
+// The spec's three rules.
+pub spec fn is_borne_out(request: Request, policy: Policy, events: [Event], today: Date) -> Bool {
+  file = file_of(events, request.id, today)
+  (if request.clock.period is some(period) {
+    was_complete(policy, request.measure.kind, file, period.start)
+  })
+    and (if request.decision is :objected(_) { shows_objection(policy, file, request) })
+    and (if request.has_consent(today) {
+      shows_consent(policy, file, request.id, request.measure, today)
+    })
+}

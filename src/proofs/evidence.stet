@@ -1,0 +1,143 @@
+// Why a request that agrees with its history has the evidence behind it.
+part of evidence
+
+pub spec fn is_by_date(events: [Event]) -> Bool {
+  every later in 0..events.size {
+    every earlier in 0..later { events[earlier].date <= events[later].date }
+  }
+}
+
+proof fn steps_are_by_date(history: [Event], id: Name) {
+  require is_by_date(history)
+  claim is_by_date(steps_of(history, id))
+}
+
+proof fn item_was_supplied(steps: [Event], item: Name) {
+  require is_by_date(steps), has_item(steps, item)
+  claim any supply in steps {
+    supplies(supply, item) and every event in steps {
+      if questions(event, item) { event.date <= supply.date }
+    }
+  }
+
+  last = steps.last() else return
+  if not supplies(last, item) { item_was_supplied(steps[..steps.size - 1], item) }
+}
+
+proof fn start_was_complete(policy: Policy, kind: Kind, steps: [Event], start: Date) {
+  require is_by_date(steps), reply_start(policy, kind, steps) == start
+  claim was_complete(policy, kind, steps, start)
+
+  last = steps.last() else return
+  earlier = steps[..steps.size - 1]
+  procedure = policy.procedure(kind)
+  if every item in procedure.required_information { has_item(steps, item) } and start == last.date {
+    prove every item in procedure.required_information {
+      was_supplied(steps, item, start, procedure.reply_days)
+    } by {
+      item_was_supplied(steps, item)
+    }
+  } else {
+    start_was_complete(policy, kind, earlier, start)
+    prove every item in procedure.required_information {
+      was_supplied(steps, item, start, procedure.reply_days)
+    } by {
+      prove was_supplied(earlier, item, start, procedure.reply_days)
+      prove if questions(last, item) { time.days_between(start, last.date) > procedure.reply_days }
+    }
+  }
+}
+
+// A later event never changes whether the time was up on an earlier day.
+proof fn past_is_fixed(policy: Policy, kind: Kind, steps: [Event], day: Date) {
+  require steps.last() is some(last) and day <= last.date
+  claim time_is_up(policy, kind, steps, day)
+    == time_is_up(policy, kind, steps[..steps.size - 1], day)
+}
+
+proof fn objected_in_time(policy: Policy, kind: Kind, steps: [Event]) {
+  require is_by_date(steps)
+  claim is_objected(policy, kind, steps) == any event in steps {
+    is_proper_objection(policy, kind, event) and not time_is_up(policy, kind, steps, event.date)
+  }
+
+  last = steps.last() else return
+  earlier = steps[..steps.size - 1]
+  objected_in_time(policy, kind, earlier)
+  prove every event in steps {
+    time_is_up(policy, kind, steps, event.date) == time_is_up(policy, kind, earlier, event.date)
+  } by {
+    past_is_fixed(policy, kind, steps, event.date)
+  }
+}
+
+proof fn ruling_is_on_file(steps: [Event]) {
+  claim if is_replaced(steps) == true { steps.any(event => is_final(event, :consent_replaced)) }
+}
+
+spec fn has_same_events(steps: [Event], file: [Event]) -> Bool {
+  (every event in steps { file.has(event) }) and every event in file { steps.has(event) }
+}
+
+proof fn complete_in_any_order(
+  policy: Policy,
+  kind: Kind,
+  steps: [Event],
+  file: [Event],
+  start: Date,
+) {
+  require has_same_events(steps, file), was_complete(policy, kind, steps, start)
+  claim was_complete(policy, kind, file, start)
+}
+
+proof fn file_has_the_steps(history: [Event], events: [Event], id: Name, today: Date) {
+  require is_history_of(history, events, today)
+  claim has_same_events(steps_of(history, id), file_of(events, id, today))
+}
+
+pub spec fn is_history_of(history: [Event], events: [Event], today: Date) -> Bool {
+  is_by_date(history)
+    and (every event in history { event.date <= today and events.has(event) })
+    and every event in events {
+      if event.date <= today { history.has(event) }
+    }
+}
+
+pub proof fn bears_out(
+  request: Request,
+  policy: Policy,
+  history: [Event],
+  events: [Event],
+  today: Date,
+) {
+  require agrees(request, policy, steps_of(history, request.id)),
+    is_history_of(history, events, today)
+  claim is_borne_out(request, policy, events, today)
+
+  kind = request.measure.kind
+  steps = steps_of(history, request.id)
+  file = file_of(events, request.id, today)
+  steps_are_by_date(history, request.id)
+  file_has_the_steps(history, events, request.id, today)
+  objected_in_time(policy, kind, steps)
+  ruling_is_on_file(steps)
+  prove file.has(steps[0])
+  if request.clock.period is some(period) {
+    start_was_complete(policy, kind, steps, period.start)
+    complete_in_any_order(policy, kind, steps, file, period.start)
+    prove every event in steps {
+      time_is_up(policy, kind, steps, event.date) == (event.date > period.last_day)
+    } by {
+      ends_on_time(request.clock, policy, kind, steps, event.date)
+    }
+
+    prove if request.decision is :undecided and period.is_over(today) {
+      was_silent(policy, kind, file, period.start, today)
+    }
+  }
+
+  prove if request.decision is :objected(_) { shows_objection(policy, file, request) }
+  prove if request.has_consent(today) {
+    shows_consent(policy, file, request.id, request.measure, today)
+  }
+}
