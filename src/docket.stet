@@ -1,10 +1,13 @@
 // The library's entry point, which replays a journal and answers for each measure.
 import time { Date }
 import ./calendar { PastCalendar }
-import ./effects { is_routed, names }
+import ./effects { is_routed, names, tracks_starts }
 import ./evidence { bears_out, is_borne_out, is_history_of, file_of, shows_consent }
 import ./finding { Finding, InForce }
-import ./history { all_agree, all_keep_up, comes_next, consent_agrees, is_allowed, steps_of }
+import ./history {
+  all_agree, all_keep_up, comes_next, consent_agrees, in_force_since, is_allowed, may_be_urgent,
+  open_id, steps_of,
+}
 import ./journal { Event, Ruling, Submission }
 import ./policy { Measure, Name, Policy, Vote }
 import ./remark { Remark }
@@ -80,6 +83,20 @@ pub fn replay(policy: Policy, events: [Event], today: Date) -> Docket {
     }
   }
 
+  claim if succeeds {
+    every measure: Measure {
+      if result.finding(measure).verdict is :provisional {
+        open_id(policy, history, measure) is some(id) and may_be_urgent(steps_of(history, id))
+      }
+    }
+  }
+
+  claim if succeeds {
+    every measure: Measure {
+      result.in_force.get(measure)?.since == in_force_since(history, measure)
+    }
+  }
+
   // No period, objection or consent is made up, or borrowed from another request or measure.
   claim if succeeds {
     every _, request in result.open { is_borne_out(request, policy, events, today) }
@@ -102,6 +119,10 @@ pub fn replay(policy: Policy, events: [Event], today: Date) -> Docket {
     invariant all_agree(docket.open, policy, history[..at])
     invariant every id: Name {
       docket.ids.has(id) == history[..at].any(event => names(event, id))
+    }
+
+    invariant every measure: Measure {
+      docket.in_force.get(measure)?.since == in_force_since(history[..at], measure)
     }
 
     spec before = docket
@@ -144,6 +165,7 @@ type Closed {}
 
 fn Docket.record(edit self, policy: Policy, event: Event) {
   claim if succeeds { is_routed(@open, old @open, policy, event) }
+  claim if succeeds { tracks_starts(@in_force, old @in_force, event) }
 
   // A request is never lost in another, and nothing names an id before its request does.
   claim if succeeds and event.action is :request(step) {
@@ -160,6 +182,7 @@ fn Docket.record(edit self, policy: Policy, event: Event) {
 
 fn Docket.apply(edit self, policy: Policy, event: Event) -> Remark? {
   claim if succeeds { is_routed(@open, old @open, policy, event) }
+  claim if succeeds { tracks_starts(@in_force, old @in_force, event) }
 
   date = event.date
   match event.action {
@@ -286,6 +309,7 @@ fn Docket.end(edit self, date: Date, measure: Measure) -> Remark? {
 // Answers for any measure, even one that the journal never mentions.
 pub fn Docket.finding(self, measure: Measure) -> Finding {
   claim result.measure == measure
+  claim result.request == @open.get(measure) and result.in_force == @in_force.get(measure)
 
   // Consent covers exactly what was submitted.
   claim (result.verdict is :allowed) == any _, request in @open {
@@ -316,7 +340,8 @@ pub fn Docket.finding(self, measure: Measure) -> Finding {
 pub fn Docket.findings(self) -> List<Finding> {
   claim every measure, _ in @in_force { result.any(finding => finding.measure == measure) }
   claim every measure, _ in @open { result.any(finding => finding.measure == measure) }
-  claim every finding in result { finding.verdict == @finding(finding.measure).verdict }
+  claim every finding in result { finding == @finding(finding.measure) }
+  claim every finding in result { @open.has(finding.measure) or @in_force.has(finding.measure) }
 
   var measures = @open.keys() + @in_force.keys().filter(measure => not @open.has(measure))
   measures.sort_by(it => (it.person[..], it.post[..], it.grade[..], Int(it.kind)))

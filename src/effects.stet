@@ -1,6 +1,8 @@
-// What one event does to the request that it names. These are terms for claims, and never run.
+// What one event does to the request or measure that it names. These are terms for claims, and
+// never run.
 import time { Date }
 import ./clock { ReplyClock }
+import ./finding { InForce }
 import ./journal { Event, Outcome, Submission }
 import ./policy { Kind, Measure, Name, Policy }
 import ./request { Request }
@@ -155,5 +157,20 @@ pub spec fn closes(event: Event, request: Request) -> Bool {
     :withdrawal(step) => step.request == request.id
     :end(change) => change.measure == request.measure and request.has_consent(event.date)
     else => false
+  }
+}
+
+// Only a `start` puts a measure in force, as of its own date, and only an `end` takes it out.
+pub spec fn tracks_starts(
+  after: Map<Measure, InForce>,
+  before: Map<Measure, InForce>,
+  event: Event,
+) -> Bool {
+  every measure: Measure {
+    match event.action {
+      :start(change) if change.measure == measure => after.get(measure)?.since == event.date
+      :end(change) if change.measure == measure => not after.has(measure)
+      else => after.get(measure)?.since == before.get(measure)?.since
+    }
   }
 }

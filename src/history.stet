@@ -109,7 +109,35 @@ pub spec fn is_allowed(policy: Policy, history: [Event], measure: Measure, today
     and has_consent(policy, measure.kind, steps_of(history, id), today)
 }
 
-pub spec fn decision_agrees(request: Request, policy: Policy, steps: [Event]) -> Bool {
+// The day of the measure's latest `start`, unless it has ended since.
+pub spec fn in_force_since(history: [Event], measure: Measure) -> Date? {
+  last = history.last() else return none
+  match last.action {
+    :start(change) if change.measure == measure => last.date
+    :end(change) if change.measure == measure => none
+    else => in_force_since(history[..history.size - 1], measure)
+  }
+}
+
+// The employer has claimed urgency, and the tribunal hasn't finally ruled against the measure.
+pub spec fn may_be_urgent(steps: [Event]) -> Bool {
+  steps.any(step => step.action is :urgency(_)) and not is_ruled_against(steps)
+}
+
+spec fn is_ruled_against(steps: [Event]) -> Bool {
+  steps.any(step => is_final(step, :consent_refused) or is_final(step, :not_urgent))
+}
+
+spec fn urgency_agrees(request: Request, steps: [Event]) -> Bool {
+  match request.urgency {
+    _ if request.decision is :consented(_) => true
+    :struck_down => is_ruled_against(steps)
+    :unclaimed => not is_ruled_against(steps)
+    :unchallenged | :challenged(_) | :defended | :abandoned => may_be_urgent(steps)
+  }
+}
+
+spec fn decision_agrees(request: Request, policy: Policy, steps: [Event]) -> Bool {
   if steps.any(step => is_adopted_consent(policy, step)) {
     return request.decision is :consented(_)
   }
@@ -143,6 +171,7 @@ pub spec fn agrees(request: Request, policy: Policy, steps: [Event]) -> Bool {
     and submits(steps[0], request.id, request.measure)
     and clock_agrees(request.clock, policy, request.measure.kind, steps)
     and decision_agrees(request, policy, steps)
+    and urgency_agrees(request, steps)
 }
 
 pub spec fn all_agree(open: Map<Measure, Request>, policy: Policy, history: [Event]) -> Bool {

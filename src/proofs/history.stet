@@ -71,6 +71,7 @@ proof fn request_keeps_up(
   ends_on_time(before.clock, policy, before.measure.kind, steps, event.date)
   prove (steps + [event])[..steps.size] == steps
   prove decision_agrees(after, policy, steps + [event])
+  prove urgency_agrees(after, steps + [event])
 }
 
 pub proof fn consent_agrees(request: Request, policy: Policy, steps: [Event], today: Date) {
