@@ -51,5 +51,6 @@ are the ones that the owner is most likely to want changed.
 - A ruling needs a pending application, and the latest final ruling on consent stands. A ruling that
   upholds urgency changes nothing, so there's no event for it.
 - Only a ruling gives time to undo a measure, and only if the measure was in force and permitted
-  until then. Anything else has to be undone at once.
+  until then. That time is spent once the measure is permitted again. Anything else has to be undone
+  at once.
 - The report lists requests that are open and measures that are in force, by person.

@@ -71,10 +71,12 @@ fn compare(steps: [Step], edit seen: Set<Text>) {
       for at, model in models {
         finding = docket.finding(measures[at])
         expect finding.verdict.name == model.verdict(on)
-        expect (finding.in_force?.undo_by else none) == model.undo_by.map(last => day(last))
+        expect (finding.in_force?.undo_by else none) == model.undo_by(on).map(last => day(last))
         expect (finding.request?.clock.period else none)
           == model.clock().map(((start, last)) => Period { start: day(start), last_day: day(last) })
-        seen.add(if model.undo_by is none { finding.verdict.name } else { "given time to undo" })
+        seen.add(
+          if model.undo_by(on) is none { finding.verdict.name } else { "given time to undo" }
+        )
       }
     }
 

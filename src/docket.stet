@@ -1,7 +1,8 @@
 // The library's entry point, which replays a journal and answers for each measure.
 import time { Date }
 import ./calendar { PastCalendar }
-import ./effects { is_routed, names, tracks_starts }
+import ./duties { Task }
+import ./effects { gets_time_to_undo, is_routed, names, tracks_starts }
 import ./evidence { bears_out, is_borne_out, is_history_of, file_of, shows_consent }
 import ./finding { Finding, InForce }
 import ./history {
@@ -43,6 +44,12 @@ pub type Docket {
   claim every measure, request in @open { request.measure == measure }
   // Its id leads to it, so no two open requests share one.
   claim every measure, request in @open { @ids.get(request.id) == measure }
+  // Urgency that lapses leaves no time to undo the measure.
+  claim every measure, request in @open {
+    if @in_force.get(measure) is some(in_force) and in_force.undo_by is not none {
+      request.urgency is :unclaimed | :struck_down
+    }
+  }
 
 // The positions of the events up to today. They're taken by date, and those of one day in the order
 // given.
@@ -164,25 +171,47 @@ proof fn verdicts_agree(docket: Docket, policy: Policy, history: [Event]) {
 type Closed {}
 
 fn Docket.record(edit self, policy: Policy, event: Event) {
-  claim if succeeds { is_routed(@open, old @open, policy, event) }
-  claim if succeeds { tracks_starts(@in_force, old @in_force, event) }
-
-  // A request is never lost in another, and nothing names an id before its request does.
-  claim if succeeds and event.action is :request(step) {
-    not (old @open).has(step.measure) and not (old @ids).has(step.request)
-  }
-
-  claim if succeeds {
-    every id: Name { @ids.has(id) == ((old @ids).has(id) or names(event, id)) }
-  }
+  claim if succeeds { @follows(old self, policy, event) }
 
   outcome = @apply(policy, event) catch Closed(_) { Remark.closed }
   if outcome is some(remark) { @notes.push(Note { event, remark }) }
 }
 
+// What one event does to the docket.
+spec fn Docket.follows(self, before: Docket, policy: Policy, event: Event) -> Bool {
+  is_routed(@open, before.open, policy, event)
+    and tracks_starts(@in_force, before.in_force, event)
+    and @tracks_undoing(before, policy, event)
+    and @tracks_ids(before, event)
+}
+
+spec fn Docket.tracks_undoing(self, before: Docket, policy: Policy, event: Event) -> Bool {
+  every measure, was in before.in_force {
+    if @in_force.get(measure) is some(in_force) and not @permits(measure, event.date) {
+      gets_time_to_undo(in_force, was, before.permits(measure, event.date), policy, event)
+    }
+  }
+}
+
+spec fn Docket.permits(self, measure: Measure, date: Date) -> Bool {
+  @open.get(measure) is some(request) and request.is_permitted(date)
+}
+
+// A request never replaces one that's open, and nothing names an id before its request does.
+spec fn Docket.tracks_ids(self, before: Docket, event: Event) -> Bool {
+  if event.action is :request(step)
+      and (before.open.has(step.measure) or before.ids.has(step.request)) {
+    return false
+  }
+
+  every id: Name { @ids.has(id) == (before.ids.has(id) or names(event, id)) }
+}
+
 fn Docket.apply(edit self, policy: Policy, event: Event) -> Remark? {
-  claim if succeeds { is_routed(@open, old @open, policy, event) }
-  claim if succeeds { tracks_starts(@in_force, old @in_force, event) }
+  claim if succeeds or fails Closed(_) { is_routed(@open, old @open, policy, event) }
+  claim if succeeds or fails Closed(_) { tracks_starts(@in_force, old @in_force, event) }
+  claim if succeeds or fails Closed(_) { @tracks_undoing(old self, policy, event) }
+  claim if succeeds or fails Closed(_) { @tracks_ids(old self, event) }
 
   date = event.date
   match event.action {
@@ -208,7 +237,7 @@ fn Docket.apply(edit self, policy: Policy, event: Event) -> Remark? {
       @request(step.request).drop_application()
     }
     :ruling(step) => @rule(policy, date, step)
-    :withdrawal(step) => @withdraw(step.request)
+    :withdrawal(step) => @withdraw(date, step.request)
     :start(change) => @start(date, change.measure)
     :end(change) => @end(date, change.measure)
   }
@@ -258,7 +287,15 @@ fn Docket.claim_urgency(edit self, policy: Policy, date: Date, id: Name) -> Rema
     }
   }
 
-  @request(id).claim_urgency(policy, date)
+  remark = @request(id).claim_urgency(policy, date)
+  measure = @request(id).measure
+  if remark is none { cancel_time_to_undo(edit @in_force, measure) }
+  remark
+}
+
+// A ruling's time to undo a measure is spent once the measure has been permitted again.
+fn cancel_time_to_undo(edit in_force: Map<Measure, InForce>, measure: Measure) {
+  if edit in_force.get(measure) is some(entry) { entry.undo_by = none }
 }
 
 // Only an employer who was acting with permission gets time to undo the measure.
@@ -279,14 +316,17 @@ fn Docket.rule(edit self, policy: Policy, date: Date, ruling: Ruling) -> Remark?
   remark
 }
 
-fn Docket.withdraw(edit self, id: Name) -> Remark? {
+fn Docket.withdraw(edit self, date: Date, id: Name) -> Remark? {
   measure = @request(id).measure
+  if @request(id).has_consent(date) { cancel_time_to_undo(edit @in_force, measure) }
   _ = @open.swap_remove(measure)
   none
 }
 
 fn Docket.start(edit self, date: Date, measure: Measure) -> Remark? {
-  claim if succeeds { @in_force.has(measure) }
+  claim if succeeds {
+    @in_force.get(measure) == InForce { since: date, undo_by: none }
+  }
 
   if @in_force.has(measure) { fail Mistake.already_in_force }
 
@@ -309,7 +349,13 @@ fn Docket.end(edit self, date: Date, measure: Measure) -> Remark? {
 // Answers for any measure, even one that the journal never mentions.
 pub fn Docket.finding(self, measure: Measure) -> Finding {
   claim result.measure == measure
-  claim result.request == @open.get(measure) and result.in_force == @in_force.get(measure)
+  claim result.request == @open.get(measure)
+  claim result.in_force?.since == @in_force.get(measure)?.since
+  claim if result.verdict is :must_undo {
+    @in_force.get(measure) is some(in_force)
+      and result.in_force == in_force
+      and result.next.first() == Task { duty: :undo, by: in_force.undo_by }
+  }
 
   // Consent covers exactly what was submitted.
   claim (result.verdict is :allowed) == any _, request in @open {

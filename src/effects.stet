@@ -1,6 +1,7 @@
 // What one event does to the request or measure that it names. These are terms for claims, and
 // never run.
 import time { Date }
+import ./calendar { Period }
 import ./clock { ReplyClock }
 import ./finding { InForce }
 import ./journal { Event, Outcome, Submission }
@@ -173,4 +174,23 @@ pub spec fn tracks_starts(
       else => after.get(measure)?.since == before.get(measure)?.since
     }
   }
+}
+
+// For a measure that has no permission after this event. Only a ruling that takes permission away
+// gives time to undo it, and nothing extends that time.
+pub spec fn gets_time_to_undo(
+  after: InForce,
+  before: InForce,
+  was_permitted: Bool,
+  policy: Policy,
+  event: Event,
+) -> Bool {
+  if not was_permitted { return after.undo_by == before.undo_by }
+  if event.action is not :ruling(_) { return after.undo_by is none }
+  after.undo_by is some(last_day)
+    and policy.calendar.is_period(
+      Period { start: event.date, last_day },
+      event.date,
+      policy.undo_days,
+    )
 }

@@ -43,5 +43,12 @@ pub fn Finding.new(
   if verdict is :allowed and in_force is none { next.push(Task { duty: :go_ahead }) }
   if request is some(open) { next.append(tasks_for(open, today)) }
 
-  Finding { measure, verdict, request, in_force, next }
+  // Permission that has come back leaves nothing to undo.
+  shown = if verdict is :must_undo {
+    in_force
+  } else {
+    in_force.map(it => InForce { since: it.since })
+  }
+
+  Finding { measure, verdict, request, in_force: shown, next }
 }

@@ -106,7 +106,7 @@ fn urgency_holds(history: [Entry], today: Int) -> Bool {
 }
 
 // One measure. `history` is that of its open request, and is empty if it has none.
-pub type Model { history: List<Entry> = [], since: Int? = none, pub readonly undo_by: Int? = none }
+pub type Model { history: List<Entry> = [], since: Int? = none, ruled_undo_by: Int? = none }
 
 pub fn Model.new() -> Model { Model {} }
 
@@ -122,6 +122,10 @@ pub fn Model.verdict(self, today: Int) -> Str {
 
 fn Model.is_permitted(self, today: Int) -> Bool { @verdict(today) is "allowed" | "provisional" }
 
+pub fn Model.undo_by(self, today: Int) -> Int? {
+  if @is_permitted(today) { none } else { @ruled_undo_by }
+}
+
 // False for a move that would be a mistake in the journal, or that has no open request.
 pub fn Model.can_take(self, move: Move) -> Bool {
   match move {
@@ -135,12 +139,13 @@ pub fn Model.can_take(self, move: Move) -> Bool {
 
 pub fn Model.play(edit self, day: Int, move: Move) {
   was_permitted = @is_permitted(day)
+  @ruled_undo_by = @undo_by(day)
   match move {
     :start => @since = day
     :end => {
       if has_consent(@history, day) { @history.clear() }
       @since = none
-      @undo_by = none
+      @ruled_undo_by = none
     }
     :withdraw => @history.clear()
     :urge if @since is some(since) and day > last_day(since, 1) => {}
@@ -148,6 +153,8 @@ pub fn Model.play(edit self, day: Int, move: Move) {
   }
 
   if move is :rule(_) and was_permitted and @verdict(day) == "must_undo" {
-    @undo_by = last_day(day, 14)
+    @ruled_undo_by = last_day(day, 14)
   }
+
+  @ruled_undo_by = @undo_by(day)
 }

@@ -73,6 +73,30 @@ test "a measure that wasn't urgent can still get consent" {
   expect urgent_hire(20, events).verdict() == :allowed
 }
 
+test "an old ruling gives no time to undo a measure that has been permitted since" {
+  // Silence becomes consent on day 9, which the employer then gives up.
+  events = [applies(2), rules(3, :not_urgent), withdraws(10)]
+  expect urgent_hire(8, events).undo_by() == day(17)
+  expect urgent_hire(9, events).undo_by() is none
+  expect urgent_hire(10, events).verdict() == :must_undo
+  expect urgent_hire(10, events).undo_by() is none
+}
+
+test "an old ruling gives no time to undo when a new request's urgency lapses" {
+  events = [
+    applies(1),
+    rules(1, :not_urgent),
+    withdraws(1),
+    asks(2, "R2"),
+    urges(2, "R2"),
+    disputes(2, "R2"),
+  ]
+  expect urgent_hire(1, events).undo_by() == day(15)
+  expect urgent_hire(5, events).verdict() == :provisional
+  expect urgent_hire(6, events).verdict() == :must_undo
+  expect urgent_hire(6, events).undo_by() is none
+}
+
 test "a new request doesn't rescue a measure that has to be undone" {
   events = [objects(2), withdraws(10), asks(10, "R2"), urges(10, "R2")]
   expect urgent_hire(10, events).verdict() == :must_undo
