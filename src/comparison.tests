@@ -1,45 +1,92 @@
 // Plays histories on both the library and the model, and compares them at the end of every day.
-import random
-import ./calendar { Period }
+import random { Rng }
+import ./calendar { Calendar, Period, Weekday }
 import ./docket { replay }
-import ./journal { Action, Disclosure, Event, Opposition, Question, Submission }
-import ./model { Ballot, Item, Model, Move, Ruled }
-import ./policy { Measure, Name, Vote }
+import ./journal { Disclosure, Event, Opposition, Question, Submission }
+import ./model { Ballot, Ground, House, Item, Model, Move, Rules, Terms }
+import ./policy { Council, Measure, Name, Policy, Procedure, Vote }
 import ./samples {
-  applies, carried, consents, day, disputes, drops, ends, hire_ann, rules, starts, tied, urges,
-  withdraws, workplace,
+  applies, consents, day, disputes, drops, ends, hire_ann, rules, starts, urges, withdraws,
 }
 
+data Workplace { house: House, hire: Terms, transfer: Terms, regrade: Terms }
+
+// Each of the others differs from the first in one field.
+const measures: List<Measure> = [
+  hire_ann,
+  Measure { ..hire_ann, grade: "E4" },
+  Measure { ..hire_ann, kind: :transfer },
+  Measure { ..hire_ann, kind: :regrade },
+  Measure { ..hire_ann, person: "Bo" },
+  Measure { ..hire_ann, post: "Foreman" },
+]
+
+type Which = Int where 0 <= it <= 5
 type Wait = Int where 0 <= it <= 9
 
-// The two measures differ only in their grade.
-data Step { move: Move, is_lower_grade: Bool, then_wait: Wait }
+data Step { move: Move, which: Which, then_wait: Wait }
 
-const measures: List<Measure> = [hire_ann, Measure { ..hire_ann, grade: "E4" }]
+fn item_names(items: [Item]) -> List<Name> {
+  items.map(item => Name.of(item.name) else panic("a case is a name"))
+}
+
+fn ground_names(grounds: [Ground]) -> List<Name> {
+  grounds.map(ground => Name.of(ground.name) else panic("a case is a name"))
+}
+
+fn procedure_for(terms: Terms) -> Procedure {
+  Procedure {
+    required_information: Set.of(item_names(terms.required)),
+    reply_days: terms.reply_days,
+    grounds: Set.of(ground_names(terms.grounds)),
+  }
+}
+
+fn Workplace.policy(self) -> Policy {
+  Policy {
+    council: Council { seats: @house.seats, quorum: @house.quorum },
+    calendar: Calendar {
+      closed_on: @house.closed_on.map(number => Weekday.all[number]),
+      holidays: Set.of(@house.holidays.map(number => day(number))),
+    },
+    hire: procedure_for(@hire),
+    transfer: procedure_for(@transfer),
+    regrade: procedure_for(@regrade),
+    notice_days: @house.notice_days,
+    filing_days: @house.filing_days,
+    undo_days: @house.undo_days,
+  }
+}
+
+fn Workplace.model_of(self, measure: Measure) -> Model {
+  terms = match measure.kind {
+    :hire => @hire
+    :transfer => @transfer
+    :regrade => @regrade
+  }
+
+  Model.new(Rules { house: @house, terms })
+}
 
 fn vote_for(ballot: Ballot) -> Vote {
-  match ballot {
-    :carried => carried
-    :tied => tied
-    :inquorate => Vote { convened: true, present: 3, in_favour: 3 }
-    :unconvened => Vote { ..carried, convened: false }
-  }
+  Vote { convened: ballot.convened, present: ballot.ayes + ballot.others, in_favour: ballot.ayes }
 }
 
 fn event_for(on: Int, move: Move, request: Name, measure: Measure) -> Event {
   date = day(on)
   match move {
-    :ask(has_cv, has_pay) => {
-      var enclosed = List<Name>()
-      if has_cv { enclosed.push("cv") }
-      if has_pay { enclosed.push("pay") }
-      Event { date, action: :request(Submission { request, measure, enclosed }) }
+    :ask(items) => Event {
+      date,
+      action: :request(Submission { request, measure, enclosed: item_names(items) }),
     }
-    :supply(item) => Event { date, action: :disclosure(Disclosure { request, items: [item.name] }) }
+    :supply(items) => Event {
+      date,
+      action: :disclosure(Disclosure { request, items: item_names(items) }),
+    }
     :query(item) => Event { date, action: :question(Question { request, item: item.name }) }
-    :object(ballot, is_listed) => {
-      grounds: List<Name> = if is_listed { ["dislike", "unlawful"] } else { ["dislike"] }
-      Event { date, action: :objection(Opposition { request, vote: vote_for(ballot), grounds }) }
+    :object(ballot, grounds) => {
+      opposition = Opposition { request, vote: vote_for(ballot), grounds: ground_names(grounds) }
+      Event { date, action: :objection(opposition) }
     }
     :agree(ballot) => consents(on, request, vote_for(ballot))
     :urge => urges(on, request)
@@ -57,26 +104,32 @@ fn event_for(on: Int, move: Move, request: Name, measure: Measure) -> Event {
 }
 
 // Adds to `seen` each verdict that was compared.
-fn compare(steps: [Step], edit seen: Set<Text>) {
-  var models = [Model.new(), Model.new()], requests = [0, 0], events = List<Event>(), today = 1
+fn compare(workplace: Workplace, steps: [Step], edit seen: Set<Text>) {
+  policy = workplace.policy()
+  var models = measures.map(measure => workplace.model_of(measure))
+  var requests = measures.map(_ => 0), events = List<Event>(), today = 1
   for step in steps {
-    which = if step.is_lower_grade { 1 } else { 0 }
+    which = step.which
     if not models[which].can_take(step.move) { continue }
-    if step.move is :ask(_, _) { requests[which] += 1 }
+    if step.move is :ask(_) { requests[which] += 1 }
     models[which].play(today, step.move)
     events.push(event_for(today, step.move, "R{which}.{requests[which]}", measures[which]))
 
     for on in today..=today + step.then_wait {
-      docket = replay(workplace, events, day(on))
+      docket = replay(policy, events, day(on))
       for at, model in models {
         finding = docket.finding(measures[at])
         expect finding.verdict.name == model.verdict(on)
         expect (finding.in_force?.undo_by else none) == model.undo_by(on).map(last => day(last))
         expect (finding.request?.clock.period else none)
           == model.clock().map(((start, last)) => Period { start: day(start), last_day: day(last) })
-        seen.add(
-          if model.undo_by(on) is none { finding.verdict.name } else { "given time to undo" }
-        )
+        outcome = if model.undo_by(on) is none {
+          finding.verdict.name
+        } else {
+          "given time to undo"
+        }
+
+        seen.add("{measures[at].kind.name} {outcome}")
       }
     }
 
@@ -84,29 +137,34 @@ fn compare(steps: [Step], edit seen: Set<Text>) {
   }
 }
 
-test "generated histories agree with the model" (steps: List<Step>) {
+test "generated histories agree with the model" (workplace: Workplace, steps: List<Step>) {
   var seen = Set<Text>()
-  compare(steps, edit seen)
+  compare(workplace, steps, edit seen)
 }
+
+const carried = Ballot { convened: true, ayes: 3, others: 2 }
 
 // Generated histories seldom get as far as the tribunal, so these favour the moves that lead there.
 const likely_moves: List<Move> = [
-  :ask(true, true),
-  :ask(true, true),
-  :ask(true, false),
-  :supply(:pay),
-  :supply(:photo),
+  :ask([:cv, :pay, :photo]),
+  :ask([:cv, :pay]),
+  :ask([:cv]),
+  :supply([:pay]),
+  :supply([:photo]),
+  :supply([:cv, :photo]),
   :query(:pay),
-  :object(:carried, true),
-  :object(:carried, true),
-  :object(:tied, true),
-  :object(:carried, false),
-  :agree(:carried),
+  :query(:cv),
+  :object(carried, [:dislike, :unlawful]),
+  :object(carried, [:unlawful, :unfair]),
+  :object(Ballot { ..carried, others: 3 }, [:dislike, :unlawful]),
+  :object(carried, [:dislike]),
+  :agree(carried),
+  :agree(Ballot { ..carried, convened: false }),
   :urge,
   :urge,
   :urge,
-  :dispute(:carried),
-  :dispute(:inquorate),
+  :dispute(carried),
+  :dispute(Ballot { ..carried, others: 0 }),
   :apply,
   :apply,
   :drop,
@@ -119,19 +177,61 @@ const likely_moves: List<Move> = [
   :end,
 ]
 
-test "long histories agree with the model, and reach every verdict" {
+fn random_terms(edit rng: Rng) -> Terms {
+  Terms {
+    required: Item.all.filter(_ => rng.below(2) == 0),
+    reply_days: 1 + rng.below(9),
+    grounds: Ground.all.filter(_ => rng.below(3) > 0),
+  }
+}
+
+fn random_workplace(edit rng: Rng) -> Workplace {
+  house = House {
+    seats: 5 + rng.below(4),
+    quorum: 1 + rng.below(5),
+    closed_on: List.filled_by(rng.below(4), _ => rng.below(7)),
+    holidays: List.filled_by(rng.below(6), _ => 1 + rng.below(40)),
+    notice_days: rng.below(5),
+    filing_days: rng.below(6),
+    undo_days: rng.below(15),
+  }
+
+  Workplace {
+    house,
+    hire: random_terms(edit rng),
+    transfer: random_terms(edit rng),
+    regrade: random_terms(edit rng),
+  }
+}
+
+// Most steps are about one measure, so that its request gets far.
+fn random_steps(edit rng: Rng) -> List<Step> {
+  (main, other) = (rng.below(measures.size), rng.below(measures.size))
+  List.filled_by(40, _ => Step {
+    move: likely_moves[rng.below(likely_moves.size)],
+    which: if rng.below(5) == 0 { other } else { main },
+    then_wait: [0, 0, 0, 1, 1, 2, 4][rng.below(7)],
+  })
+}
+
+test "long histories agree with the model, and reach every verdict for every kind" {
   set_time_limit(120s)
   var rng = random.new(1), seen = Set<Text>()
   for _ in 0..1500 {
-    steps = List.filled_by(40, _ => Step {
-      move: likely_moves[rng.below(likely_moves.size)],
-      is_lower_grade: rng.below(5) == 0,
-      then_wait: [0, 0, 0, 1, 1, 2, 4][rng.below(7)],
-    })
-
-    compare(steps, edit seen)
+    compare(random_workplace(edit rng), random_steps(edit rng), edit seen)
   }
 
-  expect seen.keys().sorted()
-    == ["allowed", "blocked", "given time to undo", "must_undo", "provisional"]
+  for kind in ["hire", "transfer", "regrade"] {
+    for outcome in ["allowed", "blocked", "given time to undo", "must_undo", "provisional"] {
+      expect seen.has("{kind} {outcome}")
+    }
+  }
+}
+
+test "long histories agree with the model in a generated workplace" (
+  workplace: Workplace,
+  seed: u64,
+) {
+  var rng = random.new(seed), seen = Set<Text>()
+  compare(workplace, random_steps(edit rng), edit seen)
 }

@@ -1,16 +1,40 @@
 // A slow version of the rules in NOTES.md and README.md, which calls none of the library. It keeps
-// no state but the history, and searches that for each answer. Its policy is that of the sample
-// hire, and its days are numbered as in samples.tests.
+// no state but the history, and searches that for each answer. Its days are numbered as in
+// samples.tests.
 
-pub type Item = cv | pay | photo  // The photo isn't required.
-pub type Ballot = carried | tied | inquorate | unconvened
+pub type Item = cv | pay | photo
+pub type Ground = unlawful | unfair | dislike
 pub type Ruled = replaced | refused | not_urgent | appealed
 
+// The ranges are small, so that generated events fall on both sides of each limit.
+pub type Members = Int where 0 <= it <= 4
+pub type Seats = Int where 1 <= it <= 8
+pub type Span = Int where 0 <= it <= 14
+pub type ReplyDays = Int where 1 <= it <= 9
+pub type Weekday = Int where 0 <= it <= 6  // 0 is Monday.
+pub type Holiday = Int where 1 <= it <= 40
+
+pub data Ballot { convened: Bool, ayes: Members, others: Members }
+
+// What differs between a hire, a transfer and a regrade.
+pub data Terms { required: List<Item>, reply_days: ReplyDays, grounds: List<Ground> }
+
+// What they share.
+pub data House {
+  seats: Seats,
+  quorum: Seats,
+  closed_on: List<Weekday>,
+  holidays: List<Holiday>,
+  notice_days: Span,
+  filing_days: Span,
+  undo_days: Span,
+} where quorum <= seats and any weekday in 0..7 { not closed_on.has(weekday) }
+
 pub type Move =
-  | ask(has_cv: Bool, has_pay: Bool)
-  | supply(Item)
+  | ask(enclosed: List<Item>)
+  | supply(List<Item>)
   | query(Item)
-  | object(Ballot, is_listed: Bool)
+  | object(Ballot, List<Ground>)
   | agree(Ballot)
   | urge
   | dispute(Ballot)
@@ -23,45 +47,60 @@ pub type Move =
 
 pub data Entry { day: Int, move: Move }
 
-fn last_day(start: Int, days: Int) -> Int {
+pub data Rules { house: House, terms: Terms }
+
+fn Rules.last_day(self, start: Int, days: Int) -> Int {
   var end = start + days
-  while (end - 1) % 7 >= 5 or end == 26 or end == 29 { end += 1 }
+  while @house.closed_on.any(it => it == (end - 1) % 7) or @house.holidays.any(it => it == end) {
+    end += 1
+  }
+
   end
+}
+
+fn Rules.last_reply_day(self, start: Int) -> Int { @last_day(start, @terms.reply_days) }
+
+fn Rules.carries(self, ballot: Ballot) -> Bool {
+  ballot.convened and ballot.ayes + ballot.others >= @house.quorum and ballot.ayes > ballot.others
 }
 
 // The day since which the council has had this item, unquestioned.
 fn held_since(history: [Entry], item: Item) -> Int? {
   for entry in reverse history {
     if entry.move == :query(item) { return none }
-    if entry.move == :supply(item) { return entry.day }
-    if entry.move is :ask(cv, pay) and (if item is :cv { cv } else { pay }) { return entry.day }
+    if entry.move is :ask(items) | :supply(items) and items.has(item) { return entry.day }
   }
 
   none
 }
 
-fn complete_since(history: [Entry]) -> Int? {
-  max(try held_since(history, :cv), try held_since(history, :pay))
+fn Rules.complete_since(self, history: [Entry]) -> Int? {
+  var since = try history.first()?.day
+  for item in @terms.required { since = max(since, try held_since(history, item)) }
+  since
 }
 
 // The first whole period that passed with the information complete and untouched is the real one.
-fn clock_start(history: [Entry]) -> Int? {
+fn Rules.clock_start(self, history: [Entry]) -> Int? {
   for at, entry in history {
-    if complete_since(history[..at]) is some(start) and entry.day > last_day(start, 7) {
+    if @complete_since(history[..at]) is some(start) and entry.day > @last_reply_day(start) {
       return start
     }
   }
 
-  complete_since(history)
+  @complete_since(history)
 }
 
-fn time_is_up(history: [Entry], today: Int) -> Bool {
-  clock_start(history) is some(start) and today > last_day(start, 7)
+fn Rules.time_is_up(self, history: [Entry], today: Int) -> Bool {
+  @clock_start(history) is some(start) and today > @last_reply_day(start)
 }
 
-fn first_good_objection(history: [Entry]) -> Int? {
+fn Rules.first_good_objection(self, history: [Entry]) -> Int? {
   for at, entry in history {
-    if entry.move == :object(:carried, true) and not time_is_up(history[..at], entry.day) {
+    if entry.move is :object(ballot, grounds)
+        and @carries(ballot)
+        and grounds.any(ground => @terms.grounds.has(ground))
+        and not @time_is_up(history[..at], entry.day) {
       return at
     }
   }
@@ -69,13 +108,13 @@ fn first_good_objection(history: [Entry]) -> Int? {
   none
 }
 
-fn has_consent(history: [Entry], today: Int) -> Bool {
-  if history.any(entry => entry.move == :agree(:carried)) { return true }
+fn Rules.has_consent(self, history: [Entry], today: Int) -> Bool {
+  if history.any(entry => entry.move is :agree(ballot) and @carries(ballot)) { return true }
   if history.last_where(entry => entry.move is :rule(:replaced | :refused)) is some(ruling) {
     return ruling.move == :rule(:replaced)
   }
 
-  first_good_objection(history) is none and time_is_up(history, today)
+  @first_good_objection(history) is none and @time_is_up(history, today)
 }
 
 fn is_pending(history: [Entry]) -> Bool {
@@ -83,16 +122,15 @@ fn is_pending(history: [Entry]) -> Bool {
   last?.move == :apply
 }
 
-fn urgency_holds(history: [Entry], today: Int) -> Bool {
+fn Rules.urgency_holds(self, history: [Entry], today: Int) -> Bool {
   if history.any(entry => entry.move is :rule(:refused | :not_urgent)) { return false }
   notice = history.find_where(entry => entry.move is :urge) else return false
 
   for at in notice..history.size {
-    if history[at].move != :dispute(:carried) and first_good_objection(history[..at + 1]) is none {
-      continue
-    }
+    is_disputed = history[at].move is :dispute(ballot) and @carries(ballot)
+    if not is_disputed and @first_good_objection(history[..at + 1]) is none { continue }
 
-    deadline = last_day(history[at].day, 3)
+    deadline = @last_day(history[at].day, @house.filing_days)
     for filed in at..history.size {
       if history[filed].day <= deadline and is_pending(history[..filed + 1]) {
         return not history[filed..].any(entry => entry.move is :drop)
@@ -106,17 +144,22 @@ fn urgency_holds(history: [Entry], today: Int) -> Bool {
 }
 
 // One measure. `history` is that of its open request, and is empty if it has none.
-pub type Model { history: List<Entry> = [], since: Int? = none, ruled_undo_by: Int? = none }
+pub type Model {
+  rules: Rules,
+  history: List<Entry> = [],
+  since: Int? = none,
+  ruled_undo_by: Int? = none,
+}
 
-pub fn Model.new() -> Model { Model {} }
+pub fn Model.new(rules: Rules) -> Model { Model { rules } }
 
 pub fn Model.clock(self) -> (Int, Int)? {
-  clock_start(@history).map(start => (start, last_day(start, 7)))
+  @rules.clock_start(@history).map(start => (start, @rules.last_reply_day(start)))
 }
 
 pub fn Model.verdict(self, today: Int) -> Str {
-  if has_consent(@history, today) { return "allowed" }
-  if urgency_holds(@history, today) { return "provisional" }
+  if @rules.has_consent(@history, today) { return "allowed" }
+  if @rules.urgency_holds(@history, today) { return "provisional" }
   if @since is none { "blocked" } else { "must_undo" }
 }
 
@@ -129,7 +172,9 @@ pub fn Model.undo_by(self, today: Int) -> Int? {
 // False for a move that would be a mistake in the journal, or that has no open request.
 pub fn Model.can_take(self, move: Move) -> Bool {
   match move {
-    :ask(_, _) => @history.is_empty()
+    :object(ballot, _) | :agree(ballot) | :dispute(ballot)
+      if ballot.ayes + ballot.others > @rules.house.seats => false
+    :ask(_) => @history.is_empty()
     :start => @since is none
     :end => @since is not none
     :drop | :rule(_) => is_pending(@history)
@@ -143,17 +188,17 @@ pub fn Model.play(edit self, day: Int, move: Move) {
   match move {
     :start => @since = day
     :end => {
-      if has_consent(@history, day) { @history.clear() }
+      if @rules.has_consent(@history, day) { @history.clear() }
       @since = none
       @ruled_undo_by = none
     }
     :withdraw => @history.clear()
-    :urge if @since is some(since) and day > last_day(since, 1) => {}
+    :urge if @since is some(since) and day > @rules.last_day(since, @rules.house.notice_days) => {}
     else => @history.push(Entry { day, move })
   }
 
   if move is :rule(_) and was_permitted and @verdict(day) == "must_undo" {
-    @ruled_undo_by = last_day(day, 14)
+    @ruled_undo_by = @rules.last_day(day, @rules.house.undo_days)
   }
 
   @ruled_undo_by = @undo_by(day)
