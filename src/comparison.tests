@@ -1,7 +1,7 @@
 // Plays histories on both the library and the model, and compares them at the end of every day.
 import random { Rng }
 import ./calendar { Calendar, Period, Weekday }
-import ./docket { replay }
+import ./docket { Docket, replay }
 import ./journal { Disclosure, Event, Opposition, Question, Submission }
 import ./model { Ballot, Ground, House, Item, Model, Move, Rules, Terms }
 import ./policy { Council, Measure, Name, Policy, Procedure, Vote }
@@ -104,10 +104,36 @@ fn event_for(on: Int, move: Move, request: Name, measure: Measure) -> Event {
 }
 
 // Adds to `seen` each verdict that was compared.
-fn compare(workplace: Workplace, steps: [Step], edit seen: Set<Text>) {
+fn compare_day(docket: Docket, models: [Model], on: Int, edit seen: Set<Text>) {
+  for at, model in models {
+    finding = docket.finding(measures[at])
+    expect finding.verdict.name == model.verdict(on)
+    expect (finding.in_force?.undo_by else none) == model.undo_by(on).map(last => day(last))
+    expect (finding.request?.clock.period else none)
+      == model.clock().map(((start, last)) => Period { start: day(start), last_day: day(last) })
+    outcome = if model.undo_by(on) is none { finding.verdict.name } else { "given time to undo" }
+    seen.add("{measures[at].kind.name} {outcome}")
+  }
+}
+
+// The same events in a random order, except that those of one day keep theirs.
+fn shuffled(events: [Event], edit rng: Rng) -> List<Event> {
+  var dates = events.map(event => event.date), left = copy events
+  rng.shuffle(edit dates)
+  dates.map(
+    date => left.remove(
+      left.find_where(event => event.date == date) else panic("one is left for each date")
+    )
+  )
+}
+
+// Compares after each step and each day of waiting. Then it shuffles the finished journal, and
+// compares each day again, now with the later events present.
+fn compare(workplace: Workplace, steps: [Step], edit rng: Rng, edit seen: Set<Text>) {
   policy = workplace.policy()
   var models = measures.map(measure => workplace.model_of(measure))
   var requests = measures.map(_ => 0), events = List<Event>(), today = 1
+  var evenings = Map<Int, List<Model>>()
   for step in steps {
     which = step.which
     if not models[which].can_take(step.move) { continue }
@@ -116,30 +142,28 @@ fn compare(workplace: Workplace, steps: [Step], edit seen: Set<Text>) {
     events.push(event_for(today, step.move, "R{which}.{requests[which]}", measures[which]))
 
     for on in today..=today + step.then_wait {
-      docket = replay(policy, events, day(on))
-      for at, model in models {
-        finding = docket.finding(measures[at])
-        expect finding.verdict.name == model.verdict(on)
-        expect (finding.in_force?.undo_by else none) == model.undo_by(on).map(last => day(last))
-        expect (finding.request?.clock.period else none)
-          == model.clock().map(((start, last)) => Period { start: day(start), last_day: day(last) })
-        outcome = if model.undo_by(on) is none {
-          finding.verdict.name
-        } else {
-          "given time to undo"
-        }
-
-        seen.add("{measures[at].kind.name} {outcome}")
-      }
+      compare_day(replay(policy, events, day(on)), models, on, edit seen)
+      evenings[on] = models
     }
 
     today += step.then_wait
   }
+
+  journal = shuffled(events, edit rng)
+  for on, evening in evenings {
+    docket = replay(policy, journal, day(on))
+    compare_day(docket, evening, on, edit seen)
+    expect docket.later_events == events.count(event => event.date > day(on))
+  }
 }
 
-test "generated histories agree with the model" (workplace: Workplace, steps: List<Step>) {
-  var seen = Set<Text>()
-  compare(workplace, steps, edit seen)
+test "generated histories agree with the model" (
+  workplace: Workplace,
+  steps: List<Step>,
+  seed: u64,
+) {
+  var rng = random.new(seed), seen = Set<Text>()
+  compare(workplace, steps, edit rng, edit seen)
 }
 
 const carried = Ballot { convened: true, ayes: 3, others: 2 }
@@ -218,7 +242,8 @@ test "long histories agree with the model, and reach every verdict for every kin
   set_time_limit(120s)
   var rng = random.new(1), seen = Set<Text>()
   for _ in 0..1500 {
-    compare(random_workplace(edit rng), random_steps(edit rng), edit seen)
+    (workplace, steps) = (random_workplace(edit rng), random_steps(edit rng))
+    compare(workplace, steps, edit rng, edit seen)
   }
 
   for kind in ["hire", "transfer", "regrade"] {
@@ -233,5 +258,6 @@ test "long histories agree with the model in a generated workplace" (
   seed: u64,
 ) {
   var rng = random.new(seed), seen = Set<Text>()
-  compare(workplace, random_steps(edit rng), edit seen)
+  steps = random_steps(edit rng)
+  compare(workplace, steps, edit rng, edit seen)
 }
