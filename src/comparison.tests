@@ -2,6 +2,7 @@
 import random { Rng }
 import ./calendar { Calendar, Period, Weekday }
 import ./docket { Docket, replay }
+import ./duties { Duty }
 import ./journal { Disclosure, Event, Opposition, Question, Submission }
 import ./model { Ballot, Ground, House, Item, Model, Move, Rules, Terms }
 import ./policy { Council, Measure, Name, Policy, Procedure, Vote }
@@ -20,6 +21,9 @@ const measures: List<Measure> = [
   Measure { ..hire_ann, person: "Bo" },
   Measure { ..hire_ann, post: "Foreman" },
 ]
+
+// By person, and then by post, grade and kind.
+const listing_order: List<Int> = [5, 1, 0, 2, 3, 4]
 
 type Which = Int where 0 <= it <= 5
 type Wait = Int where 0 <= it <= 9
@@ -103,7 +107,7 @@ fn event_for(on: Int, move: Move, request: Name, measure: Measure) -> Event {
   }
 }
 
-// Adds to `seen` each verdict that was compared.
+// Adds to `seen` each verdict and duty that was compared.
 fn compare_day(docket: Docket, models: [Model], on: Int, edit seen: Set<Text>) {
   for at, model in models {
     finding = docket.finding(measures[at])
@@ -113,7 +117,16 @@ fn compare_day(docket: Docket, models: [Model], on: Int, edit seen: Set<Text>) {
       == model.clock().map(((start, last)) => Period { start: day(start), last_day: day(last) })
     outcome = if model.undo_by(on) is none { finding.verdict.name } else { "given time to undo" }
     seen.add("{measures[at].kind.name} {outcome}")
+
+    expect finding.in_force?.since == model.since.map(first => day(first))
+    expect (finding.request?.clock.missing else []).sorted() == item_names(model.missing()).sorted()
+    expect finding.next.map(task => ("{task.duty.actor.name} {task.duty.name}", task.by))
+      == model.next(on).map(turn => (turn.what, turn.by.map(last => day(last))))
+    for task in finding.next { seen.add(task.duty.name) }
   }
+
+  listed = listing_order.filter(at => models[at].is_listed())
+  expect docket.findings() == listed.map(at => docket.finding(measures[at]))
 }
 
 // The same events in a random order, except that those of one day keep theirs.
@@ -238,7 +251,7 @@ fn random_steps(edit rng: Rng) -> List<Step> {
   })
 }
 
-test "long histories agree with the model, and reach every verdict for every kind" {
+test "long histories agree with the model, and reach every duty and every kind's verdicts" {
   set_time_limit(120s)
   var rng = random.new(1), seen = Set<Text>()
   for _ in 0..1500 {
@@ -246,6 +259,7 @@ test "long histories agree with the model, and reach every verdict for every kin
     compare(workplace, steps, edit rng, edit seen)
   }
 
+  for duty in Duty.all { expect seen.has(duty.name) }
   for kind in ["hire", "transfer", "regrade"] {
     for outcome in ["allowed", "blocked", "given time to undo", "must_undo", "provisional"] {
       expect seen.has("{kind} {outcome}")

@@ -1,7 +1,7 @@
 // The library's entry point, which replays a journal and answers for each measure.
 import time { Date }
 import ./calendar { PastCalendar }
-import ./duties { Task }
+import ./duties { Task, tasks_for }
 import ./effects { gets_time_to_undo, is_routed, names, tracks_starts }
 import ./evidence { bears_out, is_borne_out, is_history_of, file_of, shows_consent }
 import ./finding { Finding, InForce }
@@ -378,6 +378,12 @@ pub fn Docket.finding(self, measure: Measure) -> Finding {
   claim if result.verdict is not :allowed and (@open.has(measure) or @in_force.has(measure)) {
     not result.next.is_empty()
   }
+
+  claim if @open.get(measure) is some(request) {
+    every task in tasks_for(request, @today) { result.next.has(task) }
+  }
+
+  claim if result.next.any(task => task.duty is :go_ahead) { result.verdict is :allowed }
 
   Finding.new(measure, @open.get(measure), @in_force.get(measure), @today)
 }

@@ -21,6 +21,17 @@ pub data Task { duty: Duty, by: Date? = none }
 pub fn tasks_for(request: Request, today: Date) -> List<Task> {
   claim if not request.has_consent(today) { not result.is_empty() }
 
+  // Nobody loses by a deadline that they weren't shown.
+  claim if request.standing(today) is :awaiting_reply(last_day) {
+    request.clock.period?.last_day == last_day and result.has(Task { duty: :reply, by: last_day })
+  }
+
+  claim if request.urgency is :challenged(filing)
+      and request.is_permitted(today)
+      and not request.has_consent(today) {
+    result.first() == Task { duty: :defend_urgency, by: filing.last_day }
+  }
+
   var tasks = List<Task>()
   if request.urgency is :challenged(filing)
       and not filing.is_over(today)

@@ -122,9 +122,12 @@ fn is_pending(history: [Entry]) -> Bool {
   last?.move == :apply
 }
 
-fn Rules.urgency_holds(self, history: [Entry], today: Int) -> Bool {
-  if history.any(entry => entry.move is :rule(:refused | :not_urgent)) { return false }
-  notice = history.find_where(entry => entry.move is :urge) else return false
+// How long urgency lets the measure continue, if nothing more happens.
+type Lease = no_longer | until(Int) | open_ended
+
+fn Rules.lease(self, history: [Entry]) -> Lease {
+  if history.any(entry => entry.move is :rule(:refused | :not_urgent)) { return :no_longer }
+  notice = history.find_where(entry => entry.move is :urge) else return :no_longer
 
   for at in notice..history.size {
     is_disputed = history[at].move is :dispute(ballot) and @carries(ballot)
@@ -133,21 +136,27 @@ fn Rules.urgency_holds(self, history: [Entry], today: Int) -> Bool {
     deadline = @last_day(history[at].day, @house.filing_days)
     for filed in at..history.size {
       if history[filed].day <= deadline and is_pending(history[..filed + 1]) {
-        return not history[filed..].any(entry => entry.move is :drop)
+        is_dropped = history[filed..].any(entry => entry.move is :drop)
+        return if is_dropped { :no_longer } else { :open_ended }
       }
     }
 
-    return today <= deadline
+    return :until(deadline)
   }
 
-  true
+  :open_ended
+}
+
+fn Rules.urgency_holds(self, history: [Entry], today: Int) -> Bool {
+  lease = @lease(history)
+  lease is :open_ended or (lease is :until(deadline) and today <= deadline)
 }
 
 // One measure. `history` is that of its open request, and is empty if it has none.
 pub type Model {
   rules: Rules,
   history: List<Entry> = [],
-  since: Int? = none,
+  pub readonly since: Int? = none,
   ruled_undo_by: Int? = none,
 }
 
@@ -167,6 +176,49 @@ fn Model.is_permitted(self, today: Int) -> Bool { @verdict(today) is "allowed" |
 
 pub fn Model.undo_by(self, today: Int) -> Int? {
   if @is_permitted(today) { none } else { @ruled_undo_by }
+}
+
+pub fn Model.is_listed(self) -> Bool { not @history.is_empty() or @since is not none }
+
+// The required items that keep the clock from starting.
+pub fn Model.missing(self) -> List<Item> {
+  if @history.is_empty() or @clock() is not none { return [] }
+  Item.all.filter(item => @rules.terms.required.has(item) and held_since(@history, item) is none)
+}
+
+// `what` is an actor and a duty.
+pub data Turn { what: Text, by: Int? = none }
+
+pub fn Model.next(self, today: Int) -> List<Turn> {
+  var turns = List<Turn>()
+  verdict = @verdict(today)
+  if verdict == "must_undo" {
+    turns.push(Turn { what: "employer undo", by: @undo_by(today) })
+  }
+
+  if verdict == "allowed" and @since is none { turns.push(Turn { what: "employer go_ahead" }) }
+  if verdict != "allowed" and not @history.is_empty() {
+    must_defend = verdict == "provisional" and @rules.lease(@history) is :until(_)
+    if must_defend and @rules.lease(@history) is :until(by) {
+      turns.push(Turn { what: "employer defend_urgency", by })
+    }
+
+    // Had a ruling replaced consent since, the measure would be allowed.
+    is_refused = @history.any(entry => entry.move is :rule(:refused))
+    if not is_refused and @rules.first_good_objection(@history) is none {
+      turns.push(match @clock() {
+        some((_, by)) => Turn { what: "council reply", by }
+        none => Turn { what: "employer supply_information" }
+      })
+    } else if not is_pending(@history) and not must_defend {
+      turns.push(Turn {
+        what: if is_refused { "employer withdraw" } else { "employer apply_or_withdraw" },
+      })
+    }
+  }
+
+  if is_pending(@history) { turns.push(Turn { what: "tribunal rule" }) }
+  turns
 }
 
 // False for a move that would be a mistake in the journal, or that has no open request.
