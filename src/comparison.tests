@@ -1,7 +1,8 @@
 // Plays histories on both the library and the model, and compares them at the end of every day.
 import random { Rng }
+import time { Date }
 import ./calendar { Calendar, Period, Weekday }
-import ./docket { Docket, replay }
+import ./docket { Docket, Mistake, Note, replay }
 import ./duties { Duty }
 import ./journal { Disclosure, Event, Opposition, Question, Submission }
 import ./model { Ballot, Ground, House, Item, Model, Move, Rules, Terms }
@@ -28,7 +29,10 @@ const listing_order: List<Int> = [5, 1, 0, 2, 3, 4]
 type Which = Int where 0 <= it <= 5
 type Wait = Int where 0 <= it <= 9
 
-data Step { move: Move, which: Which, then_wait: Wait }
+// A step usually names the measure's latest request, or a new one if it asks.
+type Naming = latest | earlier | unmade
+
+data Step { move: Move, which: Which, names: Naming, then_wait: Wait }
 
 fn item_names(items: [Item]) -> List<Name> {
   items.map(item => Name.of(item.name) else panic("a case is a name"))
@@ -140,19 +144,47 @@ fn shuffled(events: [Event], edit rng: Rng) -> List<Event> {
   )
 }
 
+// The mistake is in the last event of that date.
+fn expect_refusal(policy: Policy, events: [Event], date: Date, mistake: Str) {
+  _ = replay(policy, events, date) catch bad {
+    expect bad.mistake.name == mistake
+    expect events.find_last_where(event => event.date == date) == bad.index
+    return
+  }
+
+  panic("the replay accepted a journal with the mistake {mistake}")
+}
+
 // Compares after each step and each day of waiting. Then it shuffles the finished journal, and
 // compares each day again, now with the later events present.
 fn compare(workplace: Workplace, steps: [Step], edit rng: Rng, edit seen: Set<Text>) {
   policy = workplace.policy()
   var models = measures.map(measure => workplace.model_of(measure))
-  var requests = measures.map(_ => 0), events = List<Event>(), today = 1
+  var events = List<Event>(), today = 1
   var evenings = Map<Int, List<Model>>()
   for step in steps {
-    which = step.which
-    if not models[which].can_take(step.move) { continue }
-    if step.move is :ask(_) { requests[which] += 1 }
-    models[which].play(today, step.move)
-    events.push(event_for(today, step.move, "R{which}.{requests[which]}", measures[which]))
+    edit model = models[step.which]
+    latest = model.requests + if step.move is :ask(_) { 1 } else { 0 }
+    request = match step.names {
+      :latest => max(latest, 1)
+      :earlier => max(latest - 1, 1)
+      :unmade => model.requests + 1
+    }
+
+    event = event_for(today, step.move, "R{step.which}.{request}", measures[step.which])
+    if model.mistake_in(step.move, request) is some(mistake) {
+      expect_refusal(policy, shuffled(events + [event], edit rng), event.date, mistake)
+      seen.add(mistake)
+      continue
+    }
+
+    events.push(event)
+    if model.is_too_late_for(step.move, request) {
+      expect replay(policy, events, event.date).notes.last() == Note { event, remark: :closed }
+      seen.add("closed")
+    } else {
+      model.play(today, step.move)
+    }
 
     for on in today..=today + step.then_wait {
       compare_day(replay(policy, events, day(on)), models, on, edit seen)
@@ -197,6 +229,7 @@ const likely_moves: List<Move> = [
   :object(carried, [:dislike]),
   :agree(carried),
   :agree(Ballot { ..carried, convened: false }),
+  :agree(Ballot { convened: true, ayes: 4, others: 3 }),
   :urge,
   :urge,
   :urge,
@@ -244,14 +277,19 @@ fn random_workplace(edit rng: Rng) -> Workplace {
 // Most steps are about one measure, so that its request gets far.
 fn random_steps(edit rng: Rng) -> List<Step> {
   (main, other) = (rng.below(measures.size), rng.below(measures.size))
-  List.filled_by(40, _ => Step {
+  List.filled_by(45, _ => Step {
     move: likely_moves[rng.below(likely_moves.size)],
     which: if rng.below(5) == 0 { other } else { main },
+    names: match rng.below(20) {
+      0 => :earlier
+      1 => :unmade
+      else => :latest
+    },
     then_wait: [0, 0, 0, 1, 1, 2, 4][rng.below(7)],
   })
 }
 
-test "long histories agree with the model, and reach every duty and every kind's verdicts" {
+test "long histories agree with the model, and reach every verdict, duty and mistake" {
   set_time_limit(120s)
   var rng = random.new(1), seen = Set<Text>()
   for _ in 0..1500 {
@@ -259,6 +297,8 @@ test "long histories agree with the model, and reach every duty and every kind's
     compare(workplace, steps, edit rng, edit seen)
   }
 
+  expect seen.has("closed")
+  for mistake in Mistake.all { expect seen.has(mistake.name) or mistake is :past_calendar }
   for duty in Duty.all { expect seen.has(duty.name) }
   for kind in ["hire", "transfer", "regrade"] {
     for outcome in ["allowed", "blocked", "given time to undo", "must_undo", "provisional"] {

@@ -155,6 +155,7 @@ fn Rules.urgency_holds(self, history: [Entry], today: Int) -> Bool {
 // One measure. `history` is that of its open request, and is empty if it has none.
 pub type Model {
   rules: Rules,
+  pub readonly requests: Int = 0,
   history: List<Entry> = [],
   pub readonly since: Int? = none,
   ruled_undo_by: Int? = none,
@@ -221,20 +222,33 @@ pub fn Model.next(self, today: Int) -> List<Turn> {
   turns
 }
 
-// False for a move that would be a mistake in the journal, or that has no open request.
-pub fn Model.can_take(self, move: Move) -> Bool {
+// `request` is the number of the request that the move names. A measure's are numbered from 1.
+pub fn Model.mistake_in(self, move: Move, request: Int) -> Str? {
+  if move is :object(ballot, _) | :agree(ballot) | :dispute(ballot)
+      and ballot.ayes + ballot.others > @rules.house.seats {
+    return "too_many_present"
+  }
+
   match move {
-    :object(ballot, _) | :agree(ballot) | :dispute(ballot)
-      if ballot.ayes + ballot.others > @rules.house.seats => false
-    :ask(_) => @history.is_empty()
-    :start => @since is none
-    :end => @since is not none
-    :drop | :rule(_) => is_pending(@history)
-    else => not @history.is_empty()
+    :ask(_) if request <= @requests => "reused_id"
+    :ask(_) if not @history.is_empty() => "already_requested"
+    :start if @since is not none => "already_in_force"
+    :end if @since is none => "not_in_force"
+    :ask(_) | :start | :end => none
+    _ if request > @requests => "unknown_request"
+    :drop | :rule(_) if not @is_too_late_for(move, request) and not is_pending(@history) =>
+      "no_application"
+    else => none
   }
 }
 
+// The move names a request that has been closed.
+pub fn Model.is_too_late_for(self, move: Move, request: Int) -> Bool {
+  move is not :ask(_) | :start | :end and (request < @requests or @history.is_empty())
+}
+
 pub fn Model.play(edit self, day: Int, move: Move) {
+  if move is :ask(_) { @requests += 1 }
   was_permitted = @is_permitted(day)
   @ruled_undo_by = @undo_by(day)
   match move {
