@@ -51,3 +51,9 @@ test "urgency that has lapsed says how" {
   expect report_on(6, [asks(1), urges(1), disputes(2), applies(3), drops(4)])
     .contains("lapsed when the application was dropped\n")
 }
+
+test "a ruling that replaces consent is told apart from the council's own" {
+  events = [asks(1), objects(2), applies(3), rules(10, :consent_replaced), consents(11)]
+  expect report_on(10, events).contains("R1: the tribunal replaced consent on 2027-03-10\n")
+  expect report_on(11, events).contains("R1: the council consented on 2027-03-11\n")
+}
