@@ -3,7 +3,7 @@ import time { Date }
 import ./calendar { PastCalendar }
 import ./duties { Task, tasks_for }
 import ./effects { gets_time_to_undo, is_routed, names, tracks_starts }
-import ./evidence { bears_out, is_borne_out, is_history_of, file_of, shows_consent }
+import ./evidence { bears_out, file_of, is_borne_out, is_history_of, shows_consent }
 import ./finding { Finding, InForce }
 import ./history {
   all_agree, all_keep_up, comes_next, consent_agrees, in_force_since, is_allowed, may_be_urgent,
@@ -66,7 +66,6 @@ fn due_in_order(events: [Event], today: Date) -> List<Size> {
 
   var due = List<Size>()
   for index, event in events {
-    invariant every listed in due { listed < index }
     invariant every later in 0..due.size {
       every earlier in 0..later { due[earlier] < due[later] }
     }

@@ -3,8 +3,8 @@
 import time { Date }
 import ./effects { is_adopted_consent, is_final, is_proper_objection, names }
 import ./history {
-  agrees, all_agree, has_consent, has_item, is_allowed, is_objected, is_replaced, open_id,
-  questions, reply_start, steps_of, submits, supplies, time_is_up, ends_on_time,
+  agrees, ends_on_time, has_item, is_objected, is_replaced, questions, reply_start, steps_of,
+  submits, supplies, time_is_up,
 }
 import ./journal { Event }
 import ./policy { Kind, Measure, Name, Policy }
@@ -71,11 +71,14 @@ pub spec fn shows_objection(policy: Policy, file: [Event], request: Request) -> 
 // The spec's three rules.
 pub spec fn is_borne_out(request: Request, policy: Policy, events: [Event], today: Date) -> Bool {
   file = file_of(events, request.id, today)
-  (if request.clock.period is some(period) {
+  was_informed = if request.clock.period is some(period) {
     was_complete(policy, request.measure.kind, file, period.start)
-  })
-    and (if request.decision is :objected(_) { shows_objection(policy, file, request) })
-    and (if request.has_consent(today) {
-      shows_consent(policy, file, request.id, request.measure, today)
-    })
+  } else {
+    true
+  }
+
+  was_informed
+    and (request.decision is not :objected(_) or shows_objection(policy, file, request))
+    and (not request.has_consent(today)
+      or shows_consent(policy, file, request.id, request.measure, today))
 }

@@ -4,8 +4,8 @@
 import time { Date }
 import ./clock { ReplyClock }
 import ./effects {
-  clock_follows, closes, follows, is_adopted_consent, is_final, is_fresh, is_proper_objection,
-  is_routed, names,
+  clock_follows, follows, is_adopted_consent, is_final, is_fresh, is_proper_objection, is_routed,
+  names,
 }
 import ./journal { Event }
 import ./policy { Kind, Measure, Name, Policy }

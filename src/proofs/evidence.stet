@@ -39,20 +39,7 @@ proof fn start_was_complete(policy: Policy, kind: Kind, steps: [Event], start: D
     }
   } else {
     start_was_complete(policy, kind, earlier, start)
-    prove every item in procedure.required_information {
-      was_supplied(steps, item, start, procedure.reply_days)
-    } by {
-      prove was_supplied(earlier, item, start, procedure.reply_days)
-      prove if questions(last, item) { time.days_between(start, last.date) > procedure.reply_days }
-    }
   }
-}
-
-// A later event never changes whether the time was up on an earlier day.
-proof fn past_is_fixed(policy: Policy, kind: Kind, steps: [Event], day: Date) {
-  require steps.last() is some(last) and day <= last.date
-  claim time_is_up(policy, kind, steps, day)
-    == time_is_up(policy, kind, steps[..steps.size - 1], day)
 }
 
 proof fn objected_in_time(policy: Policy, kind: Kind, steps: [Event]) {
@@ -64,10 +51,10 @@ proof fn objected_in_time(policy: Policy, kind: Kind, steps: [Event]) {
   last = steps.last() else return
   earlier = steps[..steps.size - 1]
   objected_in_time(policy, kind, earlier)
+
+  // A later event never changes whether the time was up on an earlier day.
   prove every event in steps {
     time_is_up(policy, kind, steps, event.date) == time_is_up(policy, kind, earlier, event.date)
-  } by {
-    past_is_fixed(policy, kind, steps, event.date)
   }
 }
 

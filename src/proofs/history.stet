@@ -12,13 +12,6 @@ pub proof fn ends_on_time(
   claim clock.has_run_out(today) == time_is_up(policy, kind, steps, today)
 }
 
-proof fn item_after(steps: [Event], event: Event) {
-  claim every item: Name {
-    has_item(steps + [event], item)
-      == (supplies(event, item) or (not questions(event, item) and has_item(steps, item)))
-  }
-}
-
 proof fn runs_once_complete(clock: ReplyClock, required: Set<Name>, steps: [Event]) {
   require every item: Name {
     clock.missing.has(item) == (required.has(item) and not has_item(steps, item))
@@ -44,8 +37,6 @@ proof fn clock_keeps_up(
   claim clock_agrees(after, policy, kind, steps + [event])
 
   ends_on_time(before, policy, kind, steps, event.date)
-  item_after(steps, event)
-  prove (steps + [event])[..steps.size] == steps
   if before.has_run_out(event.date) { return }
 
   required = policy.procedure(kind).required_information
@@ -69,23 +60,17 @@ proof fn request_keeps_up(
 
   clock_keeps_up(after.clock, before.clock, policy, before.measure.kind, steps, event)
   ends_on_time(before.clock, policy, before.measure.kind, steps, event.date)
-  prove (steps + [event])[..steps.size] == steps
-  prove decision_agrees(after, policy, steps + [event])
-  prove urgency_agrees(after, steps + [event])
 }
 
 pub proof fn consent_agrees(request: Request, policy: Policy, steps: [Event], today: Date) {
   require agrees(request, policy, steps)
   claim request.has_consent(today) == has_consent(policy, request.measure.kind, steps, today)
-
-  ends_on_time(request.clock, policy, request.measure.kind, steps, today)
 }
 
 proof fn fresh_request_agrees(request: Request, policy: Policy, event: Event) {
   require event.action is :request(step) and is_fresh(request, policy, event.date, step)
   claim agrees(request, policy, [event])
 
-  item_after([], event)
   runs_once_complete(request.clock, policy.procedure(request.measure.kind).required_information, [
     event,
   ])
@@ -118,11 +103,8 @@ proof fn measure_keeps_up(
   require if event.action is :request(step) { not before.has(step.measure) }
   claim entry_agrees(after.get(measure), policy, history + [event], measure)
 
-  prove (history + [event])[..history.size] == history
-
   if before.get(measure) is some(was) {
     steps = steps_of(history, was.id)
-    steps_after(history, event, was.id)
     consent_agrees(was, policy, steps, event.date)
     prove history.has(steps[0]) and names(steps[0], was.id)
     if after.get(measure) is some(request) and names(event, was.id) {
@@ -130,8 +112,6 @@ proof fn measure_keeps_up(
     }
   } else if after.get(measure) is some(request) {
     steps_after(history, event, request.id)
-    prove every earlier in history { not names(earlier, request.id) }
-    prove steps_of(history, request.id).size == 0
     fresh_request_agrees(request, policy, event)
   }
 }
