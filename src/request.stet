@@ -136,6 +136,10 @@ pub fn Request.is_permitted(self, today: Date) -> Bool {
     result == @has_consent(today)
   }
 
+  // Urgency that hasn't been lost does let the measure continue.
+  claim if @urgency is :unchallenged | :defended { result }
+  claim if @urgency is :challenged(filing) and today <= filing.last_day { result }
+
   @has_consent(today) or @urgency.holds(today)
 }
 
