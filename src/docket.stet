@@ -14,6 +14,8 @@ import ./policy { Measure, Name, Policy, Vote }
 import ./remark { Remark }
 import ./request { Request }
 
+part proofs/docket
+
 // A mistake in the journal. Skipping such an event could lose an objection, so the replay stops.
 pub table Mistake   | text: Str {
   unknown_request   | "no request with this id has been made by then"
@@ -79,7 +81,9 @@ fn due_in_order(events: [Event], today: Date) -> List<Size> {
 
 pub fn replay(policy: Policy, events: [Event], today: Date) -> Docket {
   spec history = due_in_order(events, today).map(index => events[index])
-  claim if succeeds { result.today == today }
+  claim if succeeds {
+    result.today == today and result.results_from(policy, history)
+  }
 
   // The right requests are open, and each is what the events that name it make it.
   claim if succeeds { all_agree(result.open, policy, history) }
@@ -122,6 +126,7 @@ pub fn replay(policy: Policy, events: [Event], today: Date) -> Docket {
   var docket = Docket { today, later_events: events.size - due.size }
   for at, index in due {
     invariant docket.today == today
+    invariant docket.results_from(policy, history[..at])
     invariant all_agree(docket.open, policy, history[..at])
     invariant every id: Name {
       docket.ids.has(id) == history[..at].any(event => names(event, id))
@@ -140,6 +145,7 @@ pub fn replay(policy: Policy, events: [Event], today: Date) -> Docket {
     }
 
     prove history[..at + 1] == history[..at] + [events[index]]
+    proof takes_one_more(docket, before, policy, history[..at], events[index])
     prove comes_next(history[..at], events[index])
     proof all_keep_up(docket.open, before.open, policy, history[..at], events[index])
   }
@@ -153,18 +159,6 @@ pub fn replay(policy: Policy, events: [Event], today: Date) -> Docket {
 
   proof verdicts_agree(docket, policy, history)
   docket
-}
-
-proof fn verdicts_agree(docket: Docket, policy: Policy, history: [Event]) {
-  require all_agree(docket.open, policy, history)
-  claim every measure: Measure {
-    (docket.finding(measure).verdict is :allowed)
-      == is_allowed(policy, history, measure, docket.today)
-  } by {
-    if docket.open.get(measure) is some(request) {
-      consent_agrees(request, policy, steps_of(history, request.id), docket.today)
-    }
-  }
 }
 
 type Closed {}
@@ -182,6 +176,27 @@ spec fn Docket.follows(self, before: Docket, policy: Policy, event: Event) -> Bo
     and tracks_starts(@in_force, before.in_force, event)
     and @tracks_undoing(before, policy, event)
     and @tracks_ids(before, event)
+    and @tracks_notice(before, policy, event)
+}
+
+// The docket has taken just these events, each once and in this order.
+spec fn Docket.results_from(self, policy: Policy, history: [Event]) -> Bool {
+  last = history.last() else return @open.is_empty() and @in_force.is_empty() and @ids.is_empty()
+  any before: Docket {
+    before.results_from(policy, history[..history.size - 1]) and @follows(before, policy, last)
+  }
+}
+
+// A first claim of urgency is ignored exactly when the notice period has passed.
+spec fn Docket.tracks_notice(self, before: Docket, policy: Policy, event: Event) -> Bool {
+  :urgency(notice) = event.action else return true
+  every measure, was in before.open {
+    if was.id == notice.request and was.urgency is :unclaimed {
+      is_late = before.in_force.get(measure) is some(in_force)
+        and policy.calendar.has_passed(in_force.since, policy.notice_days, event.date)
+      @open.get(measure) is some(request) and (request.urgency is :unclaimed) == is_late
+    }
+  }
 }
 
 spec fn Docket.tracks_undoing(self, before: Docket, policy: Policy, event: Event) -> Bool {
@@ -211,6 +226,7 @@ fn Docket.apply(edit self, policy: Policy, event: Event) -> Remark? {
   claim if succeeds or fails Closed(_) { tracks_starts(@in_force, old @in_force, event) }
   claim if succeeds or fails Closed(_) { @tracks_undoing(old self, policy, event) }
   claim if succeeds or fails Closed(_) { @tracks_ids(old self, event) }
+  claim if succeeds or fails Closed(_) { @tracks_notice(old self, policy, event) }
 
   date = event.date
   match event.action {
@@ -269,17 +285,6 @@ fn Docket.submit(edit self, policy: Policy, date: Date, step: Submission) -> Rem
 
 // Urgency can't be claimed as an afterthought for a measure that has long been in force.
 fn Docket.claim_urgency(edit self, policy: Policy, date: Date, id: Name) -> Remark? {
-  // A first claim is ignored exactly when the notice period has passed.
-  claim if succeeds {
-    every measure, before in old @open {
-      if before.id == id and before.urgency is :unclaimed {
-        (@open[measure].urgency is :unclaimed)
-          == (@in_force.get(measure) is some(in_force)
-            and policy.calendar.has_passed(in_force.since, policy.notice_days, date))
-      }
-    }
-  }
-
   if @in_force.get(@request(id).measure) is some(in_force) {
     if policy.calendar.period(in_force.since, policy.notice_days).is_over(date) {
       return :late_notice

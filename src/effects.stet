@@ -137,7 +137,7 @@ spec fn urgency_follows(after: Request, before: Request, policy: Policy, event: 
       and policy.calendar.is_period(period, event.date, policy.filing_days)
   }
 
-  // Whether a notice comes in time depends on other events, so `Docket.claim_urgency` claims that.
+  // Whether a notice comes in time depends on other events, so `Docket.tracks_notice` says that.
   takes_notice = event.action is :urgency(_) and after.urgency is not :unclaimed
   match before.urgency {
     :unclaimed if takes_notice and before.decision is :objected(_) => is_challenged
