@@ -10,8 +10,6 @@ proof fn takes_one_more(
 ) {
   require before.results_from(policy, history), after.follows(before, policy, event)
   claim after.results_from(policy, history + [event])
-
-  prove (history + [event])[..history.size] == history
 }
 
 proof fn verdicts_agree(docket: Docket, policy: Policy, history: [Event]) {
