@@ -53,4 +53,8 @@ are the ones that the owner is most likely to want changed.
 - Only a ruling gives time to undo a measure, and only if the measure was in force and permitted
   until then. That time is spent once the measure is permitted again. Anything else has to be undone
   at once.
-- The report lists requests that are open and measures that are in force, by person.
+- The report lists requests that are open and measures that are in force, by person, and then by
+  post, grade and kind.
+- A measure's next tasks come in this order: undoing it or going ahead, defending its urgency,
+  whatever its request is waiting for, and the tribunal's ruling. An employer who has to defend
+  urgency isn't also told to apply or withdraw.

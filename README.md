@@ -70,24 +70,48 @@ A finding also has the request, with its clock and standing, and the next tasks.
 them all. `replay` fails with a `BadEvent` if the journal has a mistake.
 
 ## What's proved, and what's only tested
-These are proved of the steps on a request, and of the findings drawn from it:
-- The reply period runs only while no required item is missing or questioned, and starts on the day
-  of the request or disclosure that completed the information.
-- An objection blocks an undecided request exactly when it's timely, properly adopted and names a
-  listed ground. Any other objection changes nothing.
-- Silence is consent only if the request is undecided and all of the reply days have passed. No
-  question, disclosure or objection takes consent back.
-- A measure is allowed exactly when an open request for that same kind, person, post and grade has
-  consent.
-- Against an objection, an urgent measure continues only while the tribunal has the case or the
-  filing deadline hasn't passed. It doesn't continue without consent after a missed deadline or a
-  final ruling against it, and a late application doesn't revive it.
-- Every measure that's in force without permission is among the findings, as one to undo.
-- Every requested measure that has no consent has a next task.
+The proofs are about `replay` and its findings, for any policy, any day, and any journal that it
+accepts. They start from the policy and events as they were read, and stop before the report.
 
-The rest is only tested: putting events in order and passing each to its request, closing requests,
-the length of the notice, filing and undoing periods, that no period runs longer than it should,
-which task comes next, reading the files and writing the report. Verdicts, reply periods and dates
-for undoing are also compared with an independent model on generated histories. Names, vote counts
-and the policy's numbers are checked as they're read. A script replays 100,000 requests, which
-takes about a second and 270 MB.
+**Proved of the whole journal** (the claims on `replay`, whose terms are in src/history.stet and
+src/evidence.stet):
+- Each event up to the day asked about is taken once, by date and then in the order written.
+- A request's reply period starts on the day that its own events made the required information
+  complete, and no sooner. It ends on the first open day that gives the council all of its days.
+- Until the council consents or the tribunal finally rules on consent, a request is objected to
+  exactly when an objection that names it was timely, properly adopted and on a listed ground.
+- A measure is allowed exactly when a request for that same kind, person, post and grade is neither
+  withdrawn nor used up, and has consent. That's the council's own consent, or else the tribunal's
+  latest final ruling on consent, or else a whole reply period with no objection that counted.
+- A measure is provisional only if urgency was claimed for its own open request, and there's no
+  final ruling against it.
+- A measure is in force exactly when it has started and not ended since. If it has no permission,
+  it's among the findings as one to undo.
+
+**Proved of each event that's taken** (`Docket.follows`, whose terms are in src/effects.stet, and
+the claims on `Request`):
+- An event reaches the request that it names, as of its own date, and leaves every other as it was.
+- No question, disclosure or objection takes consent back.
+- A first claim of urgency is ignored exactly when the measure has been in force beyond the notice
+  period.
+- The first challenge to urgency starts the filing period. Without consent, the measure then
+  continues only until that ends, or while a timely application is pending. A late application
+  doesn't revive it.
+- Only a ruling that takes permission away gives time to undo a measure. That's the policy's period,
+  and nothing extends it.
+
+**Proved of the next tasks:** every requested measure that has no consent has one. They show the
+last day for a reply that's awaited, for defending urgency, and for undoing. Nobody is told to go
+ahead with a measure that isn't allowed.
+
+**Only tested:** that a journal is refused just when it has a mistake, and for which event; the rest
+of who acts next, and in what order; the remarks; the grounds shown for an objection; the count of
+later events; the order of the findings; reading the files; and writing the report.
+
+An independent model (src/model.tests) is compared with the library on generated policies and
+histories, with every kind of measure, both in order and shuffled. That covers verdicts, reply
+periods, missing items, next tasks and their dates, the list of findings, and every mistake except a
+date past the year 9999, which has a plain test. A script replays 100,000 requests, which takes
+about a second and 270 MB.
+
+**Checked at run time:** names, vote counts and the policy's numbers, as they're read.
