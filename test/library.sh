@@ -1,0 +1,43 @@
+#!/bin/sh
+# Adds the library to a new project, as a user would, and has that project ask it about the demo.
+set -eu
+
+project=$(cd "$(dirname "$0")/.." && pwd)
+mkdir caller
+cd caller
+stet new . tool empty
+stet add "$project" council/consent
+cp "$project/demo/policy.json" "$project/demo/journal.jsonl" .
+
+cat > src/main.stet <<'END'
+import json
+import time { Date }
+import council/consent { Event, Policy }
+
+const policy_json: [u8] = embed "../policy.json"
+const journal: [u8] = embed "../journal.jsonl"
+
+fn main() {
+  policy = json.decode_strict<Policy>(policy_json)
+  events = journal.split('\n').filter(line => not line.is_empty()).map(line => Event.parse(line))
+  today = Date { year: 2027, month: 3, day: 18 }
+  for finding in consent.replay(policy, events, today).findings() {
+    next = finding.next.map(task => task.duty.name).join(", ")
+    Console.print("{finding.measure.person}: {finding.verdict.name}, {next}")
+  }
+
+  _ = consent.replay(policy, events[1..], today) catch bad {
+    Console.print("event {bad.index}: {bad.mistake.name}")
+  }
+}
+END
+
+stet run > out
+diff - out <<'END'
+Ann Weber: allowed, go_ahead
+Bo Lind: blocked, supply_information
+Cem Aydin: provisional, rule
+Dee Novak: must_undo, undo
+Dee Novak: allowed, go_ahead
+event 0: unknown_request
+END
