@@ -53,16 +53,15 @@ how many were `present` and how many were `in_favour`. It's adopted if the meeti
 a quorum, and more than half of those present were in favour.
 
 ## The library
-The entry point is `replay` in src/docket.stet. It reads no files and no clock. From a module in src/:
+The entry point is `replay` in consent.stet. It reads no files and no clock. Add it to your project
+with `stet add THIS_FOLDER council/consent`, and then write:
 
 ```stet
 import time { Date }
-import ./docket
-import ./journal { Event }
-import ./policy { Measure, Policy }
+import council/consent { Event, Measure, Policy }
 
 pub fn may_start(policy: Policy, events: [Event], measure: Measure, today: Date) -> Bool {
-  docket.replay(policy, events, today).finding(measure).verdict is :allowed | :provisional
+  consent.replay(policy, events, today).finding(measure).verdict is :allowed | :provisional
 }
 ```
 
@@ -73,8 +72,8 @@ them all. `replay` fails with a `BadEvent` if the journal has a mistake.
 The proofs are about `replay` and its findings, for any policy, any day, and any journal that it
 accepts. They start from the policy and events as they were read, and stop before the report.
 
-**Proved of the whole journal** (the claims on `replay`, whose terms are in src/history.stet and
-src/evidence.stet):
+**Proved of the whole journal** (the claims on `replay` in src/docket.stet, whose terms are in
+src/history.stet and src/evidence.stet):
 - Each event up to the day asked about is taken once, by date and then in the order written.
 - A request's reply period starts on the day that its own events made the required information
   complete, and no sooner. It ends on the first open day that gives the council all of its days.

@@ -38,7 +38,7 @@ spec fn weekday_of(day: Date) -> Weekday {
 
 // The day of the event isn't counted, and a period that would end on a closed day runs on to the
 // next open one.
-pub fn Calendar.period(self, start: Date, days: Days) -> Period {
+internal fn Calendar.period(self, start: Date, days: Days) -> Period {
   // A period is never cut short, and never ends on a closed day.
   claim if succeeds { result.start == start and result.lasts(days) }
   claim if succeeds { not @is_closed(result.last_day) }

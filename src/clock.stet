@@ -13,7 +13,7 @@ pub type ReplyClock {
   claim (@period is not none) == @missing.is_empty()
   claim if @period is some(period) { period.lasts(@reply_days) }
 
-pub fn ReplyClock.new(
+internal fn ReplyClock.new(
   procedure: Procedure,
   calendar: Calendar,
   date: Date,
@@ -58,7 +58,7 @@ pub fn ReplyClock.has_run_out(self, today: Date) -> Bool {
 
 // More on a required item shows that the information wasn't complete before, so a period that's
 // running starts again. Returns false if the disclosure doesn't bear on the clock.
-pub fn ReplyClock.disclose(edit self, calendar: Calendar, date: Date, items: [Name]) -> Bool {
+internal fn ReplyClock.disclose(edit self, calendar: Calendar, date: Date, items: [Name]) -> Bool {
   claim if succeeds { @follows_disclosure(old self, calendar, date, items) }
   claim if succeeds {
     result == (not (old self).has_run_out(date) and items.any(item => @required.has(item)))
@@ -96,7 +96,7 @@ pub spec fn ReplyClock.follows_disclosure(
 
 // A question about a required item says that the item is incomplete, so the period that seemed to
 // be running never started. Returns false if the question doesn't bear on the clock.
-pub fn ReplyClock.question(edit self, date: Date, item: Name) -> Bool {
+internal fn ReplyClock.question(edit self, date: Date, item: Name) -> Bool {
   claim @follows_question(old self, date, item)
   claim result == (not (old self).has_run_out(date) and @required.has(item))
 

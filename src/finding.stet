@@ -19,7 +19,7 @@ pub data Finding {
   next: List<Task>,
 }
 
-pub fn Finding.new(
+internal fn Finding.new(
   measure: Measure,
   request: Request?,
   in_force: InForce?,

@@ -78,7 +78,7 @@ data Line { date: Date, action: format.Flat<Action> }
 Line is Json
 
 // Unknown fields are refused, since a misspelled one would otherwise be lost without a word.
-pub fn Event.parse(text: [u8]) -> Event {
+pub fn Event.parse(text: [u8]) -> Event fails json.Error {
   line = json.decode_strict<Line>(text)
   Event { date: line.date, action: line.action.value }
 }

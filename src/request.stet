@@ -68,7 +68,7 @@ pub type Request {
     }
   }
 
-pub fn Request.new(
+internal fn Request.new(
   policy: Policy,
   date: Date,
   id: Name,
@@ -143,7 +143,7 @@ pub fn Request.is_permitted(self, today: Date) -> Bool {
   @has_consent(today) or @urgency.holds(today)
 }
 
-pub fn Request.disclose(edit self, policy: Policy, date: Date, items: [Name]) -> Remark? {
+internal fn Request.disclose(edit self, policy: Policy, date: Date, items: [Name]) -> Remark? {
   claim @decision == old @decision
   claim if succeeds {
     @clock.follows_disclosure(old @clock, policy.calendar, date, items)
@@ -155,7 +155,7 @@ pub fn Request.disclose(edit self, policy: Policy, date: Date, items: [Name]) ->
   if @clock.disclose(policy.calendar, date, items) { none } else { @why_clock_ignores(date) }
 }
 
-pub fn Request.question(edit self, date: Date, item: Name) -> Remark? {
+internal fn Request.question(edit self, date: Date, item: Name) -> Remark? {
   claim @decision == old @decision
   claim @clock.follows_question(old @clock, date, item)
 
@@ -169,7 +169,7 @@ fn Request.why_clock_ignores(self, date: Date) -> Remark {
   if @clock.has_run_out(date) { :late } else { :not_required }
 }
 
-pub fn Request.object(
+internal fn Request.object(
   edit self,
   policy: Policy,
   date: Date,
@@ -200,7 +200,7 @@ pub fn Request.object(
 }
 
 // The council may consent at any time, which also lifts its own objection.
-pub fn Request.consent(edit self, policy: Policy, date: Date, vote: Vote) -> Remark? {
+internal fn Request.consent(edit self, policy: Policy, date: Date, vote: Vote) -> Remark? {
   claim if policy.council.adopts(vote) { @decision is :consented(_) } else { self == old self }
 
   if policy.council.flaw_in(vote) is some(flaw) { return flaw }
@@ -211,7 +211,7 @@ pub fn Request.consent(edit self, policy: Policy, date: Date, vote: Vote) -> Rem
 }
 
 // An objection that already stands challenges the urgency from this day.
-pub fn Request.claim_urgency(edit self, policy: Policy, date: Date) -> Remark? {
+internal fn Request.claim_urgency(edit self, policy: Policy, date: Date) -> Remark? {
   claim @decision == old @decision
 
   if @urgency is not :unclaimed { return :urgency_settled }
@@ -225,7 +225,7 @@ pub fn Request.claim_urgency(edit self, policy: Policy, date: Date) -> Remark? {
   none
 }
 
-pub fn Request.dispute(edit self, policy: Policy, date: Date, vote: Vote) -> Remark? {
+internal fn Request.dispute(edit self, policy: Policy, date: Date, vote: Vote) -> Remark? {
   claim @decision == old @decision
   claim if policy.council.adopts(vote) and old @urgency is :unchallenged {
     if succeeds { @urgency is :challenged(_) | :defended }
@@ -247,7 +247,7 @@ fn Request.challenged_urgency(self, policy: Policy, date: Date) -> Urgency {
 }
 
 // One application asks the tribunal both to replace consent and to confirm any urgency.
-pub fn Request.apply_to_tribunal(edit self, date: Date) -> Remark? {
+internal fn Request.apply_to_tribunal(edit self, date: Date) -> Remark? {
   claim @decision == old @decision
   claim if old @urgency is :challenged(filing) {
     (@urgency is :defended) == (time.days_between(date, filing.last_day) >= 0)
@@ -265,7 +265,7 @@ pub fn Request.apply_to_tribunal(edit self, date: Date) -> Remark? {
   none
 }
 
-pub fn Request.drop_application(edit self) -> Remark? {
+internal fn Request.drop_application(edit self) -> Remark? {
   claim @decision == old @decision
 
   @is_before_tribunal = false
@@ -275,7 +275,7 @@ pub fn Request.drop_application(edit self) -> Remark? {
 
 // A final ruling outweighs an objection, silence and an earlier ruling. One that only denies
 // urgency leaves the application for consent pending.
-pub fn Request.rule(edit self, date: Date, outcome: Outcome) -> Remark? {
+internal fn Request.rule(edit self, date: Date, outcome: Outcome) -> Remark? {
   claim if old @decision is not :consented(_) {
     match outcome {
       :consent_replaced => @has_consent(date)
