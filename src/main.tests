@@ -102,3 +102,15 @@ test "a reader that goes away ends the tool with 141" with scenarios {
     expect process.wait_for_exit(1m) == 141
   })
 }
+
+// Cem's objection is the one that counts. Without it, he'd have consent by silence.
+test "an objection counts however its ground was typed" with scenarios {
+  typed =
+    each("Fo\u{308}rderplan 2", `Fo\u0308rderplan 2`, "För\u{ad}derplan 2", "Förderplan\u{a0}2")
+  with_demo(() => {
+    write_file("policy", demo_policy.replace("not advertised", "Förderplan 2"))
+    write_file("journal", demo_journal.replace("not advertised", typed))
+    expect run_command(command).stdout
+      == text_of(demo_report).replace("not advertised", "Förderplan 2")
+  })
+}
