@@ -32,7 +32,8 @@ are the ones that the owner is most likely to want changed.
 
 ## Other rules
 - Names, items and grounds are compared exactly, including their case. Each is one line of text,
-  with no space at either end.
+  with no space at either end. It makes no difference whether an accent is typed as its own character,
+  or which kind of space is used. Soft hyphens and other invisible hints about line breaks are dropped.
 - A measure's kind is part of it, so consent to a transfer doesn't cover a hire.
 - Measures are independent, even if they're about the same person or the same post.
 - A measure has at most one open request, and an id is never used twice.

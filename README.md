@@ -66,7 +66,8 @@ pub fn may_start(policy: Policy, events: [Event], measure: Measure, today: Date)
 ```
 
 A finding also has the request, with its clock and standing, and the next tasks. `findings()` lists
-them all. `replay` fails with a `BadEvent` if the journal has a mistake.
+them all. `replay` fails with a `BadEvent` if the journal has a mistake. `Event.parse` reads a line of
+the journal, and `Name.read` makes a name from text that somebody typed.
 
 ## What's proved, and what's only tested
 The proofs are about `replay` and its findings, for any policy, any day, and any journal that it

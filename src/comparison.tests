@@ -91,7 +91,7 @@ fn event_for(on: Int, move: Move, request: Name, measure: Measure) -> Event {
       date,
       action: :disclosure(Disclosure { request, items: item_names(items) }),
     }
-    :query(item) => Event { date, action: :question(Question { request, item: item.name }) }
+    :query(item) => Event { date, action: :question(Question { request, item: Name(item.name) }) }
     :object(ballot, grounds) => {
       opposition = Opposition { request, vote: vote_for(ballot), grounds: ground_names(grounds) }
       Event { date, action: :objection(opposition) }
@@ -171,7 +171,7 @@ fn compare(workplace: Workplace, steps: [Step], edit rng: Rng, edit seen: Set<Te
       :unmade => model.requests + 1
     }
 
-    event = event_for(today, step.move, "R{step.which}.{request}", measures[step.which])
+    event = event_for(today, step.move, Name("R{step.which}.{request}"), measures[step.which])
     if model.mistake_in(step.move, request) is some(mistake) {
       expect_refusal(policy, shuffled(events + [event], edit rng), event.date, mistake)
       seen.add(mistake)

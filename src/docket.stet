@@ -400,6 +400,6 @@ pub fn Docket.findings(self) -> List<Finding> {
   claim every finding in result { @open.has(finding.measure) or @in_force.has(finding.measure) }
 
   var measures = @open.keys() + @in_force.keys().filter(measure => not @open.has(measure))
-  measures.sort_by(it => (it.person[..], it.post[..], it.grade[..], Int(it.kind)))
+  measures.sort_by(it => (Str(it.person), Str(it.post), Str(it.grade), Int(it.kind)))
   measures.map(measure => @finding(measure))
 }

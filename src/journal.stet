@@ -61,14 +61,14 @@ pub fn Action.label(self) -> Str {
 // The id of the request that the action names, or else the measure.
 pub fn Action.subject(self) -> Text {
   match self {
-    :request(step) => step.request
-    :disclosure(step) => step.request
-    :question(step) => step.request
-    :objection(step) => step.request
-    :consent(step) | :dispute(step) => step.request
-    :urgency(step) => step.request
-    :ruling(step) => step.request
-    :application(step) | :application_dropped(step) | :withdrawal(step) => step.request
+    :request(step) => step.request.text()
+    :disclosure(step) => step.request.text()
+    :question(step) => step.request.text()
+    :objection(step) => step.request.text()
+    :consent(step) | :dispute(step) => step.request.text()
+    :urgency(step) => step.request.text()
+    :ruling(step) => step.request.text()
+    :application(step) | :application_dropped(step) | :withdrawal(step) => step.request.text()
     :start(change) | :end(change) => "{change.measure}"
   }
 }

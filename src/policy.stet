@@ -6,10 +6,33 @@ import ./remark { Remark }
 
 // Names are compared exactly, so one with a stray space would silently match nothing. They're also
 // printed, so a line break in one could forge a line of the report.
-pub type Name = Text where is_name(it), "must be one line of text, with no space at either end"
+pub type Name = distinct Text where is_name(it)
+
+pub Name is Shown, FromText {
+  misfit = "must be one line of text, with no space at either end"
+
+  fn text(self) -> Text { Text(self) }
+  fn read(text: Str) -> Name? { Name.of(plainly_typed(text)) }
+}
+
+// Text that's pasted from a document can differ in ways that nobody sees. Joiners and variation
+// selectors are kept, since they change how a name is drawn.
+fn plainly_typed(text: Str) -> Text {
+  if text.is_ascii() { return text }
+
+  var plain = ""
+  for char in text.chars {
+    is_break_hint = char is '\u{ad}' | '\u{200b}' | '\u{2060}' | '\u{feff}'
+    if is_break_hint { continue }
+    plain.push_char(if unicode.category(char) is :space_separator { ' ' } else { char })
+  }
+
+  unicode.nfc(plain)
+}
 
 fn is_name(text: Str) -> Bool {
   not text.is_empty()
+    and plainly_typed(text) == text
     and unicode.trim(text) == text
     and not text.char_list().any(char => char.is_unsafe_to_print())
 }

@@ -16,6 +16,11 @@ test "a resolution needs a proper meeting, a quorum and a majority of those pres
 test "a name is one trimmed line" {
   expect Name.of("Zoë van Dijk") is not none
   expect Name.of(each("", " ", "Ann ", "\u{a0}Ann", "Ann\nALLOWED", "\u{1b}[2J")) is none
+  expect Name.read(each("", "\u{200b}", "Ann\u{a0}", "Ann \u{ad}", "A\u{202e}nn")) is none
+}
+
+test "a caller can't make a name that isn't plainly typed" {
+  expect Name.of(each("Zoe\u{308}", "Zo\u{ad}ë", "van\u{a0}Dijk")) is none
 }
 
 test "impossible numbers are refused as they're read" {

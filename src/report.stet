@@ -4,6 +4,7 @@ import ./clock { ReplyClock }
 import ./docket { Docket, Note }
 import ./duties { Task }
 import ./finding { Finding, Verdict }
+import ./policy { Name }
 import ./request { Standing }
 import ./urgency { Urgency }
 
@@ -55,8 +56,7 @@ fn describe_standing(standing: Standing) -> Text {
   match standing {
     :awaiting_information => "waiting for information"
     :awaiting_reply(_) => "waiting for the council"
-    :objected(objection) =>
-      "the council objected on {objection.date} ({objection.grounds.join(", ")})"
+    :objected(objection) => "the council objected on {objection.date} ({listed(objection.grounds)})"
     :consented(date) => "the council consented on {date}"
     :silent(last_day) => "consent by silence after {last_day}"
     :replaced(date) => "the tribunal replaced consent on {date}"
@@ -65,9 +65,11 @@ fn describe_standing(standing: Standing) -> Text {
 }
 
 fn describe_clock(clock: ReplyClock) -> Text {
-  period = clock.period else return "not started, missing: {clock.missing.join(", ")}"
+  period = clock.period else return "not started, missing: {listed(clock.missing)}"
   "started {period.start}, last day {period.last_day}"
 }
+
+fn listed(names: [Name]) -> Text { names.map(name => name.text()).join(", ") }
 
 fn describe_urgency(urgency: Urgency, today: Date) -> Text? {
   match urgency {

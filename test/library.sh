@@ -12,7 +12,7 @@ cp "$project/demo/policy.json" "$project/demo/journal.jsonl" .
 cat > src/main.stet <<'END'
 import json
 import time { Date }
-import council/consent { Event, Policy }
+import council/consent { Event, Measure, Name, Policy }
 
 const policy_json: [u8] = embed "../policy.json"
 const journal: [u8] = embed "../journal.jsonl"
@@ -25,6 +25,10 @@ fn main() {
     next = finding.next.map(task => task.duty.name).join(", ")
     Console.print("{finding.measure.person}: {finding.verdict.name}, {next}")
   }
+
+  person = Name.read("Ann\u{a0}Weber") else panic("that's a name")
+  measure = Measure { kind: :hire, person, post: "Welder", grade: "E5" }
+  Console.print("{measure}: {consent.replay(policy, events, today).finding(measure).verdict.name}")
 
   _ = consent.replay(policy, events[1..], today) catch bad {
     Console.print("event {bad.index}: {bad.mistake.name}")
@@ -39,5 +43,6 @@ Bo Lind: blocked, supply_information
 Cem Aydin: provisional, rule
 Dee Novak: must_undo, undo
 Dee Novak: allowed, go_ahead
+hire Ann Weber as Welder, grade E5: allowed
 event 0: unknown_request
 END
