@@ -112,3 +112,15 @@ test "urgency that's claimed over an objection is challenged from that day" {
   expect replay(workplace, events, day(18)).verdict() == :provisional
   expect replay(workplace, events, day(19)).verdict() == :blocked
 }
+
+test "once there's consent, an application isn't too late to keep the measure going" {
+  docket = urgent_hire(12, [disputes(8), applies(12)])
+  expect docket.verdict() == :allowed
+  expect docket.remarks() == []
+}
+
+test "a dispute that comes after consent is remarked on" {
+  docket = urgent_hire(12, [disputes(9)])
+  expect docket.verdict() == :allowed
+  expect docket.notes.map(note => note.event) == [disputes(9)]
+}
