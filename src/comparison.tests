@@ -2,11 +2,12 @@
 import random { Rng }
 import time { Date }
 import ./calendar { Calendar, Period, Weekday }
-import ./docket { Docket, Mistake, Note, replay }
+import ./docket { Docket, Mistake, replay }
 import ./duties { Duty }
 import ./journal { Disclosure, Event, Opposition, Question, Submission }
 import ./model { Ballot, Ground, House, Item, Model, Move, Rules, Terms }
 import ./policy { Council, Measure, Name, Policy, Procedure, Vote }
+import ./remark { Remark }
 import ./samples {
   applies, consents, day, disputes, drops, ends, hire_ann, rules, starts, urges, withdraws,
 }
@@ -133,6 +134,10 @@ fn compare_day(docket: Docket, models: [Model], on: Int, edit seen: Set<Text>) {
   expect docket.findings() == listed.map(at => docket.finding(measures[at]))
 }
 
+fn remarks_in(docket: Docket) -> List<(Event, Text)> {
+  docket.notes.map(note => (note.event, Text(note.remark.name)))
+}
+
 // The same events in a random order, except that those of one day keep theirs.
 fn shuffled(events: [Event], edit rng: Rng) -> List<Event> {
   var dates = events.map(event => event.date), left = copy events
@@ -161,7 +166,7 @@ fn compare(workplace: Workplace, steps: [Step], edit rng: Rng, edit seen: Set<Te
   policy = workplace.policy()
   var models = measures.map(measure => workplace.model_of(measure))
   var events = List<Event>(), today = 1
-  var evenings = Map<Int, List<Model>>()
+  var evenings = Map<Int, List<Model>>(), remarks = List<(Event, Text)>()
   for step in steps {
     edit model = models[step.which]
     latest = model.requests + if step.move is :ask(_) { 1 } else { 0 }
@@ -179,12 +184,15 @@ fn compare(workplace: Workplace, steps: [Step], edit rng: Rng, edit seen: Set<Te
     }
 
     events.push(event)
-    if model.is_too_late_for(step.move, request) {
-      expect replay(policy, events, event.date).notes.last() == Note { event, remark: :closed }
-      seen.add("closed")
-    } else {
-      model.play(today, step.move)
+    is_closed = model.is_too_late_for(step.move, request)
+    remark: Str? = if is_closed { "closed" } else { model.remark_on(today, step.move) }
+    if remark is some(name) {
+      remarks.push((event, name))
+      seen.add(name)
     }
+
+    expect remarks_in(replay(policy, events, event.date)) == remarks
+    if not is_closed { model.play(today, step.move) }
 
     for on in today..=today + step.then_wait {
       compare_day(replay(policy, events, day(on)), models, on, edit seen)
@@ -198,6 +206,7 @@ fn compare(workplace: Workplace, steps: [Step], edit rng: Rng, edit seen: Set<Te
   for on, evening in evenings {
     docket = replay(policy, journal, day(on))
     compare_day(docket, evening, on, edit seen)
+    expect remarks_in(docket) == remarks.filter(((event, _)) => event.date <= day(on))
     expect docket.later_events == events.count(event => event.date > day(on))
   }
 }
@@ -289,7 +298,7 @@ fn random_steps(edit rng: Rng) -> List<Step> {
   })
 }
 
-test "long histories agree with the model, and reach every verdict, duty and mistake" {
+test "long histories agree with the model, and reach every verdict, duty, remark and mistake" {
   set_time_limit(120s)
   var rng = random.new(1), seen = Set<Text>()
   for _ in 0..1500 {
@@ -297,7 +306,7 @@ test "long histories agree with the model, and reach every verdict, duty and mis
     compare(workplace, steps, edit rng, edit seen)
   }
 
-  expect seen.has("closed")
+  for remark in Remark.all { expect seen.has(remark.name) }
   for mistake in Mistake.all { expect seen.has(mistake.name) or mistake is :past_calendar }
   for duty in Duty.all { expect seen.has(duty.name) }
   for kind in ["hire", "transfer", "regrade"] {

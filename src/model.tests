@@ -123,7 +123,7 @@ fn is_pending(history: [Entry]) -> Bool {
 }
 
 // How long urgency lets the measure continue, if nothing more happens.
-type Lease = no_longer | until(Int) | open_ended
+type Lease = no_longer | until(Int) | until_challenged | until_ruled_on
 
 fn Rules.lease(self, history: [Entry]) -> Lease {
   if history.any(entry => entry.move is :rule(:refused | :not_urgent)) { return :no_longer }
@@ -137,19 +137,19 @@ fn Rules.lease(self, history: [Entry]) -> Lease {
     for filed in at..history.size {
       if history[filed].day <= deadline and is_pending(history[..filed + 1]) {
         is_dropped = history[filed..].any(entry => entry.move is :drop)
-        return if is_dropped { :no_longer } else { :open_ended }
+        return if is_dropped { :no_longer } else { :until_ruled_on }
       }
     }
 
     return :until(deadline)
   }
 
-  :open_ended
+  :until_challenged
 }
 
 fn Rules.urgency_holds(self, history: [Entry], today: Int) -> Bool {
   lease = @lease(history)
-  lease is :open_ended or (lease is :until(deadline) and today <= deadline)
+  lease is :until_challenged | :until_ruled_on or (lease is :until(deadline) and today <= deadline)
 }
 
 // One measure. `history` is that of its open request, and is empty if it has none.
@@ -247,6 +247,43 @@ pub fn Model.is_too_late_for(self, move: Move, request: Int) -> Bool {
   move is not :ask(_) | :start | :end and (request < @requests or @history.is_empty())
 }
 
+fn Rules.flaw_in(self, ballot: Ballot) -> Str {
+  if not ballot.convened { return "not_convened" }
+  if ballot.ayes + ballot.others < @house.quorum { "no_quorum" } else { "no_majority" }
+}
+
+fn Model.is_past_notice(self, day: Int) -> Bool {
+  @since is some(since) and day > @rules.last_day(since, @rules.house.notice_days)
+}
+
+// What's said of a move that's no mistake, and that names no closed request.
+pub fn Model.remark_on(self, day: Int, move: Move) -> Str? {
+  is_allowed = @verdict(day) == "allowed"
+  is_agreed = @history.any(entry => entry.move is :agree(ballot) and @rules.carries(ballot))
+  is_ruled = @history.any(entry => entry.move is :rule(:replaced | :refused))
+  is_objected = @rules.first_good_objection(@history) is not none
+  terms = @rules.terms
+  match move {
+    :supply(_) | :query(_) | :object(_, _) if @rules.time_is_up(@history, day) => "late"
+    :supply(items) if not items.any(item => terms.required.has(item)) => "not_required"
+    :query(item) if not terms.required.has(item) => "not_required"
+    :object(ballot, _) | :agree(ballot) | :dispute(ballot) if not @rules.carries(ballot) =>
+      @rules.flaw_in(ballot)
+    :object(_, grounds) if not grounds.any(it => terms.grounds.has(it)) => "no_listed_ground"
+    :object(_, _) if is_agreed or is_ruled or is_objected => "already_decided"
+    :rule(:appealed) => "not_final"
+    :agree(_) | :rule(_) if is_agreed => "already_decided"
+    :urge if @is_past_notice(day) => "late_notice"
+    :urge | :dispute(_) if is_allowed => "already_allowed"
+    :urge if @history.any(it => it.move is :urge | :rule(:refused | :not_urgent)) =>
+      "urgency_settled"
+    :dispute(_) if @rules.lease(@history) is not :until_challenged => "nothing_to_dispute"
+    :apply if not @is_permitted(day) and @rules.lease(@history) is :until(_) => "filed_late"
+    :start if not @is_permitted(day) => "without_permission"
+    else => none
+  }
+}
+
 pub fn Model.play(edit self, day: Int, move: Move) {
   if move is :ask(_) { @requests += 1 }
   was_permitted = @is_permitted(day)
@@ -259,7 +296,7 @@ pub fn Model.play(edit self, day: Int, move: Move) {
       @ruled_undo_by = none
     }
     :withdraw => @history.clear()
-    :urge if @since is some(since) and day > @rules.last_day(since, @rules.house.notice_days) => {}
+    :urge if @is_past_notice(day) => {}
     else => @history.push(Entry { day, move })
   }
 

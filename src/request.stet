@@ -256,6 +256,9 @@ internal fn Request.apply_to_tribunal(edit self, date: Date) -> Remark? {
   // Applying never revives a measure.
   claim @is_permitted(date) == (old self).is_permitted(date)
 
+  // Nobody is told that it's too late for a measure that may go on.
+  claim if result == :filed_late { not @is_permitted(date) }
+
   @is_before_tribunal = true
   if @urgency is :challenged(filing) {
     if filing.is_over(date) { return :filed_late }
