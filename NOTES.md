@@ -45,7 +45,8 @@ are the ones that the owner is most likely to want changed.
 - A question needs no vote. A question or a disclosure after the reply period has no effect.
 - One listed ground is enough for an objection, whatever others it names.
 - Urgency can be claimed once for each request, even before the information is complete. The council
-  may dispute it at any time. A claim that nobody challenges lasts until there's consent.
+  may dispute it at any time. A claim that nobody challenges lasts until there's consent, and after
+  that neither a claim nor a dispute has any effect.
 - An objection that counts challenges urgency just as a dispute does. Only the first challenge sets
   a deadline, and an application that's already pending meets it.
 - Dropping the application ends a challenged measure at once, and applying again doesn't revive it.
@@ -54,6 +55,7 @@ are the ones that the owner is most likely to want changed.
 - Only a ruling gives time to undo a measure, and only if the measure was in force and permitted
   until then. That time is spent once the measure is permitted again. Anything else has to be undone
   at once.
+- An event that only repeats what already stands, such as a second application, may get no remark.
 - The report lists requests that are open and measures that are in force, by person, and then by
   post, grade and kind.
 - A measure's next tasks come in this order: undoing it or going ahead, defending its urgency,

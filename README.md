@@ -92,8 +92,8 @@ src/history.stet and src/evidence.stet):
 the claims on `Request`):
 - An event reaches the request that it names, as of its own date, and leaves every other as it was.
 - No question, disclosure or objection takes consent back.
-- A first claim of urgency is ignored exactly when the measure has been in force beyond the notice
-  period.
+- A first claim of urgency is ignored exactly when the measure already has consent, or has been in
+  force beyond the notice period.
 - The first challenge to urgency starts the filing period. Without consent, the measure then
   continues only until that ends, or while a timely application is pending. A late application
   doesn't revive it.
@@ -110,8 +110,8 @@ later events; the order of the findings; reading the files; and writing the repo
 
 An independent model (src/model.tests) is compared with the library on generated policies and
 histories, with every kind of measure, both in order and shuffled. That covers verdicts, reply
-periods, missing items, next tasks and their dates, the list of findings, and every mistake except a
-date past the year 9999, which has a plain test. A script replays 100,000 requests, which takes
+periods, missing items, next tasks and their dates, remarks, the list of findings, and every mistake
+except a date past the year 9999, which has a plain test. A script replays 100,000 requests, which takes
 about a second and 270 MB.
 
 **Checked at run time:** names, vote counts and the policy's numbers, as they're read.

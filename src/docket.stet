@@ -187,14 +187,16 @@ spec fn Docket.results_from(self, policy: Policy, history: [Event]) -> Bool {
   }
 }
 
-// A first claim of urgency is ignored exactly when the notice period has passed.
+// A first claim of urgency is ignored exactly when the notice period has passed, or there's
+// consent.
 spec fn Docket.tracks_notice(self, before: Docket, policy: Policy, event: Event) -> Bool {
   :urgency(notice) = event.action else return true
   every measure, was in before.open {
     if was.id == notice.request and was.urgency is :unclaimed {
       is_late = before.in_force.get(measure) is some(in_force)
         and policy.calendar.has_passed(in_force.since, policy.notice_days, event.date)
-      @open.get(measure) is some(request) and (request.urgency is :unclaimed) == is_late
+      @open.get(measure) is some(request)
+        and (request.urgency is :unclaimed) == (is_late or was.has_consent(event.date))
     }
   }
 }

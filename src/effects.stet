@@ -139,12 +139,12 @@ spec fn urgency_follows(after: Request, before: Request, policy: Policy, event: 
 
   // Whether a notice comes in time depends on other events, so `Docket.tracks_notice` says that.
   takes_notice = event.action is :urgency(_) and after.urgency is not :unclaimed
+  is_disputed = event.action is :dispute(step) and policy.council.adopts(step.vote)
   match before.urgency {
     :unclaimed if takes_notice and before.decision is :objected(_) => is_challenged
     :unclaimed if takes_notice => after.urgency is :unchallenged
     :unchallenged if blocks(policy, event, before) => is_challenged
-    :unchallenged if event.action is :dispute(step) and policy.council.adopts(step.vote) =>
-      is_challenged
+    :unchallenged if is_disputed and not before.has_consent(event.date) => is_challenged
     :challenged(filing) if event.action is :application(_) and not filing.is_over(event.date) =>
       after.urgency is :defended
     :defended if event.action is :application_dropped(_) => after.urgency is :abandoned

@@ -12,6 +12,7 @@ pub table Remark     | text: Str {
   without_permission | "no permission was on record when it started"
   not_final          | "no effect, as the ruling isn't final"
   late_notice        | "no effect, as the measure had been in force for longer than the notice period"
+  already_allowed    | "no effect, as the measure already had consent"
   urgency_settled    | "no effect, as urgency was already claimed or ruled out"
   nothing_to_dispute | "no effect, as there was no unchallenged claim of urgency"
   filed_late         | "too late to keep the urgent measure going"

@@ -214,6 +214,7 @@ internal fn Request.consent(edit self, policy: Policy, date: Date, vote: Vote) -
 internal fn Request.claim_urgency(edit self, policy: Policy, date: Date) -> Remark? {
   claim @decision == old @decision
 
+  if @has_consent(date) { return :already_allowed }
   if @urgency is not :unclaimed { return :urgency_settled }
 
   @urgency = if @decision is :objected(_) {
@@ -227,13 +228,16 @@ internal fn Request.claim_urgency(edit self, policy: Policy, date: Date) -> Rema
 
 internal fn Request.dispute(edit self, policy: Policy, date: Date, vote: Vote) -> Remark? {
   claim @decision == old @decision
-  claim if policy.council.adopts(vote) and old @urgency is :unchallenged {
+  claim if policy.council.adopts(vote)
+      and old @urgency is :unchallenged
+      and not (old self).has_consent(date) {
     if succeeds { @urgency is :challenged(_) | :defended }
   } else {
     self == old self
   }
 
   if policy.council.flaw_in(vote) is some(flaw) { return flaw }
+  if @has_consent(date) { return :already_allowed }
   if @urgency is not :unchallenged { return :nothing_to_dispute }
 
   @urgency = @challenged_urgency(policy, date)
@@ -261,7 +265,10 @@ internal fn Request.apply_to_tribunal(edit self, date: Date) -> Remark? {
 
   @is_before_tribunal = true
   if @urgency is :challenged(filing) {
-    if filing.is_over(date) { return :filed_late }
+    if filing.is_over(date) {
+      return if @has_consent(date) { none } else { :filed_late }
+    }
+
     @urgency = :defended
   }
 

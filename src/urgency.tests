@@ -1,4 +1,4 @@
-import ./docket { Docket, replay }
+import ./docket { Docket, Note, replay }
 import ./finding { Verdict }
 import ./journal { Event, Outcome }
 import ./policy { Measure }
@@ -122,5 +122,5 @@ test "once there's consent, an application isn't too late to keep the measure go
 test "a dispute that comes after consent is remarked on" {
   docket = urgent_hire(12, [disputes(9)])
   expect docket.verdict() == :allowed
-  expect docket.notes.map(note => note.event) == [disputes(9)]
+  expect docket.notes == [Note { event: disputes(9), remark: :already_allowed }]
 }
