@@ -55,6 +55,9 @@ test "an unknown field is reported with the journal's line alone" with scenarios
     write_file("journal", demo_journal.replace(`"item":`, `"x": 1, "item":`))
     expect run_command(command)
       == refusal("journal line 2: the name at column 61 isn't allowed here")
+    write_file("journal", demo_journal.replace(`"in_favour": 4`, `"in_favor": 4`))
+    expect run_command(command)
+      == refusal(`journal line 4: "vote": in_favor isn't allowed here. Did you mean in_favour?`)
   })
 }
 
