@@ -61,6 +61,29 @@ test "an unknown field is reported with the journal's line alone" with scenarios
   })
 }
 
+fn is_readable(line: [u8]) -> Bool {
+  _ = Event.parse(line) catch _ { return false }
+  true
+}
+
+// Changes each letter of the journal in turn, which reaches every field and value at any depth.
+test "a slip that can't be read names its own line, and no other" {
+  for at, byte in demo_journal {
+    if not byte.is_letter() { continue }
+    var journal = copy demo_journal
+    journal[at] = '?'
+    line = demo_journal[..at].split('\n').count()
+    if is_readable(journal.split('\n').list()[line - 1]) { continue }
+
+    message = answer(demo_policy, journal, Date { year: 2027, month: 3, day: 18 }) catch e {
+      e.message
+    }
+
+    expect message.strip_prefix("journal line {line}: ") is some(reason)
+      and not reason.contains("line ")
+  }
+}
+
 test "a policy that can't work is refused" with scenarios {
   (right, wrong, message) = each(
     (`"quorum": 4`, `"quorum": 8`, `"council": needs a quorum from 1 to the number of seats`),
