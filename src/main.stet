@@ -31,8 +31,8 @@ fn answer(policy_json: [u8], journal_lines: [u8], today: Date) -> Text {
     if line.trim().is_empty() { continue }
     event = Event.parse(line) catch e {
       // The JSON reader sees one line at a time, so its own line number would mislead.
-      reason = "{e}"
-      fail Invalid { message: "journal line {line_number}: {reason.trim_prefix("line 1: ")}" }
+      reason = "{e}".replace("line 1: ", "")
+      fail Invalid { message: "journal line {line_number}: {reason}" }
     }
 
     events.push(event)
