@@ -37,6 +37,15 @@ test "an empty journal lists nothing" with scenarios {
   })
 }
 
+test "a byte-order mark may come before a blank line, or before nothing" with scenarios {
+  with_demo(() => {
+    write_file("journal", concat(["\u{feff}\r\n", demo_journal]))
+    expect run_command(command) == CommandResult { stdout: text_of(demo_report) }
+    write_file("journal", "\u{feff}")
+    expect run_command(command).stdout.ends_with("BLOCKED (0)\n\nMUST BE UNDONE (0)\n")
+  })
+}
+
 test "a mistake in the journal names its line, and no report is printed" with scenarios {
   with_demo(() => {
     write_file("journal", demo_journal.replace(`"R2"`, `"R1"`))
