@@ -18,6 +18,8 @@ data Options {
 
 Options is cli.Cli { policy as "POLICY", journal as "JOURNAL", on as "--on DATE" }
 
+const byte_order_mark = "\u{feff}"
+
 type Invalid { message: Text }
 
 fn answer(policy_json: [u8], journal_lines: [u8], today: Date) -> Text {
@@ -25,8 +27,9 @@ fn answer(policy_json: [u8], journal_lines: [u8], today: Date) -> Text {
     fail Invalid { message: "policy: {e}" }
   }
 
+  unmarked = journal_lines.strip_prefix(byte_order_mark) else journal_lines
   var events = List<Event>(), line_numbers = List<Int>(), line_number = 0
-  for line in journal_lines.split('\n') {
+  for line in unmarked.split('\n') {
     line_number += 1
     if line.trim().is_empty() { continue }
     event = Event.parse(line) catch e {
