@@ -91,6 +91,8 @@ src/history.stet and src/evidence.stet):
 **Proved of each event that's taken** (`Docket.follows`, whose terms are in src/effects.stet, and
 the claims on `Request`):
 - An event reaches the request that it names, as of its own date, and leaves every other as it was.
+- An objection that blocks keeps its date, and just those of its grounds that are listed. A request's
+  standing shows its decision as it was made.
 - No question, disclosure or objection takes consent back.
 - A first claim of urgency is ignored exactly when the measure already has consent, or has been in
   force beyond the notice period.
@@ -105,8 +107,7 @@ last day for a reply that's awaited, for defending urgency, and for undoing. Nob
 ahead with a measure that isn't allowed.
 
 **Only tested:** that a journal is refused just when it has a mistake, and for which event; the rest
-of who acts next, and in what order; the remarks; the grounds shown for an objection; the count of
-later events; the order of the findings; reading the files; and writing the report.
+of who acts next, and in what order; the remarks; the count of later events; the order of the findings; reading the files; and writing the report.
 
 An independent model (src/model.tests) is compared with the library on generated policies and
 histories, with every kind of measure, both in order and shuffled. That covers verdicts, reply

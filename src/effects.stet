@@ -6,7 +6,7 @@ import ./clock { ReplyClock }
 import ./finding { InForce }
 import ./journal { Event, Outcome, Submission }
 import ./policy { Kind, Measure, Name, Policy }
-import ./request { Request }
+import ./request { Objection, Request }
 
 pub spec fn names(event: Event, id: Name) -> Bool {
   match event.action {
@@ -104,10 +104,20 @@ spec fn decision_follows(after: Request, before: Request, policy: Policy, event:
   if is_final(event, :consent_replaced) { return after.decision == :replaced(event.date) }
   if is_final(event, :consent_refused) { return after.decision == :refused(event.date) }
   if blocks(policy, event, before) {
-    return after.decision is :objected(objection) and objection.date == event.date
+    return after.decision is :objected(objection)
+      and records(objection, policy, before.measure.kind, event)
   }
 
   after.decision == before.decision
+}
+
+// The objection has the event's date, and just those of its grounds that are listed.
+spec fn records(objection: Objection, policy: Policy, kind: Kind, event: Event) -> Bool {
+  :objection(step) = event.action else return false
+  objection.date == event.date and every ground: Name {
+    objection.grounds.has(ground)
+      == (step.grounds.has(ground) and policy.procedure(kind).grounds.has(ground))
+  }
 }
 
 spec fn blocks(policy: Policy, event: Event, request: Request) -> Bool {
@@ -162,6 +172,7 @@ pub spec fn closes(event: Event, request: Request) -> Bool {
 }
 
 // Only a `start` puts a measure in force, as of its own date, and only an `end` takes it out.
+// Starting gives no time to undo it.
 pub spec fn tracks_starts(
   after: Map<Measure, InForce>,
   before: Map<Measure, InForce>,
@@ -169,7 +180,8 @@ pub spec fn tracks_starts(
 ) -> Bool {
   every measure: Measure {
     match event.action {
-      :start(change) if change.measure == measure => after.get(measure)?.since == event.date
+      :start(change) if change.measure == measure => after.get(measure)
+        == InForce { since: event.date, undo_by: none }
       :end(change) if change.measure == measure => not after.has(measure)
       else => after.get(measure)?.since == before.get(measure)?.since
     }

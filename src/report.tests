@@ -1,7 +1,8 @@
 import ./docket { replay }
-import ./journal { Event }
+import ./journal { Action, Event, Opposition, Submission }
 import ./samples {
-  applies, asks, consents, day, disputes, drops, objects, rules, starts, urges, workplace,
+  applies, asks, carried, consents, day, disputes, drops, hire_ann, objects, rules, starts, urges,
+  workplace,
 }
 
 fn report_on(today: Int, events: [Event]) -> Text { render(replay(workplace, events, day(today))) }
@@ -44,6 +45,18 @@ test "an urgent measure is described at each stage" {
     (25, "employer: undo the measure, overdue since the end of 2027-03-24\n"),
   )
   expect report_on(today, events).contains(line)
+}
+
+test "every missing item is shown" {
+  bare = Event { date: day(1), action: :request(Submission { request: "R1", measure: hire_ann }) }
+  expect report_on(1, [bare]).contains("clock     not started, missing: cv, pay\n")
+}
+
+test "every listed ground of an objection is shown, and no other" {
+  grounds: List<Name> = ["not advertised", "dislike", "unlawful"]
+  action = Action.objection(Opposition { request: "R1", vote: carried, grounds })
+  expect report_on(2, [asks(1), Event { date: day(2), action }])
+    .contains("R1: the council objected on 2027-03-02 (not advertised, unlawful)\n")
 }
 
 test "urgency that has lapsed says how" {

@@ -103,6 +103,17 @@ pub fn Request.standing(self, today: Date) -> Standing {
   claim (result is :silent(_)) == (@decision is :undecided and @clock.has_run_out(today))
   claim result.is_consent() == (result is :silent(_) or @decision is :consented(_) | :replaced(_))
 
+  // A decision is shown as it was made, and a deadline is the clock's own.
+  claim match result {
+    :objected(objection) => @decision == :objected(objection)
+    :consented(date) => @decision == :consented(date)
+    :replaced(date) => @decision == :replaced(date)
+    :refused(date) => @decision == :refused(date)
+    :awaiting_information => @decision is :undecided and not @clock.missing.is_empty()
+    :awaiting_reply(last_day) | :silent(last_day) =>
+      @decision is :undecided and @clock.period?.last_day == last_day
+  }
+
   match @decision {
     :objected(objection) => :objected(objection)
     :consented(date) => :consented(date)
