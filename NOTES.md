@@ -17,6 +17,22 @@ are the ones that the owner is most likely to want changed.
 5. **May an employer who has lost ask again?** Yes, by withdrawing and making a new request, which
    starts from nothing. A fresh claim of urgency can't rescue a measure that has been in force for
    longer than the notice period.
+6. **May asking again keep an urgent measure going?** It can. Within the notice period, a new
+   request and claim shed the council's challenge. Later, even after the tribunal's refusal, an `end`
+   and a `start` on one day open a new notice period. The measure is then provisional again, with no
+   remark. The alternative is that lost urgency stays lost for that measure, whichever request asks.
+7. **What happens when the policy changes?** One policy judges the whole journal. Raising the quorum
+   after an election can void an old objection, and its measure is then allowed by silence, with only
+   a remark. Fewer seats can get the journal refused. The alternative is a policy with dates.
+8. **Should a ground or an item that's nearly right be refused?** It isn't. An objection on
+   "Unlawful", where the policy says "unlawful", has no effect, so silence becomes consent, with only
+   a remark. The same goes for a question about "Pay". The alternative is to ignore case, or to have
+   the secretary mark a ground or an item as unlisted on purpose.
+9. **Does undoing a measure use up a consent that came first?** Yes. An employer who started too
+   soon keeps the request by undoing the measure on the last reply day, but has to ask again after
+   undoing it a day later. The alternative is an event for undoing, apart from `end`.
+10. **Can a second timely objection add grounds?** No. It's remarked on, and only the first one's
+    grounds are shown. The alternative is to show them all.
 
 ## Rules that must always hold
 1. The reply period never starts before the required information is complete.
@@ -26,14 +42,16 @@ are the ones that the owner is most likely to want changed.
    objection that counted.
 4. Consent covers exactly the person, post and grade that were submitted.
 5. An urgent measure that the council has challenged continues only if the employer goes to the
-   tribunal in time, and only until the tribunal rules against it.
+   tribunal in time, and only until the tribunal rules against it. That holds for each request,
+   and question 6 is about the next one.
 6. A measure that's in force without permission is always listed as one to undo.
 7. Nothing is left hanging: until a measure has consent, somebody is named to act next.
 
 ## Other rules
 - Names, items and grounds are compared exactly, including their case. Each is one line of text,
-  with no space at either end. It makes no difference whether an accent is typed as its own character,
-  or which kind of space is used. Soft hyphens and other invisible hints about line breaks are dropped.
+  with no space at either end. It makes no difference whether an accent is typed as its own
+  character, or which kind of space is used. Soft hyphens and other invisible hints about line breaks
+  are dropped. Joiners are kept, since some scripts need them.
 - A measure's kind is part of it, so consent to a transfer doesn't cover a hire.
 - Measures are independent, even if they're about the same person or the same post.
 - A measure has at most one open request, and an id is never used twice.
@@ -57,7 +75,7 @@ are the ones that the owner is most likely to want changed.
   at once.
 - An event that only repeats what already stands, such as a second application, may get no remark.
 - The report lists requests that are open and measures that are in force, by person, and then by
-  post, grade and kind.
+  post, grade and kind. Names are in Unicode's order, so "Zoe" comes before "de Wit" and "Özil".
 - A measure's next tasks come in this order: undoing it or going ahead, defending its urgency,
   whatever its request is waiting for, and the tribunal's ruling. An employer who has to defend
   urgency isn't also told to apply or withdraw.

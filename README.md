@@ -24,7 +24,8 @@ The secretary writes one JSON file like [demo/policy.json](demo/policy.json).
 | `calendar` | Optional: the weekdays that it's `closed_on`, and `holidays` |
 
 Periods are in calendar days, and leave out the day of the event. One that would end on a closed
-day runs on to the next open day.
+day runs on to the next open day. The policy judges the whole journal, so changing it can change the
+answer for an old request.
 
 ## The journal
 Each line is a JSON event, as in [demo/journal.jsonl](demo/journal.jsonl). It has a `type`, and the
@@ -66,8 +67,8 @@ pub fn may_start(policy: Policy, events: [Event], measure: Measure, today: Date)
 ```
 
 A finding also has the request, with its clock and standing, and the next tasks. `findings()` lists
-them all. `replay` fails with a `BadEvent` if the journal has a mistake. `Event.parse` reads a line of
-the journal, and `Name.read` makes a name from text that somebody typed.
+them all. `replay` fails with a `BadEvent` if the journal has a mistake. `Event.parse` reads a line
+of the journal, and `Name.read` makes a name from text that somebody typed.
 
 ## What's proved, and what's only tested
 The proofs are about `replay` and its findings, for any policy, any day, and any journal that it
@@ -84,7 +85,7 @@ src/history.stet and src/evidence.stet):
   withdrawn nor used up, and has consent. That's the council's own consent, or else the tribunal's
   latest final ruling on consent, or else a whole reply period with no objection that counted.
 - A measure is provisional only if urgency was claimed for its own open request, and there's no
-  final ruling against it.
+  final ruling against that request.
 - A measure is in force exactly when it has started and not ended since. If it has no permission,
   it's among the findings as one to undo.
 
@@ -102,17 +103,21 @@ the claims on `Request`):
 - Only a ruling that takes permission away gives time to undo a measure. That's the policy's period,
   and nothing extends it.
 
+Those rules about urgency hold for one request. A new request for the same measure starts from
+nothing, so it can make that measure provisional again, even after the tribunal's refusal.
+
 **Proved of the next tasks:** every requested measure that has no consent has one. They show the
 last day for a reply that's awaited, for defending urgency, and for undoing. Nobody is told to go
 ahead with a measure that isn't allowed.
 
 **Only tested:** that a journal is refused just when it has a mistake, and for which event; the rest
-of who acts next, and in what order; the remarks; the count of later events; the order of the findings; reading the files; and writing the report.
+of who acts next, and in what order; the remarks; the count of later events; the order of the
+findings; reading the files, and the spelling of their names; and writing the report.
 
 An independent model (src/model.tests) is compared with the library on generated policies and
 histories, with every kind of measure, both in order and shuffled. That covers verdicts, reply
 periods, missing items, next tasks and their dates, remarks, the list of findings, and every mistake
-except a date past the year 9999, which has a plain test. A script replays 100,000 requests, which takes
-about a second and 270 MB.
+except a date past the year 9999, which has a plain test. A script replays 100,000 requests, which
+takes about a second and 270 MB.
 
 **Checked at run time:** names, vote counts and the policy's numbers, as they're read.

@@ -4,8 +4,8 @@ import ./journal { Event, Outcome }
 import ./policy { Measure }
 import ./remark { Remark }
 import ./samples {
-  applies, asks, day, disputes, drops, hire_ann, objects, rules, starts, tied, urges, withdraws,
-  workplace,
+  applies, asks, day, disputes, drops, ends, hire_ann, objects, rules, starts, tied, urges,
+  withdraws, workplace,
 }
 
 // Ann is hired urgently on day 1, and the reply period ends on day 8.
@@ -100,6 +100,24 @@ test "an old ruling gives no time to undo when a new request's urgency lapses" {
 test "a new request doesn't rescue a measure that has to be undone" {
   events = [objects(2), withdraws(10), asks(10, "R2"), urges(10, "R2")]
   expect urgent_hire(10, events).verdict() == :must_undo
+}
+
+// This is today's answer to an open question in NOTES.md.
+test "a new request sheds a challenge in the notice period, or if the measure starts afresh" {
+  events = [disputes(1), withdraws(2), asks(2, "R2"), urges(2, "R2")]
+  expect urgent_hire(8, events).verdict() == :provisional
+
+  var refused: List<Event> = [
+    objects(2),
+    applies(3),
+    rules(10, :consent_refused),
+    withdraws(11),
+    asks(11, "R2"),
+  ]
+  expect urgent_hire(11, refused).verdict() == :must_undo
+  refused.extend([ends(11), urges(11, "R2"), starts(11)])
+  expect urgent_hire(11, refused).verdict() == :provisional
+  expect urgent_hire(11, refused).remarks() == []
 }
 
 test "urgency may be claimed until the notice period ends" {
