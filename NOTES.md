@@ -5,18 +5,6 @@ SPEC.md is a short brief and names no country's law. Where it's silent, the prog
 outline of the German procedure, with every period and list left to the secretary. These choices
 are the ones that the owner is most likely to want changed.
 
-1. **How often may the council stop the clock?** The program can't judge whether an answer is good
-   enough, so every timely question about a required item stops it. An employer who is being
-   stalled can apply to the tribunal at any time.
-2. **Can the council decide before the information is complete?** Yes. An early objection is
-   timely and an early consent counts. Only silence needs the clock.
-3. **Does consent that comes later cure a measure that was started too soon?** Yes, from then on.
-   The report still says that it was started without permission.
-4. **Can a tribunal overrule silence?** Yes. Its final refusal outweighs consent by silence, but
-   not the council's own consent.
-5. **May an employer who has lost ask again?** Yes, by withdrawing and making a new request, which
-   starts from nothing. A fresh claim of urgency can't rescue a measure that has been in force for
-   longer than the notice period.
 6. **May asking again keep an urgent measure going?** It can. Within the notice period, a new
    request and claim shed the council's challenge. Later, even after the tribunal's refusal, an `end`
    and a `start` on one day open a new notice period. The measure is then provisional again, with no
@@ -28,9 +16,6 @@ are the ones that the owner is most likely to want changed.
    "Unlawful", where the policy says "unlawful", has no effect, so silence becomes consent, with only
    a remark. The same goes for a question about "Pay". The alternative is to ignore case, or to have
    the secretary mark a ground or an item as unlisted on purpose.
-9. **Does undoing a measure use up a consent that came first?** Yes. An employer who started too
-   soon keeps the request by undoing the measure on the last reply day, but has to ask again after
-   undoing it a day later. The alternative is an event for undoing, apart from `end`.
 10. **Can a second timely objection add grounds?** No. It's remarked on, and only the first one's
     grounds are shown. The alternative is to show them all.
 
@@ -57,9 +42,16 @@ are the ones that the owner is most likely to want changed.
 - A measure has at most one open request, and an id is never used twice.
 - Withdrawing a request gives up its consent and its urgency. A later step that names it has no
   effect, and is remarked on.
-- A consent is used up when its measure ends. If the measure ends before there's consent, the request
-  stays open. An unused consent doesn't expire.
+- An employer who has lost may ask again, by withdrawing and making a new request. A fresh claim of
+  urgency can't rescue a measure that has been in force for longer than the notice period.
+- Consent that comes later cures a measure that was started too soon, from then on. The report still
+  says that it was started without permission.
+- A consent is used up when its measure ends, even if that only undoes an early start. If the measure
+  ends before there's consent, the request stays open. An unused consent doesn't expire.
+- The council may object or consent before the information is complete. Only silence needs the clock.
 - The council can't take back its consent, but it can lift its objection by consenting.
+- Every timely question about a required item stops the clock, however often it's asked. An employer
+  who is being stalled can apply to the tribunal at any time.
 - A question needs no vote. A question or a disclosure after the reply period has no effect.
 - One listed ground is enough for an objection, whatever others it names.
 - Urgency can be claimed once for each request, even before the information is complete. The council
@@ -70,6 +62,7 @@ are the ones that the owner is most likely to want changed.
 - Dropping the application ends a challenged measure at once, and applying again doesn't revive it.
 - A ruling needs a pending application, and the latest final ruling on consent stands. A ruling that
   upholds urgency changes nothing, so there's no event for it.
+- The tribunal's final refusal outweighs consent by silence, but not the council's own consent.
 - Only a ruling gives time to undo a measure, and only if the measure was in force and permitted
   until then. That time is spent once the measure is permitted again. Anything else has to be undone
   at once.
