@@ -1,0 +1,147 @@
+// The owner's worked cases, from the text of the two files to the report. They use the demo's
+// policy, and are about one hire in 2027.
+import json
+import time { Date }
+import ./docket { replay }
+import ./journal { Event }
+import ./policy { Policy }
+import ./report { render }
+
+const demo_policy: [u8] = embed "../demo/policy.json"
+
+const hire = `"measure": {"kind": "hire", "person": "Ann Weber", "post": "Welder", "grade": "E5"}`
+const all_items = `["applications", "pay", "effect on staff"]`
+
+fn event(on: Str, label: Str, fields: Str) -> Event {
+  Event.parse("\{\"date\": \"2027-{on}\", \"type\": \"{label}\", {fields}}")
+}
+
+fn step(on: Str, label: Str, fields: Str, request: Str = "R1") -> Event {
+  event(on, label, "\"request\": \"{request}\", {fields}")
+}
+
+fn vote(present: Int = 4, in_favour: Int = 3) -> Text {
+  "\"vote\": \{\"convened\": true, \"present\": {present}, \"in_favour\": {in_favour}}"
+}
+
+fn asks(on: Str, request: Str = "R1", enclosed: Str = all_items) -> Event {
+  step(on, "request", "{hire}, \"enclosed\": {enclosed}", request)
+}
+
+fn objects(on: Str, grounds: Str = `["unlawful"]`, voted: Str = vote()) -> Event {
+  step(on, "objection", "{voted}, \"grounds\": {grounds}")
+}
+
+fn urges(on: Str, request: Str = "R1") -> Event {
+  step(on, "urgency", `"reason": "the line would stop"`, request)
+}
+
+fn withdraws(on: Str) -> Event { event(on, "withdrawal", `"request": "R1"`) }
+
+fn starts(on: Str) -> Event { event(on, "start", hire) }
+
+fn ends(on: Str) -> Event { event(on, "end", hire) }
+
+// The report from the heading that the hire is under, without the headings that list nothing.
+fn report_on(today: Str, events: [Event], policy_json: [u8] = demo_policy) -> Text {
+  date = json.decode<Date>("\"2027-{today}\"")
+  report = render(replay(json.decode_strict<Policy>(policy_json), events, date))
+  report.lines()[1..]
+    .filter(line => not (line.is_empty() or line.ends_with("(0)") or line.starts_with("Left out")))
+    .join("\n")
+}
+
+test "a hire that the tribunal refused isn't urgent again when it's asked for and started afresh" {
+  events = [
+    asks("03-01"),
+    urges("03-01"),
+    starts("03-01"),
+    objects("03-03"),
+    event("03-05", "application", `"request": "R1"`),
+    step("05-03", "ruling", `"outcome": "consent_refused", "final": true`),
+    withdraws("05-04"),
+    ends("05-04"),
+    asks("05-04", "R2", enclosed: "[]"),
+    urges("05-04", "R2"),
+    starts("05-04"),
+  ]
+  expect report_on("12-01", events) == """
+    MUST BE UNDONE (1)
+      hire Ann Weber as Welder, grade E5
+        request   R2: waiting for information
+        clock     not started, missing: applications, pay, effect on staff
+        in force  since 2027-05-04
+        next      employer: undo the measure at once
+        next      employer: supply the missing information
+    REMARKS
+      2027-05-04 urgency (R2): no effect, as urgency was challenged or ruled out under an earlier request
+      2027-05-04 start (hire Ann Weber as Welder, grade E5): no permission was on record when it started
+    """
+}
+
+test "asking again doesn't shed a dispute, until the hire has had consent" {
+  events = [
+    asks("03-01"),
+    urges("03-01"),
+    starts("03-01"),
+    step("03-02", "dispute", vote()),
+    withdraws("03-02"),
+    asks("03-02", "R2"),
+    urges("03-02", "R2"),
+    ends("04-01"),
+    asks("06-01", "R3"),
+    urges("06-01", "R3"),
+    starts("06-01"),
+  ]
+  expect report_on("03-02", events) == """
+    MUST BE UNDONE (1)
+      hire Ann Weber as Welder, grade E5
+        request   R2: waiting for the council
+        clock     started 2027-03-02, last day 2027-03-09
+        in force  since 2027-03-01
+        next      employer: undo the measure at once
+        next      council: consent or object by 2027-03-09
+    REMARKS
+      2027-03-02 urgency (R2): no effect, as urgency was challenged or ruled out under an earlier request
+    """
+  expect report_on("03-10", events) == """
+    ALLOWED (1)
+      hire Ann Weber as Welder, grade E5
+        request   R2: consent by silence after 2027-03-09
+        clock     started 2027-03-02, last day 2027-03-09
+        in force  since 2027-03-01
+    REMARKS
+      2027-03-02 urgency (R2): no effect, as urgency was challenged or ruled out under an earlier request
+    """
+  expect report_on("06-01", events) == """
+    ALLOWED PROVISIONALLY (1)
+      hire Ann Weber as Welder, grade E5
+        request   R3: waiting for the council
+        clock     started 2027-06-01, last day 2027-06-08
+        urgency   claimed, and not challenged
+        in force  since 2027-06-01
+        next      council: consent or object by 2027-06-08
+    REMARKS
+      2027-03-02 urgency (R2): no effect, as urgency was challenged or ruled out under an earlier request
+    """
+}
+
+test "withdrawing an unchallenged claim bars nothing" {
+  events = [
+    asks("03-01"),
+    urges("03-01"),
+    starts("03-01"),
+    withdraws("03-02"),
+    asks("03-02", "R2"),
+    urges("03-02", "R2"),
+  ]
+  expect report_on("03-02", events) == """
+    ALLOWED PROVISIONALLY (1)
+      hire Ann Weber as Welder, grade E5
+        request   R2: waiting for the council
+        clock     started 2027-03-02, last day 2027-03-09
+        urgency   claimed, and not challenged
+        in force  since 2027-03-01
+        next      council: consent or object by 2027-03-09
+    """
+}
