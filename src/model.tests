@@ -152,6 +152,11 @@ fn Rules.urgency_holds(self, history: [Entry], today: Int) -> Bool {
   lease is :until_challenged | :until_ruled_on or (lease is :until(deadline) and today <= deadline)
 }
 
+fn Rules.is_contested(self, history: [Entry]) -> Bool {
+  history.any(entry => entry.move is :rule(:refused | :not_urgent))
+    or (history.any(entry => entry.move is :urge) and @lease(history) is not :until_challenged)
+}
+
 // One measure. `history` is that of its open request, and is empty if it has none.
 pub type Model {
   rules: Rules,
@@ -159,6 +164,7 @@ pub type Model {
   history: List<Entry> = [],
   pub readonly since: Int? = none,
   ruled_undo_by: Int? = none,
+  is_barred: Bool = false,
 }
 
 pub fn Model.new(rules: Rules) -> Model { Model { rules } }
@@ -277,6 +283,7 @@ pub fn Model.remark_on(self, day: Int, move: Move) -> Str? {
     :urge | :dispute(_) if is_allowed => "already_allowed"
     :urge if @history.any(it => it.move is :urge | :rule(:refused | :not_urgent)) =>
       "urgency_settled"
+    :urge if @is_barred => "urgency_barred"
     :dispute(_) if @rules.lease(@history) is not :until_challenged => "nothing_to_dispute"
     :apply if not @is_permitted(day) and @rules.lease(@history) is :until(_) => "filed_late"
     :start if not @is_permitted(day) => "without_permission"
@@ -288,6 +295,12 @@ pub fn Model.play(edit self, day: Int, move: Move) {
   if move is :ask(_) { @requests += 1 }
   was_permitted = @is_permitted(day)
   @ruled_undo_by = @undo_by(day)
+  if @rules.has_consent(@history, day) {
+    @is_barred = false
+  } else if move is :withdraw and @rules.is_contested(@history) {
+    @is_barred = true
+  }
+
   match move {
     :start => @since = day
     :end => {
@@ -296,7 +309,7 @@ pub fn Model.play(edit self, day: Int, move: Move) {
       @ruled_undo_by = none
     }
     :withdraw => @history.clear()
-    :urge if @is_past_notice(day) => {}
+    :urge if @is_past_notice(day) or @is_barred => {}
     else => @history.push(Entry { day, move })
   }
 

@@ -2,7 +2,7 @@
 import time { Date }
 import ./calendar { Calendar }
 import ./journal {
-  Change, Event, Notice, Opposition, Outcome, Reference, Resolution, Ruling, Submission,
+  Change, Event, Notice, Opposition, Outcome, Question, Reference, Resolution, Ruling, Submission,
 }
 import ./policy { Council, Measure, Name, Policy, Procedure, Vote }
 
@@ -42,6 +42,10 @@ pub fn asks(on: Int, request: Name = "R1", measure: Measure = hire_ann) -> Event
     date: day(on),
     action: :request(Submission { request, measure, enclosed: ["cv", "pay"] }),
   }
+}
+
+pub fn questions(on: Int, item: Name, request: Name = "R1") -> Event {
+  Event { date: day(on), action: :question(Question { request, item }) }
 }
 
 pub fn objects(on: Int, request: Name = "R1", vote: Vote = carried) -> Event {

@@ -1,11 +1,11 @@
 import ./docket { Docket, Note, replay }
 import ./finding { Verdict }
 import ./journal { Event, Outcome }
-import ./policy { Measure }
+import ./policy { Measure, Name }
 import ./remark { Remark }
 import ./samples {
-  applies, asks, day, disputes, drops, ends, hire_ann, objects, rules, starts, tied, urges,
-  withdraws, workplace,
+  applies, asks, day, disputes, drops, ends, hire_ann, objects, questions, rules, starts, tied,
+  urges, withdraws, workplace,
 }
 
 // Ann is hired urgently on day 1, and the reply period ends on day 8.
@@ -141,4 +141,55 @@ test "a dispute that comes after consent is remarked on" {
   docket = urgent_hire(12, [disputes(9)])
   expect docket.verdict() == :allowed
   expect docket.notes == [Note { event: disputes(9), remark: :already_allowed }]
+}
+
+// Each way to challenge urgency or rule it out, on day 1.
+const setbacks: List<List<Event>> = [
+  [urges(1), disputes(1)],
+  [urges(1), objects(1)],
+  [objects(1), urges(1)],
+  [urges(1), disputes(1), applies(1)],
+  [urges(1), disputes(1), applies(1), drops(1)],
+  [urges(1), applies(1), rules(1, :not_urgent)],
+  [urges(1), applies(1), rules(1, :consent_refused)],
+  [applies(1), rules(1, :not_urgent)],
+  [applies(1), rules(1, :consent_refused)],
+]
+
+type Ploy = ask_again | urge | start_or_end | wait_a_day | wait_a_year
+
+// The council objects to each new request or leaves it short of information, so it never consents.
+test "without consent, nothing that the employer does makes a contested measure urgent again" (
+  ploys: List<Ploy>,
+  is_opposed: Bool,
+) {
+  for setback in setbacks {
+    var events: List<Event> = [asks(1), questions(1, "pay")]
+    events.extend(setback)
+    var today = 1, request: Name = "R1", is_in_force = false
+    for ploy in ploys {
+      match ploy {
+        :ask_again => {
+          events.push(withdraws(today, request))
+          request = Name("R{events.size}")
+          events.push(asks(today, request))
+          events.push(
+            if is_opposed { objects(today, request) } else { questions(today, "pay", request) }
+          )
+        }
+        :urge => events.push(urges(today, request))
+        :start_or_end => {
+          events.push(if is_in_force { ends(today) } else { starts(today) })
+          is_in_force = not is_in_force
+        }
+        :wait_a_day => today += 1
+        :wait_a_year => today += 365
+      }
+
+      if request != "R1" {
+        expect replay(workplace, events, day(today)).verdict()
+          == if is_in_force { :must_undo } else { :blocked }
+      }
+    }
+  }
 }
