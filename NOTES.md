@@ -5,10 +5,6 @@ SPEC.md is a short brief and names no country's law. Where it's silent, the prog
 outline of the German procedure, with every period and list left to the secretary. These choices
 are the ones that the owner is most likely to want changed.
 
-6. **May asking again keep an urgent measure going?** It can. Within the notice period, a new
-   request and claim shed the council's challenge. Later, even after the tribunal's refusal, an `end`
-   and a `start` on one day open a new notice period. The measure is then provisional again, with no
-   remark. The alternative is that lost urgency stays lost for that measure, whichever request asks.
 7. **What happens when the policy changes?** One policy judges the whole journal. Raising the quorum
    after an election can void an old objection, and its measure is then allowed by silence, with only
    a remark. Fewer seats can get the journal refused. The alternative is a policy with dates.
@@ -27,10 +23,11 @@ are the ones that the owner is most likely to want changed.
    objection that counted.
 4. Consent covers exactly the person, post and grade that were submitted.
 5. An urgent measure that the council has challenged continues only if the employer goes to the
-   tribunal in time, and only until the tribunal rules against it. That holds for each request,
-   and question 6 is about the next one.
+   tribunal in time, and only until the tribunal rules against it.
 6. A measure that's in force without permission is always listed as one to undo.
 7. Nothing is left hanging: until a measure has consent, somebody is named to act next.
+8. Until a measure gets consent, no withdrawal, new request or restart gives it back urgency that was
+   challenged or ruled out.
 
 ## Other rules
 - Names, items and grounds are compared exactly, including their case. Each is one line of text,
@@ -44,6 +41,12 @@ are the ones that the owner is most likely to want changed.
   effect, and is remarked on.
 - An employer who has lost may ask again, by withdrawing and making a new request. A fresh claim of
   urgency can't rescue a measure that has been in force for longer than the notice period.
+- Withdrawing a request that has no consent, after its urgency was challenged or ruled out, bars
+  urgency for that measure. A final refusal rules urgency out, even if none was claimed, and so does
+  a final ruling that it isn't urgent. An objection alone, or an unchallenged claim, bars nothing.
+- Only consent of any kind to a later request for that measure lifts the bar. Until then, each claim
+  that would otherwise count has no effect, and is remarked on. It leaves nothing to dispute, and
+  doesn't change a ruling's time to undo the measure.
 - Consent that comes later cures a measure that was started too soon, from then on. The report still
   says that it was started without permission.
 - A consent is used up when its measure ends, even if that only undoes an early start. If the measure

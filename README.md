@@ -45,7 +45,7 @@ came too late or didn't count, and says why.
 | `application` | `request` | The employer asks the tribunal to replace consent, and to confirm any urgency |
 | `application_dropped` | `request` | It drops that application |
 | `ruling` | `request`, `outcome`, `final` | `consent_replaced`, `consent_refused` or `not_urgent`. Only a final ruling counts |
-| `withdrawal` | `request` | The employer withdraws the request |
+| `withdrawal` | `request` | The employer withdraws the request. If its urgency was challenged or ruled out and it has no consent, that bars urgency for the measure until it gets consent |
 | `start`, `end` | `measure` | It actually puts a measure into effect, or ends it |
 
 `request` is an id of your choice. A `measure` has a `kind`, a `person`, a `post` and a `grade`, and
@@ -95,16 +95,15 @@ the claims on `Request`):
 - An objection that blocks keeps its date, and just those of its grounds that are listed. A request's
   standing shows its decision as it was made.
 - No question, disclosure or objection takes consent back.
-- A first claim of urgency is ignored exactly when the measure already has consent, or has been in
-  force beyond the notice period.
+- A first claim of urgency is ignored exactly when the measure already has consent, has been in
+  force beyond the notice period, or is barred.
+- A measure is barred just by withdrawing a request that has no consent, after its urgency was
+  challenged or ruled out. It stays barred until a later request for it has consent.
 - The first challenge to urgency starts the filing period. Without consent, the measure then
   continues only until that ends, or while a timely application is pending. A late application
   doesn't revive it.
 - Only a ruling that takes permission away gives time to undo a measure. That's the policy's period,
   and nothing extends it.
-
-Those rules about urgency hold for one request. A new request for the same measure starts from
-nothing, so it can make that measure provisional again, even after the tribunal's refusal.
 
 **Proved of the next tasks:** every requested measure that has no consent has one. They show the
 last day for a reply that's awaited, for defending urgency, and for undoing. Nobody is told to go

@@ -2,7 +2,7 @@
 import time { Date }
 import ./calendar { PastCalendar }
 import ./duties { Task, tasks_for }
-import ./effects { gets_time_to_undo, is_routed, names, tracks_starts }
+import ./effects { gets_time_to_undo, is_routed, names, tracks_bars, tracks_starts }
 import ./evidence { bears_out, file_of, is_borne_out, is_history_of, shows_consent }
 import ./finding { Finding, InForce }
 import ./history {
@@ -41,15 +41,24 @@ pub type Docket {
   pub readonly notes: List<Note> = [],
   pub readonly later_events: Size,  // How many events are dated after today, and so left out.
   ids: Map<Name, Measure> = Map(),  // Closed requests stay here, so that no id is used twice.
+  // Measures whose urgency was challenged or ruled out under a request that's been withdrawn. One
+  // stays here until a request with consent is closed, as a claim can't count before then anyway.
+  barred: Set<Measure> = Set(),
 }
   // A request is only ever found under the measure that it submitted.
   claim every measure, request in @open { request.measure == measure }
   // Its id leads to it, so no two open requests share one.
   claim every measure, request in @open { @ids.get(request.id) == measure }
-  // Urgency that lapses leaves no time to undo the measure.
+  // A barred measure is never urgent.
   claim every measure, request in @open {
+    if @barred.has(measure) { request.urgency is :unclaimed | :struck_down }
+  }
+
+  // Nor is one that has time to be undone, so urgency that lapses leaves no such time.
+  claim every measure: Measure {
     if @in_force.get(measure) is some(in_force) and in_force.undo_by is not none {
-      request.urgency is :unclaimed | :struck_down
+      @barred.has(measure)
+        or (@open.get(measure) is some(request) and request.urgency is :struck_down)
     }
   }
 
@@ -174,6 +183,7 @@ fn Docket.record(edit self, policy: Policy, event: Event) {
 spec fn Docket.follows(self, before: Docket, policy: Policy, event: Event) -> Bool {
   is_routed(@open, before.open, policy, event)
     and tracks_starts(@in_force, before.in_force, event)
+    and tracks_bars(@barred, before.barred, before.open, event)
     and @tracks_undoing(before, policy, event)
     and @tracks_ids(before, event)
     and @tracks_notice(before, policy, event)
@@ -181,14 +191,16 @@ spec fn Docket.follows(self, before: Docket, policy: Policy, event: Event) -> Bo
 
 // The docket has taken just these events, each once and in this order.
 spec fn Docket.results_from(self, policy: Policy, history: [Event]) -> Bool {
-  last = history.last() else return @open.is_empty() and @in_force.is_empty() and @ids.is_empty()
+  last = history.last()
+    else return @open.is_empty() and @in_force.is_empty() and @ids.is_empty() and @barred.is_empty()
+
   any before: Docket {
     before.results_from(policy, history[..history.size - 1]) and @follows(before, policy, last)
   }
 }
 
-// A first claim of urgency is ignored exactly when the notice period has passed, or there's
-// consent.
+// A first claim of urgency is ignored exactly when the notice period has passed, there's consent,
+// or the measure is barred.
 spec fn Docket.tracks_notice(self, before: Docket, policy: Policy, event: Event) -> Bool {
   :urgency(notice) = event.action else return true
   every measure, was in before.open {
@@ -196,7 +208,8 @@ spec fn Docket.tracks_notice(self, before: Docket, policy: Policy, event: Event)
       is_late = before.in_force.get(measure) is some(in_force)
         and policy.calendar.has_passed(in_force.since, policy.notice_days, event.date)
       @open.get(measure) is some(request)
-        and (request.urgency is :unclaimed) == (is_late or was.has_consent(event.date))
+        and (request.urgency is :unclaimed)
+          == (is_late or was.has_consent(event.date) or before.barred.has(measure))
     }
   }
 }
@@ -226,6 +239,7 @@ spec fn Docket.tracks_ids(self, before: Docket, event: Event) -> Bool {
 fn Docket.apply(edit self, policy: Policy, event: Event) -> Remark? {
   claim if succeeds or fails Closed(_) { is_routed(@open, old @open, policy, event) }
   claim if succeeds or fails Closed(_) { tracks_starts(@in_force, old @in_force, event) }
+  claim if succeeds or fails Closed(_) { tracks_bars(@barred, old @barred, old @open, event) }
   claim if succeeds or fails Closed(_) { @tracks_undoing(old self, policy, event) }
   claim if succeeds or fails Closed(_) { @tracks_ids(old self, event) }
   claim if succeeds or fails Closed(_) { @tracks_notice(old self, policy, event) }
@@ -287,21 +301,15 @@ fn Docket.submit(edit self, policy: Policy, date: Date, step: Submission) -> Rem
 
 // Urgency can't be claimed as an afterthought for a measure that has long been in force.
 fn Docket.claim_urgency(edit self, policy: Policy, date: Date, id: Name) -> Remark? {
-  if @in_force.get(@request(id).measure) is some(in_force) {
+  measure = @request(id).measure
+  if @in_force.get(measure) is some(in_force) {
     if policy.calendar.period(in_force.since, policy.notice_days).is_over(date) {
       return :late_notice
     }
   }
 
-  remark = @request(id).claim_urgency(policy, date)
-  measure = @request(id).measure
-  if remark is none { cancel_time_to_undo(edit @in_force, measure) }
-  remark
-}
-
-// A ruling's time to undo a measure is spent once the measure has been permitted again.
-fn cancel_time_to_undo(edit in_force: Map<Measure, InForce>, measure: Measure) {
-  if edit in_force.get(measure) is some(entry) { entry.undo_by = none }
+  is_barred = @barred.has(measure)
+  @request(id).claim_urgency(policy, date, is_barred)
 }
 
 // Only an employer who was acting with permission gets time to undo the measure.
@@ -324,7 +332,14 @@ fn Docket.rule(edit self, policy: Policy, date: Date, ruling: Ruling) -> Remark?
 
 fn Docket.withdraw(edit self, date: Date, id: Name) -> Remark? {
   measure = @request(id).measure
-  if @request(id).has_consent(date) { cancel_time_to_undo(edit @in_force, measure) }
+  if @request(id).has_consent(date) {
+    // A ruling's time to undo a measure is spent once the measure has been permitted again.
+    if edit @in_force.get(measure) is some(in_force) { in_force.undo_by = none }
+    _ = @barred.swap_remove(measure)
+  } else if @request(id).urgency.is_contested() {
+    @barred.add(measure)
+  }
+
   _ = @open.swap_remove(measure)
   none
 }
@@ -347,6 +362,7 @@ fn Docket.end(edit self, date: Date, measure: Measure) -> Remark? {
   _ = @in_force.swap_remove(measure) else fail Mistake.not_in_force
   if @open.get(measure) is some(request) and request.has_consent(date) {
     _ = @open.swap_remove(measure)
+    _ = @barred.swap_remove(measure)
   }
 
   none

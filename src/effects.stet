@@ -171,6 +171,23 @@ pub spec fn closes(event: Event, request: Request) -> Bool {
   }
 }
 
+// Closing a request that has consent lifts its measure's bar. Withdrawing any other sets the bar if
+// its urgency was challenged or ruled out. Nothing else changes it.
+pub spec fn tracks_bars(
+  after: Set<Measure>,
+  before: Set<Measure>,
+  open: Map<Measure, Request>,
+  event: Event,
+) -> Bool {
+  every measure: Measure {
+    after.has(measure) == match open.get(measure) {
+      some(request) if closes(event, request) => not request.has_consent(event.date)
+        and (before.has(measure) or request.urgency is not :unclaimed | :unchallenged)
+      else => before.has(measure)
+    }
+  }
+}
+
 // Only a `start` puts a measure in force, as of its own date, and only an `end` takes it out.
 // Starting gives no time to undo it.
 pub spec fn tracks_starts(

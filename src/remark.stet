@@ -14,6 +14,7 @@ pub table Remark     | text: Str {
   late_notice        | "no effect, as the measure had been in force for longer than the notice period"
   already_allowed    | "no effect, as the measure already had consent"
   urgency_settled    | "no effect, as urgency was already claimed or ruled out"
+  urgency_barred     | "no effect, as urgency was challenged or ruled out under an earlier request"
   nothing_to_dispute | "no effect, as there was no unchallenged claim of urgency"
   filed_late         | "too late to keep the urgent measure going"
 }

@@ -58,13 +58,19 @@ pub type Request {
     @is_before_tribunal or @decision is :consented(_) | :replaced(_)
   }
 
+  // Only a claim makes a measure urgent.
+  claim every method except [claim_urgency] {
+    if old @urgency is :unclaimed { @urgency is :unclaimed | :struck_down }
+  }
+
   // Only the first challenge sets a deadline, and urgency that's lost stays lost.
   claim every method {
     match old @urgency {
       :unclaimed | :unchallenged => true
       :challenged(_) => @urgency == old @urgency or @urgency is :defended | :struck_down
       :defended => @urgency is :defended | :abandoned | :struck_down
-      :abandoned | :struck_down => @urgency is :abandoned | :struck_down
+      :abandoned => @urgency is :abandoned | :struck_down
+      :struck_down => @urgency is :struck_down
     }
   }
 
@@ -222,11 +228,18 @@ internal fn Request.consent(edit self, policy: Policy, date: Date, vote: Vote) -
 }
 
 // An objection that already stands challenges the urgency from this day.
-internal fn Request.claim_urgency(edit self, policy: Policy, date: Date) -> Remark? {
+internal fn Request.claim_urgency(
+  edit self,
+  policy: Policy,
+  date: Date,
+  is_barred: Bool,
+) -> Remark? {
   claim @decision == old @decision
+  claim if is_barred { self == old self }
 
   if @has_consent(date) { return :already_allowed }
   if @urgency is not :unclaimed { return :urgency_settled }
+  if is_barred { return :urgency_barred }
 
   @urgency = if @decision is :objected(_) {
     @challenged_urgency(policy, date)

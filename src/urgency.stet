@@ -17,3 +17,11 @@ pub fn Urgency.holds(self, today: Date) -> Bool {
     :unclaimed | :abandoned | :struck_down => false
   }
 }
+
+// The council has challenged it, or the tribunal has ruled it out.
+pub fn Urgency.is_contested(self) -> Bool {
+  match self {
+    :challenged(_) | :defended | :abandoned | :struck_down => true
+    :unclaimed | :unchallenged => false
+  }
+}

@@ -4,8 +4,8 @@ import ./journal { Event, Outcome }
 import ./policy { Measure, Name }
 import ./remark { Remark }
 import ./samples {
-  applies, asks, day, disputes, drops, ends, hire_ann, objects, questions, rules, starts, tied,
-  urges, withdraws, workplace,
+  applies, asks, consents, day, disputes, drops, ends, hire_ann, objects, questions, rules, starts,
+  tied, urges, withdraws, workplace,
 }
 
 // Ann is hired urgently on day 1, and the reply period ends on day 8.
@@ -82,7 +82,7 @@ test "an old ruling gives no time to undo a measure that has been permitted sinc
   expect urgent_hire(10, events).undo_by() is none
 }
 
-test "an old ruling gives no time to undo when a new request's urgency lapses" {
+test "a barred claim leaves a ruling's time to undo as it was" {
   events = [
     applies(1),
     rules(1, :not_urgent),
@@ -91,10 +91,10 @@ test "an old ruling gives no time to undo when a new request's urgency lapses" {
     urges(2, "R2"),
     disputes(2, "R2"),
   ]
-  expect urgent_hire(1, events).undo_by() == day(15)
-  expect urgent_hire(5, events).verdict() == :provisional
-  expect urgent_hire(6, events).verdict() == :must_undo
-  expect urgent_hire(6, events).undo_by() is none
+  docket = urgent_hire(each(2, 5, 6), events)
+  expect docket.verdict() == :must_undo
+  expect docket.undo_by() == day(15)
+  expect docket.remarks() == [:urgency_barred, :nothing_to_dispute]
 }
 
 test "a new request doesn't rescue a measure that has to be undone" {
@@ -102,22 +102,58 @@ test "a new request doesn't rescue a measure that has to be undone" {
   expect urgent_hire(10, events).verdict() == :must_undo
 }
 
-// This is today's answer to an open question in NOTES.md.
-test "a new request sheds a challenge in the notice period, or if the measure starts afresh" {
-  events = [disputes(1), withdraws(2), asks(2, "R2"), urges(2, "R2")]
-  expect urgent_hire(8, events).verdict() == :provisional
+// Urgency is disputed on day 1, and R2 is made in R1's place. Its reply period ends on day 8.
+fn barred_hire(today: Int, then: [Event]) -> Docket {
+  var events: List<Event> = [disputes(1), withdraws(1), asks(1, "R2")]
+  events.extend(then)
+  urgent_hire(today, events)
+}
 
-  var refused: List<Event> = [
-    objects(2),
-    applies(3),
-    rules(10, :consent_refused),
-    withdraws(11),
-    asks(11, "R2"),
+test "a barred claim is remarked on as such only if it would otherwise count" {
+  expect barred_hire(2, [urges(1, "R2"), urges(2, "R2")]).remarks()
+    == [:urgency_barred, :urgency_barred]
+  expect barred_hire(3, [urges(3, "R2")]).remarks() == [:late_notice]
+  expect barred_hire(2, [consents(2, "R2"), urges(2, "R2")]).remarks() == [:already_allowed]
+  expect barred_hire(2, [applies(2, "R2"), rules(2, :not_urgent, request: "R2"), urges(2, "R2")])
+      .remarks()
+    == [:urgency_settled]
+}
+
+test "consent of any kind lifts the bar, whether it's then used up or withdrawn" {
+  var events = each<List<Event>>(
+    [],
+    [consents(2, "R2")],
+    [objects(2, "R2"), applies(2, "R2"), rules(3, :consent_replaced, request: "R2")],
+  )
+  events.extend(each<List<Event>>([ends(9)], [withdraws(9, "R2"), ends(9)]))
+  events.extend([asks(9, "R3"), urges(9, "R3")])
+  expect barred_hire(9, events).verdict() == :provisional
+}
+
+test "a refusal that overturns consent bars urgency again" {
+  events = [
+    applies(2, "R2"),
+    rules(10, :consent_refused, request: "R2"),
+    withdraws(10, "R2"),
+    ends(10),
+    asks(10, "R3"),
+    urges(10, "R3"),
   ]
-  expect urgent_hire(11, refused).verdict() == :must_undo
-  refused.extend([ends(11), urges(11, "R2"), starts(11)])
-  expect urgent_hire(11, refused).verdict() == :provisional
-  expect urgent_hire(11, refused).remarks() == []
+  expect barred_hire(9, events).verdict() == :allowed
+  expect barred_hire(10, events).verdict() == :blocked
+  expect barred_hire(10, events).remarks() == [:urgency_barred]
+}
+
+test "a bar is on exactly one measure" {
+  lower = Measure { ..hire_ann, grade: "E4" }
+  expect barred_hire(1, [asks(1, "R3", lower), urges(1, "R3")]).finding(lower).verdict
+    == :provisional
+}
+
+test "withdrawing bars nothing if there was consent, or an objection with no claim of urgency" {
+  var events = each<List<Event>>([urges(1), disputes(2)], [objects(2)])
+  events.extend([asks(0), withdraws(9), asks(9, "R2"), urges(9, "R2")])
+  expect replay(workplace, events, day(9)).verdict() == :provisional
 }
 
 test "urgency may be claimed until the notice period ends" {
