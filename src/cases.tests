@@ -145,3 +145,27 @@ test "withdrawing an unchallenged claim bars nothing" {
         next      council: consent or object by 2027-03-09
     """
 }
+
+test "items and grounds count whatever their case, and are shown as the policy spells them" {
+  events = [
+    asks("03-01", enclosed: `["Applications", "PAY", "Effect on Staff"]`),
+    step("03-03", "question", `"item": "Pay"`),
+    step("03-05", "disclosure", `"items": ["pAy"]`),
+    objects("03-12", `["Unlawful", "UNLAWFUL"]`),
+  ]
+  expect report_on("03-04", events).contains("clock     not started, missing: pay\n")
+  expect report_on("03-15", events) == """
+    BLOCKED (1)
+      hire Ann Weber as Welder, grade E5
+        request   R1: the council objected on 2027-03-12 (unlawful)
+        clock     started 2027-03-05, last day 2027-03-12
+        next      employer: apply to the tribunal or withdraw the request
+    """
+}
+
+test "case is folded in full" {
+  policy = demo_policy.replace(`"not advertised"`, `"not advertised", "Verstoß"`)
+  report = report_on("03-15", [asks("03-01"), objects("03-03", `["VERSTOSS"]`)], policy)
+  expect report.starts_with("BLOCKED")
+  expect report.contains("the council objected on 2027-03-03 (Verstoß)\n")
+}

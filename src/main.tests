@@ -105,6 +105,18 @@ test "a policy that can't work is refused" with scenarios {
   })
 }
 
+test "a list in the policy can't repeat an entry in another case" with scenarios {
+  (entry, added, list) = each(
+    (`"not advertised"`, `"Verstoß", "VERSTOSS"`, "hire.grounds"),
+    (`"job description"`, `"Job Description"`, "regrade.required_information"),
+  )
+  with_demo(() => {
+    write_file("policy", demo_policy.replace(entry, "{entry}, {added}"))
+    expect run_command(command)
+      == refusal("policy: \"{list}\": has an entry that appears twice, apart from its case")
+  })
+}
+
 test "a missing file or date is a mistake in the command" with scenarios {
   with_demo(() => {
     expect run_command("policy x --on 2027-03-18")
