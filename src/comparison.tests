@@ -4,15 +4,21 @@ import time { Date }
 import ./calendar { Calendar, Period, Weekday }
 import ./docket { Docket, Mistake, replay }
 import ./duties { Duty }
-import ./journal { Disclosure, Event, Opposition, Question, Submission }
+import ./finding { Finding }
+import ./journal { Disclosure, Event, Opposition, Submission }
 import ./model { Ballot, Ground, House, Item, Model, Move, Rules, Terms }
 import ./policy { Council, Measure, Name, Policy, Procedure, Vote }
 import ./remark { Remark }
+import ./request { Objection }
 import ./samples {
-  applies, consents, day, disputes, drops, ends, hire_ann, rules, starts, urges, withdraws,
+  applies, consents, day, disputes, drops, ends, hire_ann, questions, rules, starts, urges,
+  withdraws,
 }
 
-data Workplace { house: House, hire: Terms, transfer: Terms, regrade: Terms }
+// How items and grounds are written. The model never sees this, since it should make no difference.
+type Casing = lower | upper | title
+
+data Workplace { house: House, hire: Terms, transfer: Terms, regrade: Terms, casing: Casing }
 
 // Each of the others differs from the first in one field.
 const measures: List<Measure> = [
@@ -33,21 +39,27 @@ type Wait = Int where 0 <= it <= 9
 // A step usually names the measure's latest request, or a new one if it asks.
 type Naming = latest | earlier | unmade
 
-data Step { move: Move, which: Which, names: Naming, then_wait: Wait }
+data Step { move: Move, which: Which, names: Naming, casing: Casing, then_wait: Wait }
 
-fn item_names(items: [Item]) -> List<Name> {
-  items.map(item => Name.of(item.name) else panic("a case is a name"))
+fn Casing.write(self, word: Str) -> Name {
+  Name(match self {
+    :lower => word
+    :upper => word.upper_ascii()
+    :title => word[..1].upper_ascii() + word[1..]
+  })
 }
 
-fn ground_names(grounds: [Ground]) -> List<Name> {
-  grounds.map(ground => Name.of(ground.name) else panic("a case is a name"))
+fn Casing.items(self, items: [Item]) -> List<Name> { items.map(item => @write(item.name)) }
+
+fn Casing.grounds(self, grounds: [Ground]) -> List<Name> {
+  grounds.map(ground => @write(ground.name))
 }
 
-fn procedure_for(terms: Terms) -> Procedure {
+fn procedure_for(terms: Terms, casing: Casing) -> Procedure {
   Procedure {
-    required_information: Set.of(item_names(terms.required)),
+    required_information: Set.of(casing.items(terms.required)),
     reply_days: terms.reply_days,
-    grounds: Set.of(ground_names(terms.grounds)),
+    grounds: Set.of(casing.grounds(terms.grounds)),
   }
 }
 
@@ -58,9 +70,9 @@ fn Workplace.policy(self) -> Policy {
       closed_on: @house.closed_on.map(number => Weekday.all[number]),
       holidays: Set.of(@house.holidays.map(number => day(number))),
     },
-    hire: procedure_for(@hire),
-    transfer: procedure_for(@transfer),
-    regrade: procedure_for(@regrade),
+    hire: procedure_for(@hire, @casing),
+    transfer: procedure_for(@transfer, @casing),
+    regrade: procedure_for(@regrade, @casing),
     notice_days: @house.notice_days,
     filing_days: @house.filing_days,
     undo_days: @house.undo_days,
@@ -81,20 +93,20 @@ fn vote_for(ballot: Ballot) -> Vote {
   Vote { convened: ballot.convened, present: ballot.ayes + ballot.others, in_favour: ballot.ayes }
 }
 
-fn event_for(on: Int, move: Move, request: Name, measure: Measure) -> Event {
+fn event_for(on: Int, move: Move, request: Name, measure: Measure, casing: Casing) -> Event {
   date = day(on)
   match move {
     :ask(items) => Event {
       date,
-      action: :request(Submission { request, measure, enclosed: item_names(items) }),
+      action: :request(Submission { request, measure, enclosed: casing.items(items) }),
     }
     :supply(items) => Event {
       date,
-      action: :disclosure(Disclosure { request, items: item_names(items) }),
+      action: :disclosure(Disclosure { request, items: casing.items(items) }),
     }
-    :query(item) => Event { date, action: :question(Question { request, item: Name(item.name) }) }
+    :query(item) => questions(on, casing.write(item.name), request)
     :object(ballot, grounds) => {
-      opposition = Opposition { request, vote: vote_for(ballot), grounds: ground_names(grounds) }
+      opposition = Opposition { request, vote: vote_for(ballot), grounds: casing.grounds(grounds) }
       Event { date, action: :objection(opposition) }
     }
     :agree(ballot) => consents(on, request, vote_for(ballot))
@@ -112,8 +124,13 @@ fn event_for(on: Int, move: Move, request: Name, measure: Measure) -> Event {
   }
 }
 
+fn objection_in(finding: Finding) -> Objection? {
+  :objected(objection) = try finding.request?.decision else return none
+  objection
+}
+
 // Adds to `seen` each verdict and duty that was compared.
-fn compare_day(docket: Docket, models: [Model], on: Int, edit seen: Set<Text>) {
+fn compare_day(docket: Docket, models: [Model], casing: Casing, on: Int, edit seen: Set<Text>) {
   for at, model in models {
     finding = docket.finding(measures[at])
     expect finding.verdict.name == model.verdict(on)
@@ -124,7 +141,10 @@ fn compare_day(docket: Docket, models: [Model], on: Int, edit seen: Set<Text>) {
     seen.add("{measures[at].kind.name} {outcome}")
 
     expect finding.in_force?.since == model.since.map(first => day(first))
-    expect (finding.request?.clock.missing else []).sorted() == item_names(model.missing()).sorted()
+    expect (finding.request?.clock.missing else []).sorted()
+      == casing.items(model.missing()).sorted()
+    expect objection_in(finding) == model.objection()
+      .map(((first, grounds)) => Objection { date: day(first), grounds: casing.grounds(grounds) })
     expect finding.next.map(task => ("{task.duty.actor.name} {task.duty.name}", task.by))
       == model.next(on).map(turn => (turn.what, turn.by.map(last => day(last))))
     for task in finding.next { seen.add(task.duty.name) }
@@ -176,7 +196,8 @@ fn compare(workplace: Workplace, steps: [Step], edit rng: Rng, edit seen: Set<Te
       :unmade => model.requests + 1
     }
 
-    event = event_for(today, step.move, Name("R{step.which}.{request}"), measures[step.which])
+    id = Name("R{step.which}.{request}")
+    event = event_for(today, step.move, id, measures[step.which], step.casing)
     if model.mistake_in(step.move, request) is some(mistake) {
       expect_refusal(policy, shuffled(events + [event], edit rng), event.date, mistake)
       seen.add(mistake)
@@ -195,7 +216,7 @@ fn compare(workplace: Workplace, steps: [Step], edit rng: Rng, edit seen: Set<Te
     if not is_closed { model.play(today, step.move) }
 
     for on in today..=today + step.then_wait {
-      compare_day(replay(policy, events, day(on)), models, on, edit seen)
+      compare_day(replay(policy, events, day(on)), models, workplace.casing, on, edit seen)
       evenings[on] = models
     }
 
@@ -205,7 +226,7 @@ fn compare(workplace: Workplace, steps: [Step], edit rng: Rng, edit seen: Set<Te
   journal = shuffled(events, edit rng)
   for on, evening in evenings {
     docket = replay(policy, journal, day(on))
-    compare_day(docket, evening, on, edit seen)
+    compare_day(docket, evening, workplace.casing, on, edit seen)
     expect remarks_in(docket) == remarks.filter(((event, _)) => event.date <= day(on))
     expect docket.later_events == events.count(event => event.date > day(on))
   }
@@ -280,6 +301,7 @@ fn random_workplace(edit rng: Rng) -> Workplace {
     hire: random_terms(edit rng),
     transfer: random_terms(edit rng),
     regrade: random_terms(edit rng),
+    casing: Casing.all[rng.below(3)],
   }
 }
 
@@ -294,6 +316,7 @@ fn random_steps(edit rng: Rng) -> List<Step> {
       1 => :unmade
       else => :latest
     },
+    casing: Casing.all[rng.below(3)],
     then_wait: [0, 0, 0, 1, 1, 2, 4][rng.below(7)],
   })
 }

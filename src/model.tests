@@ -193,6 +193,28 @@ pub fn Model.missing(self) -> List<Item> {
   Item.all.filter(item => @rules.terms.required.has(item) and held_since(@history, item) is none)
 }
 
+// The day and the grounds of the objection that stands.
+pub fn Model.objection(self) -> (Int, List<Ground>)? {
+  if @is_agreed() or @is_ruled() { return none }
+  first = try @rules.first_good_objection(@history)
+  var shown = List<Ground>()
+  if @history[first].move is :object(_, grounds) {
+    for ground in grounds {
+      if @rules.terms.grounds.has(ground) { shown.push_unique(ground) }
+    }
+  }
+
+  (@history[first].day, shown)
+}
+
+fn Model.is_agreed(self) -> Bool {
+  @history.any(entry => entry.move is :agree(ballot) and @rules.carries(ballot))
+}
+
+fn Model.is_ruled(self) -> Bool {
+  @history.any(entry => entry.move is :rule(:replaced | :refused))
+}
+
 // `what` is an actor and a duty.
 pub data Turn { what: Text, by: Int? = none }
 
@@ -265,8 +287,6 @@ fn Model.is_past_notice(self, day: Int) -> Bool {
 // What's said of a move that's no mistake, and that names no closed request.
 pub fn Model.remark_on(self, day: Int, move: Move) -> Str? {
   is_allowed = @verdict(day) == "allowed"
-  is_agreed = @history.any(entry => entry.move is :agree(ballot) and @rules.carries(ballot))
-  is_ruled = @history.any(entry => entry.move is :rule(:replaced | :refused))
   is_objected = @rules.first_good_objection(@history) is not none
   terms = @rules.terms
   match move {
@@ -276,9 +296,9 @@ pub fn Model.remark_on(self, day: Int, move: Move) -> Str? {
     :object(ballot, _) | :agree(ballot) | :dispute(ballot) if not @rules.carries(ballot) =>
       @rules.flaw_in(ballot)
     :object(_, grounds) if not grounds.any(it => terms.grounds.has(it)) => "no_listed_ground"
-    :object(_, _) if is_agreed or is_ruled or is_objected => "already_decided"
+    :object(_, _) if @is_agreed() or @is_ruled() or is_objected => "already_decided"
     :rule(:appealed) => "not_final"
-    :agree(_) | :rule(_) if is_agreed => "already_decided"
+    :agree(_) | :rule(_) if @is_agreed() => "already_decided"
     :urge if @is_past_notice(day) => "late_notice"
     :urge | :dispute(_) if is_allowed => "already_allowed"
     :urge if @history.any(it => it.move is :urge | :rule(:refused | :not_urgent)) =>

@@ -1,3 +1,4 @@
+import ./policy { Procedure }
 import ./samples { carried, day, hire_ann, tied, workplace }
 
 // The reply period of this request ends on day 8.
@@ -67,4 +68,48 @@ test "a question stops the clock, and a disclosure supplies only what it lists" 
   expect request.standing(day(90)) == :awaiting_information
   expect request.disclose(workplace, day(4), ["pay"]) is none
   expect request.standing(day(4)) == :awaiting_reply(day(11))
+}
+
+// A letter in three cases. None of these is a case of another.
+table Letter  | listed: Str | other: Str       | third: Str {
+  k           | "k"         | "K"              | "\u{212a}"
+  o           | "O"         | "o"              | "O"
+  umlaut      | "\u{f6}"    | "\u{d6}"         | "O\u{308}"
+  sharp_s     | "\u{df}"    | "SS"             | "\u{1e9e}"
+  ligature    | "fi"        | "\u{fb01}"       | "FI"
+  sigma       | "\u{3c2}"   | "\u{3a3}"        | "\u{3c3}"
+  two_accents | "\u{390}"   | "\u{3aa}\u{301}" | "\u{399}\u{308}\u{301}"
+  two         | "2"         | "2"              | "2"
+  squared     | "\u{b2}"    | "\u{b2}"         | "\u{b2}"
+}
+
+fn word(letters: [Str]) -> Name {
+  Name.read("({letters.join("")})") else panic("that's a name")
+}
+
+test "a word in any script matches the policy's in any case, but not with another letter" (
+  letters: List<(Letter, Bool)>,
+  right: Letter,
+  wrong: Letter,
+) {
+  listed = word(letters.map(((letter, _)) => letter.listed) + [right.listed])
+  recased = letters.map(((letter, is_other)) => if is_other { letter.other } else { letter.third })
+  hire = Procedure {
+    required_information: Set.of([listed]),
+    reply_days: 7,
+    grounds: Set.of([listed]),
+  }
+
+  policy = Policy { ..workplace, hire }
+
+  typed = word(recased + [right.other])
+  var request = Request.new(policy, day(1), "R1", hire_ann, [typed])
+  expect request.clock.missing == []
+  if wrong != right {
+    misspelled = word(recased + [wrong.other])
+    expect request.object(policy, day(2), carried, [misspelled]) == :no_listed_ground
+  }
+
+  expect request.object(policy, day(2), carried, [typed, listed]) is none
+  expect request.standing(day(2)) == :objected(Objection { date: day(2), grounds: [listed] })
 }
