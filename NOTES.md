@@ -8,10 +8,6 @@ are the ones that the owner is most likely to want changed.
 7. **What happens when the policy changes?** One policy judges the whole journal. Raising the quorum
    after an election can void an old objection, and its measure is then allowed by silence, with only
    a remark. Fewer seats can get the journal refused. The alternative is a policy with dates.
-8. **Should a ground or an item that's nearly right be refused?** It isn't. An objection on
-   "Unlawful", where the policy says "unlawful", has no effect, so silence becomes consent, with only
-   a remark. The same goes for a question about "Pay". The alternative is to ignore case, or to have
-   the secretary mark a ground or an item as unlisted on purpose.
 10. **Can a second timely objection add grounds?** No. It's remarked on, and only the first one's
     grounds are shown. The alternative is to show them all.
 
@@ -30,10 +26,11 @@ are the ones that the owner is most likely to want changed.
    challenged or ruled out.
 
 ## Other rules
-- Names, items and grounds are compared exactly, including their case. Each is one line of text,
-  with no space at either end. It makes no difference whether an accent is typed as its own
-  character, or which kind of space is used. Soft hyphens and other invisible hints about line breaks
-  are dropped. Joiners are kept, since some scripts need them.
+- People, posts, grades and ids are compared exactly, including their case. Items and grounds aren't,
+  as README.md describes.
+- Each of those is one line of text, with no space at either end. It makes no difference whether an
+  accent is typed as its own character, or which kind of space is used. Soft hyphens and other
+  invisible hints about line breaks are dropped. Joiners are kept, since some scripts need them.
 - A measure's kind is part of it, so consent to a transfer doesn't cover a hire.
 - Measures are independent, even if they're about the same person or the same post.
 - A measure has at most one open request, and an id is never used twice.

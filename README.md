@@ -27,6 +27,12 @@ Periods are in calendar days, and leave out the day of the event. One that would
 day runs on to the next open day. The policy judges the whole journal, so changing it can change the
 answer for an old request.
 
+The journal's items and grounds match the policy's whatever their case, and the report shows the
+policy's spelling. That uses Unicode's full case folding, so "VERSTOSS" matches "Verstoß", and one
+list can't have both. Its rules aren't those of Turkish, so "İ" doesn't match "i", nor "I" "ı".
+**Any other misspelling stays unlisted.** An objection on just "unlawfull" gets a remark and has no
+effect, so silence can still become consent. People, posts, grades and ids keep their case.
+
 ## The journal
 Each line is a JSON event, as in [demo/journal.jsonl](demo/journal.jsonl). It has a `type`, and the
 `date` on which it reached the other side. Events are taken by date, and within a day in the order

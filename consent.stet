@@ -10,6 +10,7 @@ import ./src/docket
 import ./src/duties
 import ./src/finding
 import ./src/journal
+import ./src/listing
 import ./src/policy
 import ./src/remark
 import ./src/request
@@ -27,6 +28,7 @@ pub fn replay(workplace: Policy, events: [Event], today: Date) -> Docket fails B
 pub type Policy = policy.Policy
 pub type Council = policy.Council
 pub type Procedure = policy.Procedure
+pub type Listing = listing.Listing
 pub type Name = policy.Name
 pub type Calendar = calendar.Calendar
 pub type Days = calendar.Days

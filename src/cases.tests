@@ -163,6 +163,12 @@ test "items and grounds count whatever their case, and are shown as the policy s
     """
 }
 
+test "any other misspelling stays unlisted" {
+  report = report_on("03-15", [asks("03-01"), objects("03-03", `["Unlawfull", "unláwful"]`)])
+  expect report.starts_with("ALLOWED (1)")
+  expect report.ends_with("no effect, as it names no listed ground")
+}
+
 test "case is folded in full" {
   policy = demo_policy.replace(`"not advertised"`, `"not advertised", "Verstoß"`)
   report = report_on("03-15", [asks("03-01"), objects("03-03", `["VERSTOSS"]`)], policy)

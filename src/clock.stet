@@ -1,6 +1,7 @@
 // When the council's reply period really started.
 import time { Date }
 import ./calendar { Calendar, Days, Period }
+import ./listing { Listing, matches }
 import ./policy { Name, Procedure }
 
 pub type ReplyClock {
@@ -117,4 +118,18 @@ pub spec fn ReplyClock.follows_question(self, before: ReplyClock, date: Date, it
     and every other: Name {
       @missing.has(other) == (before.missing.has(other) or other == item)
     }
+}
+
+// The question is about the entry that its item matches, if there is one.
+pub spec fn ReplyClock.follows_question_about(
+  self,
+  before: ReplyClock,
+  date: Date,
+  required: Listing,
+  item: Name,
+) -> Bool {
+  if every entry in required { not matches(item, entry) } { return self == before }
+  any entry in required {
+    matches(item, entry) and @follows_question(before, date, entry)
+  }
 }

@@ -248,7 +248,7 @@ fn Docket.apply(edit self, policy: Policy, event: Event) -> Remark? {
   match event.action {
     :request(step) => @submit(policy, date, step)
     :disclosure(step) => @request(step.request).disclose(policy, date, step.items)
-    :question(step) => @request(step.request).question(date, step.item)
+    :question(step) => @request(step.request).question(policy, date, step.item)
     :objection(step) => {
       check_attendance(policy, step.vote)
       @request(step.request).object(policy, date, step.vote, step.grounds)

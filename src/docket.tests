@@ -28,6 +28,17 @@ test "consent covers exactly the measure that was submitted" {
   expect not docket.may_go_ahead(Measure { ..hire_ann, kind: :transfer })
 }
 
+test "people, posts, grades and ids keep their case" {
+  docket = on_day(2, [asks(1), consents(2)])
+  expect not docket.may_go_ahead(Measure { ..hire_ann, person: "ANN" })
+  expect not docket.may_go_ahead(Measure { ..hire_ann, post: "welder" })
+  expect not docket.may_go_ahead(Measure { ..hire_ann, grade: "e5" })
+  expect on_day(2, [asks(1), consents(2, "r1")]) fails BadEvent {
+    index: 1,
+    mistake: :unknown_request,
+  }
+}
+
 test "events are taken by date, and those of one day as they're listed" {
   expect not on_day(20, [objects(3), asks(1)]).may_go_ahead(hire_ann)
   expect on_day(20, [objects(3), consents(3), asks(1)]).remarks() == []

@@ -5,6 +5,7 @@ import ./calendar { Period }
 import ./clock { ReplyClock }
 import ./finding { InForce }
 import ./journal { Event, Outcome, Submission }
+import ./listing { mentioned, mentions, names_an_entry }
 import ./policy { Kind, Measure, Name, Policy }
 import ./request { Objection, Request }
 
@@ -30,7 +31,7 @@ pub spec fn is_adopted_consent(policy: Policy, event: Event) -> Bool {
 pub spec fn is_proper_objection(policy: Policy, kind: Kind, event: Event) -> Bool {
   event.action is :objection(step)
     and policy.council.adopts(step.vote)
-    and step.grounds.any(ground => policy.procedure(kind).grounds.has(ground))
+    and names_an_entry(step.grounds, policy.procedure(kind).grounds)
 }
 
 pub spec fn is_final(event: Event, outcome: Outcome) -> Bool {
@@ -71,7 +72,7 @@ pub spec fn is_fresh(request: Request, policy: Policy, date: Date, step: Submiss
     and every item: Name {
       request.clock.required.has(item) == procedure.required_information.has(item)
         and request.clock.missing.has(item)
-          == (request.clock.required.has(item) and not step.enclosed.has(item))
+          == (request.clock.required.has(item) and not mentions(step.enclosed, item))
     }
 }
 
@@ -79,7 +80,7 @@ pub spec fn is_fresh(request: Request, policy: Policy, date: Date, step: Submiss
 pub spec fn follows(after: Request, before: Request, policy: Policy, event: Event) -> Bool {
   after.id == before.id
     and after.measure == before.measure
-    and clock_follows(after.clock, before.clock, policy, event)
+    and clock_follows(after.clock, before.clock, policy, before.measure.kind, event)
     and decision_follows(after, before, policy, event)
     and after.is_before_tribunal == is_pending_after(before.is_before_tribunal, event)
     and urgency_follows(after, before, policy, event)
@@ -89,11 +90,14 @@ pub spec fn clock_follows(
   after: ReplyClock,
   before: ReplyClock,
   policy: Policy,
+  kind: Kind,
   event: Event,
 ) -> Bool {
+  required = policy.procedure(kind).required_information
   match event.action {
-    :disclosure(step) => after.follows_disclosure(before, policy.calendar, event.date, step.items)
-    :question(step) => after.follows_question(before, event.date, step.item)
+    :disclosure(step) =>
+      after.follows_disclosure(before, policy.calendar, event.date, mentioned(required, step.items))
+    :question(step) => after.follows_question_about(before, event.date, required, step.item)
     else => after == before
   }
 }
@@ -116,7 +120,7 @@ spec fn records(objection: Objection, policy: Policy, kind: Kind, event: Event) 
   :objection(step) = event.action else return false
   objection.date == event.date and every ground: Name {
     objection.grounds.has(ground)
-      == (step.grounds.has(ground) and policy.procedure(kind).grounds.has(ground))
+      == (mentions(step.grounds, ground) and policy.procedure(kind).grounds.has(ground))
   }
 }
 

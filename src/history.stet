@@ -8,6 +8,7 @@ import ./effects {
   names,
 }
 import ./journal { Event }
+import ./listing { matches, mentions }
 import ./policy { Kind, Measure, Name, Policy }
 import ./request { Request }
 
@@ -23,14 +24,14 @@ pub spec fn submits(event: Event, id: Name, measure: Measure) -> Bool {
 
 pub spec fn supplies(event: Event, item: Name) -> Bool {
   match event.action {
-    :request(step) => step.enclosed.has(item)
-    :disclosure(step) => step.items.has(item)
+    :request(step) => mentions(step.enclosed, item)
+    :disclosure(step) => mentions(step.items, item)
     else => false
   }
 }
 
 pub spec fn questions(event: Event, item: Name) -> Bool {
-  event.action is :question(step) and step.item == item
+  event.action is :question(step) and matches(step.item, item)
 }
 
 // The item has been supplied, and not questioned since.

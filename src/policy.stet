@@ -2,9 +2,10 @@
 import json { Json }
 import unicode
 import ./calendar { Calendar, Days }
+import ./listing { Listing }
 import ./remark { Remark }
 
-// Names are compared exactly, so one with a stray space would silently match nothing. They're also
+// A name with a stray space would silently match nothing. Names are also
 // printed, so a line break in one could forge a line of the report.
 pub type Name = distinct Text where is_name(it)
 
@@ -49,7 +50,7 @@ pub Measure is Shown {
 }
 
 // How the council is consulted about one kind of measure.
-pub data Procedure { required_information: Set<Name>, reply_days: Days, grounds: Set<Name> }
+pub data Procedure { required_information: Listing, reply_days: Days, grounds: Listing }
   where reply_days >= 1, "needs a reply period of at least one day"
 
 pub data Council { seats: Size, quorum: Size }

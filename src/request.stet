@@ -3,6 +3,7 @@
 import time { Date }
 import ./clock { ReplyClock }
 import ./journal { Outcome }
+import ./listing { entries_for, entry_for, mentioned, mentions, names_an_entry }
 import ./policy { Measure, Name, Policy, Vote }
 import ./remark { Remark }
 import ./urgency { Urgency }
@@ -95,13 +96,14 @@ internal fn Request.new(
     every item: Name {
       result.clock.required.has(item) == procedure.required_information.has(item)
         and result.clock.missing.has(item)
-          == (result.clock.required.has(item) and not enclosed.has(item))
+          == (result.clock.required.has(item) and not mentions(enclosed, item))
     }
   }
 
   claim if succeeds { result.clock.starts_on(policy.calendar, date) }
 
-  clock = ReplyClock.new(policy.procedure(measure.kind), policy.calendar, date, enclosed)
+  supplied = entries_for(policy.procedure(measure.kind).required_information, enclosed)
+  clock = ReplyClock.new(policy.procedure(measure.kind), policy.calendar, date, supplied)
   Request { id, measure, clock }
 }
 
@@ -162,24 +164,29 @@ pub fn Request.is_permitted(self, today: Date) -> Bool {
 
 internal fn Request.disclose(edit self, policy: Policy, date: Date, items: [Name]) -> Remark? {
   claim @decision == old @decision
+  spec required = policy.procedure((old @measure).kind).required_information
   claim if succeeds {
-    @clock.follows_disclosure(old @clock, policy.calendar, date, items)
+    @clock.follows_disclosure(old @clock, policy.calendar, date, mentioned(required, items))
   }
 
   // A disclosure never takes back consent.
   claim if (old self).has_consent(date) { @has_consent(date) }
 
-  if @clock.disclose(policy.calendar, date, items) { none } else { @why_clock_ignores(date) }
+  supplied = entries_for(policy.procedure(@measure.kind).required_information, items)
+  if @clock.disclose(policy.calendar, date, supplied) { none } else { @why_clock_ignores(date) }
 }
 
-internal fn Request.question(edit self, date: Date, item: Name) -> Remark? {
+internal fn Request.question(edit self, policy: Policy, date: Date, item: Name) -> Remark? {
   claim @decision == old @decision
-  claim @clock.follows_question(old @clock, date, item)
+  spec required = policy.procedure((old @measure).kind).required_information
+  claim @clock.follows_question_about(old @clock, date, required, item)
 
   // A question never takes back consent.
   claim if (old self).has_consent(date) { @has_consent(date) }
 
-  if @clock.question(date, item) { none } else { @why_clock_ignores(date) }
+  asked = entry_for(policy.procedure(@measure.kind).required_information, item)
+  if asked is some(entry) and @clock.question(date, entry) { return none }
+  @why_clock_ignores(date)
 }
 
 fn Request.why_clock_ignores(self, date: Date) -> Remark {
@@ -195,7 +202,7 @@ internal fn Request.object(
 ) -> Remark? {
   spec counts = not (old @clock).has_run_out(date)
     and policy.council.adopts(vote)
-    and grounds.any(ground => policy.procedure((old @measure).kind).grounds.has(ground))
+    and names_an_entry(grounds, policy.procedure((old @measure).kind).grounds)
   claim if counts and old @decision is :undecided {
     if succeeds { @decision is :objected(_) }
   } else {
@@ -207,7 +214,7 @@ internal fn Request.object(
 
   if @clock.has_run_out(date) { return :late }
   if policy.council.flaw_in(vote) is some(flaw) { return flaw }
-  listed = grounds.filter(ground => policy.procedure(@measure.kind).grounds.has(ground))
+  listed = entries_for(policy.procedure(@measure.kind).grounds, grounds)
   if listed.is_empty() { return :no_listed_ground }
   if @decision is not :undecided { return :already_decided }
 

@@ -56,13 +56,14 @@ test "consent lifts an objection, and can't be taken back" {
 
 test "a question that leaves the clock alone says why" {
   var request = complete_request()
-  expect request.question(day(2), "photo") == :not_required
-  expect request.question(day(9), "pay") == :late
+  expect request.question(workplace, day(2), "photo") == :not_required
+  expect request.question(workplace, day(9), "pay") == :late
 }
 
 test "a question stops the clock, and a disclosure supplies only what it lists" {
   var request = complete_request()
-  expect request.question(day(2), "cv") is none and request.question(day(2), "pay") is none
+  expect request.question(workplace, day(2), "cv") is none
+    and request.question(workplace, day(2), "pay") is none
   expect request.disclose(workplace, day(3), ["cv"]) is none
   expect request.clock.missing == ["pay"]
   expect request.standing(day(90)) == :awaiting_information

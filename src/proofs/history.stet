@@ -32,7 +32,8 @@ proof fn clock_keeps_up(
   steps: [Event],
   event: Event,
 ) {
-  require clock_agrees(before, policy, kind, steps), clock_follows(after, before, policy, event)
+  require clock_agrees(before, policy, kind, steps),
+    clock_follows(after, before, policy, kind, event)
   require event.action is not :request(_), every step in steps { step.date <= event.date }
   claim clock_agrees(after, policy, kind, steps + [event])
 
