@@ -2,7 +2,7 @@
 // policy, and are about one hire in 2027.
 import json
 import time { Date }
-import ./docket { replay }
+import ./docket { BadEvent, replay }
 import ./journal { Event }
 import ./policy { Policy }
 import ./report { render }
@@ -174,4 +174,41 @@ test "case is folded in full" {
   report = report_on("03-15", [asks("03-01"), objects("03-03", `["VERSTOSS"]`)], policy)
   expect report.starts_with("BLOCKED")
   expect report.contains("the council objected on 2027-03-03 (Verstoß)\n")
+}
+
+// The council of seven, with a quorum of four, grows on 1 May.
+fn with_election() -> List<u8> {
+  elections = `"elections": [{"from": "2027-05-01", "seats": 9, "quorum": 5}]`
+  demo_policy.replace(`"calendar"`, "{elections}, \"calendar\"")
+}
+
+test "an election doesn't undo an earlier objection" {
+  for (asked, objected) in [("03-01", "03-03"), ("04-28", "04-30")] {
+    report = report_on("06-01", [asks(asked), objects(objected)], with_election())
+    expect report.starts_with("BLOCKED (1)")
+    expect report.contains("the council objected on 2027-{objected} (unlawful)\n")
+  }
+}
+
+test "the new quorum applies from the election's own day, and no deadline moves" {
+  expect report_on("05-07", [asks("04-28"), objects("05-01")], with_election()) == """
+    ALLOWED (1)
+      hire Ann Weber as Welder, grade E5
+        request   R1: consent by silence after 2027-05-05
+        clock     started 2027-04-28, last day 2027-05-05
+        next      employer: go ahead with the measure
+    REMARKS
+      2027-05-01 objection (R1): no effect, as the meeting had no quorum
+    """
+}
+
+test "the new seats count from the election's own day" {
+  full_house = vote(present: 9, in_favour: 5)
+  expect report_on(
+    "05-07",
+    [asks("04-28"), objects("04-30", voted: full_house)],
+    with_election(),
+  ) fails BadEvent { index: 1, mistake: :too_many_present }
+  expect report_on("05-07", [asks("04-28"), objects("05-01", voted: full_house)], with_election())
+    .contains("the council objected on 2027-05-01 (unlawful)\n")
 }

@@ -117,6 +117,22 @@ test "a list in the policy can't repeat an entry in another case" with scenarios
   })
 }
 
+test "an election that can't work, or a second on the same day, is refused" with scenarios {
+  first = `{"from": "2027-05-01", "seats": 9, "quorum": 5}`
+  bad_quorum = `"elections[1]": needs a quorum from 1 to the number of seats`
+  (second, message) = each(
+    (`{"from": "2027-05-01", "seats": 7, "quorum": 4}`, `"elections": has two from the same day`),
+    (first, `"elections": has two from the same day`),
+    (`{"from": "2031-05-01", "seats": 5, "quorum": 6}`, bad_quorum),
+    (`{"from": "2031-05-01", "seats": 5, "quorum": 0}`, bad_quorum),
+  )
+  with_demo(() => {
+    elections = "\"elections\": [{first}, {second}]"
+    write_file("policy", demo_policy.replace(`"calendar"`, "{elections}, \"calendar\""))
+    expect run_command(command) == refusal("policy: {message}")
+  })
+}
+
 test "a missing file or date is a mistake in the command" with scenarios {
   with_demo(() => {
     expect run_command("policy x --on 2027-03-18")
