@@ -27,6 +27,8 @@ pub fn replay(workplace: Policy, events: [Event], today: Date) -> Docket fails B
 // The policy.
 pub type Policy = policy.Policy
 pub type Council = policy.Council
+pub type Election = policy.Election
+pub type Elections = policy.Elections
 pub type Procedure = policy.Procedure
 pub type Listing = listing.Listing
 pub type Name = policy.Name

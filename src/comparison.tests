@@ -6,8 +6,8 @@ import ./docket { Docket, Mistake, replay }
 import ./duties { Duty }
 import ./finding { Finding }
 import ./journal { Disclosure, Event, Opposition, Submission }
-import ./model { Ballot, Ground, House, Item, Model, Move, Rules, Terms }
-import ./policy { Council, Measure, Name, Policy, Procedure, Vote }
+import ./model { Ballot, Bench, ElectionDay, Ground, House, Item, Model, Move, Rules, Terms }
+import ./policy { Council, Election, Measure, Name, Policy, Procedure, Vote }
 import ./remark { Remark }
 import ./request { Objection }
 import ./samples {
@@ -65,7 +65,12 @@ fn procedure_for(terms: Terms, casing: Casing) -> Procedure {
 
 fn Workplace.policy(self) -> Policy {
   Policy {
-    council: Council { seats: @house.seats, quorum: @house.quorum },
+    council: Council { seats: @house.bench.seats, quorum: @house.bench.quorum },
+    elections: @house.elected.map((from, bench) => Election {
+      from: day(from),
+      seats: bench.seats,
+      quorum: bench.quorum,
+    }),
     calendar: Calendar {
       closed_on: @house.closed_on.map(number => Weekday.all[number]),
       holidays: Set.of(@house.holidays.map(number => day(number))),
@@ -180,6 +185,15 @@ fn expect_refusal(policy: Policy, events: [Event], date: Date, mistake: Str) {
   panic("the replay accepted a journal with the mistake {mistake}")
 }
 
+// The events before an election have the same effects without it, even when seen long after it.
+fn expect_no_hindsight(policy: Policy, journal: [Event], edit rng: Rng) {
+  if policy.elections.is_empty() { return }
+  election = policy.elections[rng.below(policy.elections.size)]
+  without = Policy { ..policy, elections: policy.elections.filter(other => other != election) }
+  earlier = journal.filter(event => event.date < election.from)
+  expect replay(policy, earlier, day(400)) == replay(without, earlier, day(400))
+}
+
 // Compares after each step and each day of waiting. Then it shuffles the finished journal, and
 // compares each day again, now with the later events present.
 fn compare(workplace: Workplace, steps: [Step], edit rng: Rng, edit seen: Set<Text>) {
@@ -198,7 +212,7 @@ fn compare(workplace: Workplace, steps: [Step], edit rng: Rng, edit seen: Set<Te
 
     id = Name("R{step.which}.{request}")
     event = event_for(today, step.move, id, measures[step.which], step.casing)
-    if model.mistake_in(step.move, request) is some(mistake) {
+    if model.mistake_in(today, step.move, request) is some(mistake) {
       expect_refusal(policy, shuffled(events + [event], edit rng), event.date, mistake)
       seen.add(mistake)
       continue
@@ -230,6 +244,8 @@ fn compare(workplace: Workplace, steps: [Step], edit rng: Rng, edit seen: Set<Te
     expect remarks_in(docket) == remarks.filter(((event, _)) => event.date <= day(on))
     expect docket.later_events == events.count(event => event.date > day(on))
   }
+
+  expect_no_hindsight(policy, journal, edit rng)
 }
 
 test "generated histories agree with the model" (
@@ -285,10 +301,17 @@ fn random_terms(edit rng: Rng) -> Terms {
   }
 }
 
+fn random_bench(edit rng: Rng) -> Bench {
+  Bench { seats: 5 + rng.below(4), quorum: 1 + rng.below(5) }
+}
+
 fn random_workplace(edit rng: Rng) -> Workplace {
+  var elected = Map<ElectionDay, Bench>()
+  for _ in 0..rng.below(5) { elected[rng.below(41)] = random_bench(edit rng) }
+
   house = House {
-    seats: 5 + rng.below(4),
-    quorum: 1 + rng.below(5),
+    bench: random_bench(edit rng),
+    elected,
     closed_on: List.filled_by(rng.below(4), _ => rng.below(7)),
     holidays: List.filled_by(rng.below(6), _ => 1 + rng.below(40)),
     notice_days: rng.below(5),

@@ -19,16 +19,20 @@ pub data Ballot { convened: Bool, ayes: Members, others: Members }
 // What differs between a hire, a transfer and a regrade.
 pub data Terms { required: List<Item>, reply_days: ReplyDays, grounds: List<Ground> }
 
+pub type ElectionDay = Int where 0 <= it <= 40
+
+pub data Bench { seats: Seats, quorum: Seats } where quorum <= seats
+
 // What they share.
 pub data House {
-  seats: Seats,
-  quorum: Seats,
+  bench: Bench,
+  elected: Map<ElectionDay, Bench>,
   closed_on: List<Weekday>,
   holidays: List<Holiday>,
   notice_days: Span,
   filing_days: Span,
   undo_days: Span,
-} where quorum <= seats and any weekday in 0..7 { not closed_on.has(weekday) }
+} where any weekday in 0..7 { not closed_on.has(weekday) }
 
 pub type Move =
   | ask(enclosed: List<Item>)
@@ -60,8 +64,19 @@ fn Rules.last_day(self, start: Int, days: Int) -> Int {
 
 fn Rules.last_reply_day(self, start: Int) -> Int { @last_day(start, @terms.reply_days) }
 
-fn Rules.carries(self, ballot: Ballot) -> Bool {
-  ballot.convened and ballot.ayes + ballot.others >= @house.quorum and ballot.ayes > ballot.others
+fn Rules.bench_on(self, day: Int) -> Bench {
+  var bench = @house.bench
+  for from in @house.elected.keys().sorted() {
+    if from <= day { bench = @house.elected[from] }
+  }
+
+  bench
+}
+
+fn Rules.carries(self, ballot: Ballot, day: Int) -> Bool {
+  ballot.convened
+    and ballot.ayes + ballot.others >= @bench_on(day).quorum
+    and ballot.ayes > ballot.others
 }
 
 // The day since which the council has had this item, unquestioned.
@@ -98,7 +113,7 @@ fn Rules.time_is_up(self, history: [Entry], today: Int) -> Bool {
 fn Rules.first_good_objection(self, history: [Entry]) -> Int? {
   for at, entry in history {
     if entry.move is :object(ballot, grounds)
-        and @carries(ballot)
+        and @carries(ballot, entry.day)
         and grounds.any(ground => @terms.grounds.has(ground))
         and not @time_is_up(history[..at], entry.day) {
       return at
@@ -109,7 +124,10 @@ fn Rules.first_good_objection(self, history: [Entry]) -> Int? {
 }
 
 fn Rules.has_consent(self, history: [Entry], today: Int) -> Bool {
-  if history.any(entry => entry.move is :agree(ballot) and @carries(ballot)) { return true }
+  if history.any(entry => entry.move is :agree(ballot) and @carries(ballot, entry.day)) {
+    return true
+  }
+
   if history.last_where(entry => entry.move is :rule(:replaced | :refused)) is some(ruling) {
     return ruling.move == :rule(:replaced)
   }
@@ -130,7 +148,7 @@ fn Rules.lease(self, history: [Entry]) -> Lease {
   notice = history.find_where(entry => entry.move is :urge) else return :no_longer
 
   for at in notice..history.size {
-    is_disputed = history[at].move is :dispute(ballot) and @carries(ballot)
+    is_disputed = history[at].move is :dispute(ballot) and @carries(ballot, history[at].day)
     if not is_disputed and @first_good_objection(history[..at + 1]) is none { continue }
 
     deadline = @last_day(history[at].day, @house.filing_days)
@@ -208,7 +226,7 @@ pub fn Model.objection(self) -> (Int, List<Ground>)? {
 }
 
 fn Model.is_agreed(self) -> Bool {
-  @history.any(entry => entry.move is :agree(ballot) and @rules.carries(ballot))
+  @history.any(entry => entry.move is :agree(ballot) and @rules.carries(ballot, entry.day))
 }
 
 fn Model.is_ruled(self) -> Bool {
@@ -251,9 +269,9 @@ pub fn Model.next(self, today: Int) -> List<Turn> {
 }
 
 // `request` is the number of the request that the move names. A measure's are numbered from 1.
-pub fn Model.mistake_in(self, move: Move, request: Int) -> Str? {
+pub fn Model.mistake_in(self, day: Int, move: Move, request: Int) -> Str? {
   if move is :object(ballot, _) | :agree(ballot) | :dispute(ballot)
-      and ballot.ayes + ballot.others > @rules.house.seats {
+      and ballot.ayes + ballot.others > @rules.bench_on(day).seats {
     return "too_many_present"
   }
 
@@ -275,9 +293,9 @@ pub fn Model.is_too_late_for(self, move: Move, request: Int) -> Bool {
   move is not :ask(_) | :start | :end and (request < @requests or @history.is_empty())
 }
 
-fn Rules.flaw_in(self, ballot: Ballot) -> Str {
+fn Rules.flaw_in(self, ballot: Ballot, day: Int) -> Str {
   if not ballot.convened { return "not_convened" }
-  if ballot.ayes + ballot.others < @house.quorum { "no_quorum" } else { "no_majority" }
+  if ballot.ayes + ballot.others < @bench_on(day).quorum { "no_quorum" } else { "no_majority" }
 }
 
 fn Model.is_past_notice(self, day: Int) -> Bool {
@@ -293,8 +311,8 @@ pub fn Model.remark_on(self, day: Int, move: Move) -> Str? {
     :supply(_) | :query(_) | :object(_, _) if @rules.time_is_up(@history, day) => "late"
     :supply(items) if not items.any(item => terms.required.has(item)) => "not_required"
     :query(item) if not terms.required.has(item) => "not_required"
-    :object(ballot, _) | :agree(ballot) | :dispute(ballot) if not @rules.carries(ballot) =>
-      @rules.flaw_in(ballot)
+    :object(ballot, _) | :agree(ballot) | :dispute(ballot) if not @rules.carries(ballot, day) =>
+      @rules.flaw_in(ballot, day)
     :object(_, grounds) if not grounds.any(it => terms.grounds.has(it)) => "no_listed_ground"
     :object(_, _) if @is_agreed() or @is_ruled() or is_objected => "already_decided"
     :rule(:appealed) => "not_final"

@@ -1,5 +1,6 @@
 // The rules of one workplace, as the council's secretary supplies them.
 import json { Json }
+import time { Date }
 import unicode
 import ./calendar { Calendar, Days }
 import ./listing { Listing }
@@ -56,8 +57,16 @@ pub data Procedure { required_information: Listing, reply_days: Days, grounds: L
 pub data Council { seats: Size, quorum: Size }
   where 1 <= quorum <= seats, "needs a quorum from 1 to the number of seats"
 
+// The council that sits from this day on.
+pub data Election { from: Date, seats: Size, quorum: Size }
+  where 1 <= quorum <= seats, "needs a quorum from 1 to the number of seats"
+
+pub type Elections = List<Election>
+  where Set.of(it.map(election => election.from)).size == it.size, "has two from the same day"
+
 pub data Policy {
-  council: Council,
+  council: Council,  // Until the first election.
+  elections: Elections = [],
   calendar: Calendar = Calendar {},
   hire: Procedure,
   transfer: Procedure,
