@@ -5,9 +5,6 @@ SPEC.md is a short brief and names no country's law. Where it's silent, the prog
 outline of the German procedure, with every period and list left to the secretary. These choices
 are the ones that the owner is most likely to want changed.
 
-7. **What happens when the policy changes?** One policy judges the whole journal. Raising the quorum
-   after an election can void an old objection, and its measure is then allowed by silence, with only
-   a remark. Fewer seats can get the journal refused. The alternative is a policy with dates.
 10. **Can a second timely objection add grounds?** No. It's remarked on, and only the first one's
     grounds are shown. The alternative is to show them all.
 
@@ -24,6 +21,7 @@ are the ones that the owner is most likely to want changed.
 7. Nothing is left hanging: until a measure has consent, somebody is named to act next.
 8. Until a measure gets consent, no withdrawal, new request or restart gives it back urgency that was
    challenged or ruled out.
+9. An election never changes the effect of an event dated before it.
 
 ## Other rules
 - People, posts, grades and ids are compared exactly, including their case. Items and grounds aren't,

@@ -17,6 +17,7 @@ The secretary writes one JSON file like [demo/policy.json](demo/policy.json).
 | Field | What it says |
 |-|-|
 | `council` | The number of `seats`, and the `quorum` |
+| `elections` | Optional: later councils, in any order, each like `{"from": "2027-05-01", "seats": 9, "quorum": 5}`. No two have the same `from` |
 | `hire`, `transfer`, `regrade` | For each, the `required_information`, the `reply_days` and the valid `grounds` |
 | `notice_days` | How long after a measure starts the employer may still claim that it's urgent |
 | `filing_days` | How long the employer has to apply to the tribunal once an urgent measure is challenged |
@@ -24,7 +25,12 @@ The secretary writes one JSON file like [demo/policy.json](demo/policy.json).
 | `calendar` | Optional: the weekdays that it's `closed_on`, and `holidays` |
 
 Periods are in calendar days, and leave out the day of the event. One that would end on a closed
-day runs on to the next open day. The policy judges the whole journal, so changing it can change the
+day runs on to the next open day.
+
+When the council changes, add an election and leave `council` as it is. Each vote is judged, for both
+quorum and seats, by the election with the latest `from` on or before its event's date, or by
+`council` if there's none. The event's date decides, even if the meeting was earlier. An election
+moves no deadline. The rest of the policy judges the whole journal, so changing it can change the
 answer for an old request.
 
 The journal's items and grounds match the policy's whatever their case, and the report shows the

@@ -250,16 +250,16 @@ fn Docket.apply(edit self, policy: Policy, event: Event) -> Remark? {
     :disclosure(step) => @request(step.request).disclose(policy, date, step.items)
     :question(step) => @request(step.request).question(policy, date, step.item)
     :objection(step) => {
-      check_attendance(policy, step.vote)
+      check_attendance(policy, date, step.vote)
       @request(step.request).object(policy, date, step.vote, step.grounds)
     }
     :consent(step) => {
-      check_attendance(policy, step.vote)
+      check_attendance(policy, date, step.vote)
       @request(step.request).consent(policy, date, step.vote)
     }
     :urgency(step) => @claim_urgency(policy, date, step.request)
     :dispute(step) => {
-      check_attendance(policy, step.vote)
+      check_attendance(policy, date, step.vote)
       @request(step.request).dispute(policy, date, step.vote)
     }
     :application(step) => @request(step.request).apply_to_tribunal(date)
@@ -274,8 +274,8 @@ fn Docket.apply(edit self, policy: Policy, event: Event) -> Remark? {
   }
 }
 
-fn check_attendance(policy: Policy, vote: Vote) {
-  if vote.present > policy.council.seats { fail Mistake.too_many_present }
+fn check_attendance(policy: Policy, date: Date, vote: Vote) {
+  if vote.present > policy.council_on(date).seats { fail Mistake.too_many_present }
 }
 
 fn check_application(request: Request) {

@@ -24,13 +24,13 @@ pub spec fn names(event: Event, id: Name) -> Bool {
 }
 
 pub spec fn is_adopted_consent(policy: Policy, event: Event) -> Bool {
-  event.action is :consent(step) and policy.council.adopts(step.vote)
+  event.action is :consent(step) and policy.council_on(event.date).adopts(step.vote)
 }
 
 // Properly adopted, and on a ground that's listed for this kind of measure. It may still be late.
 pub spec fn is_proper_objection(policy: Policy, kind: Kind, event: Event) -> Bool {
   event.action is :objection(step)
-    and policy.council.adopts(step.vote)
+    and policy.council_on(event.date).adopts(step.vote)
     and names_an_entry(step.grounds, policy.procedure(kind).grounds)
 }
 
@@ -153,7 +153,7 @@ spec fn urgency_follows(after: Request, before: Request, policy: Policy, event: 
 
   // Whether a notice comes in time depends on other events, so `Docket.tracks_notice` says that.
   takes_notice = event.action is :urgency(_) and after.urgency is not :unclaimed
-  is_disputed = event.action is :dispute(step) and policy.council.adopts(step.vote)
+  is_disputed = event.action is :dispute(step) and policy.council_on(event.date).adopts(step.vote)
   match before.urgency {
     :unclaimed if takes_notice and before.decision is :objected(_) => is_challenged
     :unclaimed if takes_notice => after.urgency is :unchallenged

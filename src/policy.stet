@@ -90,6 +90,31 @@ pub fn Policy.procedure(self, kind: Kind) -> read Procedure {
   }
 }
 
+// The council of the latest election on or before this date, or else the first one.
+pub fn Policy.council_on(self, date: Date) -> Council {
+  spec held = @elections.filter(election => election.from <= date)
+  claim if held.is_empty() { result == @council }
+  claim every election in held {
+    if held.all(other => other.from <= election.from) {
+      result.seats == election.seats and result.quorum == election.quorum
+    }
+  }
+
+  latest = @elections.filter(election => election.from <= date).max_by(election => election.from)
+    else return @council
+  Council { seats: latest.seats, quorum: latest.quorum }
+}
+
+// An election never changes who judges a vote that's dated before it.
+pub proof fn later_elections_are_ignored(one: Policy, other: Policy, date: Date) {
+  require one.council == other.council
+  require every election: Election {
+    if election.from <= date { one.elections.has(election) == other.elections.has(election) }
+  }
+
+  claim one.council_on(date) == other.council_on(date)
+}
+
 // How a resolution was voted on. `convened` says that the meeting was properly called.
 pub data Vote { convened: Bool, present: Size, in_favour: Size }
   where in_favour <= present, "has more votes in favour than members present"

@@ -201,7 +201,7 @@ internal fn Request.object(
   grounds: [Name],
 ) -> Remark? {
   spec counts = not (old @clock).has_run_out(date)
-    and policy.council.adopts(vote)
+    and policy.council_on(date).adopts(vote)
     and names_an_entry(grounds, policy.procedure((old @measure).kind).grounds)
   claim if counts and old @decision is :undecided {
     if succeeds { @decision is :objected(_) }
@@ -213,7 +213,7 @@ internal fn Request.object(
   claim if (old self).has_consent(date) { @has_consent(date) }
 
   if @clock.has_run_out(date) { return :late }
-  if policy.council.flaw_in(vote) is some(flaw) { return flaw }
+  if policy.council_on(date).flaw_in(vote) is some(flaw) { return flaw }
   listed = entries_for(policy.procedure(@measure.kind).grounds, grounds)
   if listed.is_empty() { return :no_listed_ground }
   if @decision is not :undecided { return :already_decided }
@@ -225,9 +225,13 @@ internal fn Request.object(
 
 // The council may consent at any time, which also lifts its own objection.
 internal fn Request.consent(edit self, policy: Policy, date: Date, vote: Vote) -> Remark? {
-  claim if policy.council.adopts(vote) { @decision is :consented(_) } else { self == old self }
+  claim if policy.council_on(date).adopts(vote) {
+    @decision is :consented(_)
+  } else {
+    self == old self
+  }
 
-  if policy.council.flaw_in(vote) is some(flaw) { return flaw }
+  if policy.council_on(date).flaw_in(vote) is some(flaw) { return flaw }
   if @decision is :consented(_) { return :already_decided }
 
   @decision = :consented(date)
@@ -259,7 +263,7 @@ internal fn Request.claim_urgency(
 
 internal fn Request.dispute(edit self, policy: Policy, date: Date, vote: Vote) -> Remark? {
   claim @decision == old @decision
-  claim if policy.council.adopts(vote)
+  claim if policy.council_on(date).adopts(vote)
       and old @urgency is :unchallenged
       and not (old self).has_consent(date) {
     if succeeds { @urgency is :challenged(_) | :defended }
@@ -267,7 +271,7 @@ internal fn Request.dispute(edit self, policy: Policy, date: Date, vote: Vote) -
     self == old self
   }
 
-  if policy.council.flaw_in(vote) is some(flaw) { return flaw }
+  if policy.council_on(date).flaw_in(vote) is some(flaw) { return flaw }
   if @has_consent(date) { return :already_allowed }
   if @urgency is not :unchallenged { return :nothing_to_dispute }
 
