@@ -212,3 +212,23 @@ test "the new seats count from the election's own day" {
   expect report_on("05-07", [asks("04-28"), objects("05-01", voted: full_house)], with_election())
     .contains("the council objected on 2027-05-01 (unlawful)\n")
 }
+
+test "a further objection in time adds its grounds" {
+  events = [
+    asks("03-01"),
+    objects("03-03"),
+    objects("03-05", `["dislike", "not advertised", "unlawful"]`),
+    objects("03-08"),
+    objects("03-09", `["harms other staff"]`),
+  ]
+  expect report_on("03-10", events) == """
+    BLOCKED (1)
+      hire Ann Weber as Welder, grade E5
+        request   R1: the council objected on 2027-03-03 (unlawful, not advertised)
+        clock     started 2027-03-01, last day 2027-03-08
+        next      employer: apply to the tribunal or withdraw the request
+    REMARKS
+      2027-03-08 objection (R1): no effect, as the request was already decided
+      2027-03-09 objection (R1): no effect, as the reply period was over
+    """
+}
