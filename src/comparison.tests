@@ -273,6 +273,7 @@ const likely_moves: List<Move> = [
   :object(carried, [:unlawful, :unfair]),
   :object(Ballot { ..carried, others: 3 }, [:dislike, :unlawful]),
   :object(carried, [:dislike]),
+  :object(carried, [:unfair, :dislike, :unfair]),
   :agree(carried),
   :agree(Ballot { ..carried, convened: false }),
   :agree(Ballot { convened: true, ayes: 4, others: 3 }),

@@ -73,6 +73,19 @@ pub spec fn is_objected(policy: Policy, kind: Kind, steps: [Event]) -> Bool {
       and not time_is_up(policy, kind, earlier, last.date))
 }
 
+// Some objection that was timely and properly adopted named this ground, in any case.
+spec fn is_objected_on(policy: Policy, kind: Kind, steps: [Event], ground: Name) -> Bool {
+  claim if result { is_objected(policy, kind, steps) }
+
+  last = steps.last() else return false
+  earlier = steps[..steps.size - 1]
+  is_objected_on(policy, kind, earlier, ground)
+    or (last.action is :objection(step)
+      and mentions(step.grounds, ground)
+      and is_proper_objection(policy, kind, last)
+      and not time_is_up(policy, kind, earlier, last.date))
+}
+
 // Whether the latest final ruling on consent replaced it, or none if there's no such ruling.
 pub spec fn is_replaced(steps: [Event]) -> Bool? {
   last = steps.last() else return none
@@ -147,8 +160,13 @@ spec fn decision_agrees(request: Request, policy: Policy, steps: [Event]) -> Boo
     return if replaced { request.decision is :replaced(_) } else { request.decision is :refused(_) }
   }
 
-  if is_objected(policy, request.measure.kind, steps) { return request.decision is :objected(_) }
-  request.decision is :undecided
+  kind = request.measure.kind
+  if not is_objected(policy, kind, steps) { return request.decision is :undecided }
+  request.decision is :objected(objection) and every ground: Name {
+    objection.grounds.has(ground)
+      == (policy.procedure(kind).grounds.has(ground)
+        and is_objected_on(policy, kind, steps, ground))
+  }
 }
 
 pub spec fn clock_agrees(clock: ReplyClock, policy: Policy, kind: Kind, steps: [Event]) -> Bool {

@@ -110,14 +110,17 @@ fn Rules.time_is_up(self, history: [Entry], today: Int) -> Bool {
   @clock_start(history) is some(start) and today > @last_reply_day(start)
 }
 
+// The listed grounds of the move at this position, if it's a timely objection that was carried.
+fn Rules.good_grounds(self, history: [Entry], at: Size) -> List<Ground> {
+  entry = history[at]
+  :object(ballot, grounds) = entry.move else return []
+  if not @carries(ballot, entry.day) or @time_is_up(history[..at], entry.day) { return [] }
+  grounds.filter(ground => @terms.grounds.has(ground))
+}
+
 fn Rules.first_good_objection(self, history: [Entry]) -> Int? {
-  for at, entry in history {
-    if entry.move is :object(ballot, grounds)
-        and @carries(ballot, entry.day)
-        and grounds.any(ground => @terms.grounds.has(ground))
-        and not @time_is_up(history[..at], entry.day) {
-      return at
-    }
+  for at in 0..history.size {
+    if not @good_grounds(history, at).is_empty() { return at }
   }
 
   none
@@ -216,10 +219,8 @@ pub fn Model.objection(self) -> (Int, List<Ground>)? {
   if @is_agreed() or @is_ruled() { return none }
   first = try @rules.first_good_objection(@history)
   var shown = List<Ground>()
-  if @history[first].move is :object(_, grounds) {
-    for ground in grounds {
-      if @rules.terms.grounds.has(ground) { shown.push_unique(ground) }
-    }
+  for at in first..@history.size {
+    for ground in @rules.good_grounds(@history, at) { shown.push_unique(ground) }
   }
 
   (@history[first].day, shown)
@@ -305,7 +306,6 @@ fn Model.is_past_notice(self, day: Int) -> Bool {
 // What's said of a move that's no mistake, and that names no closed request.
 pub fn Model.remark_on(self, day: Int, move: Move) -> Str? {
   is_allowed = @verdict(day) == "allowed"
-  is_objected = @rules.first_good_objection(@history) is not none
   terms = @rules.terms
   match move {
     :supply(_) | :query(_) | :object(_, _) if @rules.time_is_up(@history, day) => "late"
@@ -314,7 +314,10 @@ pub fn Model.remark_on(self, day: Int, move: Move) -> Str? {
     :object(ballot, _) | :agree(ballot) | :dispute(ballot) if not @rules.carries(ballot, day) =>
       @rules.flaw_in(ballot, day)
     :object(_, grounds) if not grounds.any(it => terms.grounds.has(it)) => "no_listed_ground"
-    :object(_, _) if @is_agreed() or @is_ruled() or is_objected => "already_decided"
+    :object(_, _) if @is_agreed() or @is_ruled() => "already_decided"
+    :object(_, grounds)
+      if @objection() is some((_, shown))
+        and grounds.all(it => shown.has(it) or not terms.grounds.has(it)) => "already_decided"
     :rule(:appealed) => "not_final"
     :agree(_) | :rule(_) if @is_agreed() => "already_decided"
     :urge if @is_past_notice(day) => "late_notice"
