@@ -1,12 +1,8 @@
 # Notes
 
 ## Open questions
-SPEC.md is a short brief and names no country's law. Where it's silent, the program follows the
-outline of the German procedure, with every period and list left to the secretary. These choices
-are the ones that the owner is most likely to want changed.
-
-10. **Can a second timely objection add grounds?** No. It's remarked on, and only the first one's
-    grounds are shown. The alternative is to show them all.
+None. SPEC.md is a short brief and names no country's law. Where it's silent, the program follows the
+outline of the German procedure, with every period and list left to the secretary.
 
 ## Rules that must always hold
 1. The reply period never starts before the required information is complete.
@@ -22,6 +18,8 @@ are the ones that the owner is most likely to want changed.
 8. Until a measure gets consent, no withdrawal, new request or restart gives it back urgency that was
    challenged or ruled out.
 9. An election never changes the effect of an event dated before it.
+10. Before consent or a final refusal, every timely, properly adopted objection counts with all its
+    listed grounds, however they're capitalised.
 
 ## Other rules
 - People, posts, grades and ids are compared exactly, including their case. Items and grounds aren't,
@@ -52,6 +50,9 @@ are the ones that the owner is most likely to want changed.
   who is being stalled can apply to the tribunal at any time.
 - A question needs no vote. A question or a disclosure after the reply period has no effect.
 - One listed ground is enough for an objection, whatever others it names.
+- While a request stands objected to, a further objection that's timely and properly adopted adds its
+  listed grounds. Each is shown once, in the order first named. The objection keeps its first date,
+  and no deadline moves. One that adds nothing is remarked on.
 - Urgency can be claimed once for each request, even before the information is complete. The council
   may dispute it at any time. A claim that nobody challenges lasts until there's consent, and after
   that neither a claim nor a dispute has any effect.

@@ -50,7 +50,7 @@ came too late or didn't count, and says why.
 | `request` | `request`, `measure`, optionally `enclosed` | The employer asks for consent, and encloses these items |
 | `disclosure` | `request`, `items` | It supplies items. More on a required item restarts a running clock |
 | `question` | `request`, `item` | The council asks about an item. If that's required, the clock stops until it's disclosed again |
-| `objection` | `request`, `vote`, `grounds` | The council objects |
+| `objection` | `request`, `vote`, `grounds` | The council objects. A further objection in time adds its grounds |
 | `consent` | `request`, `vote` | It consents |
 | `urgency` | `request`, `reason` | The employer says that the measure can't wait for consent |
 | `dispute` | `request`, `vote` | The council denies that it's urgent |
@@ -92,7 +92,8 @@ src/history.stet and src/evidence.stet):
 - A request's reply period starts on the day that its own events made the required information
   complete, and no sooner. It ends on the first open day that gives the council all of its days.
 - Until the council consents or the tribunal finally rules on consent, a request is objected to
-  exactly when an objection that names it was timely, properly adopted and on a listed ground.
+  exactly when an objection that names it was timely, properly adopted and on a listed ground. It
+  then has just the listed grounds of all such objections, in the policy's spelling.
 - A measure is allowed exactly when a request for that same kind, person, post and grade is neither
   withdrawn nor used up, and has consent. That's the council's own consent, or else the tribunal's
   latest final ruling on consent, or else a whole reply period with no objection that counted.
@@ -104,7 +105,7 @@ src/history.stet and src/evidence.stet):
 **Proved of each event that's taken** (`Docket.follows`, whose terms are in src/effects.stet, and
 the claims on `Request`):
 - An event reaches the request that it names, as of its own date, and leaves every other as it was.
-- An objection that blocks keeps its date, and just those of its grounds that are listed. A request's
+- An objection that blocks keeps its date. A further one changes nothing but the grounds. A request's
   standing shows its decision as it was made.
 - No question, disclosure or objection takes consent back.
 - A first claim of urgency is ignored exactly when the measure already has consent, has been in

@@ -7,7 +7,7 @@ import ./finding { InForce }
 import ./journal { Event, Outcome, Submission }
 import ./listing { mentioned, mentions, names_an_entry }
 import ./policy { Kind, Measure, Name, Policy }
-import ./request { Objection, Request }
+import ./request { Request }
 
 pub spec fn names(event: Event, id: Name) -> Bool {
   match event.action {
@@ -107,27 +107,43 @@ spec fn decision_follows(after: Request, before: Request, policy: Policy, event:
   if is_adopted_consent(policy, event) { return after.decision == :consented(event.date) }
   if is_final(event, :consent_replaced) { return after.decision == :replaced(event.date) }
   if is_final(event, :consent_refused) { return after.decision == :refused(event.date) }
-  if blocks(policy, event, before) {
-    return after.decision is :objected(objection)
-      and records(objection, policy, before.measure.kind, event)
-  }
+  if not counts(policy, event, before) { return after.decision == before.decision }
 
-  after.decision == before.decision
+  kind = before.measure.kind
+  match before.decision {
+    :undecided => after.decision is :objected(objection)
+      and objection.date == event.date
+      and adds_grounds(objection.grounds, [], policy, kind, event)
+    :objected(was) => after.decision is :objected(objection)
+      and objection.date == was.date
+      and adds_grounds(objection.grounds, was.grounds, policy, kind, event)
+    else => after.decision == before.decision
+  }
 }
 
-// The objection has the event's date, and just those of its grounds that are listed.
-spec fn records(objection: Objection, policy: Policy, kind: Kind, event: Event) -> Bool {
+// Every ground is kept, and just those of the event's that are listed are added.
+spec fn adds_grounds(
+  after: [Name],
+  before: [Name],
+  policy: Policy,
+  kind: Kind,
+  event: Event,
+) -> Bool {
   :objection(step) = event.action else return false
-  objection.date == event.date and every ground: Name {
-    objection.grounds.has(ground)
-      == (mentions(step.grounds, ground) and policy.procedure(kind).grounds.has(ground))
+  every ground: Name {
+    after.has(ground)
+      == (before.has(ground)
+        or (mentions(step.grounds, ground) and policy.procedure(kind).grounds.has(ground)))
   }
+}
+
+spec fn counts(policy: Policy, event: Event, request: Request) -> Bool {
+  is_proper_objection(policy, request.measure.kind, event)
+    and not request.clock.has_run_out(event.date)
 }
 
 spec fn blocks(policy: Policy, event: Event, request: Request) -> Bool {
-  request.decision is :undecided
-    and is_proper_objection(policy, request.measure.kind, event)
-    and not request.clock.has_run_out(event.date)
+  request.decision is :undecided and counts(policy, event, request)
 }
 
 pub spec fn is_pending_after(was_pending: Bool, event: Event) -> Bool {

@@ -8,7 +8,8 @@ import ./policy { Measure, Name, Policy, Vote }
 import ./remark { Remark }
 import ./urgency { Urgency }
 
-// An objection that counted, with those of its grounds that the policy lists.
+// The date of the first objection that counted, and the listed grounds of all that did. Each ground
+// comes once, in the order first named.
 pub data Objection { date: Date, grounds: List<Name> }
 
 // Silence isn't a decision, since it depends on the day that's asked about.
@@ -205,6 +206,14 @@ internal fn Request.object(
     and names_an_entry(grounds, policy.procedure((old @measure).kind).grounds)
   claim if counts and old @decision is :undecided {
     if succeeds { @decision is :objected(_) }
+  } else if counts and old @decision is :objected(before) {
+    // A further objection only adds grounds, and is remarked on if it has none to add.
+    @decision is :objected(after)
+      and after.date == before.date
+      and @urgency == old @urgency
+      and @is_before_tribunal == old @is_before_tribunal
+      and succeeds
+      and (result is none) == (after.grounds.size > before.grounds.size)
   } else {
     self == old self
   }
@@ -216,10 +225,19 @@ internal fn Request.object(
   if policy.council_on(date).flaw_in(vote) is some(flaw) { return flaw }
   listed = entries_for(policy.procedure(@measure.kind).grounds, grounds)
   if listed.is_empty() { return :no_listed_ground }
+  if edit @decision is :objected(objection) { return objection.add_grounds(listed) }
   if @decision is not :undecided { return :already_decided }
 
   if @urgency is :unchallenged { @urgency = @challenged_urgency(policy, date) }
   @decision = :objected(Objection { date, grounds: listed })
+  none
+}
+
+fn Objection.add_grounds(edit self, grounds: [Name]) -> Remark? {
+  added = grounds.filter(ground => not @grounds.has(ground))
+  if added.is_empty() { return :already_decided }
+
+  @grounds.append(added)
   none
 }
 

@@ -48,8 +48,13 @@ pub fn questions(on: Int, item: Name, request: Name = "R1") -> Event {
   Event { date: day(on), action: :question(Question { request, item }) }
 }
 
-pub fn objects(on: Int, request: Name = "R1", vote: Vote = carried) -> Event {
-  Event { date: day(on), action: :objection(Opposition { request, vote, grounds: ["unlawful"] }) }
+pub fn objects(
+  on: Int,
+  request: Name = "R1",
+  vote: Vote = carried,
+  grounds: List<Name> = ["unlawful"],
+) -> Event {
+  Event { date: day(on), action: :objection(Opposition { request, vote, grounds }) }
 }
 
 pub fn consents(on: Int, request: Name = "R1", vote: Vote = carried) -> Event {

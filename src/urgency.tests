@@ -36,6 +36,12 @@ test "a dispute or an objection gives the employer three days to apply" {
   expect urgent_hire(6, [challenge, applies(each(1, 5))]).verdict() == :provisional
 }
 
+test "a further objection doesn't move the deadline" {
+  further = objects(5, grounds: ["not advertised"])
+  expect urgent_hire(5, [objects(2), further]).remarks() == []
+  expect urgent_hire(6, [objects(2), further]).verdict() == :must_undo
+}
+
 test "a dispute that isn't adopted challenges nothing" {
   expect urgent_hire(8, [disputes(2, vote: tied)]).verdict() == :provisional
 }
