@@ -9,7 +9,7 @@ import ./history {
   all_agree, all_keep_up, comes_next, consent_agrees, in_force_since, is_allowed, may_be_urgent,
   open_id, steps_of,
 }
-import ./journal { Event, Ruling, Submission }
+import ./journal { Change, Event, Notice, Reference, Ruling, Submission }
 import ./policy { Measure, Name, Policy, Vote }
 import ./remark { Remark }
 import ./request { Request }
@@ -291,6 +291,10 @@ fn Docket.request(self, id: Name) -> edit Request fails Mistake | Closed {
 }
 
 fn Docket.submit(edit self, policy: Policy, date: Date, step: Submission) -> Remark? {
+  claim if succeeds {
+    @follows(old self, policy, Event { date, action: :request(step) })
+  }
+
   if @ids.has(step.request) { fail Mistake.reused_id }
   if @open.has(step.measure) { fail Mistake.already_requested }
 
@@ -301,6 +305,12 @@ fn Docket.submit(edit self, policy: Policy, date: Date, step: Submission) -> Rem
 
 // Urgency can't be claimed as an afterthought for a measure that has long been in force.
 fn Docket.claim_urgency(edit self, policy: Policy, date: Date, id: Name) -> Remark? {
+  claim if succeeds or fails Closed(_) {
+    every reason: Name {
+      @follows(old self, policy, Event { date, action: :urgency(Notice { request: id, reason }) })
+    }
+  }
+
   measure = @request(id).measure
   if @in_force.get(measure) is some(in_force) {
     if policy.calendar.period(in_force.since, policy.notice_days).is_over(date) {
@@ -314,6 +324,10 @@ fn Docket.claim_urgency(edit self, policy: Policy, date: Date, id: Name) -> Rema
 
 // Only an employer who was acting with permission gets time to undo the measure.
 fn Docket.rule(edit self, policy: Policy, date: Date, ruling: Ruling) -> Remark? {
+  claim if succeeds or fails Closed(_) {
+    @follows(old self, policy, Event { date, action: :ruling(ruling) })
+  }
+
   edit request = @request(ruling.request)
   check_application(request)
   if not ruling.final { return :not_final }

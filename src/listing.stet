@@ -9,7 +9,10 @@ pub type Listing = Set<Name>
 // Unicode's full case folding. It's normalized too, since folding can take an accent apart.
 fn caseless(name: Name) -> Text { unicode.name_key(Str(name)) }
 
-pub spec fn matches(name: Name, entry: Name) -> Bool { caseless(name) == caseless(entry) }
+pub spec fn matches(name: Name, entry: Name) -> Bool {
+  opaque
+  caseless(name) == caseless(entry)
+}
 
 pub spec fn mentions(names: [Name], entry: Name) -> Bool { names.any(name => matches(name, entry)) }
 
@@ -53,6 +56,8 @@ pub fn entries_for(listing: Listing, names: [Name]) -> List<Name> {
   claim every entry: Name {
     result.has(entry) == (listing.has(entry) and mentions(names, entry))
   }
+
+  claim result.is_empty() == not names_an_entry(names, listing)
 
   Set.of(names.filter_map(name => entry_for(listing, name))).keys()
 }

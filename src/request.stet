@@ -2,7 +2,8 @@
 // effect.
 import time { Date }
 import ./clock { ReplyClock }
-import ./journal { Outcome }
+import ./effects { follows }
+import ./journal { Event, Outcome, Opposition }
 import ./listing { entries_for, entry_for, mentioned, mentions, names_an_entry }
 import ./policy { Measure, Name, Policy, Vote }
 import ./remark { Remark }
@@ -216,6 +217,13 @@ internal fn Request.object(
       and (result is none) == (after.grounds.size > before.grounds.size)
   } else {
     self == old self
+  }
+
+  claim if succeeds {
+    follows(self, old self, policy, Event {
+      date,
+      action: :objection(Opposition { request: @id, vote, grounds }),
+    })
   }
 
   // An objection never takes back consent.
