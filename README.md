@@ -87,7 +87,7 @@ The proofs are about `replay` and its findings, for any policy, any day, and any
 accepts. They start from the policy and events as they were read, and stop before the report.
 
 **Proved of the whole journal** (the claims on `replay` in src/docket.stet, whose terms are in
-src/history.stet and src/evidence.stet):
+src/history.stet, src/contest.stet and src/evidence.stet):
 - Each event up to the day asked about is taken once, by date and then in the order written.
 - A request's reply period starts on the day that its own events made the required information
   complete, and no sooner. It ends on the first open day that gives the council all of its days.
@@ -99,6 +99,8 @@ src/history.stet and src/evidence.stet):
   latest final ruling on consent, or else a whole reply period with no objection that counted.
 - A measure is provisional only if urgency was claimed for its own open request, and there's no
   final ruling against that request.
+- Once a measure's urgency has been challenged or ruled out, no later request makes it provisional
+  until it has had consent.
 - A measure is in force exactly when it has started and not ended since. If it has no permission,
   it's among the findings as one to undo.
 

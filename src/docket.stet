@@ -1,15 +1,16 @@
 // The library's entry point, which replays a journal and answers for each measure.
 import time { Date }
 import ./calendar { PastCalendar }
+import ./contest { contested_under, is_claimed }
 import ./duties { Task, tasks_for }
 import ./effects { gets_time_to_undo, is_routed, names, tracks_bars, tracks_starts }
 import ./evidence { bears_out, file_of, is_borne_out, is_history_of, shows_consent }
 import ./finding { Finding, InForce }
 import ./history {
-  all_agree, all_keep_up, comes_next, consent_agrees, in_force_since, is_allowed, may_be_urgent,
-  open_id, steps_of,
+  all_agree, all_keep_up, comes_next, consent_agrees, entry_agrees, in_force_since, is_allowed,
+  may_be_urgent, open_id, steps_of,
 }
-import ./journal { Change, Event, Notice, Reference, Ruling, Submission }
+import ./journal { Event, Notice, Ruling, Submission }
 import ./policy { Measure, Name, Policy, Vote }
 import ./remark { Remark }
 import ./request { Request }
@@ -110,6 +111,16 @@ pub fn replay(policy: Policy, events: [Event], today: Date) -> Docket {
     }
   }
 
+  // Until there's consent, no later request gets back urgency that was challenged or ruled out.
+  claim if succeeds {
+    every measure: Measure {
+      if result.finding(measure).verdict is :provisional
+          and contested_under(policy, history, measure) is some(id) {
+        open_id(policy, history, measure) == id
+      }
+    }
+  }
+
   claim if succeeds {
     every measure: Measure {
       result.in_force.get(measure)?.since == in_force_since(history, measure)
@@ -145,6 +156,8 @@ pub fn replay(policy: Policy, events: [Event], today: Date) -> Docket {
       docket.in_force.get(measure)?.since == in_force_since(history[..at], measure)
     }
 
+    invariant every measure: Measure { docket.remembers_contest(policy, history[..at], measure) }
+
     spec before = docket
     docket.record(policy, events[index]) catch e {
       fail match e {
@@ -157,6 +170,11 @@ pub fn replay(policy: Policy, events: [Event], today: Date) -> Docket {
     proof takes_one_more(docket, before, policy, history[..at], events[index])
     prove comes_next(history[..at], events[index])
     proof all_keep_up(docket.open, before.open, policy, history[..at], events[index])
+    prove every measure: Measure {
+      docket.remembers_contest(policy, history[..at + 1], measure)
+    } by {
+      keeps_contest(docket, before, policy, history[..at], events[index], measure)
+    }
   }
 
   prove history[..due.size] == history

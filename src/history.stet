@@ -138,7 +138,7 @@ pub spec fn may_be_urgent(steps: [Event]) -> Bool {
   steps.any(step => step.action is :urgency(_)) and not is_ruled_against(steps)
 }
 
-spec fn is_ruled_against(steps: [Event]) -> Bool {
+pub spec fn is_ruled_against(steps: [Event]) -> Bool {
   steps.any(step => is_final(step, :consent_refused) or is_final(step, :not_urgent))
 }
 

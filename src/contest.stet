@@ -1,0 +1,36 @@
+// When a measure's urgency has been challenged or ruled out, read from the events alone and across
+// all of its requests. These are terms for claims, and never run.
+import ./effects { names }
+import ./history { has_consent, in_force_since, is_objected, is_ruled_against, open_id, steps_of }
+import ./journal { Event }
+import ./policy { Measure, Name, Policy }
+
+// Urgency was claimed for the measure's latest request, within the notice period.
+pub spec fn is_claimed(policy: Policy, history: [Event], measure: Measure) -> Bool {
+  last = history.last() else return false
+  earlier = history[..history.size - 1]
+  id = open_id(policy, earlier, measure) else return false
+  is_late = in_force_since(earlier, measure) is some(since)
+    and policy.calendar.has_passed(since, policy.notice_days, last.date)
+  is_claimed(policy, earlier, measure)
+    or (last.action is :urgency(_) and names(last, id) and not is_late)
+}
+
+// The first request under which the measure's urgency was challenged or ruled out, since the
+// measure last had consent.
+pub spec fn contested_under(policy: Policy, history: [Event], measure: Measure) -> Name? {
+  last = history.last() else return none
+  earlier = history[..history.size - 1]
+  before = contested_under(policy, earlier, measure)
+  id = open_id(policy, earlier, measure) else return before
+  if has_consent(policy, measure.kind, steps_of(earlier, id), last.date) { return none }
+  if before is not none { return before }
+
+  steps = steps_of(history, id)
+  is_disputed = last.action is :dispute(step)
+    and step.request == id
+    and policy.council_on(last.date).adopts(step.vote)
+  is_challenged = is_claimed(policy, history, measure)
+    and (is_disputed or is_objected(policy, measure.kind, steps))
+  if is_challenged or is_ruled_against(steps) { id } else { none }
+}
