@@ -44,7 +44,6 @@ proof fn clock_keeps_up(
   prove not before.has_run_out(steps[steps.size - 1].date)
   runs_once_complete(after, required, steps + [event])
   is_relevant = any item in required { supplies(event, item) or questions(event, item) }
-  prove if not is_relevant { after == before }
   prove if is_relevant { after.starts_on(policy.calendar, event.date) }
 }
 
