@@ -1,8 +1,12 @@
 # Notes
 
 ## Open questions
-None. SPEC.md is a short brief and names no country's law. Where it's silent, the program follows the
+SPEC.md is a short brief and names no country's law. Where it's silent, the program follows the
 outline of the German procedure, with every period and list left to the secretary.
+
+1. **Should a bar on urgency reach a measure that's nearly the same?** It doesn't. After losing the
+   hire of Ann Weber at grade E5, the employer can claim urgency for her at E6, or for "ANN WEBER",
+   since each is another measure. The alternative is to bar the person, whatever the post and grade.
 
 ## Rules that must always hold
 1. The reply period never starts before the required information is complete.
@@ -22,11 +26,10 @@ outline of the German procedure, with every period and list left to the secretar
     listed grounds, however they're capitalised.
 
 ## Other rules
-- People, posts, grades and ids are compared exactly, including their case. Items and grounds aren't,
-  as README.md describes.
-- Each of those is one line of text, with no space at either end. It makes no difference whether an
-  accent is typed as its own character, or which kind of space is used. Soft hyphens and other
-  invisible hints about line breaks are dropped. Joiners are kept, since some scripts need them.
+- People, posts, grades and ids are compared exactly, including their case.
+- Each name, item or ground is one line of text, with no space at either end. It makes no difference
+  whether an accent is typed as its own character, or which kind of space is used. Soft hyphens and
+  other invisible hints about line breaks are dropped. Joiners are kept, since some scripts need them.
 - A measure's kind is part of it, so consent to a transfer doesn't cover a hire.
 - Measures are independent, even if they're about the same person or the same post.
 - A measure has at most one open request, and an id is never used twice.

@@ -85,6 +85,7 @@ of the journal, and `Name.read` makes a name from text that somebody typed.
 ## What's proved, and what's only tested
 The proofs are about `replay` and its findings, for any policy, any day, and any journal that it
 accepts. They start from the policy and events as they were read, and stop before the report.
+They hold of items and grounds in any case, but which spellings differ only by case is only tested.
 
 **Proved of the whole journal** (the claims on `replay` in src/docket.stet, whose terms are in
 src/history.stet, src/contest.stet and src/evidence.stet):
@@ -109,6 +110,8 @@ the claims on `Request`):
 - An event reaches the request that it names, as of its own date, and leaves every other as it was.
 - An objection that blocks keeps its date. A further one changes nothing but the grounds. A request's
   standing shows its decision as it was made.
+- A vote is adopted or not by the quorum of the latest election on or before its event's date, or
+  of `council` if there's none. No later election changes that.
 - No question, disclosure or objection takes consent back.
 - A first claim of urgency is ignored exactly when the measure already has consent, has been in
   force beyond the notice period, or is barred.
@@ -124,14 +127,17 @@ the claims on `Request`):
 last day for a reply that's awaited, for defending urgency, and for undoing. Nobody is told to go
 ahead with a measure that isn't allowed.
 
-**Only tested:** that a journal is refused just when it has a mistake, and for which event; the rest
-of who acts next, and in what order; the remarks; the count of later events; the order of the
-findings; reading the files, and the spelling of their names; and writing the report.
+**Only tested:** that a journal is refused just when it has a mistake, such as more members than had
+seats that day, and for which event; that no election changes anything else about an earlier event;
+the rest of who acts next, and in what order; the remarks; the count of later events; the order of
+the findings; that each ground is shown once, in the order first named; reading the files, and the
+spelling of their names; and writing the report.
 
 An independent model (src/model.tests) is compared with the library on generated policies and
-histories, with every kind of measure, both in order and shuffled. That covers verdicts, reply
-periods, missing items, next tasks and their dates, remarks, the list of findings, and every mistake
-except a date past the year 9999, which has a plain test. A script replays 100,000 requests, which
-takes about a second and 270 MB.
+histories, with every kind of measure, with elections and mixed case, both in order and shuffled.
+That covers verdicts, reply periods, missing items, objections and their grounds, next tasks and
+their dates, remarks, the list of findings, and every mistake except a date past the year 9999, which
+has a plain test. A script replays 100,000 requests, which takes about a second and 270 MB.
 
-**Checked at run time:** names, vote counts and the policy's numbers, as they're read.
+**Checked at run time:** names, vote counts, the policy's numbers, and that it repeats no item,
+ground or election day, as they're read.
