@@ -4,9 +4,7 @@
 SPEC.md is a short brief and names no country's law. Where it's silent, the program follows the
 outline of the German procedure, with every period and list left to the secretary.
 
-1. **Should a bar on urgency reach a measure that's nearly the same?** It doesn't. After losing the
-   hire of Ann Weber at grade E5, the employer can claim urgency for her at E6, or for "ANN WEBER",
-   since each is another measure. The alternative is to bar the person, whatever the post and grade.
+None is open.
 
 ## Rules that must always hold
 1. The reply period never starts before the required information is complete.
@@ -24,6 +22,8 @@ outline of the German procedure, with every period and list left to the secretar
 9. An election never changes the effect of an event dated before it.
 10. Before consent or a final refusal, every timely, properly adopted objection counts with all its
     listed grounds, however they're capitalised.
+11. No request permits a measure, by consent or by urgency, on any day after its `until`.
+12. Nothing that happens to an extension takes away or lengthens the earlier consent.
 
 ## Other rules
 - People, posts, grades and ids are compared exactly, including their case.
@@ -33,6 +33,21 @@ outline of the German procedure, with every period and list left to the secretar
 - A measure's kind is part of it, so consent to a transfer doesn't cover a hire.
 - Measures are independent, even if they're about the same person or the same post.
 - A measure has at most one open request, and an id is never used twice.
+- A request's `until` is the last day that it covers. It never moves for a closed day, can't be before
+  the request's date, and isn't part of the measure.
+- From the day after its `until` a request is closed, decided or not, as if withdrawn after that day's
+  last event. So silence that would become consent only the next day never does. The measure doesn't
+  end by itself.
+- If a measure's open request has consent of any kind, an `until` and no pending application, a new
+  request extends it, and closes it. The extension is an ordinary request, and can itself be extended.
+- A consent that was extended or has run out is the measure's earlier consent, and replaces any before
+  it. It keeps the measure allowed through its `until`. It's remembered while it lasts, and afterwards
+  while the measure stays in force.
+- While an earlier consent lasts, any new request must have a later `until`, or none.
+- A request with several mistakes is refused for the first of these: a reused id, a term that ends
+  before its date, an open request that it can't extend, and a term that extends nothing.
+- An earlier consent doesn't stop urgency being claimed, challenged or barred, and lifts no bar. While
+  one is remembered, the notice period counts as if the measure started the day after its `until`.
 - Withdrawing a request gives up its consent and its urgency. A later step that names it has no
   effect, and is remarked on.
 - An employer who has lost may ask again, by withdrawing and making a new request. A fresh claim of
@@ -40,13 +55,16 @@ outline of the German procedure, with every period and list left to the secretar
 - Withdrawing a request that has no consent, after its urgency was challenged or ruled out, bars
   urgency for that measure. A final refusal rules urgency out, even if none was claimed, and so does
   a final ruling that it isn't urgent. An objection alone, or an unchallenged claim, bars nothing.
+- A bar stays on the exact measure. It doesn't reach the same person at another post or grade, or
+  under another spelling.
 - Only consent of any kind to a later request for that measure lifts the bar. Until then, each claim
   that would otherwise count has no effect, and is remarked on. It leaves nothing to dispute, and
   doesn't change a ruling's time to undo the measure.
 - Consent that comes later cures a measure that was started too soon, from then on. The report still
   says that it was started without permission.
-- A consent is used up when its measure ends, even if that only undoes an early start. If the measure
-  ends before there's consent, the request stays open. An unused consent doesn't expire.
+- A consent is used up when its measure ends, even if that only undoes an early start, and so is an
+  earlier consent. An open request that has no consent yet stays open. An unused consent expires only
+  at its `until`.
 - The council may object or consent before the information is complete. Only silence needs the clock.
 - The council can't take back its consent, but it can lift its objection by consenting.
 - Every timely question about a required item stops the clock, however often it's asked. An employer
@@ -66,11 +84,18 @@ outline of the German procedure, with every period and list left to the secretar
   upholds urgency changes nothing, so there's no event for it.
 - The tribunal's final refusal outweighs consent by silence, but not the council's own consent.
 - Only a ruling gives time to undo a measure, and only if the measure was in force and permitted
-  until then. That time is spent once the measure is permitted again. Anything else has to be undone
-  at once.
+  until then. That time stops at the `until` of the request ruled on, and there's none while an
+  earlier consent lasts. It's spent once the measure is permitted again. Anything else has to be
+  undone at once.
 - An event that only repeats what already stands, such as a second application, may get no remark.
-- The report lists requests that are open and measures that are in force, by person, and then by
-  post, grade and kind. Names are in Unicode's order, so "Zoe" comes before "de Wit" and "Özil".
+- The report lists measures that have an open request, are in force, or have an earlier consent that
+  lasts. They go by person, and then by post, grade and kind. Names are in Unicode's order, so "Zoe"
+  comes before "de Wit" and "Özil".
+- An open request with `until` has a `term` row after `clock`. The `urgency` and `earlier` rows, and
+  the task of defending urgency, are left out if the open request has consent.
 - A measure's next tasks come in this order: undoing it or going ahead, defending its urgency,
-  whatever its request is waiting for, and the tribunal's ruling. An employer who has to defend
-  urgency isn't also told to apply or withdraw.
+  whatever its request is waiting for, the tribunal's ruling, and ending it. An employer who has to
+  defend urgency isn't also told to apply or withdraw.
+- A measure that's in force and permitted is to be ended by its open request's `until` if that request
+  permits it, and otherwise by its earlier consent's. There's no such task if a request with no
+  `until` permits it.
