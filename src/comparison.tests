@@ -101,9 +101,10 @@ fn vote_for(ballot: Ballot) -> Vote {
 fn event_for(on: Int, move: Move, request: Name, measure: Measure, casing: Casing) -> Event {
   date = day(on)
   match move {
-    :ask(items) => Event {
-      date,
-      action: :request(Submission { request, measure, enclosed: casing.items(items) }),
+    :ask(items, term) => {
+      until = term.map(days => day(on + days))
+      submission = Submission { request, measure, enclosed: casing.items(items), until }
+      Event { date, action: :request(submission) }
     }
     :supply(items) => Event {
       date,
@@ -145,6 +146,7 @@ fn compare_day(docket: Docket, models: [Model], casing: Casing, on: Int, edit se
     outcome = if model.undo_by(on) is none { finding.verdict.name } else { "given time to undo" }
     seen.add("{measures[at].kind.name} {outcome}")
 
+    expect (finding.request?.until else none) == model.until().map(last => day(last))
     expect finding.in_force?.since == model.since.map(first => day(first))
     expect (finding.request?.clock.missing else []).sorted()
       == casing.items(model.missing()).sorted()
@@ -203,7 +205,7 @@ fn compare(workplace: Workplace, steps: [Step], edit rng: Rng, edit seen: Set<Te
   var evenings = Map<Int, List<Model>>(), remarks = List<(Event, Text)>()
   for step in steps {
     edit model = models[step.which]
-    latest = model.requests + if step.move is :ask(_) { 1 } else { 0 }
+    latest = model.requests + if step.move is :ask(_, _) { 1 } else { 0 }
     request = match step.names {
       :latest => max(latest, 1)
       :earlier => max(latest - 1, 1)
@@ -261,9 +263,9 @@ const carried = Ballot { convened: true, ayes: 3, others: 2 }
 
 // Generated histories seldom get as far as the tribunal, so these favour the moves that lead there.
 const likely_moves: List<Move> = [
-  :ask([:cv, :pay, :photo]),
-  :ask([:cv, :pay]),
-  :ask([:cv]),
+  :ask([:cv, :pay, :photo], none),
+  :ask([:cv, :pay], none),
+  :ask([:cv], none),
   :supply([:pay]),
   :supply([:photo]),
   :supply([:cv, :photo]),
@@ -329,11 +331,20 @@ fn random_workplace(edit rng: Rng) -> Workplace {
   }
 }
 
+fn random_move(edit rng: Rng, has_terms: Bool) -> Move {
+  move = likely_moves[rng.below(likely_moves.size)]
+  if has_terms and move is :ask(items, _) and rng.below(8) > 0 {
+    return :ask(items, rng.below(20) - 1)
+  }
+
+  move
+}
+
 // Most steps are about one measure, so that its request gets far.
-fn random_steps(edit rng: Rng) -> List<Step> {
+fn random_steps(edit rng: Rng, has_terms: Bool) -> List<Step> {
   (main, other) = (rng.below(measures.size), rng.below(measures.size))
   List.filled_by(45, _ => Step {
-    move: likely_moves[rng.below(likely_moves.size)],
+    move: random_move(edit rng, has_terms),
     which: if rng.below(5) == 0 { other } else { main },
     names: match rng.below(20) {
       0 => :earlier
@@ -348,9 +359,11 @@ fn random_steps(edit rng: Rng) -> List<Step> {
 test "long histories agree with the model, and reach every verdict, duty, remark and mistake" {
   set_time_limit(120s)
   var rng = random.new(1), seen = Set<Text>()
-  for _ in 0..1500 {
-    (workplace, steps) = (random_workplace(edit rng), random_steps(edit rng))
-    compare(workplace, steps, edit rng, edit seen)
+  for has_terms in [false, true] {
+    for _ in 0..1500 {
+      (workplace, steps) = (random_workplace(edit rng), random_steps(edit rng, has_terms))
+      compare(workplace, steps, edit rng, edit seen)
+    }
   }
 
   for remark in Remark.all { expect seen.has(remark.name) }
@@ -365,9 +378,10 @@ test "long histories agree with the model, and reach every verdict, duty, remark
 
 test "long histories agree with the model in a generated workplace" (
   workplace: Workplace,
+  has_terms: Bool,
   seed: u64,
 ) {
   var rng = random.new(seed), seen = Set<Text>()
-  steps = random_steps(edit rng)
+  steps = random_steps(edit rng, has_terms)
   compare(workplace, steps, edit rng, edit seen)
 }

@@ -21,6 +21,7 @@ part proofs/docket
 pub table Mistake   | text: Str {
   unknown_request   | "no request with this id has been made by then"
   reused_id         | "another request already has this id"
+  term_already_over | "the term ends before the request's date"
   already_requested | "a request for this measure is still open"
   too_many_present  | "more members were present than the council has seats"
   past_calendar     | "a period would end after 9999-12-31"
@@ -314,9 +315,11 @@ fn Docket.submit(edit self, policy: Policy, date: Date, step: Submission) -> Rem
   }
 
   if @ids.has(step.request) { fail Mistake.reused_id }
+  if step.until is some(until) and until < date { fail Mistake.term_already_over }
   if @open.has(step.measure) { fail Mistake.already_requested }
 
-  @open[step.measure] = Request.new(policy, date, step.request, step.measure, step.enclosed)
+  @open[step.measure] =
+    Request.new(policy, date, step.request, step.measure, step.enclosed, step.until)
   @ids[step.request] = step.measure
   none
 }

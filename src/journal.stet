@@ -24,7 +24,14 @@ pub type Action =
 
 pub Action is Json { tag = :member("type") }
 
-pub data Submission { request: Name, measure: Measure, enclosed: List<Name> = [] }
+// `until` is the last day that the request covers.
+pub data Submission {
+  request: Name,
+  measure: Measure,
+  enclosed: List<Name> = [],
+  until: Date? = none,
+}
+
 pub data Disclosure { request: Name, items: List<Name> }
 pub data Question { request: Name, item: Name }
 pub data Opposition { request: Name, vote: Vote, grounds: List<Name> }

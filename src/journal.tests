@@ -11,6 +11,12 @@ test "a line is read as an event" {
   expect action.label() == "request" and action.subject() == "R1"
 }
 
+test "a request may have a last day, which has to be a date" {
+  line = request_line.replace(`"enclosed"`, `"until": "2027-03-20", "enclosed"`)
+  expect Event.parse(line).action is :request(step) and step.until == day(20)
+  expect Event.parse(line.replace("03-20", "02-30")) fails json.Error { .. }
+}
+
 const vote = `"vote": {"convened": true, "present": 5, "in_favour": 3}`
 
 test "each step on a request is read as itself, and is named as it was written" {

@@ -56,6 +56,24 @@ test "a mistake in the journal names its line, and no report is printed" with sc
   })
 }
 
+// A line of the journal that asks to hire Ann Weber in 2027.
+fn request_line(on: Str, request: Str, until: Str) -> Text {
+  hire = `{"kind": "hire", "person": "Ann Weber", "post": "Welder", "grade": "E5"}`
+  items = `["applications", "pay", "effect on staff"]`
+  "\{\"date\": \"2027-{on}\", \"type\": \"request\", \"request\": \"{request}\", "
+    + "\"measure\": {hire}, \"enclosed\": {items}, \"until\": \"2027-{until}\"}\n"
+}
+
+test "a term can't end before its request's date, but may end on it" with scenarios {
+  with_demo(() => {
+    write_file("journal", request_line("03-01", "R1", until: "02-28"))
+    expect run_command(command)
+      == refusal("journal line 1: the term ends before the request's date")
+    write_file("journal", request_line("03-01", "R1", until: "03-01"))
+    expect run_command(command).exit_code == 0
+  })
+}
+
 test "an unknown field is reported with the journal's line alone" with scenarios {
   with_demo(() => {
     write_file("journal", demo_journal.replace(`"item":`, `"itme":`))

@@ -34,8 +34,11 @@ pub data House {
   undo_days: Span,
 } where any weekday in 0..7 { not closed_on.has(weekday) }
 
+// How many days after its request a term ends.
+pub type Term = Int where -1 <= it <= 30
+
 pub type Move =
-  | ask(enclosed: List<Item>)
+  | ask(enclosed: List<Item>, term: Term?)
   | supply(List<Item>)
   | query(Item)
   | object(Ballot, List<Ground>)
@@ -83,7 +86,7 @@ fn Rules.carries(self, ballot: Ballot, day: Int) -> Bool {
 fn held_since(history: [Entry], item: Item) -> Int? {
   for entry in reverse history {
     if entry.move == :query(item) { return none }
-    if entry.move is :ask(items) | :supply(items) and items.has(item) { return entry.day }
+    if entry.move is :ask(items, _) | :supply(items) and items.has(item) { return entry.day }
   }
 
   none
@@ -194,6 +197,13 @@ pub fn Model.clock(self) -> (Int, Int)? {
   @rules.clock_start(@history).map(start => (start, @rules.last_reply_day(start)))
 }
 
+// The last day that the open request covers.
+pub fn Model.until(self) -> Int? {
+  first = try @history.first()
+  :ask(_, some(term)) = first.move else return none
+  first.day + term
+}
+
 pub fn Model.verdict(self, today: Int) -> Str {
   if @rules.has_consent(@history, today) { return "allowed" }
   if @rules.urgency_holds(@history, today) { return "provisional" }
@@ -277,11 +287,12 @@ pub fn Model.mistake_in(self, day: Int, move: Move, request: Int) -> Str? {
   }
 
   match move {
-    :ask(_) if request <= @requests => "reused_id"
-    :ask(_) if not @history.is_empty() => "already_requested"
+    :ask(_, _) if request <= @requests => "reused_id"
+    :ask(_, some(term)) if term < 0 => "term_already_over"
+    :ask(_, _) if not @history.is_empty() => "already_requested"
     :start if @since is not none => "already_in_force"
     :end if @since is none => "not_in_force"
-    :ask(_) | :start | :end => none
+    :ask(_, _) | :start | :end => none
     _ if request > @requests => "unknown_request"
     :drop | :rule(_) if not @is_too_late_for(move, request) and not is_pending(@history) =>
       "no_application"
@@ -291,7 +302,7 @@ pub fn Model.mistake_in(self, day: Int, move: Move, request: Int) -> Str? {
 
 // The move names a request that has been closed.
 pub fn Model.is_too_late_for(self, move: Move, request: Int) -> Bool {
-  move is not :ask(_) | :start | :end and (request < @requests or @history.is_empty())
+  move is not :ask(_, _) | :start | :end and (request < @requests or @history.is_empty())
 }
 
 fn Rules.flaw_in(self, ballot: Ballot, day: Int) -> Str {
@@ -333,7 +344,7 @@ pub fn Model.remark_on(self, day: Int, move: Move) -> Str? {
 }
 
 pub fn Model.play(edit self, day: Int, move: Move) {
-  if move is :ask(_) { @requests += 1 }
+  if move is :ask(_, _) { @requests += 1 }
   was_permitted = @is_permitted(day)
   @ruled_undo_by = @undo_by(day)
   if @rules.has_consent(@history, day) {

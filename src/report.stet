@@ -39,6 +39,7 @@ fn describe_finding(finding: Finding, today: Date) -> Text {
   if finding.request is some(request) {
     text.add("    request   {request.id}: {describe_standing(request.standing(today))}\n")
     text.add("    clock     {describe_clock(request.clock)}\n")
+    if request.until is some(until) { text.add("    term      until {until}\n") }
     if finding.verdict is not :allowed
         and describe_urgency(request.urgency, today) is some(urgency) {
       text.add("    urgency   {urgency}\n")

@@ -47,6 +47,11 @@ test "an urgent measure is described at each stage" {
   expect report_on(today, events).contains(line)
 }
 
+test "a term follows the clock, and stays on a closed day" {
+  expect report_on(1, [asks(1, until: 7)])
+    .contains("last day 2027-03-08\n    term      until 2027-03-07\n")
+}
+
 test "every missing item is shown" {
   bare = Event { date: day(1), action: :request(Submission { request: "R1", measure: hire_ann }) }
   expect report_on(1, [bare]).contains("clock     not started, missing: cv, pay\n")

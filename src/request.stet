@@ -40,13 +40,16 @@ pub fn Standing.is_consent(self) -> Bool {
 pub type Request {
   pub readonly id: Name,
   pub readonly measure: Measure,
+  pub readonly until: Date?,  // The last day that it covers, if it has one.
   pub readonly clock: ReplyClock,
   pub readonly decision: Decision = :undecided,
   pub readonly is_before_tribunal: Bool = false,
   pub readonly urgency: Urgency = :unclaimed,
 }
   // No step changes what was submitted.
-  claim every method { @id == old @id and @measure == old @measure }
+  claim every method {
+    @id == old @id and @measure == old @measure and @until == old @until
+  }
   // Only questions and disclosures move the clock.
   claim every method except [disclose, question] { @clock == old @clock }
   // The council's own consent is never lost.
@@ -83,8 +86,12 @@ internal fn Request.new(
   id: Name,
   measure: Measure,
   enclosed: [Name],
+  until: Date? = none,
 ) -> Request {
-  claim if succeeds { result.id == id and result.measure == measure }
+  claim if succeeds {
+    result.id == id and result.measure == measure and result.until == until
+  }
+
   claim if succeeds {
     result.decision is :undecided and result.urgency is :unclaimed
   }
@@ -106,7 +113,7 @@ internal fn Request.new(
 
   supplied = entries_for(policy.procedure(measure.kind).required_information, enclosed)
   clock = ReplyClock.new(policy.procedure(measure.kind), policy.calendar, date, supplied)
-  Request { id, measure, clock }
+  Request { id, measure, until, clock }
 }
 
 pub fn Request.standing(self, today: Date) -> Standing {

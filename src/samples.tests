@@ -37,11 +37,20 @@ pub const carried = Vote { convened: true, present: 5, in_favour: 3 }
 pub const tied = Vote { convened: true, present: 6, in_favour: 3 }
 
 // A request with all of its information. For a hire on day 1, the reply period ends on day 8.
-pub fn asks(on: Int, request: Name = "R1", measure: Measure = hire_ann) -> Event {
-  Event {
-    date: day(on),
-    action: :request(Submission { request, measure, enclosed: ["cv", "pay"] }),
+pub fn asks(
+  on: Int,
+  request: Name = "R1",
+  measure: Measure = hire_ann,
+  until: Int? = none,
+) -> Event {
+  step = Submission {
+    request,
+    measure,
+    enclosed: ["cv", "pay"],
+    until: until.map(last => day(last)),
   }
+
+  Event { date: day(on), action: :request(step) }
 }
 
 pub fn questions(on: Int, item: Name, request: Name = "R1") -> Event {
