@@ -28,8 +28,25 @@ fn asks(on: Str, request: Str = "R1", enclosed: Str = all_items) -> Event {
   step(on, "request", "{hire}, \"enclosed\": {enclosed}", request)
 }
 
-fn objects(on: Str, grounds: Str = `["unlawful"]`, voted: Str = vote()) -> Event {
-  step(on, "objection", "{voted}, \"grounds\": {grounds}")
+fn asks_until(on: Str, request: Str, until: Str) -> Event {
+  step(on, "request", "{hire}, \"enclosed\": {all_items}, \"until\": \"2027-{until}\"", request)
+}
+
+fn objects(
+  on: Str,
+  grounds: Str = `["unlawful"]`,
+  voted: Str = vote(),
+  request: Str = "R1",
+) -> Event {
+  step(on, "objection", "{voted}, \"grounds\": {grounds}", request)
+}
+
+fn applies(on: Str, request: Str = "R1") -> Event {
+  event(on, "application", "\"request\": \"{request}\"")
+}
+
+fn rules(on: Str, outcome: Str, request: Str = "R1") -> Event {
+  step(on, "ruling", "\"outcome\": \"{outcome}\", \"final\": true", request)
 }
 
 fn urges(on: Str, request: Str = "R1") -> Event {
@@ -230,5 +247,37 @@ test "a further objection in time adds its grounds" {
     REMARKS
       2027-03-08 objection (R1): no effect, as the request was already decided
       2027-03-09 objection (R1): no effect, as the reply period was over
+    """
+}
+
+test "a term that ends on a Sunday closes an undecided request, and bars its challenged urgency" {
+  events = [
+    asks_until("03-01", "R1", "04-04"),
+    urges("03-01"),
+    starts("03-01"),
+    objects("03-03"),
+    applies("03-05"),
+    rules("04-06", "consent_replaced"),
+    ends("04-07"),
+    asks("05-03", "R2"),
+    urges("05-03", "R2"),
+  ]
+  expect report_on("04-04", events).starts_with("ALLOWED PROVISIONALLY (1)")
+  expect report_on("04-05", events) == """
+    MUST BE UNDONE (1)
+      hire Ann Weber as Welder, grade E5
+        request   none is open for exactly this measure
+        in force  since 2027-03-01
+        next      employer: undo the measure at once
+    """
+  expect report_on("05-03", events) == """
+    BLOCKED (1)
+      hire Ann Weber as Welder, grade E5
+        request   R2: waiting for the council
+        clock     started 2027-05-03, last day 2027-05-10
+        next      council: consent or object by 2027-05-10
+    REMARKS
+      2027-04-06 ruling (R1): no effect, as the request was closed
+      2027-05-03 urgency (R2): no effect, as urgency was challenged or ruled out under an earlier request
     """
 }

@@ -146,7 +146,7 @@ fn compare_day(docket: Docket, models: [Model], casing: Casing, on: Int, edit se
     outcome = if model.undo_by(on) is none { finding.verdict.name } else { "given time to undo" }
     seen.add("{measures[at].kind.name} {outcome}")
 
-    expect (finding.request?.until else none) == model.until().map(last => day(last))
+    expect finding.request?.until == model.until().map(last => day(last))
     expect finding.in_force?.since == model.since.map(first => day(first))
     expect (finding.request?.clock.missing else []).sorted()
       == casing.items(model.missing()).sorted()
@@ -232,6 +232,10 @@ fn compare(workplace: Workplace, steps: [Step], edit rng: Rng, edit seen: Set<Te
     if not is_closed { model.play(today, step.move) }
 
     for on in today..=today + step.then_wait {
+      if on > today {
+        for edit each_model in models { each_model.end_day(on - 1) }
+      }
+
       compare_day(replay(policy, events, day(on)), models, workplace.casing, on, edit seen)
       evenings[on] = models
     }

@@ -2,6 +2,7 @@
 import time { Date }
 import ./calendar { PastCalendar }
 import ./contest { contested_under, is_claimed }
+import ./diary { Diary }
 import ./duties { Task, tasks_for }
 import ./effects { gets_time_to_undo, is_routed, names, tracks_bars, tracks_starts }
 import ./evidence { bears_out, file_of, is_borne_out, is_history_of, shows_consent }
@@ -43,9 +44,10 @@ pub type Docket {
   pub readonly notes: List<Note> = [],
   pub readonly later_events: Size,  // How many events are dated after today, and so left out.
   ids: Map<Name, Measure> = Map(),  // Closed requests stay here, so that no id is used twice.
-  // Measures whose urgency was challenged or ruled out under a request that's been withdrawn. One
+  // Measures whose urgency was challenged or ruled out under a request that's been closed. One
   // stays here until a request with consent is closed, as a claim can't count before then anyway.
   barred: Set<Measure> = Set(),
+  term_ends: Diary,  // A request that's closed early leaves its entry here.
 }
   // A request is only ever found under the measure that it submitted.
   claim every measure, request in @open { request.measure == measure }
@@ -144,7 +146,7 @@ pub fn replay(policy: Policy, events: [Event], today: Date) -> Docket {
   }
 
   due = due_in_order(events, today)
-  var docket = Docket { today, later_events: events.size - due.size }
+  var docket = Docket { today, later_events: events.size - due.size, term_ends: Diary() }
   for at, index in due {
     invariant docket.today == today
     invariant docket.results_from(policy, history[..at])
@@ -159,6 +161,7 @@ pub fn replay(policy: Policy, events: [Event], today: Date) -> Docket {
 
     invariant every measure: Measure { docket.remembers_contest(policy, history[..at], measure) }
 
+    docket.move_on_to(events[index].date)
     spec before = docket
     docket.record(policy, events[index]) catch e {
       fail match e {
@@ -178,6 +181,7 @@ pub fn replay(policy: Policy, events: [Event], today: Date) -> Docket {
     }
   }
 
+  docket.move_on_to(today)
   prove history[..due.size] == history
   prove is_history_of(history, events, today)
   prove every measure, request in docket.open { is_borne_out(request, policy, events, today) } by {
@@ -187,6 +191,16 @@ pub fn replay(policy: Policy, events: [Event], today: Date) -> Docket {
 
   proof verdicts_agree(docket, policy, history)
   docket
+}
+
+// Closes each request whose term ended before this date.
+fn Docket.move_on_to(edit self, date: Date) {
+  for measure in @term_ends.take_before(date) { @end_term(measure, date) }
+}
+
+// A request is closed as of its last day, so silence that would become consent later never does.
+fn Docket.end_term(edit self, measure: Measure, date: Date) {
+  if @open.get(measure)?.until is some(until) and until < date { @close(measure, until) }
 }
 
 type Closed {}
@@ -321,6 +335,7 @@ fn Docket.submit(edit self, policy: Policy, date: Date, step: Submission) -> Rem
   @open[step.measure] =
     Request.new(policy, date, step.request, step.measure, step.enclosed, step.until)
   @ids[step.request] = step.measure
+  if step.until is some(until) { @term_ends.add(until, step.measure) }
   none
 }
 
@@ -343,7 +358,8 @@ fn Docket.claim_urgency(edit self, policy: Policy, date: Date, id: Name) -> Rema
   @request(id).claim_urgency(policy, date, is_barred)
 }
 
-// Only an employer who was acting with permission gets time to undo the measure.
+// Only an employer who was acting with permission gets time to undo the measure, and never beyond
+// the request's term.
 fn Docket.rule(edit self, policy: Policy, date: Date, ruling: Ruling) -> Remark? {
   claim if succeeds or fails Closed(_) {
     @follows(old self, policy, Event { date, action: :ruling(ruling) })
@@ -356,9 +372,10 @@ fn Docket.rule(edit self, policy: Policy, date: Date, ruling: Ruling) -> Remark?
   was_permitted = request.is_permitted(date)
   remark = request.rule(date, ruling.outcome)
   if was_permitted and not request.is_permitted(date) {
-    measure = request.measure
+    (measure, until) = (request.measure, request.until)
     if edit @in_force.get(measure) is some(in_force) {
-      in_force.undo_by = policy.calendar.period(date, policy.undo_days).last_day
+      last_day = policy.calendar.period(date, policy.undo_days).last_day
+      in_force.undo_by = if until is some(end) and end < last_day { end } else { last_day }
     }
   }
 
@@ -366,17 +383,19 @@ fn Docket.rule(edit self, policy: Policy, date: Date, ruling: Ruling) -> Remark?
 }
 
 fn Docket.withdraw(edit self, date: Date, id: Name) -> Remark? {
-  measure = @request(id).measure
-  if @request(id).has_consent(date) {
+  @close(@request(id).measure, date)
+  none
+}
+
+fn Docket.close(edit self, measure: Measure, date: Date) {
+  request = @open.swap_remove(measure) else panic("only an open request is closed")
+  if request.has_consent(date) {
     // A ruling's time to undo a measure is spent once the measure has been permitted again.
     if edit @in_force.get(measure) is some(in_force) { in_force.undo_by = none }
     _ = @barred.swap_remove(measure)
-  } else if @request(id).urgency.is_contested() {
+  } else if request.urgency.is_contested() {
     @barred.add(measure)
   }
-
-  _ = @open.swap_remove(measure)
-  none
 }
 
 fn Docket.start(edit self, date: Date, measure: Measure) -> Remark? {

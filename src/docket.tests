@@ -147,6 +147,25 @@ test "the council's own consent outweighs a refusal, before it or after" {
     == :allowed
 }
 
+test "a request permits its measure through its last day, and no longer" {
+  events = [asks(1, until: 20), consents(2), starts(3)]
+  expect verdict_on(20, events) == :allowed
+  expect undo_by(21, events) is none
+  expect on_day(20, events).open[hire_ann].is_permitted(day(20))
+  expect not on_day(20, events).open[hire_ann].is_permitted(day(21))
+}
+
+test "the term of a withdrawn request doesn't close the one that followed it" {
+  until = each<Int?>(none, 30)
+  expect verdict_on(30, [asks(1, until: 10), withdraws(2), asks(2, "R2", until: until)]) == :allowed
+}
+
+test "a ruling's time to undo stops at the end of the term" {
+  (until, last_day) = each((10, 10), (20, 20), (24, 24), (25, 24))
+  events = [asks(1, until: until), applies(2), starts(9), rules(10, :consent_refused)]
+  expect undo_by(each(10, 40), events) == day(last_day)
+}
+
 test "the tribunal's steps need an application" {
   step = each(rules(4, :consent_replaced), drops(4))
   expect on_day(9, [step, asks(1)]) fails BadEvent { index: 0, mistake: :no_application }

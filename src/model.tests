@@ -366,8 +366,14 @@ pub fn Model.play(edit self, day: Int, move: Move) {
   }
 
   if move is :rule(_) and was_permitted and @verdict(day) == "must_undo" {
-    @ruled_undo_by = @rules.last_day(day, @rules.house.undo_days)
+    last_day = @rules.last_day(day, @rules.house.undo_days)
+    @ruled_undo_by = min(last_day, @until() else last_day)
   }
 
   @ruled_undo_by = @undo_by(day)
+}
+
+// What happens after the day's last event. It has to be called for every day.
+pub fn Model.end_day(edit self, day: Int) {
+  if @until() == day { @play(day, :withdraw) }
 }

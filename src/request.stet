@@ -149,6 +149,11 @@ pub fn Request.standing(self, today: Date) -> Standing {
 
 pub fn Request.has_consent(self, today: Date) -> Bool { @standing(today).is_consent() }
 
+// The day isn't after the request's term.
+pub fn Request.covers(self, today: Date) -> Bool {
+  if @until is some(until) { today <= until } else { true }
+}
+
 // With consent, or provisionally.
 pub fn Request.is_permitted(self, today: Date) -> Bool {
   // Against the council's objection, a measure continues only while the tribunal has the case or
@@ -168,7 +173,7 @@ pub fn Request.is_permitted(self, today: Date) -> Bool {
   claim if @urgency is :unchallenged | :defended { result }
   claim if @urgency is :challenged(filing) and today <= filing.last_day { result }
 
-  @has_consent(today) or @urgency.holds(today)
+  @covers(today) and (@has_consent(today) or @urgency.holds(today))
 }
 
 internal fn Request.disclose(edit self, policy: Policy, date: Date, items: [Name]) -> Remark? {

@@ -162,6 +162,12 @@ test "withdrawing bars nothing if there was consent, or an objection with no cla
   expect replay(workplace, events, day(9)).verdict() == :provisional
 }
 
+test "a term that ends with the reply period leaves no consent, so disputed urgency is barred" {
+  (until, verdict) = each<(Int, Verdict)>((8, :blocked), (9, :provisional))
+  events = [asks(1, until: until), urges(1), disputes(2), asks(20, "R2"), urges(20, "R2")]
+  expect replay(workplace, events, day(20)).verdict() == verdict
+}
+
 test "urgency may be claimed until the notice period ends" {
   expect replay(workplace, [asks(1), starts(1), urges(2)], day(3)).verdict() == :provisional
   expect replay(workplace, [asks(1), starts(1), urges(3)], day(3)).verdict() == :must_undo
