@@ -13,6 +13,7 @@ pub table Duty       | actor: Actor | text: Str {
   withdraw           | :employer    | "withdraw the request"
   rule               | :tribunal    | "give a final ruling"
   go_ahead           | :employer    | "go ahead with the measure"
+  end                | :employer    | "end the measure"
 }
 
 pub data Task { duty: Duty, by: Date? = none }

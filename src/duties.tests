@@ -39,3 +39,11 @@ test "undoing has a date when a ruling left time for it" {
   events = [asks(1), urges(1), starts(1), objects(2), applies(3), rules(10, :not_urgent)]
   expect next_on(10, events) == [task(:undo, by: 24), task(:rule)]
 }
+
+test "a measure that's in force and permitted for a term has to be ended, after all else" {
+  events = [asks(1, until: 20), urges(1), applies(1), starts(2), rules(10, :consent_refused)]
+  expect next_on(1, events) == [task(:reply, by: 8), task(:rule)]
+  expect next_on(2, events) == [task(:reply, by: 8), task(:rule), task(:end, by: 20)]
+  expect next_on(9, events) == [task(:rule), task(:end, by: 20)]
+  expect next_on(10, events) == [task(:undo, by: 20), task(:withdraw)]
+}

@@ -42,6 +42,9 @@ internal fn Finding.new(
 
   if verdict is :allowed and in_force is none { next.push(Task { duty: :go_ahead }) }
   if request is some(open) { next.append(tasks_for(open, today)) }
+  if in_force is not none and verdict is not :must_undo and request?.until is some(until) {
+    next.push(Task { duty: :end, by: until })
+  }
 
   // Permission that has come back leaves nothing to undo.
   shown = if verdict is :must_undo {

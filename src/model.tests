@@ -276,6 +276,10 @@ pub fn Model.next(self, today: Int) -> List<Turn> {
   }
 
   if is_pending(@history) { turns.push(Turn { what: "tribunal rule" }) }
+  if @since is not none and @is_permitted(today) and @until() is some(by) {
+    turns.push(Turn { what: "employer end", by })
+  }
+
   turns
 }
 
