@@ -57,6 +57,7 @@ pub type Vote = policy.Vote
 pub type Docket = docket.Docket
 pub type Finding = finding.Finding
 pub type Verdict = finding.Verdict
+pub type EarlierConsent = finding.EarlierConsent
 pub type InForce = finding.InForce
 pub type Request = request.Request
 pub type Decision = request.Decision

@@ -281,3 +281,46 @@ test "a term that ends on a Sunday closes an undecided request, and bars its cha
       2027-05-03 urgency (R2): no effect, as urgency was challenged or ruled out under an earlier request
     """
 }
+
+// Ann is hired from April to the end of June, with the council's consent.
+fn summer_hire(then: [Event] = []) -> List<Event> {
+  var events: List<Event> = [asks_until("03-01", "R1", "06-30"), step("03-03", "consent", vote())]
+  events.push(starts("04-01"))
+  events.extend(then)
+  events
+}
+
+test "a summer hire is allowed through its last day, and then has to be undone" {
+  expect report_on("06-30", summer_hire()) == """
+    ALLOWED (1)
+      hire Ann Weber as Welder, grade E5
+        request   R1: the council consented on 2027-03-03
+        clock     started 2027-03-01, last day 2027-03-08
+        term      until 2027-06-30
+        in force  since 2027-04-01
+        next      employer: end the measure by 2027-06-30
+    """
+  expect report_on("07-01", summer_hire()) == """
+    MUST BE UNDONE (1)
+      hire Ann Weber as Welder, grade E5
+        request   none is open for exactly this measure
+        earlier   R1: consent until 2027-06-30
+        in force  since 2027-04-01
+        next      employer: undo the measure at once
+    """
+}
+
+test "a consent that has run out is forgotten unless its measure is in force" {
+  unstarted = summer_hire().filter(it => it != starts("04-01"))
+  expect report_on("07-01", summer_hire([ends("06-30")])) == ""
+  expect report_on("07-01", unstarted) == ""
+  expect report_on("07-01", unstarted + [starts("07-01")]) == """
+    MUST BE UNDONE (1)
+      hire Ann Weber as Welder, grade E5
+        request   none is open for exactly this measure
+        in force  since 2027-07-01
+        next      employer: undo the measure at once
+    REMARKS
+      2027-07-01 start (hire Ann Weber as Welder, grade E5): no permission was on record when it started
+    """
+}

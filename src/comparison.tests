@@ -4,7 +4,7 @@ import time { Date }
 import ./calendar { Calendar, Period, Weekday }
 import ./docket { Docket, Mistake, replay }
 import ./duties { Duty }
-import ./finding { Finding }
+import ./finding { EarlierConsent, Finding }
 import ./journal { Disclosure, Event, Opposition, Submission }
 import ./model { Ballot, Bench, ElectionDay, Ground, House, Item, Model, Move, Rules, Terms }
 import ./policy { Council, Election, Measure, Name, Policy, Procedure, Vote }
@@ -130,6 +130,8 @@ fn event_for(on: Int, move: Move, request: Name, measure: Measure, casing: Casin
   }
 }
 
+fn id_for(which: Int, request: Int) -> Name { Name("R{which}.{request}") }
+
 fn objection_in(finding: Finding) -> Objection? {
   :objected(objection) = try finding.request?.decision else return none
   objection
@@ -147,6 +149,11 @@ fn compare_day(docket: Docket, models: [Model], casing: Casing, on: Int, edit se
     seen.add("{measures[at].kind.name} {outcome}")
 
     expect finding.request?.until == model.until().map(last => day(last))
+    expect finding.earlier == model.earlier.map(it => EarlierConsent {
+      request: id_for(at, it.request),
+      until: day(it.until),
+    })
+
     expect finding.in_force?.since == model.since.map(first => day(first))
     expect (finding.request?.clock.missing else []).sorted()
       == casing.items(model.missing()).sorted()
@@ -212,7 +219,7 @@ fn compare(workplace: Workplace, steps: [Step], edit rng: Rng, edit seen: Set<Te
       :unmade => model.requests + 1
     }
 
-    id = Name("R{step.which}.{request}")
+    id = id_for(step.which, request)
     event = event_for(today, step.move, id, measures[step.which], step.casing)
     if model.mistake_in(today, step.move, request) is some(mistake) {
       expect_refusal(policy, shuffled(events + [event], edit rng), event.date, mistake)

@@ -6,7 +6,7 @@ import ./diary { Diary }
 import ./duties { Task, tasks_for }
 import ./effects { gets_time_to_undo, is_routed, names, tracks_bars, tracks_starts }
 import ./evidence { bears_out, file_of, is_borne_out, is_history_of, shows_consent }
-import ./finding { Finding, InForce }
+import ./finding { EarlierConsent, Finding, InForce }
 import ./history {
   all_agree, all_keep_up, comes_next, consent_agrees, entry_agrees, in_force_since, is_allowed,
   may_be_urgent, open_id, steps_of,
@@ -40,6 +40,7 @@ pub data Note { event: Event, remark: Remark }
 pub type Docket {
   pub readonly today: Date,
   pub readonly open: Map<Measure, Request> = Map(),
+  pub readonly earlier: Map<Measure, EarlierConsent> = Map(),
   pub readonly in_force: Map<Measure, InForce> = Map(),
   pub readonly notes: List<Note> = [],
   pub readonly later_events: Size,  // How many events are dated after today, and so left out.
@@ -200,7 +201,18 @@ fn Docket.move_on_to(edit self, date: Date) {
 
 // A request is closed as of its last day, so silence that would become consent later never does.
 fn Docket.end_term(edit self, measure: Measure, date: Date) {
-  if @open.get(measure)?.until is some(until) and until < date { @close(measure, until) }
+  if @open.get(measure)?.until is some(until) and until < date { @retire(measure, until) }
+  if @earlier.get(measure)?.until is some(until) and until < date and not @in_force.has(measure) {
+    _ = @earlier.swap_remove(measure)
+  }
+}
+
+// Closes the open request, and keeps any consent that it has as the measure's earlier consent.
+fn Docket.retire(edit self, measure: Measure, date: Date) {
+  request = @close(measure, date)
+  if request.until is some(until) and request.has_consent(date) {
+    @earlier[measure] = EarlierConsent { request: request.id, until }
+  }
 }
 
 type Closed {}
@@ -348,14 +360,18 @@ fn Docket.claim_urgency(edit self, policy: Policy, date: Date, id: Name) -> Rema
   }
 
   measure = @request(id).measure
-  if @in_force.get(measure) is some(in_force) {
-    if policy.calendar.period(in_force.since, policy.notice_days).is_over(date) {
-      return :late_notice
-    }
+  if @notice_start(measure, date) is some(start) {
+    if policy.calendar.period(start, policy.notice_days).is_over(date) { return :late_notice }
   }
 
   is_barred = @barred.has(measure)
   @request(id).claim_urgency(policy, date, is_barred)
+}
+
+// The day from which the notice period counts, if that has come by this date.
+fn Docket.notice_start(self, measure: Measure, date: Date) -> Date? {
+  earlier = @earlier.get(measure) else return @in_force.get(measure)?.since
+  if date <= earlier.until { none } else { earlier.until.plus_days(1) }
 }
 
 // Only an employer who was acting with permission gets time to undo the measure, and never beyond
@@ -383,11 +399,11 @@ fn Docket.rule(edit self, policy: Policy, date: Date, ruling: Ruling) -> Remark?
 }
 
 fn Docket.withdraw(edit self, date: Date, id: Name) -> Remark? {
-  @close(@request(id).measure, date)
+  _ = @close(@request(id).measure, date)
   none
 }
 
-fn Docket.close(edit self, measure: Measure, date: Date) {
+fn Docket.close(edit self, measure: Measure, date: Date) -> Request {
   request = @open.swap_remove(measure) else panic("only an open request is closed")
   if request.has_consent(date) {
     // A ruling's time to undo a measure is spent once the measure has been permitted again.
@@ -396,6 +412,8 @@ fn Docket.close(edit self, measure: Measure, date: Date) {
   } else if request.urgency.is_contested() {
     @barred.add(measure)
   }
+
+  request
 }
 
 fn Docket.start(edit self, date: Date, measure: Measure) -> Remark? {
@@ -410,10 +428,11 @@ fn Docket.start(edit self, date: Date, measure: Measure) -> Remark? {
   :without_permission
 }
 
-// A consent is used up when its measure ends. A request that has none yet stays open, so that an
-// employer who started too soon can undo the measure and wait.
+// A consent is used up when its measure ends, and so is an earlier one. A request that has none yet
+// stays open, so that an employer who started too soon can undo the measure and wait.
 fn Docket.end(edit self, date: Date, measure: Measure) -> Remark? {
   _ = @in_force.swap_remove(measure) else fail Mistake.not_in_force
+  _ = @earlier.swap_remove(measure)
   if @open.get(measure) is some(request) and request.has_consent(date) {
     _ = @open.swap_remove(measure)
     _ = @barred.swap_remove(measure)
@@ -461,7 +480,7 @@ pub fn Docket.finding(self, measure: Measure) -> Finding {
 
   claim if result.next.any(task => task.duty is :go_ahead) { result.verdict is :allowed }
 
-  Finding.new(measure, @open.get(measure), @in_force.get(measure), @today)
+  Finding.new(measure, @open.get(measure), @earlier.get(measure), @in_force.get(measure), @today)
 }
 
 // One finding for each measure that's requested or in force, in order of person.

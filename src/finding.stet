@@ -1,12 +1,15 @@
 // The answer for one measure.
 import time { Date }
 import ./duties { Task, tasks_for }
-import ./policy { Measure }
+import ./policy { Measure, Name }
 import ./request { Request }
 
 // The employer has put a measure into effect, with or without permission.
 // `undo_by` is set when a ruling takes that permission away. Without it, undoing is due at once.
 pub data InForce { since: Date, undo_by: Date? = none }
+
+// The consent of a request that was extended or has run out.
+pub data EarlierConsent { request: Name, until: Date }
 
 pub type Verdict = allowed | provisional | blocked | must_undo
 
@@ -15,6 +18,7 @@ pub data Finding {
   measure: Measure,
   verdict: Verdict,
   request: Request?,
+  earlier: EarlierConsent?,
   in_force: InForce?,
   next: List<Task>,
 }
@@ -22,6 +26,7 @@ pub data Finding {
 internal fn Finding.new(
   measure: Measure,
   request: Request?,
+  earlier: EarlierConsent?,
   in_force: InForce?,
   today: Date,
 ) -> Finding {
@@ -53,5 +58,5 @@ internal fn Finding.new(
     in_force.map(it => InForce { since: it.since })
   }
 
-  Finding { measure, verdict, request, in_force: shown, next }
+  Finding { measure, verdict, request, earlier, in_force: shown, next }
 }

@@ -181,11 +181,15 @@ fn Rules.is_contested(self, history: [Entry]) -> Bool {
     or (history.any(entry => entry.move is :urge) and @lease(history) is not :until_challenged)
 }
 
+// `request` is the number of the request that got it.
+pub data Consent { request: Int, until: Int }
+
 // One measure. `history` is that of its open request, and is empty if it has none.
 pub type Model {
   rules: Rules,
   pub readonly requests: Int = 0,
   history: List<Entry> = [],
+  pub readonly earlier: Consent? = none,
   pub readonly since: Int? = none,
   ruled_undo_by: Int? = none,
   is_barred: Bool = false,
@@ -315,7 +319,8 @@ fn Rules.flaw_in(self, ballot: Ballot, day: Int) -> Str {
 }
 
 fn Model.is_past_notice(self, day: Int) -> Bool {
-  @since is some(since) and day > @rules.last_day(since, @rules.house.notice_days)
+  start = if @earlier is some(consent) { consent.until + 1 } else { @since else return false }
+  day > @rules.last_day(start, @rules.house.notice_days)
 }
 
 // What's said of a move that's no mistake, and that names no closed request.
@@ -361,6 +366,7 @@ pub fn Model.play(edit self, day: Int, move: Move) {
     :start => @since = day
     :end => {
       if @rules.has_consent(@history, day) { @history.clear() }
+      @earlier = none
       @since = none
       @ruled_undo_by = none
     }
@@ -379,5 +385,10 @@ pub fn Model.play(edit self, day: Int, move: Move) {
 
 // What happens after the day's last event. It has to be called for every day.
 pub fn Model.end_day(edit self, day: Int) {
-  if @until() == day { @play(day, :withdraw) }
+  if @until() == day {
+    if @rules.has_consent(@history, day) { @earlier = Consent { request: @requests, until: day } }
+    @play(day, :withdraw)
+  }
+
+  if @earlier?.until == day and @since is none { @earlier = none }
 }

@@ -35,17 +35,21 @@ pub fn render(docket: Docket) -> Text {
 }
 
 fn describe_finding(finding: Finding, today: Date) -> Text {
+  has_consent = finding.request is some(open) and open.has_consent(today)
   var text = "  {finding.measure}\n"
   if finding.request is some(request) {
     text.add("    request   {request.id}: {describe_standing(request.standing(today))}\n")
     text.add("    clock     {describe_clock(request.clock)}\n")
     if request.until is some(until) { text.add("    term      until {until}\n") }
-    if finding.verdict is not :allowed
-        and describe_urgency(request.urgency, today) is some(urgency) {
+    if not has_consent and describe_urgency(request.urgency, today) is some(urgency) {
       text.add("    urgency   {urgency}\n")
     }
   } else {
     text.add("    request   none is open for exactly this measure\n")
+  }
+
+  if not has_consent and finding.earlier is some(earlier) {
+    text.add("    earlier   {earlier.request}: consent until {earlier.until}\n")
   }
 
   if finding.in_force is some(in_force) { text.add("    in force  since {in_force.since}\n") }

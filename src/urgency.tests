@@ -173,6 +173,12 @@ test "urgency may be claimed until the notice period ends" {
   expect replay(workplace, [asks(1), starts(1), urges(3)], day(3)).verdict() == :must_undo
 }
 
+test "after a consent has run out, the notice period counts from the next day" {
+  events: List<Event> = [asks(1, until: 15), starts(9), asks(16, "R2")]
+  expect replay(workplace, events + [urges(17, "R2")], day(18)).verdict() == :provisional
+  expect replay(workplace, events + [urges(18, "R2")], day(18)).remarks() == [:late_notice]
+}
+
 test "urgency that's claimed over an objection is challenged from that day" {
   events = [asks(1), objects(2), urges(15)]
   expect replay(workplace, events, day(18)).verdict() == :provisional
