@@ -53,7 +53,9 @@ fn urges(on: Str, request: Str = "R1") -> Event {
   step(on, "urgency", `"reason": "the line would stop"`, request)
 }
 
-fn withdraws(on: Str) -> Event { event(on, "withdrawal", `"request": "R1"`) }
+fn withdraws(on: Str, request: Str = "R1") -> Event {
+  event(on, "withdrawal", "\"request\": \"{request}\"")
+}
 
 fn starts(on: Str) -> Event { event(on, "start", hire) }
 
@@ -323,4 +325,53 @@ test "a consent that has run out is forgotten unless its measure is in force" {
     REMARKS
       2027-07-01 start (hire Ann Weber as Welder, grade E5): no permission was on record when it started
     """
+}
+
+test "an extension waits for the council under the earlier consent, and then takes its place" {
+  events = summer_hire([asks_until("06-14", "R2", "09-30")])
+  expect report_on("06-15", events) == """
+    ALLOWED (1)
+      hire Ann Weber as Welder, grade E5
+        request   R2: waiting for the council
+        clock     started 2027-06-14, last day 2027-06-21
+        term      until 2027-09-30
+        earlier   R1: consent until 2027-06-30
+        in force  since 2027-04-01
+        next      council: consent or object by 2027-06-21
+        next      employer: end the measure by 2027-06-30
+    """
+  expect report_on("06-22", events) == """
+    ALLOWED (1)
+      hire Ann Weber as Welder, grade E5
+        request   R2: consent by silence after 2027-06-21
+        clock     started 2027-06-14, last day 2027-06-21
+        term      until 2027-09-30
+        in force  since 2027-04-01
+        next      employer: end the measure by 2027-09-30
+    """
+  expect report_on("10-01", events) == """
+    MUST BE UNDONE (1)
+      hire Ann Weber as Welder, grade E5
+        request   none is open for exactly this measure
+        earlier   R2: consent until 2027-09-30
+        in force  since 2027-04-01
+        next      employer: undo the measure at once
+    """
+}
+
+test "an extension with no last day makes the hire permanent" {
+  expect report_on("12-01", summer_hire([asks("06-14", "R2")])) == """
+    ALLOWED (1)
+      hire Ann Weber as Welder, grade E5
+        request   R2: consent by silence after 2027-06-21
+        clock     started 2027-06-14, last day 2027-06-21
+        in force  since 2027-04-01
+    """
+}
+
+test "an extension that's asked for late leaves a gap" {
+  events = summer_hire([asks_until("06-28", "R2", "09-30")])
+  expect report_on("07-01", events).starts_with("MUST BE UNDONE (1)")
+  expect report_on("07-01", events).contains("undo the measure at once")
+  expect report_on("07-06", events).starts_with("ALLOWED (1)")
 }

@@ -164,7 +164,7 @@ fn compare_day(docket: Docket, models: [Model], casing: Casing, on: Int, edit se
     for task in finding.next { seen.add(task.duty.name) }
   }
 
-  listed = listing_order.filter(at => models[at].is_listed())
+  listed = listing_order.filter(at => models[at].is_listed(on))
   expect docket.findings() == listed.map(at => docket.finding(measures[at]))
 }
 

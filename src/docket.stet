@@ -24,6 +24,7 @@ pub table Mistake   | text: Str {
   reused_id         | "another request already has this id"
   term_already_over | "the term ends before the request's date"
   already_requested | "a request for this measure is still open"
+  extends_nothing   | "an extension must end later than the consent it extends"
   too_many_present  | "more members were present than the council has seats"
   past_calendar     | "a period would end after 9999-12-31"
   already_in_force  | "this measure has already started"
@@ -202,7 +203,7 @@ fn Docket.move_on_to(edit self, date: Date) {
 // A request is closed as of its last day, so silence that would become consent later never does.
 fn Docket.end_term(edit self, measure: Measure, date: Date) {
   if @open.get(measure)?.until is some(until) and until < date { @retire(measure, until) }
-  if @earlier.get(measure)?.until is some(until) and until < date and not @in_force.has(measure) {
+  if not @has_earlier_consent(measure, date) and not @in_force.has(measure) {
     _ = @earlier.swap_remove(measure)
   }
 }
@@ -213,6 +214,10 @@ fn Docket.retire(edit self, measure: Measure, date: Date) {
   if request.until is some(until) and request.has_consent(date) {
     @earlier[measure] = EarlierConsent { request: request.id, until }
   }
+}
+
+fn Docket.has_earlier_consent(self, measure: Measure, date: Date) -> Bool {
+  @earlier.get(measure) is some(earlier) and earlier.lasts(date)
 }
 
 type Closed {}
@@ -342,7 +347,14 @@ fn Docket.submit(edit self, policy: Policy, date: Date, step: Submission) -> Rem
 
   if @ids.has(step.request) { fail Mistake.reused_id }
   if step.until is some(until) and until < date { fail Mistake.term_already_over }
-  if @open.has(step.measure) { fail Mistake.already_requested }
+  if @open.get(step.measure) is some(open) {
+    if not open.can_be_extended(date) { fail Mistake.already_requested }
+    @retire(step.measure, date)
+  }
+
+  if step.until is some(until) and @has_earlier_consent(step.measure, until) {
+    fail Mistake.extends_nothing
+  }
 
   @open[step.measure] =
     Request.new(policy, date, step.request, step.measure, step.enclosed, step.until)
@@ -371,11 +383,11 @@ fn Docket.claim_urgency(edit self, policy: Policy, date: Date, id: Name) -> Rema
 // The day from which the notice period counts, if that has come by this date.
 fn Docket.notice_start(self, measure: Measure, date: Date) -> Date? {
   earlier = @earlier.get(measure) else return @in_force.get(measure)?.since
-  if date <= earlier.until { none } else { earlier.until.plus_days(1) }
+  if earlier.lasts(date) { none } else { earlier.until.plus_days(1) }
 }
 
 // Only an employer who was acting with permission gets time to undo the measure, and never beyond
-// the request's term.
+// the request's term. There's nothing to undo yet while an earlier consent lasts.
 fn Docket.rule(edit self, policy: Policy, date: Date, ruling: Ruling) -> Remark? {
   claim if succeeds or fails Closed(_) {
     @follows(old self, policy, Event { date, action: :ruling(ruling) })
@@ -389,7 +401,7 @@ fn Docket.rule(edit self, policy: Policy, date: Date, ruling: Ruling) -> Remark?
   remark = request.rule(date, ruling.outcome)
   if was_permitted and not request.is_permitted(date) {
     (measure, until) = (request.measure, request.until)
-    if edit @in_force.get(measure) is some(in_force) {
+    if not @has_earlier_consent(measure, date) and edit @in_force.get(measure) is some(in_force) {
       last_day = policy.calendar.period(date, policy.undo_days).last_day
       in_force.undo_by = if until is some(end) and end < last_day { end } else { last_day }
     }
@@ -425,6 +437,7 @@ fn Docket.start(edit self, date: Date, measure: Measure) -> Remark? {
 
   @in_force[measure] = InForce { since: date }
   if @open.get(measure) is some(request) and request.is_permitted(date) { return none }
+  if @has_earlier_consent(measure, date) { return none }
   :without_permission
 }
 
@@ -483,7 +496,8 @@ pub fn Docket.finding(self, measure: Measure) -> Finding {
   Finding.new(measure, @open.get(measure), @earlier.get(measure), @in_force.get(measure), @today)
 }
 
-// One finding for each measure that's requested or in force, in order of person.
+// One finding for each measure that's requested, in force or has an earlier consent, in order of
+// person.
 pub fn Docket.findings(self) -> List<Finding> {
   claim every measure, _ in @in_force { result.any(finding => finding.measure == measure) }
   claim every measure, _ in @open { result.any(finding => finding.measure == measure) }
@@ -491,6 +505,8 @@ pub fn Docket.findings(self) -> List<Finding> {
   claim every finding in result { @open.has(finding.measure) or @in_force.has(finding.measure) }
 
   var measures = @open.keys() + @in_force.keys().filter(measure => not @open.has(measure))
+  measures += @earlier.keys()
+    .filter(measure => not @open.has(measure) and not @in_force.has(measure))
   measures.sort_by(it => (Str(it.person), Str(it.post), Str(it.grade), Int(it.kind)))
   measures.map(measure => @finding(measure))
 }

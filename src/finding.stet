@@ -11,9 +11,12 @@ pub data InForce { since: Date, undo_by: Date? = none }
 // The consent of a request that was extended or has run out.
 pub data EarlierConsent { request: Name, until: Date }
 
+pub fn EarlierConsent.lasts(self, today: Date) -> Bool { today <= @until }
+
 pub type Verdict = allowed | provisional | blocked | must_undo
 
-// `request` is the open request for exactly this measure.
+// `request` is the open request for exactly this measure. `earlier` is given for as long as it's
+// remembered, even if that request has consent of its own.
 pub data Finding {
   measure: Measure,
   verdict: Verdict,
@@ -30,9 +33,12 @@ internal fn Finding.new(
   in_force: InForce?,
   today: Date,
 ) -> Finding {
-  verdict: Verdict = if request is some(open) and open.has_consent(today) {
+  request_permits = request is some(open) and open.is_permitted(today)
+  verdict: Verdict = if request_permits and request is some(open) and open.has_consent(today) {
     :allowed
-  } else if request is some(open) and open.urgency.holds(today) {
+  } else if earlier is some(consent) and consent.lasts(today) {
+    :allowed
+  } else if request_permits {
     :provisional
   } else if in_force is none {
     :blocked
@@ -47,8 +53,9 @@ internal fn Finding.new(
 
   if verdict is :allowed and in_force is none { next.push(Task { duty: :go_ahead }) }
   if request is some(open) { next.append(tasks_for(open, today)) }
-  if in_force is not none and verdict is not :must_undo and request?.until is some(until) {
-    next.push(Task { duty: :end, by: until })
+  if in_force is not none and verdict is not :must_undo {
+    until = if request_permits { request?.until } else { earlier?.until }
+    if until is not none { next.push(Task { duty: :end, by: until }) }
   }
 
   // Permission that has come back leaves nothing to undo.

@@ -56,9 +56,11 @@ test "a mistake in the journal names its line, and no report is printed" with sc
   })
 }
 
+const hire = `{"kind": "hire", "person": "Ann Weber", "post": "Welder", "grade": "E5"}`
+const vote = `{"convened": true, "present": 4, "in_favour": 3}`
+
 // A line of the journal that asks to hire Ann Weber in 2027.
 fn request_line(on: Str, request: Str, until: Str) -> Text {
-  hire = `{"kind": "hire", "person": "Ann Weber", "post": "Welder", "grade": "E5"}`
   items = `["applications", "pay", "effect on staff"]`
   "\{\"date\": \"2027-{on}\", \"type\": \"request\", \"request\": \"{request}\", "
     + "\"measure\": {hire}, \"enclosed\": {items}, \"until\": \"2027-{until}\"}\n"
@@ -71,6 +73,23 @@ test "a term can't end before its request's date, but may end on it" with scenar
       == refusal("journal line 1: the term ends before the request's date")
     write_file("journal", request_line("03-01", "R1", until: "03-01"))
     expect run_command(command).exit_code == 0
+  })
+}
+
+test "only a consent can be extended, and only to a later day" with scenarios {
+  first = request_line("03-01", "R1", until: "06-30")
+  consent_and_start = """
+    \{"date": "2027-03-03", "type": "consent", "request": "R1", "vote": {vote}}
+    \{"date": "2027-04-01", "type": "start", "measure": {hire}}
+
+    """
+  with_demo(() => {
+    write_file("journal", first + consent_and_start + request_line("06-14", "R2", until: "06-30"))
+    expect run_command("policy journal --on 2027-06-14")
+      == refusal("journal line 4: an extension must end later than the consent it extends")
+    write_file("journal", first + request_line("03-02", "R2", until: "09-30"))
+    expect run_command(command)
+      == refusal("journal line 2: a request for this measure is still open")
   })
 }
 

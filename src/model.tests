@@ -208,8 +208,21 @@ pub fn Model.until(self) -> Int? {
   first.day + term
 }
 
+fn Model.has_consent(self, today: Int) -> Bool { @rules.has_consent(@history, today) }
+
+fn Model.earlier_lasts(self, today: Int) -> Bool { @earlier is some(it) and today <= it.until }
+
+fn Model.request_permits(self, today: Int) -> Bool {
+  @has_consent(today) or @rules.urgency_holds(@history, today)
+}
+
+// The last day of the consent that a new request would extend.
+fn Model.extensible_until(self, today: Int) -> Int? {
+  if @has_consent(today) and not is_pending(@history) { @until() } else { none }
+}
+
 pub fn Model.verdict(self, today: Int) -> Str {
-  if @rules.has_consent(@history, today) { return "allowed" }
+  if @has_consent(today) or @earlier_lasts(today) { return "allowed" }
   if @rules.urgency_holds(@history, today) { return "provisional" }
   if @since is none { "blocked" } else { "must_undo" }
 }
@@ -220,7 +233,9 @@ pub fn Model.undo_by(self, today: Int) -> Int? {
   if @is_permitted(today) { none } else { @ruled_undo_by }
 }
 
-pub fn Model.is_listed(self) -> Bool { not @history.is_empty() or @since is not none }
+pub fn Model.is_listed(self, today: Int) -> Bool {
+  not @history.is_empty() or @since is not none or @earlier_lasts(today)
+}
 
 // The required items that keep the clock from starting.
 pub fn Model.missing(self) -> List<Item> {
@@ -259,13 +274,13 @@ pub fn Model.next(self, today: Int) -> List<Turn> {
   }
 
   if verdict == "allowed" and @since is none { turns.push(Turn { what: "employer go_ahead" }) }
-  if verdict != "allowed" and not @history.is_empty() {
-    must_defend = verdict == "provisional" and @rules.lease(@history) is :until(_)
+  if not @has_consent(today) and not @history.is_empty() {
+    must_defend = @request_permits(today) and @rules.lease(@history) is :until(_)
     if must_defend and @rules.lease(@history) is :until(by) {
       turns.push(Turn { what: "employer defend_urgency", by })
     }
 
-    // Had a ruling replaced consent since, the measure would be allowed.
+    // Had a ruling replaced consent since, the request would have it.
     is_refused = @history.any(entry => entry.move is :rule(:refused))
     if not is_refused and @rules.first_good_objection(@history) is none {
       turns.push(match @clock() {
@@ -280,8 +295,10 @@ pub fn Model.next(self, today: Int) -> List<Turn> {
   }
 
   if is_pending(@history) { turns.push(Turn { what: "tribunal rule" }) }
-  if @since is not none and @is_permitted(today) and @until() is some(by) {
-    turns.push(Turn { what: "employer end", by })
+  if @since is not none and @request_permits(today) {
+    if @until() is some(by) { turns.push(Turn { what: "employer end", by }) }
+  } else if @since is not none and @earlier_lasts(today) {
+    turns.push(Turn { what: "employer end", by: @earlier?.until })
   }
 
   turns
@@ -297,7 +314,12 @@ pub fn Model.mistake_in(self, day: Int, move: Move, request: Int) -> Str? {
   match move {
     :ask(_, _) if request <= @requests => "reused_id"
     :ask(_, some(term)) if term < 0 => "term_already_over"
-    :ask(_, _) if not @history.is_empty() => "already_requested"
+    :ask(_, _) if not @history.is_empty() and @extensible_until(day) is none => "already_requested"
+    :ask(_, some(term)) if @extensible_until(day) is some(until) and day + term <= until =>
+      "extends_nothing"
+    :ask(_, some(term))
+      if @earlier_lasts(day) and @earlier is some(it) and day + term <= it.until =>
+        "extends_nothing"
     :start if @since is not none => "already_in_force"
     :end if @since is none => "not_in_force"
     :ask(_, _) | :start | :end => none
@@ -325,7 +347,6 @@ fn Model.is_past_notice(self, day: Int) -> Bool {
 
 // What's said of a move that's no mistake, and that names no closed request.
 pub fn Model.remark_on(self, day: Int, move: Move) -> Str? {
-  is_allowed = @verdict(day) == "allowed"
   terms = @rules.terms
   match move {
     :supply(_) | :query(_) | :object(_, _) if @rules.time_is_up(@history, day) => "late"
@@ -341,19 +362,18 @@ pub fn Model.remark_on(self, day: Int, move: Move) -> Str? {
     :rule(:appealed) => "not_final"
     :agree(_) | :rule(_) if @is_agreed() => "already_decided"
     :urge if @is_past_notice(day) => "late_notice"
-    :urge | :dispute(_) if is_allowed => "already_allowed"
+    :urge | :dispute(_) if @has_consent(day) => "already_allowed"
     :urge if @history.any(it => it.move is :urge | :rule(:refused | :not_urgent)) =>
       "urgency_settled"
     :urge if @is_barred => "urgency_barred"
     :dispute(_) if @rules.lease(@history) is not :until_challenged => "nothing_to_dispute"
-    :apply if not @is_permitted(day) and @rules.lease(@history) is :until(_) => "filed_late"
+    :apply if not @request_permits(day) and @rules.lease(@history) is :until(_) => "filed_late"
     :start if not @is_permitted(day) => "without_permission"
     else => none
   }
 }
 
 pub fn Model.play(edit self, day: Int, move: Move) {
-  if move is :ask(_, _) { @requests += 1 }
   was_permitted = @is_permitted(day)
   @ruled_undo_by = @undo_by(day)
   if @rules.has_consent(@history, day) {
@@ -363,6 +383,11 @@ pub fn Model.play(edit self, day: Int, move: Move) {
   }
 
   match move {
+    :ask(_, _) => {
+      if @extensible_until(day) is some(until) { @earlier = Consent { request: @requests, until } }
+      @requests += 1
+      @history = [Entry { day, move }]
+    }
     :start => @since = day
     :end => {
       if @rules.has_consent(@history, day) { @history.clear() }

@@ -154,6 +154,11 @@ pub fn Request.covers(self, today: Date) -> Bool {
   if @until is some(until) { today <= until } else { true }
 }
 
+// A pending application could still overturn the consent.
+pub fn Request.can_be_extended(self, today: Date) -> Bool {
+  @has_consent(today) and @until is not none and not @is_before_tribunal
+}
+
 // With consent, or provisionally.
 pub fn Request.is_permitted(self, today: Date) -> Bool {
   // Against the council's objection, a measure continues only while the tribunal has the case or
