@@ -162,6 +162,7 @@ fn compare_day(docket: Docket, models: [Model], casing: Casing, on: Int, edit se
     expect finding.next.map(task => ("{task.duty.actor.name} {task.duty.name}", task.by))
       == model.next(on).map(turn => (turn.what, turn.by.map(last => day(last))))
     for task in finding.next { seen.add(task.duty.name) }
+    if finding.earlier is not none { seen.add("{outcome} with an earlier consent") }
   }
 
   listed = listing_order.filter(at => models[at].is_listed(on))
@@ -384,6 +385,10 @@ test "long histories agree with the model, and reach every verdict, duty, remark
     for outcome in ["allowed", "blocked", "given time to undo", "must_undo", "provisional"] {
       expect seen.has("{kind} {outcome}")
     }
+  }
+
+  for outcome in ["allowed", "given time to undo", "must_undo", "provisional"] {
+    expect seen.has("{outcome} with an earlier consent")
   }
 }
 

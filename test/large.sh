@@ -21,3 +21,27 @@ function event(day, type, fields) {
 for heading in ALLOWED 'ALLOWED PROVISIONALLY' BLOCKED 'MUST BE UNDONE'; do
   grep -qx "$heading (25000)" out
 done
+
+# Then 100,000 terms that all run at once. Each is extended on a day of its own, long before it ends
+# on another. Half of the extensions have no last day, and the others are withdrawn.
+awk 'BEGIN {
+  for (n = 0; n < 100000; n++) {
+    day = sprintf("-%02d-%02d", 1 + int(n / 28) % 12, 1 + n % 28)
+    year = 2028 + int(n / 336)
+    measure = "\"measure\": {\"kind\": \"regrade\", \"person\": \"P" n "\", \"post\": \"Buyer\", \"grade\": \"E9\"}"
+    asked = measure ", \"enclosed\": [\"job description\"]"
+    event("2027-03-01", "request", "\"request\": \"R" n "\", " asked ", \"until\": \"" (year + 1000) day "\"")
+    event("2027-04-01", "start", measure)
+    event(year day, "request", "\"request\": \"X" n "\", " asked)
+    if (n % 2) event(year day, "withdrawal", "\"request\": \"X" n "\"")
+  }
+}
+function event(date, type, fields) {
+  print "{\"date\": \"" date "\", \"type\": \"" type "\", " fields "}"
+}' > terms.jsonl
+
+"$PROGRAM" "$(dirname "$0")/../demo/policy.json" terms.jsonl --on 3000-01-01 > out
+grep -qx 'ALLOWED (100000)' out
+"$PROGRAM" "$(dirname "$0")/../demo/policy.json" terms.jsonl --on 9999-12-31 > out
+grep -qx 'ALLOWED (50000)' out
+grep -qx 'MUST BE UNDONE (50000)' out
