@@ -2,14 +2,18 @@
 // looking at every request on every day.
 import sorted { SortedMap }
 import time { Date }
+import ./journal { Event }
 import ./policy { Measure }
 
 pub type Diary { days: SortedMap<Date, List<Measure>> }
 
 pub fn Diary.new() -> Diary { Diary { days: SortedMap.new() } }
 
-pub fn Diary.add(edit self, until: Date, measure: Measure) {
-  @days.get_or_insert(until, []).push(measure)
+// Enters the term of a request. The entry stays even if the request is closed early.
+pub fn Diary.note(edit self, event: Event) {
+  if event.action is :request(step) and step.until is some(until) {
+    @days.get_or_insert(until, []).push(step.measure)
+  }
 }
 
 // Removes and returns the entries for the days before this one.

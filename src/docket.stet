@@ -49,7 +49,6 @@ pub type Docket {
   // Measures whose urgency was challenged or ruled out under a request that's been closed. One
   // stays here until a request with consent is closed, as a claim can't count before then anyway.
   barred: Set<Measure> = Set(),
-  term_ends: Diary,  // A request that's closed early leaves its entry here.
 }
   // A request is only ever found under the measure that it submitted.
   claim every measure, request in @open { request.measure == measure }
@@ -148,7 +147,8 @@ pub fn replay(policy: Policy, events: [Event], today: Date) -> Docket {
   }
 
   due = due_in_order(events, today)
-  var docket = Docket { today, later_events: events.size - due.size, term_ends: Diary() }
+  var docket = Docket { today, later_events: events.size - due.size }
+  var diary = Diary()
   for at, index in due {
     invariant docket.today == today
     invariant docket.results_from(policy, history[..at])
@@ -163,7 +163,7 @@ pub fn replay(policy: Policy, events: [Event], today: Date) -> Docket {
 
     invariant every measure: Measure { docket.remembers_contest(policy, history[..at], measure) }
 
-    docket.move_on_to(events[index].date)
+    docket.end_terms(diary.take_before(events[index].date), events[index].date)
     spec before = docket
     docket.record(policy, events[index]) catch e {
       fail match e {
@@ -171,6 +171,8 @@ pub fn replay(policy: Policy, events: [Event], today: Date) -> Docket {
         PastCalendar(_) => BadEvent { index, mistake: :past_calendar }
       }
     }
+
+    diary.note(events[index])
 
     prove history[..at + 1] == history[..at] + [events[index]]
     proof takes_one_more(docket, before, policy, history[..at], events[index])
@@ -183,7 +185,7 @@ pub fn replay(policy: Policy, events: [Event], today: Date) -> Docket {
     }
   }
 
-  docket.move_on_to(today)
+  docket.end_terms(diary.take_before(today), today)
   prove history[..due.size] == history
   prove is_history_of(history, events, today)
   prove every measure, request in docket.open { is_borne_out(request, policy, events, today) } by {
@@ -195,9 +197,9 @@ pub fn replay(policy: Policy, events: [Event], today: Date) -> Docket {
   docket
 }
 
-// Closes each request whose term ended before this date.
-fn Docket.move_on_to(edit self, date: Date) {
-  for measure in @term_ends.take_before(date) { @end_term(measure, date) }
+// Moves on to this date. `due` has every measure with a term that ended before it.
+fn Docket.end_terms(edit self, due: [Measure], date: Date) {
+  for measure in due { @end_term(measure, date) }
 }
 
 // A request is closed as of its last day, so silence that would become consent later never does.
@@ -359,7 +361,6 @@ fn Docket.submit(edit self, policy: Policy, date: Date, step: Submission) -> Rem
   @open[step.measure] =
     Request.new(policy, date, step.request, step.measure, step.enclosed, step.until)
   @ids[step.request] = step.measure
-  if step.until is some(until) { @term_ends.add(until, step.measure) }
   none
 }
 
