@@ -1,7 +1,10 @@
 // When a measure's urgency has been challenged or ruled out, read from the events alone and across
 // all of its requests. These are terms for claims, and never run.
-import ./effects { names }
-import ./history { has_consent, in_force_since, is_objected, is_ruled_against, open_id, steps_of }
+import ./effects { is_past_notice, names }
+import ./history {
+  earlier_on, has_consent, in_force_since, is_objected, is_ruled_against, open_on, run_out_by,
+  steps_of,
+}
 import ./journal { Event }
 import ./policy { Measure, Name, Policy }
 
@@ -9,20 +12,24 @@ import ./policy { Measure, Name, Policy }
 pub spec fn is_claimed(policy: Policy, history: [Event], measure: Measure) -> Bool {
   last = history.last() else return false
   earlier = history[..history.size - 1]
-  id = open_id(policy, earlier, measure) else return false
-  is_late = in_force_since(earlier, measure) is some(since)
-    and policy.calendar.has_passed(since, policy.notice_days, last.date)
+  if last.action is :request(step) and step.measure == measure { return false }
+
+  id = open_on(policy, earlier, measure, last.date) else return false
+  consent = earlier_on(policy, earlier, measure, last.date)
+  is_late = is_past_notice(policy, consent, in_force_since(earlier, measure), last.date)
   is_claimed(policy, earlier, measure)
     or (last.action is :urgency(_) and names(last, id) and not is_late)
 }
 
 // The first request under which the measure's urgency was challenged or ruled out, since the
-// measure last had consent.
+// measure last got consent. An earlier consent that merely still lasts makes no difference.
 pub spec fn contested_under(policy: Policy, history: [Event], measure: Measure) -> Name? {
   last = history.last() else return none
   earlier = history[..history.size - 1]
   before = contested_under(policy, earlier, measure)
-  id = open_id(policy, earlier, measure) else return before
+  if run_out_by(policy, earlier, measure, last.date) is not none { return none }
+
+  id = open_on(policy, earlier, measure, last.date) else return before
   if has_consent(policy, measure.kind, steps_of(earlier, id), last.date) { return none }
   if before is not none { return before }
 

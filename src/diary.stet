@@ -6,20 +6,54 @@ import ./journal { Event }
 import ./policy { Measure }
 
 pub type Diary { days: SortedMap<Date, List<Measure>> }
+  claim @days.is_valid()
+
+pub spec fn Diary.has(self, until: Date, measure: Measure) -> Bool {
+  @days.get(until) is some(measures) and measures.has(measure)
+}
 
 pub fn Diary.new() -> Diary { Diary { days: SortedMap.new() } }
 
 // Enters the term of a request. The entry stays even if the request is closed early.
 pub fn Diary.note(edit self, event: Event) {
+  claim if event.action is :request(step) and step.until is some(until) {
+    @has(until, step.measure)
+  }
+
+  claim every until: Date {
+    every measure: Measure {
+      if (old self).has(until, measure) { @has(until, measure) }
+    }
+  }
+
   if event.action is :request(step) and step.until is some(until) {
-    @days.get_or_insert(until, []).push(step.measure)
+    var measures = @days.remove(until) else []
+    measures.push(step.measure)
+    _ = @days.put(until, measures)
   }
 }
 
 // Removes and returns the entries for the days before this one.
 pub fn Diary.take_before(edit self, date: Date) -> List<Measure> {
+  claim every until: Date {
+    every measure: Measure {
+      if (old self).has(until, measure) {
+        if until < date { result.has(measure) } else { @has(until, measure) }
+      }
+    }
+  }
+
   var due = List<Measure>()
   while @days.first() is some(first) and first.key < date {
+    invariant @days.is_valid()
+    invariant every until: Date {
+      every measure: Measure {
+        if (old self).has(until, measure) {
+          @has(until, measure) or (until < date and due.has(measure))
+        }
+      }
+    }
+
     day = @days.pop_first() else panic("the diary has a first day")
     due.append(day.value)
   }

@@ -4,12 +4,18 @@ import ./calendar { PastCalendar }
 import ./contest { contested_under, is_claimed }
 import ./diary { Diary }
 import ./duties { Task, tasks_for }
-import ./effects { gets_time_to_undo, is_routed, names, tracks_bars, tracks_starts }
-import ./evidence { bears_out, file_of, is_borne_out, is_history_of, shows_consent }
+import ./effects {
+  consent_of, gets_time_to_undo, is_past_notice, is_routed, leaves_bar, names, remembered,
+  tracks_bars, tracks_earlier, tracks_starts,
+}
+import ./evidence {
+  bears_out, closed_consent_was_given, file_of, is_borne_out, is_history_of, is_taken_by,
+  is_taken_so_far, shows_consent, was_given,
+}
 import ./finding { EarlierConsent, Finding, InForce }
 import ./history {
-  all_agree, all_keep_up, comes_next, consent_agrees, entry_agrees, in_force_since, is_allowed,
-  may_be_urgent, open_id, steps_of,
+  all_agree, comes_next, consent_agrees, earlier_consent, earlier_on, entry_agrees, in_force_since,
+  is_allowed, may_be_urgent, measure_keeps_up, open_id, open_on, run_out_by, steps_of,
 }
 import ./journal { Event, Notice, Ruling, Submission }
 import ./policy { Measure, Name, Policy, Vote }
@@ -96,11 +102,17 @@ fn due_in_order(events: [Event], today: Date) -> List<Size> {
 pub fn replay(policy: Policy, events: [Event], today: Date) -> Docket {
   spec history = due_in_order(events, today).map(index => events[index])
   claim if succeeds {
-    result.today == today and result.results_from(policy, history)
+    result.today == today and result.results_from(policy, history, today)
   }
 
   // The right requests are open, and each is what the events that name it make it.
-  claim if succeeds { all_agree(result.open, policy, history) }
+  claim if succeeds { all_agree(result.open, policy, history, today) }
+  claim if succeeds {
+    every measure: Measure {
+      result.earlier.get(measure) == earlier_on(policy, history, measure, today)
+    }
+  }
+
   claim if succeeds {
     every measure: Measure {
       (result.finding(measure).verdict is :allowed) == is_allowed(policy, history, measure, today)
@@ -110,7 +122,8 @@ pub fn replay(policy: Policy, events: [Event], today: Date) -> Docket {
   claim if succeeds {
     every measure: Measure {
       if result.finding(measure).verdict is :provisional {
-        open_id(policy, history, measure) is some(id) and may_be_urgent(steps_of(history, id))
+        open_on(policy, history, measure, today) is some(id)
+          and may_be_urgent(steps_of(history, id))
       }
     }
   }
@@ -120,7 +133,7 @@ pub fn replay(policy: Policy, events: [Event], today: Date) -> Docket {
     every measure: Measure {
       if result.finding(measure).verdict is :provisional
           and contested_under(policy, history, measure) is some(id) {
-        open_id(policy, history, measure) == id
+        open_on(policy, history, measure, today) == id
       }
     }
   }
@@ -130,6 +143,8 @@ pub fn replay(policy: Policy, events: [Event], today: Date) -> Docket {
       result.in_force.get(measure)?.since == in_force_since(history, measure)
     }
   }
+
+  claim if succeeds { result.has_reached(today) }
 
   // No period, objection or consent is made up, or borrowed from another request or measure.
   claim if succeeds {
@@ -147,47 +162,63 @@ pub fn replay(policy: Policy, events: [Event], today: Date) -> Docket {
   }
 
   due = due_in_order(events, today)
+  prove is_history_of(history, events, today)
   var docket = Docket { today, later_events: events.size - due.size }
   var diary = Diary()
   for at, index in due {
     invariant docket.today == today
-    invariant docket.results_from(policy, history[..at])
-    invariant all_agree(docket.open, policy, history[..at])
+    invariant docket.has_taken(policy, history[..at])
     invariant every id: Name {
       docket.ids.has(id) == history[..at].any(event => names(event, id))
     }
 
-    invariant every measure: Measure {
-      docket.in_force.get(measure)?.since == in_force_since(history[..at], measure)
-    }
-
+    invariant every measure: Measure { docket.is_in_diary(diary, measure) }
+    invariant every measure: Measure { docket.agrees(policy, history[..at], measure) }
     invariant every measure: Measure { docket.remembers_contest(policy, history[..at], measure) }
+    invariant docket.has_evidence(policy, events, today)
 
-    docket.end_terms(diary.take_before(events[index].date), events[index].date)
+    event = events[index]
     spec before = docket
-    docket.record(policy, events[index]) catch e {
+    docket.end_terms(edit diary, event.date)
+    spec waited = docket
+    docket.record(policy, event) catch e {
       fail match e {
         Mistake(mistake) => BadEvent { index, mistake }
         PastCalendar(_) => BadEvent { index, mistake: :past_calendar }
       }
     }
 
-    diary.note(events[index])
+    diary.note(event)
 
-    prove history[..at + 1] == history[..at] + [events[index]]
-    proof takes_one_more(docket, before, policy, history[..at], events[index])
-    prove comes_next(history[..at], events[index])
-    proof all_keep_up(docket.open, before.open, policy, history[..at], events[index])
+    prove history[..at + 1] == history[..at] + [event]
+    prove comes_next(history[..at], event)
+    prove is_taken_by(history[..at], events, event.date) by {
+      is_taken_so_far(history, events, at, today)
+    }
+
+    proof takes_one_more(docket, waited, before, policy, history[..at], event)
+    proof waiting_agrees(waited, before, policy, history[..at], event.date)
+    proof waiting_keeps_evidence(waited, before, policy, history[..at], events, event.date, today)
+    proof event_keeps_evidence(docket, waited, policy, history[..at], events, event, today)
+    prove every measure: Measure { docket.agrees(policy, history[..at + 1], measure) } by {
+      event_agrees(docket, waited, policy, history[..at], event, measure)
+    }
+
     prove every measure: Measure {
       docket.remembers_contest(policy, history[..at + 1], measure)
     } by {
-      keeps_contest(docket, before, policy, history[..at], events[index], measure)
+      event_agrees(docket, waited, policy, history[..at], event, measure)
+      waiting_keeps_contest(waited, before, policy, history[..at], event.date, measure)
+      keeps_contest(docket, waited, policy, history[..at], event, measure)
     }
   }
 
-  docket.end_terms(diary.take_before(today), today)
   prove history[..due.size] == history
-  prove is_history_of(history, events, today)
+  spec before = docket
+  docket.end_terms(edit diary, today)
+
+  proof waiting_agrees(docket, before, policy, history, today)
+  proof waiting_keeps_evidence(docket, before, policy, history, events, today, today)
   prove every measure, request in docket.open { is_borne_out(request, policy, events, today) } by {
     prove docket.open.get(measure) == request
     bears_out(request, policy, history, events, today)
@@ -197,13 +228,33 @@ pub fn replay(policy: Policy, events: [Event], today: Date) -> Docket {
   docket
 }
 
-// Moves on to this date. `due` has every measure with a term that ended before it.
-fn Docket.end_terms(edit self, due: [Measure], date: Date) {
-  for measure in due { @end_term(measure, date) }
+// Moves on to this date, past the end of every term before it.
+fn Docket.end_terms(edit self, edit diary: Diary, date: Date) {
+  proved require every measure: Measure { @is_in_diary(diary, measure) }
+  claim every measure: Measure { @is_in_diary(diary, measure) }
+  claim @has_waited(old self, date)
+
+  due = diary.take_before(date)
+  for at, measure in due {
+    invariant @today == old @today and identical(@ids, old @ids)
+    invariant every other: Measure {
+      if due[..at].has(other) {
+        @follows_wait(old self, other, date)
+      } else {
+        @is_same_for(old self, other)
+      }
+    }
+
+    @end_term(measure, date)
+  }
 }
 
 // A request is closed as of its last day, so silence that would become consent later never does.
 fn Docket.end_term(edit self, measure: Measure, date: Date) {
+  claim @today == old @today and identical(@ids, old @ids)
+  claim @follows_wait(old self, measure, date)
+  claim every other: Measure { other == measure or @is_same_for(old self, other) }
+
   if @open.get(measure)?.until is some(until) and until < date { @retire(measure, until) }
   if not @has_earlier_consent(measure, date) and not @in_force.has(measure) {
     _ = @earlier.swap_remove(measure)
@@ -225,10 +276,43 @@ fn Docket.has_earlier_consent(self, measure: Measure, date: Date) -> Bool {
 type Closed {}
 
 fn Docket.record(edit self, policy: Policy, event: Event) {
+  proved require @has_reached(event.date)
   claim if succeeds { @follows(old self, policy, event) }
 
   outcome = @apply(policy, event) catch Closed(_) { Remark.closed }
   if outcome is some(remark) { @notes.push(Note { event, remark }) }
+}
+
+// No open request's term ended before this date.
+spec fn Docket.has_reached(self, date: Date) -> Bool {
+  every _, request in @open { request.covers(date) }
+}
+
+// What the days up to this date do to the docket, if they bring no event.
+spec fn Docket.has_waited(self, before: Docket, date: Date) -> Bool {
+  @today == before.today
+    and identical(@ids, before.ids)
+    and every measure: Measure { @follows_wait(before, measure, date) }
+}
+
+// A request whose term is over is closed as if it had been withdrawn on its last day, except that
+// any consent becomes the earlier one. The measure doesn't end, and gets no time to be undone.
+spec fn Docket.follows_wait(self, before: Docket, measure: Measure, date: Date) -> Bool {
+  (in_force, earlier) = (before.in_force.get(measure), before.earlier.get(measure))
+  if before.open.get(measure) is some(was) and was.until is some(until) and until < date {
+    latest = if was.has_consent(until) { consent_of(was) } else { earlier }
+    return not @open.has(measure)
+      and @barred.has(measure) == leaves_bar(was, before.barred.has(measure), until)
+      and @earlier.get(measure) == remembered(latest, in_force is not none, date)
+      and @in_force.get(measure)?.since == in_force?.since
+      and @in_force.get(measure)?.undo_by
+        == if was.has_consent(until) { none } else { in_force?.undo_by }
+  }
+
+  @open.get(measure) == before.open.get(measure)
+    and @barred.has(measure) == before.barred.has(measure)
+    and @earlier.get(measure) == remembered(earlier, in_force is not none, date)
+    and @in_force.get(measure) == in_force
 }
 
 // What one event does to the docket.
@@ -236,18 +320,31 @@ spec fn Docket.follows(self, before: Docket, policy: Policy, event: Event) -> Bo
   is_routed(@open, before.open, policy, event)
     and tracks_starts(@in_force, before.in_force, event)
     and tracks_bars(@barred, before.barred, before.open, event)
+    and tracks_earlier(@earlier, before.earlier, before.open, event)
     and @tracks_undoing(before, policy, event)
     and @tracks_ids(before, event)
     and @tracks_notice(before, policy, event)
 }
 
-// The docket has taken just these events, each once and in this order.
-spec fn Docket.results_from(self, policy: Policy, history: [Event]) -> Bool {
+spec fn Docket.results_from(self, policy: Policy, history: [Event], today: Date) -> Bool {
+  any before: Docket {
+    before.has_taken(policy, history) and @has_waited(before, today)
+  }
+}
+
+// The docket has taken just these events, each once and in this order, after waiting for its date.
+spec fn Docket.has_taken(self, policy: Policy, history: [Event]) -> Bool {
   last = history.last()
-    else return @open.is_empty() and @in_force.is_empty() and @ids.is_empty() and @barred.is_empty()
+    else return @open.is_empty()
+      and @earlier.is_empty()
+      and @in_force.is_empty()
+      and @ids.is_empty()
+      and @barred.is_empty()
 
   any before: Docket {
-    before.results_from(policy, history[..history.size - 1]) and @follows(before, policy, last)
+    before.has_taken(policy, history[..history.size - 1]) and any waited: Docket {
+      waited.has_waited(before, last.date) and @follows(waited, policy, last)
+    }
   }
 }
 
@@ -257,8 +354,8 @@ spec fn Docket.tracks_notice(self, before: Docket, policy: Policy, event: Event)
   :urgency(notice) = event.action else return true
   every measure, was in before.open {
     if was.id == notice.request and was.urgency is :unclaimed {
-      is_late = before.in_force.get(measure) is some(in_force)
-        and policy.calendar.has_passed(in_force.since, policy.notice_days, event.date)
+      since = before.in_force.get(measure)?.since
+      is_late = is_past_notice(policy, before.earlier.get(measure), since, event.date)
       @open.get(measure) is some(request)
         and (request.urgency is :unclaimed)
           == (is_late or was.has_consent(event.date) or before.barred.has(measure))
@@ -268,30 +365,35 @@ spec fn Docket.tracks_notice(self, before: Docket, policy: Policy, event: Event)
 
 spec fn Docket.tracks_undoing(self, before: Docket, policy: Policy, event: Event) -> Bool {
   every measure, was in before.in_force {
-    if @in_force.get(measure) is some(in_force) and not @permits(measure, event.date) {
-      gets_time_to_undo(in_force, was, before.permits(measure, event.date), policy, event)
+    match @in_force.get(measure) {
+      none => true
+      some(in_force) if @permits(measure, event.date) => in_force.undo_by is none or in_force == was
+      some(in_force) => {
+        until = before.open.get(measure)?.until
+        gets_time_to_undo(in_force, was, before.permits(measure, event.date), until, policy, event)
+      }
     }
   }
 }
 
 spec fn Docket.permits(self, measure: Measure, date: Date) -> Bool {
-  @open.get(measure) is some(request) and request.is_permitted(date)
+  (@open.get(measure) is some(request) and request.is_permitted(date))
+    or (@earlier.get(measure) is some(consent) and date <= consent.until)
 }
 
-// A request never replaces one that's open, and nothing names an id before its request does.
+// No id is used twice, and nothing names an id before its request does.
 spec fn Docket.tracks_ids(self, before: Docket, event: Event) -> Bool {
-  if event.action is :request(step)
-      and (before.open.has(step.measure) or before.ids.has(step.request)) {
-    return false
-  }
+  if event.action is :request(step) and before.ids.has(step.request) { return false }
 
   every id: Name { @ids.has(id) == (before.ids.has(id) or names(event, id)) }
 }
 
 fn Docket.apply(edit self, policy: Policy, event: Event) -> Remark? {
+  proved require @has_reached(event.date)
   claim if succeeds or fails Closed(_) { is_routed(@open, old @open, policy, event) }
   claim if succeeds or fails Closed(_) { tracks_starts(@in_force, old @in_force, event) }
   claim if succeeds or fails Closed(_) { tracks_bars(@barred, old @barred, old @open, event) }
+  claim if succeeds or fails Closed(_) { tracks_earlier(@earlier, old @earlier, old @open, event) }
   claim if succeeds or fails Closed(_) { @tracks_undoing(old self, policy, event) }
   claim if succeeds or fails Closed(_) { @tracks_ids(old self, event) }
   claim if succeeds or fails Closed(_) { @tracks_notice(old self, policy, event) }
@@ -343,6 +445,7 @@ fn Docket.request(self, id: Name) -> edit Request fails Mistake | Closed {
 }
 
 fn Docket.submit(edit self, policy: Policy, date: Date, step: Submission) -> Remark? {
+  proved require @has_reached(date)
   claim if succeeds {
     @follows(old self, policy, Event { date, action: :request(step) })
   }
@@ -390,6 +493,7 @@ fn Docket.notice_start(self, measure: Measure, date: Date) -> Date? {
 // Only an employer who was acting with permission gets time to undo the measure, and never beyond
 // the request's term. There's nothing to undo yet while an earlier consent lasts.
 fn Docket.rule(edit self, policy: Policy, date: Date, ruling: Ruling) -> Remark? {
+  proved require @has_reached(date)
   claim if succeeds or fails Closed(_) {
     @follows(old self, policy, Event { date, action: :ruling(ruling) })
   }
@@ -458,7 +562,7 @@ fn Docket.end(edit self, date: Date, measure: Measure) -> Remark? {
 // Answers for any measure, even one that the journal never mentions.
 pub fn Docket.finding(self, measure: Measure) -> Finding {
   claim result.measure == measure
-  claim result.request == @open.get(measure)
+  claim result.request == @open.get(measure) and result.earlier == @earlier.get(measure)
   claim result.in_force?.since == @in_force.get(measure)?.since
   claim if result.verdict is :must_undo {
     @in_force.get(measure) is some(in_force)
@@ -467,24 +571,30 @@ pub fn Docket.finding(self, measure: Measure) -> Finding {
   }
 
   // Consent covers exactly what was submitted.
-  claim (result.verdict is :allowed) == any _, request in @open {
-    request.measure.kind == measure.kind
-      and request.measure.person == measure.person
-      and request.measure.post == measure.post
-      and request.measure.grade == measure.grade
-      and request.has_consent(@today)
-  }
+  spec earlier_lasts = @earlier.get(measure) is some(consent) and @today <= consent.until
+  claim (result.verdict is :allowed)
+    == (earlier_lasts or any _, request in @open {
+      request.measure.kind == measure.kind
+        and request.measure.person == measure.person
+        and request.measure.post == measure.post
+        and request.measure.grade == measure.grade
+        and request.covers(@today)
+        and request.has_consent(@today)
+    })
 
   // So does urgency.
   claim (result.verdict is :allowed | :provisional)
-    == any _, request in @open { request.measure == measure and request.is_permitted(@today) }
+    == (earlier_lasts
+      or any _, request in @open { request.measure == measure and request.is_permitted(@today) })
 
   // What's in force without permission has to be undone.
   claim (result.verdict is :must_undo)
     == (@in_force.has(measure) and result.verdict is not :allowed | :provisional)
 
   // Somebody acts next on every known measure that has no consent.
-  claim if result.verdict is not :allowed and (@open.has(measure) or @in_force.has(measure)) {
+  claim if result.verdict is not :allowed
+      and (@open.has(measure) or @in_force.has(measure))
+      and @has_reached(@today) {
     not result.next.is_empty()
   }
 
@@ -502,8 +612,11 @@ pub fn Docket.finding(self, measure: Measure) -> Finding {
 pub fn Docket.findings(self) -> List<Finding> {
   claim every measure, _ in @in_force { result.any(finding => finding.measure == measure) }
   claim every measure, _ in @open { result.any(finding => finding.measure == measure) }
+  claim every measure, _ in @earlier { result.any(finding => finding.measure == measure) }
   claim every finding in result { finding == @finding(finding.measure) }
-  claim every finding in result { @open.has(finding.measure) or @in_force.has(finding.measure) }
+  claim every finding in result {
+    @open.has(finding.measure) or @in_force.has(finding.measure) or @earlier.has(finding.measure)
+  }
 
   var measures = @open.keys() + @in_force.keys().filter(measure => not @open.has(measure))
   measures += @earlier.keys()

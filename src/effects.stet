@@ -3,7 +3,7 @@
 import time { Date }
 import ./calendar { Period }
 import ./clock { ReplyClock }
-import ./finding { InForce }
+import ./finding { EarlierConsent, InForce }
 import ./journal { Event, Outcome, Submission }
 import ./listing { mentioned, mentions, names_an_entry }
 import ./policy { Kind, Measure, Name, Policy }
@@ -39,7 +39,7 @@ pub spec fn is_final(event: Event, outcome: Outcome) -> Bool {
 }
 
 // An event reaches the request that it names, and leaves every other as it was. Only a `request`
-// opens one, for just its own measure.
+// opens one, for just its own measure, and it replaces only one that it can extend.
 pub spec fn is_routed(
   after: Map<Measure, Request>,
   before: Map<Measure, Request>,
@@ -51,6 +51,13 @@ pub spec fn is_routed(
       none if event.action is :request(step) and step.measure == measure =>
         after.get(measure) is some(request) and is_fresh(request, policy, event.date, step)
       none => not after.has(measure)
+      some(was) if event.action is :request(step) and step.measure == measure => was.has_consent(
+        event.date
+      )
+        and was.until is not none
+        and not was.is_before_tribunal
+        and after.get(measure) is some(request)
+        and is_fresh(request, policy, event.date, step)
       some(was) if closes(event, was) => not after.has(measure)
       some(was) if names(event, was.id) =>
         after.get(measure) is some(request) and follows(request, was, policy, event)
@@ -64,6 +71,8 @@ pub spec fn is_fresh(request: Request, policy: Policy, date: Date, step: Submiss
   procedure = policy.procedure(step.measure.kind)
   request.id == step.request
     and request.measure == step.measure
+    and request.until == step.until
+    and request.covers(date)
     and request.decision is :undecided
     and request.urgency is :unclaimed
     and not request.is_before_tribunal
@@ -80,6 +89,7 @@ pub spec fn is_fresh(request: Request, policy: Policy, date: Date, step: Submiss
 pub spec fn follows(after: Request, before: Request, policy: Policy, event: Event) -> Bool {
   after.id == before.id
     and after.measure == before.measure
+    and after.until == before.until
     and clock_follows(after.clock, before.clock, policy, before.measure.kind, event)
     and decision_follows(after, before, policy, event)
     and after.is_before_tribunal == is_pending_after(before.is_before_tribunal, event)
@@ -182,17 +192,24 @@ spec fn urgency_follows(after: Request, before: Request, policy: Policy, event: 
   }
 }
 
-// A withdrawal closes a request, and so does the end of a measure that has consent.
+// A withdrawal closes a request, and so do its extension and the end of a measure that has consent.
 pub spec fn closes(event: Event, request: Request) -> Bool {
   match event.action {
+    :request(step) => step.measure == request.measure
     :withdrawal(step) => step.request == request.id
     :end(change) => change.measure == request.measure and request.has_consent(event.date)
     else => false
   }
 }
 
-// Closing a request that has consent lifts its measure's bar. Withdrawing any other sets the bar if
-// its urgency was challenged or ruled out. Nothing else changes it.
+// Closing a request that has consent lifts its measure's bar. Closing any other sets the bar if its
+// urgency was challenged or ruled out.
+pub spec fn leaves_bar(request: Request, was_barred: Bool, date: Date) -> Bool {
+  not request.has_consent(date)
+    and (was_barred or request.urgency is not :unclaimed | :unchallenged)
+}
+
+// An event changes a bar only by closing a request.
 pub spec fn tracks_bars(
   after: Set<Measure>,
   before: Set<Measure>,
@@ -201,11 +218,52 @@ pub spec fn tracks_bars(
 ) -> Bool {
   every measure: Measure {
     after.has(measure) == match open.get(measure) {
-      some(request) if closes(event, request) => not request.has_consent(event.date)
-        and (before.has(measure) or request.urgency is not :unclaimed | :unchallenged)
+      some(request) if closes(event, request) =>
+        leaves_bar(request, before.has(measure), event.date)
       else => before.has(measure)
     }
   }
+}
+
+// An extension makes the open request's consent the earlier one, and the measure's end uses that
+// up. No other event changes it.
+pub spec fn tracks_earlier(
+  after: Map<Measure, EarlierConsent>,
+  before: Map<Measure, EarlierConsent>,
+  open: Map<Measure, Request>,
+  event: Event,
+) -> Bool {
+  every measure: Measure {
+    after.get(measure) == match event.action {
+      :request(step) if step.measure == measure and open.get(measure) is some(extended) =>
+        consent_of(extended)
+      :end(change) if change.measure == measure => none
+      else => before.get(measure)
+    }
+  }
+}
+
+pub spec fn consent_of(request: Request) -> EarlierConsent? {
+  EarlierConsent { request: request.id, until: try request.until }
+}
+
+// An earlier consent is remembered while it lasts, and afterwards while its measure is in force.
+pub spec fn remembered(earlier: EarlierConsent?, is_in_force: Bool, day: Date) -> EarlierConsent? {
+  if is_in_force or (earlier is some(consent) and day <= consent.until) { earlier } else { none }
+}
+
+// The notice period counts from the day after an earlier consent, or else from the measure's start.
+pub spec fn is_past_notice(
+  policy: Policy,
+  earlier: EarlierConsent?,
+  since: Date?,
+  day: Date,
+) -> Bool {
+  if earlier is some(consent) {
+    return policy.calendar.has_passed(consent.until, policy.notice_days + 1, day)
+  }
+
+  since is some(start) and policy.calendar.has_passed(start, policy.notice_days, day)
 }
 
 // Only a `start` puts a measure in force, as of its own date, and only an `end` takes it out.
@@ -226,20 +284,21 @@ pub spec fn tracks_starts(
 }
 
 // For a measure that has no permission after this event. Only a ruling that takes permission away
-// gives time to undo it, and nothing extends that time.
+// gives time to undo it, which stops at `until`, and nothing extends that time.
 pub spec fn gets_time_to_undo(
   after: InForce,
   before: InForce,
   was_permitted: Bool,
+  until: Date?,
   policy: Policy,
   event: Event,
 ) -> Bool {
   if not was_permitted { return after.undo_by == before.undo_by }
   if event.action is not :ruling(_) { return after.undo_by is none }
-  after.undo_by is some(last_day)
-    and policy.calendar.is_period(
-      Period { start: event.date, last_day },
-      event.date,
-      policy.undo_days,
-    )
+  last_day = after.undo_by else return false
+  if until is some(end) and not policy.calendar.has_passed(event.date, policy.undo_days, end) {
+    return last_day == end
+  }
+
+  policy.calendar.is_period(Period { start: event.date, last_day }, event.date, policy.undo_days)
 }

@@ -2,6 +2,7 @@
 // dates, and not at the order of events, so they share none of the replay's bookkeeping.
 import time { Date }
 import ./effects { is_adopted_consent, is_final, is_proper_objection, names }
+import ./finding { EarlierConsent }
 import ./history {
   agrees, ends_on_time, has_item, is_objected, is_replaced, questions, reply_start, steps_of,
   submits, supplies, time_is_up,
@@ -60,6 +61,23 @@ pub spec fn shows_consent(
       or any start: Date { was_silent(policy, measure.kind, file, start, today) })
 }
 
+// The request was submitted with this last day, or with none.
+pub spec fn shows_term(file: [Event], until: Date?) -> Bool {
+  file.any(event => event.action is :request(step) and step.until == until)
+}
+
+// The earlier consent was really given, for just its term.
+pub spec fn was_given(
+  consent: EarlierConsent,
+  policy: Policy,
+  events: [Event],
+  measure: Measure,
+  today: Date,
+) -> Bool {
+  file = file_of(events, consent.request, today)
+  shows_consent(policy, file, consent.request, measure, today) and shows_term(file, consent.until)
+}
+
 // A proper objection was made no later than the last day of the request's reply period.
 pub spec fn shows_objection(policy: Policy, file: [Event], request: Request) -> Bool {
   any event in file {
@@ -78,6 +96,7 @@ pub spec fn is_borne_out(request: Request, policy: Policy, events: [Event], toda
   }
 
   was_informed
+    and shows_term(file, request.until)
     and (request.decision is not :objected(_) or shows_objection(policy, file, request))
     and (not request.has_consent(today)
       or shows_consent(policy, file, request.id, request.measure, today))

@@ -5,8 +5,9 @@ import time { Date }
 import ./clock { ReplyClock }
 import ./effects {
   clock_follows, follows, is_adopted_consent, is_final, is_fresh, is_proper_objection, is_routed,
-  names,
+  names, remembered,
 }
+import ./finding { EarlierConsent }
 import ./journal { Event }
 import ./listing { matches, mentions }
 import ./policy { Kind, Measure, Name, Policy }
@@ -101,7 +102,18 @@ pub spec fn has_consent(policy: Policy, kind: Kind, steps: [Event], today: Date)
   time_is_up(policy, kind, steps, today) and not is_objected(policy, kind, steps)
 }
 
-// The id of the request for this measure that has been made, and neither withdrawn nor used up.
+// The last day that the request was submitted with.
+pub spec fn until_of(steps: [Event]) -> Date? {
+  :request(step) = try steps.first()?.action else return none
+  step.until
+}
+
+pub spec fn is_over(steps: [Event], day: Date) -> Bool {
+  until_of(steps) is some(until) and until < day
+}
+
+// The id of this measure's latest request, unless it had been withdrawn, used up or outlived by the
+// time of the last event.
 pub spec fn open_id(policy: Policy, history: [Event], measure: Measure) -> Name? {
   last = history.last() else return none
   if last.action is :request(step) and step.measure == measure { return step.request }
@@ -115,11 +127,75 @@ pub spec fn open_id(policy: Policy, history: [Event], measure: Measure) -> Name?
     else => false
   }
 
-  if is_closed { none } else { id }
+  if is_closed or is_over(steps_of(earlier, id), last.date) { none } else { id }
+}
+
+// The same on a day that may be later.
+pub spec fn open_on(policy: Policy, history: [Event], measure: Measure, day: Date) -> Name? {
+  id = try open_id(policy, history, measure)
+  if is_over(steps_of(history, id), day) { none } else { id }
+}
+
+// The consent that's extended if this event follows the history.
+pub spec fn extended_by(
+  policy: Policy,
+  history: [Event],
+  measure: Measure,
+  event: Event,
+) -> EarlierConsent? {
+  :request(step) = event.action else return none
+  id = try open_on(policy, history, measure, event.date)
+  steps = steps_of(history, id)
+  if step.measure != measure or not has_consent(policy, measure.kind, steps, event.date) {
+    return none
+  }
+
+  EarlierConsent { request: id, until: try until_of(steps) }
+}
+
+// The consent that runs out between the last event and this day.
+pub spec fn run_out_by(
+  policy: Policy,
+  history: [Event],
+  measure: Measure,
+  day: Date,
+) -> EarlierConsent? {
+  id = try open_id(policy, history, measure)
+  steps = steps_of(history, id)
+  until = try until_of(steps)
+  if until >= day or not has_consent(policy, measure.kind, steps, until) { return none }
+  EarlierConsent { request: id, until }
+}
+
+// The measure's earlier consent at the time of the last event.
+pub spec fn earlier_consent(policy: Policy, history: [Event], measure: Measure) -> EarlierConsent? {
+  last = history.last() else return none
+  earlier = history[..history.size - 1]
+  if last.action is :end(change) and change.measure == measure { return none }
+  if extended_by(policy, earlier, measure, last) is some(consent) { return consent }
+
+  latest =
+    run_out_by(policy, earlier, measure, last.date) else earlier_consent(policy, earlier, measure)
+  remembered(latest, in_force_since(earlier, measure) is not none, last.date)
+}
+
+// The same on a day that may be later.
+pub spec fn earlier_on(
+  policy: Policy,
+  history: [Event],
+  measure: Measure,
+  day: Date,
+) -> EarlierConsent? {
+  latest = run_out_by(policy, history, measure, day) else earlier_consent(policy, history, measure)
+  remembered(latest, in_force_since(history, measure) is not none, day)
 }
 
 pub spec fn is_allowed(policy: Policy, history: [Event], measure: Measure, today: Date) -> Bool {
-  open_id(policy, history, measure) is some(id)
+  if earlier_on(policy, history, measure, today) is some(consent) and today <= consent.until {
+    return true
+  }
+
+  open_on(policy, history, measure, today) is some(id)
     and has_consent(policy, measure.kind, steps_of(history, id), today)
 }
 
@@ -188,23 +264,39 @@ pub spec fn clock_agrees(clock: ReplyClock, policy: Policy, kind: Kind, steps: [
 pub spec fn agrees(request: Request, policy: Policy, steps: [Event]) -> Bool {
   steps.size > 0
     and submits(steps[0], request.id, request.measure)
+    and request.until == until_of(steps)
     and clock_agrees(request.clock, policy, request.measure.kind, steps)
     and decision_agrees(request, policy, steps)
     and urgency_agrees(request, steps)
 }
 
-pub spec fn all_agree(open: Map<Measure, Request>, policy: Policy, history: [Event]) -> Bool {
-  every measure: Measure { entry_agrees(open.get(measure), policy, history, measure) }
+pub spec fn all_agree(
+  open: Map<Measure, Request>,
+  policy: Policy,
+  history: [Event],
+  day: Date,
+) -> Bool {
+  every measure: Measure {
+    entry_agrees(
+      open.get(measure),
+      open_on(policy, history, measure, day),
+      policy,
+      history,
+      measure,
+    )
+  }
 }
 
+// The entry is the request with this id, as its steps make it.
 pub spec fn entry_agrees(
   entry: Request?,
+  id: Name?,
   policy: Policy,
   history: [Event],
   measure: Measure,
 ) -> Bool {
-  request = entry else return open_id(policy, history, measure) is none
-  open_id(policy, history, measure) == request.id
+  request = entry else return id is none
+  id == request.id
     and request.measure == measure
     and agrees(request, policy, steps_of(history, request.id))
 }

@@ -151,6 +151,9 @@ pub fn Request.has_consent(self, today: Date) -> Bool { @standing(today).is_cons
 
 // The day isn't after the request's term.
 pub fn Request.covers(self, today: Date) -> Bool {
+  // The last day still belongs to the term.
+  claim result != (@until is some(until) and time.days_between(until, today) >= 1)
+
   if @until is some(until) { today <= until } else { true }
 }
 
@@ -161,6 +164,9 @@ pub fn Request.can_be_extended(self, today: Date) -> Bool {
 
 // With consent, or provisionally.
 pub fn Request.is_permitted(self, today: Date) -> Bool {
+  // Nothing permits a measure after the request's last day.
+  claim if @until is some(until) and time.days_between(until, today) >= 1 { not result }
+
   // Against the council's objection, a measure continues only while the tribunal has the case or
   // the employer still has time to bring it. Against the tribunal's refusal, it never does.
   claim if result and @decision is :objected(_) {
@@ -169,14 +175,15 @@ pub fn Request.is_permitted(self, today: Date) -> Bool {
   }
 
   claim if @decision is :refused(_) { not result }
-  claim if @urgency is :unclaimed | :abandoned | :struck_down { result == @has_consent(today) }
+  spec is_consented = @covers(today) and @has_consent(today)
+  claim if @urgency is :unclaimed | :abandoned | :struck_down { result == is_consented }
   claim if @urgency is :challenged(filing) and time.days_between(filing.last_day, today) >= 1 {
-    result == @has_consent(today)
+    result == is_consented
   }
 
   // Urgency that hasn't been lost does let the measure continue.
-  claim if @urgency is :unchallenged | :defended { result }
-  claim if @urgency is :challenged(filing) and today <= filing.last_day { result }
+  claim if @urgency is :unchallenged | :defended { result == @covers(today) }
+  claim if @urgency is :challenged(filing) and today <= filing.last_day { result == @covers(today) }
 
   @covers(today) and (@has_consent(today) or @urgency.holds(today))
 }
@@ -368,7 +375,7 @@ internal fn Request.rule(edit self, date: Date, outcome: Outcome) -> Remark? {
     match outcome {
       :consent_replaced => @has_consent(date)
       :consent_refused => not @is_permitted(date)
-      :not_urgent => @is_permitted(date) == (old self).has_consent(date)
+      :not_urgent => @is_permitted(date) == (@covers(date) and (old self).has_consent(date))
     }
   }
 

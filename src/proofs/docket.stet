@@ -1,19 +1,90 @@
 // The lemmas that `replay` uses.
 part of docket
 
+spec fn Docket.is_same_for(self, before: Docket, measure: Measure) -> Bool {
+  @open.get(measure) == before.open.get(measure)
+    and @barred.has(measure) == before.barred.has(measure)
+    and @earlier.get(measure) == before.earlier.get(measure)
+    and @in_force.get(measure) == before.in_force.get(measure)
+}
+
+// The diary has every day after which waiting would change something for this measure.
+spec fn Docket.is_in_diary(self, diary: Diary, measure: Measure) -> Bool {
+  if @open.get(measure)?.until is some(until) and not diary.has(until, measure) { return false }
+  consent = @earlier.get(measure) else return true
+  @in_force.has(measure) or diary.has(consent.until, measure)
+}
+
 proof fn takes_one_more(
   after: Docket,
+  waited: Docket,
   before: Docket,
   policy: Policy,
   history: [Event],
   event: Event,
 ) {
-  require before.results_from(policy, history), after.follows(before, policy, event)
-  claim after.results_from(policy, history + [event])
+  require before.has_taken(policy, history), waited.has_waited(before, event.date)
+  require after.follows(waited, policy, event)
+  claim after.has_taken(policy, history + [event])
+}
+
+// The docket has what the history says of this measure, at the time of its last event.
+spec fn Docket.agrees(self, policy: Policy, history: [Event], measure: Measure) -> Bool {
+  entry_agrees(@open.get(measure), open_id(policy, history, measure), policy, history, measure)
+    and @earlier.get(measure) == earlier_consent(policy, history, measure)
+    and @in_force.get(measure)?.since == in_force_since(history, measure)
+}
+
+// The same on a day that may be later.
+spec fn Docket.agrees_on(
+  self,
+  policy: Policy,
+  history: [Event],
+  measure: Measure,
+  day: Date,
+) -> Bool {
+  entry_agrees(@open.get(measure), open_on(policy, history, measure, day), policy, history, measure)
+    and @earlier.get(measure) == earlier_on(policy, history, measure, day)
+    and @in_force.get(measure)?.since == in_force_since(history, measure)
+}
+
+proof fn waiting_agrees(
+  waited: Docket,
+  before: Docket,
+  policy: Policy,
+  history: [Event],
+  day: Date,
+) {
+  require waited.has_waited(before, day)
+  require every measure: Measure { before.agrees(policy, history, measure) }
+  claim every measure: Measure { waited.agrees_on(policy, history, measure, day) } by {
+    if before.open.get(measure) is some(was) and was.until is some(until) {
+      consent_agrees(was, policy, steps_of(history, was.id), until)
+    }
+  }
+}
+
+proof fn event_agrees(
+  after: Docket,
+  waited: Docket,
+  policy: Policy,
+  history: [Event],
+  event: Event,
+  measure: Measure,
+) {
+  require waited.agrees_on(policy, history, measure, event.date),
+    after.follows(waited, policy, event)
+  require comes_next(history, event)
+  claim after.agrees(policy, history + [event], measure)
+
+  measure_keeps_up(after.open, waited.open, policy, history, event, measure)
+  if waited.open.get(measure) is some(was) {
+    consent_agrees(was, policy, steps_of(history, was.id), event.date)
+  }
 }
 
 proof fn verdicts_agree(docket: Docket, policy: Policy, history: [Event]) {
-  require all_agree(docket.open, policy, history)
+  require every measure: Measure { docket.agrees_on(policy, history, measure, docket.today) }
   claim every measure: Measure {
     (docket.finding(measure).verdict is :allowed)
       == is_allowed(policy, history, measure, docket.today)
@@ -24,17 +95,113 @@ proof fn verdicts_agree(docket: Docket, policy: Policy, history: [Event]) {
   }
 }
 
+spec fn Docket.has_evidence(self, policy: Policy, events: [Event], today: Date) -> Bool {
+  every measure: Measure {
+    if @earlier.get(measure) is some(consent) { was_given(consent, policy, events, measure, today) }
+  }
+}
+
+proof fn waiting_keeps_evidence(
+  waited: Docket,
+  before: Docket,
+  policy: Policy,
+  history: [Event],
+  events: [Event],
+  day: Date,
+  today: Date,
+) {
+  require before.has_evidence(policy, events, today), waited.has_waited(before, day)
+  require every measure: Measure { before.agrees(policy, history, measure) }
+  require is_taken_by(history, events, day), day <= today
+  claim waited.has_evidence(policy, events, today)
+
+  prove every measure: Measure {
+    if waited.earlier.get(measure) is some(consent) and before.earlier.get(measure) != consent {
+      was_given(consent, policy, events, measure, today)
+    }
+  } by {
+    if before.open.get(measure) is some(was) and consent_of(was) is some(run_out) {
+      closed_consent_was_given(was, run_out, policy, history, events, day, today)
+    }
+  }
+}
+
+proof fn event_keeps_evidence(
+  after: Docket,
+  waited: Docket,
+  policy: Policy,
+  history: [Event],
+  events: [Event],
+  event: Event,
+  today: Date,
+) {
+  require waited.has_evidence(policy, events, today), after.follows(waited, policy, event)
+  require every measure: Measure { waited.agrees_on(policy, history, measure, event.date) }
+  require is_taken_by(history, events, event.date), event.date <= today
+  claim after.has_evidence(policy, events, today)
+
+  if event.action is :request(step)
+      and waited.open.get(step.measure) is some(was)
+      and consent_of(was) is some(consent) {
+    closed_consent_was_given(was, consent, policy, history, events, event.date, today)
+  }
+}
+
 // A claim that was in time is on record unless it was barred or came after consent. Urgency that
 // was contested either still shows it, or is barred.
-spec fn Docket.remembers_contest(self, policy: Policy, history: [Event], measure: Measure) -> Bool {
+spec fn Docket.shows_contest(
+  self,
+  measure: Measure,
+  contested: Name?,
+  was_claimed: Bool,
+  day: Date,
+) -> Bool {
   if @barred.has(measure) { return true }
 
-  contested = contested_under(policy, history, measure)
   request = @open.get(measure) else return contested is none
-  last = history.last() else return false
-  if request.has_consent(last.date) { return true }
+  if request.covers(day) and request.has_consent(day) { return true }
   (contested is none or (contested == request.id and request.urgency.is_contested()))
-    and (request.urgency is not :unclaimed or not is_claimed(policy, history, measure))
+    and (request.urgency is not :unclaimed or not was_claimed)
+}
+
+spec fn Docket.remembers_contest(self, policy: Policy, history: [Event], measure: Measure) -> Bool {
+  last = history.last() else return not @open.has(measure)
+  contested = contested_under(policy, history, measure)
+  @shows_contest(measure, contested, is_claimed(policy, history, measure), last.date)
+}
+
+// The same on a day that may be later.
+spec fn Docket.remembers_contest_on(
+  self,
+  policy: Policy,
+  history: [Event],
+  measure: Measure,
+  day: Date,
+) -> Bool {
+  if run_out_by(policy, history, measure, day) is not none { return not @open.has(measure) }
+  contested = contested_under(policy, history, measure)
+  @shows_contest(measure, contested, is_claimed(policy, history, measure), day)
+}
+
+proof fn waiting_keeps_contest(
+  waited: Docket,
+  before: Docket,
+  policy: Policy,
+  history: [Event],
+  day: Date,
+  measure: Measure,
+) {
+  require before.remembers_contest(policy, history, measure),
+    before.agrees(policy, history, measure)
+  require waited.follows_wait(before, measure, day), every event in history { event.date <= day }
+  claim waited.remembers_contest_on(policy, history, measure, day)
+
+  was = before.open.get(measure) else return
+  last = history.last() else return
+  prove last.date <= day
+  if was.until is some(until) {
+    consent_agrees(was, policy, steps_of(history, was.id), until)
+  }
 }
 
 proof fn keeps_contest(
@@ -45,18 +212,19 @@ proof fn keeps_contest(
   event: Event,
   measure: Measure,
 ) {
-  require before.remembers_contest(policy, history, measure), after.follows(before, policy, event)
-  require entry_agrees(before.open.get(measure), policy, history, measure)
-  require entry_agrees(after.open.get(measure), policy, history + [event], measure)
-  require before.in_force.get(measure)?.since == in_force_since(history, measure)
+  require before.remembers_contest_on(policy, history, measure, event.date),
+    after.follows(before, policy, event)
+  require before.agrees_on(policy, history, measure, event.date)
+  require after.agrees(policy, history + [event], measure)
   require comes_next(history, event)
   claim after.remembers_contest(policy, history + [event], measure)
 
-  if before.open.get(measure) is some(was) {
+  if event.action is :request(step) and step.measure == measure {
+    if before.open.get(measure) is some(was) {
+      consent_agrees(was, policy, steps_of(history, was.id), event.date)
+    }
+  } else if before.open.get(measure) is some(was) {
     consent_agrees(was, policy, steps_of(history, was.id), event.date)
-    last = history.last() else return
-    prove last.date <= event.date
-    prove if was.has_consent(last.date) { was.has_consent(event.date) }
     if after.open.get(measure) is some(request) {
       prove if was.has_consent(event.date) {
         request.has_consent(event.date) or request.urgency is :struck_down

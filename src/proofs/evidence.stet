@@ -128,3 +128,56 @@ pub proof fn bears_out(
     shows_consent(policy, file, request.id, request.measure, today)
   }
 }
+
+// Events from this day on can't spoil the evidence for a consent that had been given by then.
+proof fn consent_stays_shown(
+  policy: Policy,
+  then: [Event],
+  now: [Event],
+  id: Name,
+  measure: Measure,
+  day: Date,
+  today: Date,
+) {
+  require shows_consent(policy, then, id, measure, day), day <= today
+  require every event in then { now.has(event) }
+  require every event in now { then.has(event) or day <= event.date }
+  claim shows_consent(policy, now, id, measure, today)
+
+  prove every start: Date {
+    if was_silent(policy, measure.kind, then, start, day) {
+      was_silent(policy, measure.kind, now, start, today)
+    }
+  }
+}
+
+// `done` is the part of the journal that has been taken on reaching this day.
+pub spec fn is_taken_by(done: [Event], events: [Event], day: Date) -> Bool {
+  is_by_date(done)
+    and (every event in done { event.date <= day and events.has(event) })
+    and every event in events { done.has(event) or day <= event.date }
+}
+
+pub proof fn closed_consent_was_given(
+  request: Request,
+  consent: EarlierConsent,
+  policy: Policy,
+  done: [Event],
+  events: [Event],
+  day: Date,
+  today: Date,
+) {
+  require agrees(request, policy, steps_of(done, request.id)), request.has_consent(day)
+  require consent.request == request.id, request.until == consent.until
+  require is_taken_by(done, events, day), day <= today
+  claim was_given(consent, policy, events, request.measure, today)
+
+  bears_out(request, policy, done, done, day)
+  (then, now) = (file_of(done, request.id, day), file_of(events, request.id, today))
+  consent_stays_shown(policy, then, now, request.id, request.measure, day, today)
+}
+
+pub proof fn is_taken_so_far(history: [Event], events: [Event], at: Size, today: Date) {
+  require is_history_of(history, events, today), at < history.size
+  claim is_taken_by(history[..at], events, history[at].date)
+}

@@ -89,7 +89,7 @@ pub spec fn comes_next(history: [Event], event: Event) -> Bool {
   }
 }
 
-proof fn measure_keeps_up(
+pub proof fn measure_keeps_up(
   after: Map<Measure, Request>,
   before: Map<Measure, Request>,
   policy: Policy,
@@ -97,40 +97,32 @@ proof fn measure_keeps_up(
   event: Event,
   measure: Measure,
 ) {
-  require entry_agrees(before.get(measure), policy, history, measure),
-    is_routed(after, before, policy, event)
-  require comes_next(history, event)
-  require if event.action is :request(step) { not before.has(step.measure) }
-  claim entry_agrees(after.get(measure), policy, history + [event], measure)
+  require entry_agrees(
+    before.get(measure),
+    open_on(policy, history, measure, event.date),
+    policy,
+    history,
+    measure,
+  )
+  require is_routed(after, before, policy, event), comes_next(history, event)
+  claim entry_agrees(
+    after.get(measure),
+    open_id(policy, history + [event], measure),
+    policy,
+    history + [event],
+    measure,
+  )
 
-  if before.get(measure) is some(was) {
+  if event.action is :request(step) and step.measure == measure {
+    request = after.get(measure) else return
+    steps_after(history, event, request.id)
+    fresh_request_agrees(request, policy, event)
+  } else if before.get(measure) is some(was) {
     steps = steps_of(history, was.id)
     consent_agrees(was, policy, steps, event.date)
     prove history.has(steps[0]) and names(steps[0], was.id)
     if after.get(measure) is some(request) and names(event, was.id) {
       request_keeps_up(request, was, policy, steps, event)
     }
-  } else if after.get(measure) is some(request) {
-    steps_after(history, event, request.id)
-    fresh_request_agrees(request, policy, event)
-  }
-}
-
-pub proof fn all_keep_up(
-  after: Map<Measure, Request>,
-  before: Map<Measure, Request>,
-  policy: Policy,
-  history: [Event],
-  event: Event,
-) {
-  require all_agree(before, policy, history), is_routed(after, before, policy, event)
-  require comes_next(history, event)
-  require if event.action is :request(step) { not before.has(step.measure) }
-  claim all_agree(after, policy, history + [event])
-
-  prove every measure: Measure {
-    entry_agrees(after.get(measure), policy, history + [event], measure)
-  } by {
-    measure_keeps_up(after, before, policy, history, event, measure)
   }
 }
