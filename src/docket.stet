@@ -10,12 +10,13 @@ import ./effects {
 }
 import ./evidence {
   bears_out, closed_consent_was_given, file_of, is_borne_out, is_history_of, is_taken_by,
-  is_taken_so_far, shows_consent, was_given,
+  is_taken_so_far, shows_consent, shows_cover, was_given,
 }
 import ./finding { EarlierConsent, Finding, InForce }
 import ./history {
-  all_agree, comes_next, consent_agrees, earlier_consent, earlier_on, entry_agrees, in_force_since,
-  is_allowed, may_be_urgent, measure_keeps_up, open_id, open_on, run_out_by, steps_of,
+  all_agree, comes_next, consent_agrees, earlier_consent, earlier_on, entry_agrees,
+  has_extended_consent, in_force_since, is_allowed, may_be_urgent, measure_keeps_up, open_id,
+  open_on, run_out_by, steps_of,
 }
 import ./journal { Event, Notice, Ruling, Submission }
 import ./policy { Measure, Name, Policy, Vote }
@@ -60,6 +61,13 @@ pub type Docket {
   claim every measure, request in @open { request.measure == measure }
   // Its id leads to it, so no two open requests share one.
   claim every measure, request in @open { @ids.get(request.id) == measure }
+  // A request outlasts the earlier consent, so replacing that consent with its own loses no day.
+  claim every measure, request in @open {
+    if @earlier.get(measure) is some(consent) and request.until is some(until) {
+      consent.until < until
+    }
+  }
+
   // A barred measure is never urgent.
   claim every measure, request in @open {
     if @barred.has(measure) { request.urgency is :unclaimed | :struck_down }
@@ -155,9 +163,29 @@ pub fn replay(policy: Policy, events: [Event], today: Date) -> Docket {
     every measure: Measure {
       if result.finding(measure).verdict is :allowed {
         any id: Name {
-          shows_consent(policy, file_of(events, id, today), id, measure, today)
+          file = file_of(events, id, today)
+          shows_consent(policy, file, id, measure, today) and shows_cover(file, id, measure, today)
         }
       }
+    }
+  }
+
+  // Like consent, urgency permits nothing after the last day of its own request.
+  claim if succeeds {
+    every measure: Measure {
+      if result.finding(measure).verdict is :provisional {
+        open_on(policy, history, measure, today) is some(id)
+          and shows_cover(file_of(events, id, today), id, measure, today)
+      }
+    }
+  }
+
+  // Nothing that happens to an extension takes away or lengthens the earlier consent.
+  claim if succeeds {
+    every measure: Measure {
+      has_consent = result.open.get(measure) is some(request) and request.has_consent(today)
+      (result.finding(measure).verdict is :allowed)
+        == (has_consent or has_extended_consent(policy, history, measure, today))
     }
   }
 
@@ -176,6 +204,7 @@ pub fn replay(policy: Policy, events: [Event], today: Date) -> Docket {
     invariant every measure: Measure { docket.agrees(policy, history[..at], measure) }
     invariant every measure: Measure { docket.remembers_contest(policy, history[..at], measure) }
     invariant docket.has_evidence(policy, events, today)
+    invariant every measure: Measure { docket.honours_extended(policy, history[..at], measure) }
 
     event = events[index]
     spec before = docket
@@ -205,6 +234,13 @@ pub fn replay(policy: Policy, events: [Event], today: Date) -> Docket {
     }
 
     prove every measure: Measure {
+      docket.honours_extended(policy, history[..at + 1], measure)
+    } by {
+      waiting_honours_extended(waited, before, policy, history[..at], event.date, measure)
+      event_honours_extended(docket, waited, policy, history[..at], event, measure)
+    }
+
+    prove every measure: Measure {
       docket.remembers_contest(policy, history[..at + 1], measure)
     } by {
       event_agrees(docket, waited, policy, history[..at], event, measure)
@@ -224,7 +260,12 @@ pub fn replay(policy: Policy, events: [Event], today: Date) -> Docket {
     bears_out(request, policy, history, events, today)
   }
 
+  prove every measure: Measure { docket.honours_extended(policy, history, measure) } by {
+    waiting_honours_extended(docket, before, policy, history, today, measure)
+  }
+
   proof verdicts_agree(docket, policy, history)
+  proof verdicts_are_borne_out(docket, policy, events)
   docket
 }
 
@@ -603,6 +644,19 @@ pub fn Docket.finding(self, measure: Measure) -> Finding {
   }
 
   claim if result.next.any(task => task.duty is :go_ahead) { result.verdict is :allowed }
+
+  // An employer is shown the day after which a measure that's in force loses its permission.
+  spec last_day = if @open.get(measure) is some(request) and request.is_permitted(@today) {
+    request.until
+  } else {
+    @earlier.get(measure)?.until
+  }
+
+  claim if @in_force.has(measure) and result.verdict is not :must_undo and last_day is not none {
+    result.next.last() == Task { duty: :end, by: last_day }
+  } else {
+    result.next.all(task => task.duty is not :end)
+  }
 
   Finding.new(measure, @open.get(measure), @earlier.get(measure), @in_force.get(measure), @today)
 }

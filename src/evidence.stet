@@ -61,9 +61,20 @@ pub spec fn shows_consent(
       or any start: Date { was_silent(policy, measure.kind, file, start, today) })
 }
 
-// The request was submitted with this last day, or with none.
-pub spec fn shows_term(file: [Event], until: Date?) -> Bool {
-  file.any(event => event.action is :request(step) and step.until == until)
+// This measure was submitted under this id, with this last day or with none.
+pub spec fn shows_term(file: [Event], id: Name, measure: Measure, until: Date?) -> Bool {
+  any event in file {
+    submits(event, id, measure) and event.action is :request(step) and step.until == until
+  }
+}
+
+// It was submitted for a term that hadn't ended before today.
+pub spec fn shows_cover(file: [Event], id: Name, measure: Measure, today: Date) -> Bool {
+  any event in file {
+    submits(event, id, measure)
+      and event.action is :request(step)
+      and if step.until is some(until) { time.days_between(today, until) >= 0 }
+  }
 }
 
 // The earlier consent was really given, for just its term.
@@ -75,7 +86,8 @@ pub spec fn was_given(
   today: Date,
 ) -> Bool {
   file = file_of(events, consent.request, today)
-  shows_consent(policy, file, consent.request, measure, today) and shows_term(file, consent.until)
+  shows_consent(policy, file, consent.request, measure, today)
+    and shows_term(file, consent.request, measure, consent.until)
 }
 
 // A proper objection was made no later than the last day of the request's reply period.
@@ -96,7 +108,7 @@ pub spec fn is_borne_out(request: Request, policy: Policy, events: [Event], toda
   }
 
   was_informed
-    and shows_term(file, request.until)
+    and shows_term(file, request.id, request.measure, request.until)
     and (request.decision is not :objected(_) or shows_objection(policy, file, request))
     and (not request.has_consent(today)
       or shows_consent(policy, file, request.id, request.measure, today))

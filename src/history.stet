@@ -153,6 +153,21 @@ pub spec fn extended_by(
   EarlierConsent { request: id, until: try until_of(steps) }
 }
 
+// Some consent whose term reaches today was extended, and the measure hasn't ended since. It makes
+// no difference what became of the extension.
+pub spec fn has_extended_consent(
+  policy: Policy,
+  history: [Event],
+  measure: Measure,
+  today: Date,
+) -> Bool {
+  last = history.last() else return false
+  earlier = history[..history.size - 1]
+  if last.action is :end(change) and change.measure == measure { return false }
+  has_extended_consent(policy, earlier, measure, today)
+    or (extended_by(policy, earlier, measure, last) is some(consent) and today <= consent.until)
+}
+
 // The consent that runs out between the last event and this day.
 pub spec fn run_out_by(
   policy: Policy,

@@ -101,6 +101,45 @@ spec fn Docket.has_evidence(self, policy: Policy, events: [Event], today: Date) 
   }
 }
 
+proof fn verdicts_are_borne_out(docket: Docket, policy: Policy, events: [Event]) {
+  require docket.has_evidence(policy, events, docket.today), docket.has_reached(docket.today)
+  require every _, request in docket.open { is_borne_out(request, policy, events, docket.today) }
+  claim every _, request in docket.open {
+    shows_cover(
+      file_of(events, request.id, docket.today),
+      request.id,
+      request.measure,
+      docket.today,
+    )
+  }
+
+  claim every measure: Measure {
+    if docket.finding(measure).verdict is :allowed {
+      any id: Name {
+        file = file_of(events, id, docket.today)
+        shows_consent(policy, file, id, measure, docket.today)
+          and shows_cover(file, id, measure, docket.today)
+      }
+    }
+  } by {
+    if docket.earlier.get(measure) is some(consent) and consent.lasts(docket.today) {
+      prove shows_cover(
+        file_of(events, consent.request, docket.today),
+        consent.request,
+        measure,
+        docket.today,
+      )
+    } else if docket.open.get(measure) is some(request) {
+      prove shows_cover(
+        file_of(events, request.id, docket.today),
+        request.id,
+        measure,
+        docket.today,
+      )
+    }
+  }
+}
+
 proof fn waiting_keeps_evidence(
   waited: Docket,
   before: Docket,
@@ -144,6 +183,43 @@ proof fn event_keeps_evidence(
       and waited.open.get(step.measure) is some(was)
       and consent_of(was) is some(consent) {
     closed_consent_was_given(was, consent, policy, history, events, event.date, today)
+  }
+}
+
+// The earlier consent reaches today just when some extended consent does.
+spec fn Docket.honours_extended(self, policy: Policy, history: [Event], measure: Measure) -> Bool {
+  has_extended_consent(policy, history, measure, @today)
+    == (@earlier.get(measure) is some(consent) and @today <= consent.until)
+}
+
+proof fn waiting_honours_extended(
+  waited: Docket,
+  before: Docket,
+  policy: Policy,
+  history: [Event],
+  day: Date,
+  measure: Measure,
+) {
+  require before.honours_extended(policy, history, measure)
+  require waited.has_waited(before, day), day <= before.today
+  claim waited.honours_extended(policy, history, measure)
+}
+
+proof fn event_honours_extended(
+  after: Docket,
+  waited: Docket,
+  policy: Policy,
+  history: [Event],
+  event: Event,
+  measure: Measure,
+) {
+  require waited.honours_extended(policy, history, measure), after.today == waited.today
+  require waited.agrees_on(policy, history, measure, event.date),
+    after.follows(waited, policy, event)
+  claim after.honours_extended(policy, history + [event], measure)
+
+  if waited.open.get(measure) is some(was) {
+    consent_agrees(was, policy, steps_of(history, was.id), event.date)
   }
 }
 
