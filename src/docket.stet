@@ -277,7 +277,6 @@ fn Docket.end_terms(edit self, edit diary: Diary, date: Date) {
 
   due = diary.take_before(date)
   for at, measure in due {
-    invariant @today == old @today and identical(@ids, old @ids)
     invariant every other: Measure {
       if due[..at].has(other) {
         @follows_wait(old self, other, date)

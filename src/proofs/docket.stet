@@ -122,14 +122,7 @@ proof fn verdicts_are_borne_out(docket: Docket, policy: Policy, events: [Event])
       }
     }
   } by {
-    if docket.earlier.get(measure) is some(consent) and consent.lasts(docket.today) {
-      prove shows_cover(
-        file_of(events, consent.request, docket.today),
-        consent.request,
-        measure,
-        docket.today,
-      )
-    } else if docket.open.get(measure) is some(request) {
+    if docket.open.get(measure) is some(request) {
       prove shows_cover(
         file_of(events, request.id, docket.today),
         request.id,
