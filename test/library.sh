@@ -12,7 +12,7 @@ cp "$project/demo/policy.json" "$project/demo/journal.jsonl" .
 cat > src/main.stet <<'END'
 import json
 import time { Date }
-import council/consent { Event, Measure, Name, Policy }
+import council/consent { Event, Measure, Name, Policy, Submission }
 
 const policy_json: [u8] = embed "../policy.json"
 const journal: [u8] = embed "../journal.jsonl"
@@ -30,6 +30,17 @@ fn main() {
   measure = Measure { kind: :hire, person, post: "Welder", grade: "E5" }
   Console.print("{measure}: {consent.replay(policy, events, today).finding(measure).verdict.name}")
 
+  until = Date { year: 2027, month: 6, day: 30 }
+  enclosed: List<Name> = ["applications", "pay", "effect on staff"]
+  first = Submission { request: "T1", measure, enclosed, until }
+  extended = [
+    Event { date: events[0].date, action: :request(first) },
+    Event { date: today, action: :request(Submission { request: "T2", measure }) },
+  ]
+  if consent.replay(policy, extended, today).finding(measure).earlier is some(earlier) {
+    Console.print("{earlier.request}: consent until {earlier.until}")
+  }
+
   _ = consent.replay(policy, events[1..], today) catch bad {
     Console.print("event {bad.index}: {bad.mistake.name}")
   }
@@ -44,5 +55,6 @@ Cem Aydin: provisional, rule
 Dee Novak: must_undo, undo
 Dee Novak: allowed, go_ahead
 hire Ann Weber as Welder, grade E5: allowed
+T1: consent until 2027-06-30
 event 0: unknown_request
 END
