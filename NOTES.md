@@ -13,8 +13,8 @@ None is open.
 3. Silence becomes consent only once the council has had its whole reply period, and never over an
    objection that counted.
 4. Consent covers exactly the person, post and grade that were submitted.
-5. An urgent measure that the council has challenged continues only if the employer goes to the
-   tribunal in time, and only until the tribunal rules against it.
+5. An urgent measure that the council has challenged continues without consent only if the employer
+   goes to the tribunal in time, and only until the tribunal rules against it.
 6. A measure that's in force without permission is always listed as one to undo.
 7. Nothing is left hanging: until a measure has consent, somebody is named to act next.
 8. Until a measure gets consent, no withdrawal, new request or restart gives it back urgency that was
@@ -33,21 +33,24 @@ None is open.
 - A measure's kind is part of it, so consent to a transfer doesn't cover a hire.
 - Measures are independent, even if they're about the same person or the same post.
 - A measure has at most one open request, and an id is never used twice.
-- A request's `until` is the last day that it covers. It never moves for a closed day, can't be before
-  the request's date, and isn't part of the measure.
-- From the day after its `until` a request is closed, decided or not, as if withdrawn after that day's
-  last event. So silence that would become consent only the next day never does. The measure doesn't
-  end by itself.
+- A request's `until` is the last day that it covers. It never moves for a closed day, can't be
+  before the request's date, and isn't part of the measure.
+- From the day after its `until` a request is closed, decided or not, as if withdrawn after that
+  day's last event. So silence that would become consent only the next day never does. The measure
+  doesn't end by itself. The last days to reply and to defend urgency are shown in full, even past
+  `until`.
 - If a measure's open request has consent of any kind, an `until` and no pending application, a new
-  request extends it, and closes it. The extension is an ordinary request, and can itself be extended.
-- A consent that was extended or has run out is the measure's earlier consent, and replaces any before
-  it. It keeps the measure allowed through its `until`. It's remembered while it lasts, and afterwards
-  while the measure stays in force.
+  request extends it, and closes it. The extension is an ordinary request, and can itself be
+  extended.
+- A consent that was extended or has run out is the measure's earlier consent, and replaces any
+  before it. It keeps the measure allowed through its `until`. It's remembered while it lasts, and
+  afterwards while the measure stays in force.
 - While an earlier consent lasts, any new request must have a later `until`, or none.
 - A request with several mistakes is refused for the first of these: a reused id, a term that ends
   before its date, an open request that it can't extend, and a term that extends nothing.
-- An earlier consent doesn't stop urgency being claimed, challenged or barred, and lifts no bar. While
-  one is remembered, the notice period counts as if the measure started the day after its `until`.
+- An earlier consent doesn't stop urgency being claimed, challenged or barred, and lifts no bar.
+  While one is remembered, the notice period counts as if the measure started the day after its
+  `until`.
 - Withdrawing a request gives up its consent and its urgency. A later step that names it has no
   effect, and is remarked on.
 - An employer who has lost may ask again, by withdrawing and making a new request. A fresh claim of
@@ -63,8 +66,8 @@ None is open.
 - Consent that comes later cures a measure that was started too soon, from then on. The report still
   says that it was started without permission.
 - A consent is used up when its measure ends, even if that only undoes an early start, and so is an
-  earlier consent. An open request that has no consent yet stays open. An unused consent expires only
-  at its `until`.
+  earlier consent. An open request that has no consent yet stays open. An unused consent expires
+  only at its `until`.
 - The council may object or consent before the information is complete. Only silence needs the clock.
 - The council can't take back its consent, but it can lift its objection by consenting.
 - Every timely question about a required item stops the clock, however often it's asked. An employer
@@ -96,6 +99,6 @@ None is open.
 - A measure's next tasks come in this order: undoing it or going ahead, defending its urgency,
   whatever its request is waiting for, the tribunal's ruling, and ending it. An employer who has to
   defend urgency isn't also told to apply or withdraw.
-- A measure that's in force and permitted is to be ended by its open request's `until` if that request
-  permits it, and otherwise by its earlier consent's. There's no such task if a request with no
-  `until` permits it.
+- A measure that's in force and permitted is to be ended by its open request's `until` if that
+  request permits it, and otherwise by its earlier consent's. There's no such task if a request with
+  no `until` permits it.

@@ -47,7 +47,7 @@ came too late or didn't count, and says why.
 
 | `type` | Other fields | What it means |
 |-|-|-|
-| `request` | `request`, `measure`, optionally `enclosed` | The employer asks for consent, and encloses these items |
+| `request` | `request`, `measure`, optionally `enclosed` and `until` | The employer asks for consent through that last day, or for good, and encloses these items |
 | `disclosure` | `request`, `items` | It supplies items. More on a required item restarts a running clock |
 | `question` | `request`, `item` | The council asks about an item. If that's required, the clock stops until it's disclosed again |
 | `objection` | `request`, `vote`, `grounds` | The council objects. A further objection in time adds its grounds |
@@ -65,6 +65,28 @@ changing any of them takes a new request. A `vote` says whether the meeting was 
 how many were `present` and how many were `in_favour`. It's adopted if the meeting was convened, had
 a quorum, and more than half of those present were in favour.
 
+## Fixed terms and extensions
+A request with `"until": "2027-06-30"` works as usual through that day, which never moves for a
+closed day. From the next it's closed as if it had been withdrawn, which can bar urgency. The
+measure doesn't end by itself, so record its `end`, or it's listed as one to undo.
+
+To extend it, make a new request for the same measure, with a later `until` or none. The open
+request has to have consent, an `until` and no pending application. The extension is an ordinary
+request. Whatever becomes of it, the earlier consent keeps the measure allowed through its own last
+day, unless the measure ends first. The report shows both:
+
+    request   R2: waiting for the council
+    clock     started 2027-06-14, last day 2027-06-21
+    term      until 2027-09-30
+    earlier   R1: consent until 2027-06-30
+    in force  since 2027-04-01
+    next      council: consent or object by 2027-06-21
+    next      employer: end the measure by 2027-06-30
+
+After an earlier consent, `notice_days` count as if the measure started the day after its `until`.
+A ruling's `undo_days` stop at the `until` of the request ruled on, and there are none while an
+earlier consent lasts.
+
 ## The library
 The entry point is `replay` in consent.stet. It reads no files and no clock. Add it to your project
 with `stet add THIS_FOLDER council/consent`, and then write:
@@ -78,9 +100,11 @@ pub fn may_start(policy: Policy, events: [Event], measure: Measure, today: Date)
 }
 ```
 
-A finding also has the request, with its clock and standing, and the next tasks. `findings()` lists
-them all. `replay` fails with a `BadEvent` if the journal has a mistake. `Event.parse` reads a line
-of the journal, and `Name.read` makes a name from text that somebody typed.
+A finding also has the request, with its clock, standing and `until`, any `earlier` consent, and the
+next tasks. It has the earlier consent even once the request has its own, when the report leaves it
+out. `findings()` lists them all. `replay` fails with a `BadEvent` if the journal has a mistake.
+`Event.parse` reads a line of the journal, and `Name.read` makes a name from text that somebody
+typed.
 
 ## What's proved, and what's only tested
 The proofs are about `replay` and its findings, for any policy, any day, and any journal that it
@@ -95,37 +119,46 @@ src/history.stet, src/contest.stet and src/evidence.stet):
 - Until the council consents or the tribunal finally rules on consent, a request is objected to
   exactly when an objection that names it was timely, properly adopted and on a listed ground. It
   then has just the listed grounds of all such objections, in the policy's spelling.
-- A measure is allowed exactly when a request for that same kind, person, post and grade is neither
-  withdrawn nor used up, and has consent. That's the council's own consent, or else the tribunal's
-  latest final ruling on consent, or else a whole reply period with no objection that counted.
+- A measure is allowed exactly when a request for that same kind, person, post and grade is still
+  open and has consent, or an earlier consent lasts. Consent is the council's own, or else the
+  tribunal's latest final ruling on consent, or else a whole reply period with no objection that
+  counted.
+- No request permits a measure, by consent or by urgency, on any day after its `until`.
+- A consent that was extended allows its measure through its own `until`, unless the measure ends
+  first. Nothing that happens to the extension takes that away or lengthens it.
+- The earlier consent is the latest that was extended or ran out. It's remembered while it lasts or
+  the measure stays in force, and the measure's end uses it up.
 - A measure is provisional only if urgency was claimed for its own open request, and there's no
   final ruling against that request.
 - Once a measure's urgency has been challenged or ruled out, no later request makes it provisional
-  until it has had consent.
+  until it has had consent since.
 - A measure is in force exactly when it has started and not ended since. If it has no permission,
   it's among the findings as one to undo.
 
-**Proved of each event that's taken** (`Docket.follows`, whose terms are in src/effects.stet, and
-the claims on `Request`):
+**Proved of each event that's taken, and of the days between** (`Docket.follows` and
+`Docket.has_waited`, whose terms are in src/effects.stet, and the claims on `Request`):
 - An event reaches the request that it names, as of its own date, and leaves every other as it was.
+  The exceptions are that an `end` uses up its measure's consent, and an extension closes the
+  request that it extends. Only one with consent, an `until` and no pending application is ever
+  extended.
 - An objection that blocks keeps its date. A further one changes nothing but the grounds. A request's
   standing shows its decision as it was made.
 - A vote is adopted or not by the quorum of the latest election on or before its event's date, or
   of `council` if there's none. No later election changes that.
 - No question, disclosure or objection takes consent back.
-- A first claim of urgency is ignored exactly when the measure already has consent, has been in
-  force beyond the notice period, or is barred.
-- A measure is barred just by withdrawing a request that has no consent, after its urgency was
-  challenged or ruled out. It stays barred until a later request for it has consent.
+- A first claim of urgency is ignored exactly when its request already has consent, the notice
+  period has passed, or the measure is barred.
+- A measure is barred just when a request with no consent is withdrawn or runs out, after its
+  urgency was challenged or ruled out. It stays barred until a later request for it has consent.
 - The first challenge to urgency starts the filing period. Without consent, the measure then
   continues only until that ends, or while a timely application is pending. A late application
   doesn't revive it.
 - Only a ruling that takes permission away gives time to undo a measure. That's the policy's period,
-  and nothing extends it.
+  or up to the request's `until` if that's sooner, and nothing extends it.
 
 **Proved of the next tasks:** every requested measure that has no consent has one. They show the
-last day for a reply that's awaited, for defending urgency, and for undoing. Nobody is told to go
-ahead with a measure that isn't allowed.
+last day for a reply that's awaited, for defending urgency, for undoing, and for ending a measure
+that has a term. Nobody is told to go ahead with a measure that isn't allowed.
 
 **Only tested:** that a journal is refused just when it has a mistake, such as more members than had
 seats that day, and for which event; that no election changes anything else about an earlier event;
@@ -134,10 +167,12 @@ the findings; that each ground is shown once, in the order first named; reading 
 spelling of their names; and writing the report.
 
 An independent model (src/model.tests) is compared with the library on generated policies and
-histories, with every kind of measure, with elections and mixed case, both in order and shuffled.
-That covers verdicts, reply periods, missing items, objections and their grounds, next tasks and
-their dates, remarks, the list of findings, and every mistake except a date past the year 9999, which
-has a plain test. A script replays 100,000 requests, which takes about a second and 270 MB.
+histories, with every kind of measure, with elections, terms, extensions and mixed case, both in
+order and shuffled. That covers verdicts, reply periods, missing items, objections and their
+grounds, earlier consents, next tasks and their dates, remarks, the list of findings, and every
+mistake except a date past the year 9999, which has a plain test. A script replays 100,000 requests,
+which takes about a second and 270 MB, and then 100,000 terms with an extension each, in a second
+and 320 MB.
 
 **Checked at run time:** names, vote counts, the policy's numbers, and that it repeats no item,
 ground or election day, as they're read.
