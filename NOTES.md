@@ -4,7 +4,11 @@
 SPEC.md is a short brief and names no country's law. Where it's silent, the program follows the
 outline of the German procedure, with every period and list left to the secretary.
 
-None is open.
+**Should `--due-by` ever hide a measure that must be undone?** Its ticket shows only measures with a
+last day on or before DATE. That would hide one that's to be undone "at once", which has no last
+day, or by a day after DATE, and print "MUST BE UNDONE (0)" while it's in force without permission.
+Rule 6 forbids that, and the ticket doesn't name rule 6. So for now every measure that must be
+undone is shown, whatever DATE is. To hide any of them, the owner would have to narrow rule 6.
 
 ## Rules that must always hold
 1. The reply period never starts before the required information is complete.
@@ -15,7 +19,8 @@ None is open.
 4. Consent covers exactly the person, post and grade that were submitted.
 5. An urgent measure that the council has challenged continues without consent only if the employer
    goes to the tribunal in time, and only until the tribunal rules against it.
-6. A measure that's in force without permission is always listed as one to undo.
+6. A measure that's in force without permission is always listed as one to undo, even with
+   `--due-by`.
 7. Nothing is left hanging: until a measure has consent, somebody is named to act next.
 8. Until a measure gets consent, no withdrawal, new request or restart gives it back urgency that was
    challenged or ruled out.
@@ -24,6 +29,8 @@ None is open.
     listed grounds, however they're capitalised.
 11. No request permits a measure, by consent or by urgency, on any day after its `until`.
 12. Nothing that happens to an extension takes away or lengthens the earlier consent.
+13. `--due-by` leaves out no measure that has a task due by its date.
+14. `--due-by` never changes a measure's verdict, rows or deadlines.
 
 ## Other rules
 - People, posts, grades and ids are compared exactly, including their case.
@@ -58,6 +65,7 @@ None is open.
 - Withdrawing a request that has no consent, after its urgency was challenged or ruled out, bars
   urgency for that measure. A final refusal rules urgency out, even if none was claimed, and so does
   a final ruling that it isn't urgent. An objection alone, or an unchallenged claim, bars nothing.
+  Nor does a dispute that arrives after the request was withdrawn or its term ran out.
 - A bar stays on the exact measure. It doesn't reach the same person at another post or grade, or
   under another spelling.
 - Only consent of any kind to a later request for that measure lifts the bar. Until then, each claim
@@ -102,3 +110,8 @@ None is open.
 - A measure that's in force and permitted is to be ended by its open request's `until` if that
   request permits it, and otherwise by its earlier consent's. There's no such task if a request with
   no `until` permits it.
+- With `--due-by`, the report lists just the measures that must be undone, or that have a next task
+  with a last day on or before its date, whoever has to act. That date never moves for a closed day.
+  The command refuses one before the `--on` day, but the library takes any.
+- That report always counts the full report's measures that it doesn't show. It keeps just the
+  remarks on a shown measure's start or end, or on any request for it, open or closed.
