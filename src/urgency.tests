@@ -168,6 +168,15 @@ test "a term that ends with the reply period leaves no consent, so disputed urge
   expect replay(workplace, events, day(20)).verdict() == verdict
 }
 
+test "a term that runs out before the council's dispute arrives bars nothing" {
+  (disputed_on, verdict, remark) =
+    each((3, Verdict.blocked, Remark.urgency_barred), (4, :provisional, :closed))
+  events = [asks(1, until: 3), urges(1), disputes(disputed_on), asks(5, "R2"), urges(5, "R2")]
+  docket = replay(workplace, events, day(5))
+  expect docket.verdict() == verdict
+  expect docket.remarks() == [remark]
+}
+
 test "urgency may be claimed until the notice period ends" {
   expect replay(workplace, [asks(1), starts(1), urges(2)], day(3)).verdict() == :provisional
   expect replay(workplace, [asks(1), starts(1), urges(3)], day(3)).verdict() == :must_undo
