@@ -167,6 +167,11 @@ fn compare_day(docket: Docket, models: [Model], casing: Casing, on: Int, edit se
 
   listed = listing_order.filter(at => models[at].is_listed(on))
   expect docket.findings() == listed.map(at => docket.finding(measures[at]))
+
+  // From two days ago to ten days ahead, as the days go by.
+  due_by = on - 2 + on % 13
+  due = listing_order.filter(at => models[at].is_listed_by(on, due_by))
+  expect docket.findings_due_by(day(due_by)) == due.map(at => docket.finding(measures[at]))
 }
 
 fn remarks_in(docket: Docket) -> List<(Event, Text)> {

@@ -677,3 +677,9 @@ pub fn Docket.findings(self) -> List<Finding> {
   measures.sort_by(it => (Str(it.person), Str(it.post), Str(it.grade), Int(it.kind)))
   measures.map(measure => @finding(measure))
 }
+
+// The findings that have a task with a last day on or before this date, and all that must be
+// undone.
+pub fn Docket.findings_due_by(self, date: Date) -> List<Finding> {
+  @findings().filter(finding => finding.needs_attention_by(date))
+}

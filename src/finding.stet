@@ -67,3 +67,8 @@ internal fn Finding.new(
 
   Finding { measure, verdict, request, earlier, in_force: shown, next }
 }
+
+// A measure that must be undone always does, even if that has no last day or a later one.
+internal fn Finding.needs_attention_by(self, date: Date) -> Bool {
+  @verdict is :must_undo or @next.any(task => task.by is some(last_day) and last_day <= date)
+}

@@ -237,6 +237,11 @@ pub fn Model.is_listed(self, today: Int) -> Bool {
   not @history.is_empty() or @since is not none or @earlier_lasts(today)
 }
 
+pub fn Model.is_listed_by(self, today: Int, due_by: Int) -> Bool {
+  earliest = @next(today).filter_map(turn => turn.by).min()
+  (earliest is some(last) and last <= due_by) or (@since is not none and not @is_permitted(today))
+}
+
 // The required items that keep the clock from starting.
 pub fn Model.missing(self) -> List<Item> {
   if @history.is_empty() or @clock() is not none { return [] }

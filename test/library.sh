@@ -26,6 +26,13 @@ fn main() {
     Console.print("{finding.measure.person}: {finding.verdict.name}, {next}")
   }
 
+  tenth = consent.replay(policy, events, Date { year: 2027, month: 3, day: 10 })
+  for (month, day) in [(3, 9), (3, 14), (3, 15), (3, 16), (12, 31)] {
+    date = Date { year: 2027, month, day }
+    people = tenth.findings_due_by(date).map(finding => finding.measure.person.text())
+    Console.print("due by {date}: [{people.join(", ")}]")
+  }
+
   person = Name.read("Ann\u{a0}Weber") else panic("that's a name")
   measure = Measure { kind: :hire, person, post: "Welder", grade: "E5" }
   Console.print("{measure}: {consent.replay(policy, events, today).finding(measure).verdict.name}")
@@ -54,6 +61,11 @@ Bo Lind: blocked, supply_information
 Cem Aydin: provisional, rule
 Dee Novak: must_undo, undo
 Dee Novak: allowed, go_ahead
+due by 2027-03-09: []
+due by 2027-03-14: []
+due by 2027-03-15: [Cem Aydin]
+due by 2027-03-16: [Ann Weber, Cem Aydin]
+due by 2027-12-31: [Ann Weber, Cem Aydin]
 hire Ann Weber as Welder, grade E5: allowed
 T1: consent until 2027-06-30
 event 0: unknown_request
