@@ -178,6 +178,13 @@ fn remarks_in(docket: Docket) -> List<(Event, Text)> {
   docket.notes.map(note => (note.event, Text(note.remark.name)))
 }
 
+// Each remark is about the measure that its step was drawn for, and no other.
+fn compare_subjects(docket: Docket, remarked_on: [(Event, Measure)], edit rng: Rng) {
+  chosen = Set.of(measures.filter(_ => rng.below(2) == 0))
+  expect docket.notes_about(chosen).map(note => note.event)
+    == remarked_on.filter(((_, measure)) => chosen.has(measure)).map(((event, _)) => event)
+}
+
 // The same events in a random order, except that those of one day keep theirs.
 fn shuffled(events: [Event], edit rng: Rng) -> List<Event> {
   var dates = events.map(event => event.date), left = copy events
@@ -216,6 +223,7 @@ fn compare(workplace: Workplace, steps: [Step], edit rng: Rng, edit seen: Set<Te
   var models = measures.map(measure => workplace.model_of(measure))
   var events = List<Event>(), today = 1
   var evenings = Map<Int, List<Model>>(), remarks = List<(Event, Text)>()
+  var remarked_on = List<(Event, Measure)>()
   for step in steps {
     edit model = models[step.which]
     latest = model.requests + if step.move is :ask(_, _) { 1 } else { 0 }
@@ -238,6 +246,7 @@ fn compare(workplace: Workplace, steps: [Step], edit rng: Rng, edit seen: Set<Te
     remark: Str? = if is_closed { "closed" } else { model.remark_on(today, step.move) }
     if remark is some(name) {
       remarks.push((event, name))
+      remarked_on.push((event, measures[step.which]))
       seen.add(name)
     }
 
@@ -261,6 +270,7 @@ fn compare(workplace: Workplace, steps: [Step], edit rng: Rng, edit seen: Set<Te
     docket = replay(policy, journal, day(on))
     compare_day(docket, evening, workplace.casing, on, edit seen)
     expect remarks_in(docket) == remarks.filter(((event, _)) => event.date <= day(on))
+    compare_subjects(docket, remarked_on.filter(((event, _)) => event.date <= day(on)), edit rng)
     expect docket.later_events == events.count(event => event.date > day(on))
   }
 

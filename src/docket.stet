@@ -683,3 +683,11 @@ pub fn Docket.findings(self) -> List<Finding> {
 pub fn Docket.findings_due_by(self, date: Date) -> List<Finding> {
   @findings().filter(finding => finding.needs_attention_by(date))
 }
+
+// The notes on these measures' starts and ends, and on any request for them, open or closed.
+internal fn Docket.notes_about(self, measures: Set<Measure>) -> List<Note> {
+  @notes.filter(note => match note.event.action.target() {
+    :request(id) => measures.has(@ids.get(id) else panic("a note's request has been made"))
+    :measure(measure) => measures.has(measure)
+  })
+}

@@ -65,18 +65,28 @@ pub fn Action.label(self) -> Str {
   }
 }
 
+internal type Target = request(Name) | measure(Measure)
+
 // The id of the request that the action names, or else the measure.
-pub fn Action.subject(self) -> Text {
+internal fn Action.target(self) -> Target {
   match self {
-    :request(step) => step.request.text()
-    :disclosure(step) => step.request.text()
-    :question(step) => step.request.text()
-    :objection(step) => step.request.text()
-    :consent(step) | :dispute(step) => step.request.text()
-    :urgency(step) => step.request.text()
-    :ruling(step) => step.request.text()
-    :application(step) | :application_dropped(step) | :withdrawal(step) => step.request.text()
-    :start(change) | :end(change) => "{change.measure}"
+    :request(step) => :request(step.request)
+    :disclosure(step) => :request(step.request)
+    :question(step) => :request(step.request)
+    :objection(step) => :request(step.request)
+    :consent(step) | :dispute(step) => :request(step.request)
+    :urgency(step) => :request(step.request)
+    :ruling(step) => :request(step.request)
+    :application(step) | :application_dropped(step) | :withdrawal(step) => :request(step.request)
+    :start(change) | :end(change) => :measure(change.measure)
+  }
+}
+
+// The same as text.
+pub fn Action.subject(self) -> Text {
+  match @target() {
+    :request(id) => id.text()
+    :measure(measure) => "{measure}"
   }
 }
 
