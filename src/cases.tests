@@ -1,5 +1,5 @@
 // The owner's worked cases, from the text of the two files to the report. They use the demo's
-// policy, and are about one hire in 2027.
+// policy, and are about hires in 2027.
 import json
 import time { Date }
 import ./docket { BadEvent, replay }
@@ -61,10 +61,11 @@ fn starts(on: Str) -> Event { event(on, "start", hire) }
 
 fn ends(on: Str) -> Event { event(on, "end", hire) }
 
+fn date_of(day: Str) -> Date { json.decode<Date>("\"2027-{day}\"") }
+
 // The report from the heading that the hire is under, without the headings that list nothing.
 fn report_on(today: Str, events: [Event], policy_json: [u8] = demo_policy) -> Text {
-  date = json.decode<Date>("\"2027-{today}\"")
-  report = render(replay(json.decode_strict<Policy>(policy_json), events, date))
+  report = render(replay(json.decode_strict<Policy>(policy_json), events, date_of(today)))
   report.lines()[1..]
     .filter(line => not (line.is_empty() or line.ends_with("(0)") or line.starts_with("Left out")))
     .join("\n")
@@ -482,4 +483,105 @@ test "an earlier consent doesn't lift the bar that its extension earned" {
   expect must_be_undone_at_once(report_on("07-01", events))
   expect report_on("07-06", events).starts_with("ALLOWED (1)")
   expect report_on("07-06", events).contains("R3: consent by silence after 2027-07-05\n")
+}
+
+// The whole of a report that's shortened to what's due by a day.
+fn short_report(today: Str, due_by: Str, events: [Event]) -> Text {
+  render(replay(json.decode_strict<Policy>(demo_policy), events, date_of(today)), date_of(due_by))
+}
+
+fn shows_nothing(today: Str, due_by: Str, events: [Event], hidden: Str) -> Bool {
+  short_report(today, due_by, events) == """
+    As of 2027-{today}
+    Not shown: {hidden} with nothing due by 2027-{due_by}
+
+    ALLOWED (0)
+
+    ALLOWED PROVISIONALLY (0)
+
+    BLOCKED (0)
+
+    MUST BE UNDONE (0)
+
+    """
+}
+
+test "a summer hire is due by its last day, and no sooner" {
+  expect shows_nothing("06-15", "06-29", summer_hire(), hidden: "1 measure")
+
+  report = short_report(each("06-15", "06-30"), "06-30", summer_hire())
+  expect report.lines()[1] == "Not shown: 0 measures with nothing due by 2027-06-30"
+  expect report.contains("ALLOWED (1)\n  hire Ann Weber")
+  expect report.contains("employer: end the measure by 2027-06-30\n")
+}
+
+test "a measure that's due is shown with all its rows, even a task that's due later" {
+  events = summer_hire([asks_until("06-14", "R2", "09-30")])
+  expect shows_nothing("06-15", "06-20", events, hidden: "1 measure")
+  expect short_report("06-15", "06-21", events).contains("""
+    ALLOWED (1)
+      hire Ann Weber as Welder, grade E5
+        request   R2: waiting for the council
+        clock     started 2027-06-14, last day 2027-06-21
+        term      until 2027-09-30
+        earlier   R1: consent until 2027-06-30
+        in force  since 2027-04-01
+        next      council: consent or object by 2027-06-21
+        next      employer: end the measure by 2027-06-30
+
+    """)
+}
+
+test "an overdue task is due" {
+  events = [
+    asks("03-01"),
+    urges("03-01"),
+    starts("03-01"),
+    objects("03-03"),
+    applies("03-05"),
+    rules("04-06", "consent_refused"),
+  ]
+  expect short_report("04-22", "04-22", events).ends_with("""
+        in force  since 2027-03-01
+        next      employer: undo the measure, overdue since the end of 2027-04-20
+        next      employer: withdraw the request
+
+    """)
+}
+
+test "just the remarks on a shown measure are kept, even those on its closed request" {
+  hire_bo = hire.replace("Ann Weber", "Bo Lind")
+  events = [
+    asks("03-01"),
+    step("03-01", "request", "{hire_bo}, \"enclosed\": {all_items}", "R2"),
+    withdraws("03-02"),
+    step("03-02", "consent", vote(), "R2"),
+    step("03-03", "consent", vote()),
+    step("03-03", "consent", vote(), "R2"),
+    asks("03-04", "R3"),
+    objects("03-05", voted: vote(3, 3), request: "R3"),
+  ]
+  expect report_on("03-05", events).contains("2027-03-03 consent (R2): no effect")
+  expect shows_nothing("03-05", "03-10", events, hidden: "2 measures")
+  expect short_report("03-05", "03-11", events) == """
+    As of 2027-03-05
+    Not shown: 1 measure with nothing due by 2027-03-11
+
+    ALLOWED (0)
+
+    ALLOWED PROVISIONALLY (0)
+
+    BLOCKED (1)
+      hire Ann Weber as Welder, grade E5
+        request   R3: waiting for the council
+        clock     started 2027-03-04, last day 2027-03-11
+        next      council: consent or object by 2027-03-11
+
+    MUST BE UNDONE (0)
+
+    REMARKS
+      2027-03-03 consent (R1): no effect, as the request was closed
+      2027-03-05 objection (R3): no effect, as the meeting had no quorum
+
+    """
 }

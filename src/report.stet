@@ -15,23 +15,35 @@ table heading(verdict: Verdict) -> Str {
   :must_undo   => "MUST BE UNDONE"
 }
 
-pub fn render(docket: Docket) -> Text {
+pub fn render(docket: Docket, due_by: Date? = none) -> Text {
   var text = "As of {docket.today}\n"
   if docket.later_events > 0 {
     text.add("Left out: {docket.later_events.with_noun("event", "events")} with a later date\n")
   }
 
-  findings = docket.findings()
+  if due_by is some(date) {
+    shown = docket.findings_due_by(date)
+    hidden = docket.findings().size - shown.size
+    text.add("Not shown: {hidden.with_noun("measure", "measures")} with nothing due by {date}\n")
+    notes = docket.notes_about(Set.of(shown.map(finding => finding.measure)))
+    add_sections(edit text, shown, notes, docket.today)
+  } else {
+    add_sections(edit text, docket.findings(), docket.notes, docket.today)
+  }
+
+  text
+}
+
+fn add_sections(edit text: Text, findings: [Finding], notes: [Note], today: Date) {
   for verdict in Verdict.all {
     text.add("\n{heading(verdict)} ({findings.count(finding => finding.verdict == verdict)})\n")
     for finding in findings {
-      if finding.verdict == verdict { text.add(describe_finding(finding, docket.today)) }
+      if finding.verdict == verdict { text.add(describe_finding(finding, today)) }
     }
   }
 
-  if not docket.notes.is_empty() { text.add("\nREMARKS\n") }
-  for note in docket.notes { text.add("  {describe_note(note)}\n") }
-  text
+  if not notes.is_empty() { text.add("\nREMARKS\n") }
+  for note in notes { text.add("  {describe_note(note)}\n") }
 }
 
 fn describe_finding(finding: Finding, today: Date) -> Text {

@@ -1,8 +1,9 @@
 import ./docket { replay }
 import ./journal { Action, Event, Opposition, Submission }
+import ./policy { Measure }
 import ./samples {
-  applies, asks, carried, consents, day, disputes, drops, hire_ann, objects, rules, starts, urges,
-  workplace,
+  applies, asks, carried, consents, day, disputes, drops, ends, hire_ann, objects, rules, starts,
+  urges, workplace,
 }
 
 fn report_on(today: Int, events: [Event]) -> Text { render(replay(workplace, events, day(today))) }
@@ -74,4 +75,38 @@ test "a ruling that replaces consent is told apart from the council's own" {
   events = [asks(1), objects(2), applies(3), rules(10, :consent_replaced), consents(11)]
   expect report_on(10, events).contains("R1: the tribunal replaced consent on 2027-03-10\n")
   expect report_on(11, events).contains("R1: the council consented on 2027-03-11\n")
+}
+
+test "a shortened report keeps a measure that's to be undone at once, with the remark on its start" {
+  hire_bo = Measure { ..hire_ann, person: "Bo" }
+  events = [starts(1), starts(1, hire_bo), asks(2, measure: hire_bo), consents(3), ends(11)]
+  expect render(replay(workplace, events, day(10)), due_by: day(10)) == """
+    As of 2027-03-10
+    Left out: 1 event with a later date
+    Not shown: 1 measure with nothing due by 2027-03-10
+
+    ALLOWED (0)
+
+    ALLOWED PROVISIONALLY (0)
+
+    BLOCKED (0)
+
+    MUST BE UNDONE (1)
+      hire Ann as Welder, grade E5
+        request   none is open for exactly this measure
+        in force  since 2027-03-01
+        next      employer: undo the measure at once
+
+    REMARKS
+      2027-03-01 start (hire Ann as Welder, grade E5): no permission was on record when it started
+
+    """
+}
+
+test "a measure that the full report doesn't list isn't counted, and its remarks aren't kept" {
+  docket = replay(workplace, [starts(1), ends(2)], day(2))
+  expect render(docket).contains("REMARKS")
+
+  short = render(docket, due_by: day(9))
+  expect short.contains("Not shown: 0 measures ") and not short.contains("REMARKS")
 }
