@@ -14,15 +14,18 @@ data Options {
   policy: cli.File,   // the workplace's rules, as JSON
   journal: cli.File,  // what has happened, with one JSON event on each line
   on: Date,           // report how things stand at the end of this day
-}
+  due_by: Date?,      // show only what's due by this day, and what must be undone
+} where on <= (due_by else on), "--due-by is before the --on day"
 
-Options is cli.Cli { policy as "POLICY", journal as "JOURNAL", on as "--on DATE" }
+Options is cli.Cli {
+  policy as "POLICY", journal as "JOURNAL", on as "--on DATE", due_by as "--due-by DATE"
+}
 
 const byte_order_mark = "\u{feff}"
 
 type Invalid { message: Text }
 
-fn answer(policy_json: [u8], journal_lines: [u8], today: Date) -> Text {
+fn answer(policy_json: [u8], journal_lines: [u8], today: Date, due_by: Date? = none) -> Text {
   policy = json.decode_strict<Policy>(policy_json) catch e {
     fail Invalid { message: "policy: {e}" }
   }
@@ -46,7 +49,7 @@ fn answer(policy_json: [u8], journal_lines: [u8], today: Date) -> Text {
     fail Invalid { message: "journal line {line_numbers[bad.index]}: {bad.mistake.text}" }
   }
 
-  report.render(replayed)
+  report.render(replayed, due_by)
 }
 
 fn report_error(exit_code: u8, message: Str) -> u8 {
@@ -59,6 +62,7 @@ fn main() -> u8 {
     io.read(options.policy.path()),
     io.read(options.journal.path()),
     options.on,
+    options.due_by,
   ) catch e {
     return match e {
       Invalid(invalid) => report_error(1, invalid.message)

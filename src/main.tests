@@ -214,3 +214,101 @@ test "an objection counts however its ground was typed" with scenarios {
       == text_of(demo_report).replace("not advertised", "Förderplan 2")
   })
 }
+
+fn due_by(date: Str) -> CommandResult {
+  run_command("policy journal --on 2027-03-10 --due-by {date}")
+}
+
+test "--due-by shortens the demo's report" with scenarios {
+  short = """
+    As of 2027-03-10
+    Left out: 3 events with a later date
+    Not shown: 3 measures with nothing due by 2027-03-15
+
+    ALLOWED (0)
+
+    ALLOWED PROVISIONALLY (1)
+      hire Cem Aydin as Boiler operator, grade E7
+        request   R3: the council objected on 2027-03-10 (not advertised)
+        clock     started 2027-03-08, last day 2027-03-15
+        urgency   challenged on 2027-03-10
+        in force  since 2027-03-08
+        next      employer: defend the urgent measure at the tribunal by 2027-03-15
+
+    BLOCKED (0)
+
+    MUST BE UNDONE (0)
+
+    """
+  ann = """
+    BLOCKED (1)
+      hire Ann Weber as Welder, grade E5
+        request   R1: waiting for the council
+        clock     started 2027-03-09, last day 2027-03-16
+        next      council: consent or object by 2027-03-16
+    """
+  with_demo(() => {
+    expect due_by("2027-03-15") == CommandResult { stdout: short }
+    for date in ["2027-03-16", "2027-12-31", "9999-12-31"] {
+      hidden = "2 measures with nothing due by {date}"
+      stdout = short
+        .replace("3 measures with nothing due by 2027-03-15", hidden)
+        .replace("BLOCKED (0)", ann)
+      expect due_by(date) == CommandResult { stdout }
+    }
+  })
+}
+
+test "--due-by may be the --on day, and doesn't move from a Sunday" with scenarios {
+  date = each("2027-03-10", "2027-03-14")
+  with_demo(() => {
+    expect due_by(date).stdout == """
+      As of 2027-03-10
+      Left out: 3 events with a later date
+      Not shown: 4 measures with nothing due by {date}
+
+      ALLOWED (0)
+
+      ALLOWED PROVISIONALLY (0)
+
+      BLOCKED (0)
+
+      MUST BE UNDONE (0)
+
+      """
+  })
+}
+
+test "a mistake is refused even if --due-by would hide its measure" with scenarios {
+  hire_bo = hire.replace("Ann Weber", "Bo Lind")
+  items = `"enclosed": ["applications", "pay", "effect on staff"]`
+  no_quorum = `"vote": {"convened": true, "present": 3, "in_favour": 3}, "grounds": ["unlawful"]`
+  with_demo(() => {
+    write_file(
+      "journal",
+      """
+        \{"date": "2027-03-01", "type": "request", "request": "R1", "measure": {hire}, {items}}
+        \{"date": "2027-03-01", "type": "request", "request": "R2", "measure": {hire_bo}, {items}}
+        \{"date": "2027-03-02", "type": "withdrawal", "request": "R1"}
+        \{"date": "2027-03-02", "type": "consent", "request": "R2", "vote": {vote}}
+        \{"date": "2027-03-03", "type": "consent", "request": "R1", "vote": {vote}}
+        \{"date": "2027-03-03", "type": "consent", "request": "R2", "vote": {vote}}
+        \{"date": "2027-03-04", "type": "request", "request": "R3", "measure": {hire}, {items}}
+        \{"date": "2027-03-04", "type": "end", "measure": {hire_bo}}
+        \{"date": "2027-03-05", "type": "objection", "request": "R3", {no_quorum}}
+        """,
+    )
+    expect run_command("policy journal --on 2027-03-05 --due-by 2027-03-11")
+      == refusal("journal line 8: this measure isn't in force")
+  })
+}
+
+test "--due-by has to be a date, and not before the --on day" with scenarios {
+  no_date = "must be a date, such as 2026-01-02"
+  (date, reason) =
+    each(("2027-03-09", "is before the --on day"), ("soon", no_date), ("2027-04-31", no_date))
+  with_demo(() => {
+    expect due_by(date)
+      == CommandResult { exit_code: 2, stderr: "consent: --due-by {reason} (see --help)\n" }
+  })
+}
