@@ -681,7 +681,38 @@ pub fn Docket.findings(self) -> List<Finding> {
 // The findings that have a task with a last day on or before this date, and all that must be
 // undone.
 pub fn Docket.findings_due_by(self, date: Date) -> List<Finding> {
+  // They're as in the full list, and in the same order.
+  claim result == @findings().filter(finding => is_due_or_unpermitted(finding, date))
+  claim every finding in result { finding == @finding(finding.measure) }
+
+  // No measure at all is left out if it has a task that's due.
+  claim every measure: Measure {
+    every task in @finding(measure).next {
+      if task.by is some(last_day) and last_day <= date { result.has(@finding(measure)) }
+    }
+  }
+
+  // The council never loses its say to a reply period that it wasn't shown.
+  claim every measure, request in @open {
+    if request.decision is :undecided
+        and request.clock.period is some(period)
+        and @today <= period.last_day <= date {
+      result.any(finding => finding.measure == measure)
+    }
+  }
+
+  // No date hides a measure that's in force without permission.
+  claim every measure, _ in @in_force {
+    @permits(measure, @today)
+      or result.any(finding => finding.measure == measure and finding.verdict is :must_undo)
+  }
+
   @findings().filter(finding => finding.needs_attention_by(date))
+}
+
+spec fn is_due_or_unpermitted(finding: Finding, date: Date) -> Bool {
+  finding.verdict is :must_undo
+    or any task in finding.next { task.by is some(last_day) and last_day <= date }
 }
 
 // The notes on these measures' starts and ends, and on any request for them, open or closed.
