@@ -113,5 +113,6 @@ undone is shown, whatever DATE is. To hide any of them, the owner would have to 
 - With `--due-by`, the report lists just the measures that must be undone, or that have a next task
   with a last day on or before its date, whoever has to act. That date never moves for a closed day.
   The command refuses one before the `--on` day, but the library takes any.
-- That report always counts the full report's measures that it doesn't show. It keeps just the
-  remarks on a shown measure's start or end, or on any request for it, open or closed.
+- That report always counts the full report's measures that it doesn't show, with commas from 1,000
+  on, as in the "Left out" line. It keeps just the remarks on a shown measure's start or end, or on
+  any request for it, open or closed.

@@ -22,6 +22,12 @@ for heading in ALLOWED 'ALLOWED PROVISIONALLY' BLOCKED 'MUST BE UNDONE'; do
   grep -qx "$heading (25000)" out
 done
 
+# Nothing there has a last day, so just what must be undone is shown, with the remark on its start.
+"$PROGRAM" "$(dirname "$0")/../demo/policy.json" journal.jsonl --on 2027-03-18 --due-by 9999-12-31 > out
+grep -qx 'Not shown: 75,000 measures with nothing due by 9999-12-31' out
+grep -qx 'MUST BE UNDONE (25000)' out
+test "$(grep -c 'no permission was on record' out)" = 25000
+
 # Then 100,000 terms that all run at once. Each is extended on a day of its own, long before it ends
 # on another. Half of the extensions have no last day, and the others are withdrawn.
 awk 'BEGIN {
@@ -42,6 +48,9 @@ function event(date, type, fields) {
 
 "$PROGRAM" "$(dirname "$0")/../demo/policy.json" terms.jsonl --on 3000-01-01 > out
 grep -qx 'ALLOWED (100000)' out
+"$PROGRAM" "$(dirname "$0")/../demo/policy.json" terms.jsonl --on 3000-01-01 --due-by 9999-12-31 > out
+grep -qx 'Not shown: 50,000 measures with nothing due by 9999-12-31' out
+grep -qx 'ALLOWED (50000)' out
 "$PROGRAM" "$(dirname "$0")/../demo/policy.json" terms.jsonl --on 9999-12-31 > out
 grep -qx 'ALLOWED (50000)' out
 grep -qx 'MUST BE UNDONE (50000)' out
