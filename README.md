@@ -11,6 +11,38 @@ That prints [demo/report.txt](demo/report.txt). The command exits with 1 for a m
 file, with 2 for a wrong argument or a file that can't be read, and with 3 if output was lost.
 [NOTES.md](NOTES.md) has the choices that were made where the spec is silent.
 
+## What's due before a meeting
+`--due-by DATE` shortens the report to the measures that have a next task with a last day on or
+before DATE, whoever has to act. Overdue tasks count, and a task with no last day doesn't. But **a
+measure that must be undone is always shown,** even if that's due at once or only after DATE.
+
+    tmp/main demo/policy.json demo/journal.jsonl --on 2027-03-10 --due-by 2027-03-15
+
+That prints:
+
+```text
+As of 2027-03-10
+Left out: 3 events with a later date
+Not shown: 3 measures with nothing due by 2027-03-15
+
+ALLOWED (0)
+
+ALLOWED PROVISIONALLY (1)
+  hire Cem Aydin as Boiler operator, grade E7
+    request   R3: the council objected on 2027-03-10 (not advertised)
+    clock     started 2027-03-08, last day 2027-03-15
+    urgency   challenged on 2027-03-10
+    in force  since 2027-03-08
+    next      employer: defend the urgent measure at the tribunal by 2027-03-15
+
+BLOCKED (0)
+
+MUST BE UNDONE (0)
+```
+
+A measure that's shown has all its rows, and only remarks about such a measure are kept. `--on`
+still says which day is judged. DATE can't be before that day, and never moves for a closed day.
+
 ## The policy
 The secretary writes one JSON file like [demo/policy.json](demo/policy.json).
 
@@ -102,7 +134,8 @@ pub fn may_start(policy: Policy, events: [Event], measure: Measure, today: Date)
 
 A finding also has the request, with its clock, standing and `until`, any `earlier` consent, and the
 next tasks. It has the earlier consent even once the request has its own, when the report leaves it
-out. `findings()` lists them all. `replay` fails with a `BadEvent` if the journal has a mistake.
+out. `findings()` lists them all, and `findings_due_by(date)` those that `--due-by` shows, for any
+date, even a past one. `replay` fails with a `BadEvent` if the journal has a mistake.
 `Event.parse` reads a line of the journal, and `Name.read` makes a name from text that somebody
 typed.
 
@@ -160,19 +193,25 @@ src/history.stet, src/contest.stet and src/evidence.stet):
 last day for a reply that's awaited, for defending urgency, for undoing, and for ending a measure
 that has a term. Nobody is told to go ahead with a measure that isn't allowed.
 
+**Proved of `findings_due_by`,** for any date: it has just the findings that have a task with a last
+day on or before that date, or that must be undone. They're unchanged, and in the full list's order.
+It never leaves out a measure whose awaited reply is due by then, or one that's in force without
+permission.
+
 **Only tested:** that a journal is refused just when it has a mistake, such as more members than had
 seats that day, and for which event; that no election changes anything else about an earlier event;
 the rest of who acts next, and in what order; the remarks; the count of later events; the order of
 the findings; that each ground is shown once, in the order first named; reading the files, and the
-spelling of their names; and writing the report.
+spelling of their names; and writing the report, including which remarks `--due-by` keeps, its count
+of the measures not shown, and the dates that it refuses.
 
 An independent model (src/model.tests) is compared with the library on generated policies and
 histories, with every kind of measure, with elections, terms, extensions and mixed case, both in
 order and shuffled. That covers verdicts, reply periods, missing items, objections and their
-grounds, earlier consents, next tasks and their dates, remarks, the list of findings, and every
-mistake except a date past the year 9999, which has a plain test. A script replays 100,000 requests,
-which takes about a second and 270 MB, and then 100,000 terms with an extension each, in a second
-and 320 MB.
+grounds, earlier consents, next tasks and their dates, remarks, the full and the shorter list of
+findings, and every mistake except a date past the year 9999, which has a plain test. A script
+replays 100,000 requests, which takes about a second and 270 MB, and then 100,000 terms with an
+extension each, in a second and 320 MB. It shortens both reports too.
 
 **Checked at run time:** names, vote counts, the policy's numbers, and that it repeats no item,
 ground or election day, as they're read.

@@ -8,6 +8,12 @@ cp "$demo/policy.json" "$demo/journal.jsonl" .
 "$PROGRAM" policy.json journal.jsonl --on 2027-03-18 > out
 diff "$demo/report.txt" out
 
+# README.md's example of --due-by prints what's shown below it.
+readme=$demo/../README.md
+arguments=$(sed -n 's|^    tmp/main \(.* --due-by .*\)|\1|p' "$readme")
+(cd "$demo/.." && "$PROGRAM" $arguments) > out
+sed -n '/^```text$/,/^```$/p' "$readme" | grep -v '^```' | diff - out
+
 code=0
 "$PROGRAM" policy.json missing --on 2027-03-18 2> err || code=$?
 test "$code" = 2
