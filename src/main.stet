@@ -15,7 +15,7 @@ data Options {
   journal: cli.File,  // what has happened, with one JSON event on each line
   on: Date,           // report how things stand at the end of this day
   due_by: Date?,      // show only what's due by this day, and what must be undone
-} where on <= (due_by else on), "--due-by is before the --on day"
+}
 
 Options is cli.Cli {
   policy as "POLICY", journal as "JOURNAL", on as "--on DATE", due_by as "--due-by DATE"
@@ -58,6 +58,10 @@ fn report_error(exit_code: u8, message: Str) -> u8 {
 
 fn main() -> u8 {
   options = cli.read<Options>("consent") catch e { return cli.report(e) }
+  if options.due_by is some(date) and date < options.on {
+    return cli.report(cli.invalid("consent", "--due-by is before the --on day"))
+  }
+
   text = answer(
     io.read(options.policy.path()),
     io.read(options.journal.path()),
