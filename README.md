@@ -142,20 +142,23 @@ typed.
 ## What's proved, and what's only tested
 The proofs are about `replay` and its findings, for any policy, any day, and any journal that it
 accepts. They start from the policy and events as they were read, and stop before the report.
-They hold of items and grounds in any case, but which spellings differ only by case is only tested.
+They hold however items and grounds are capitalised, but telling which spellings match is only
+tested. A measure always means one exact kind, person, post and grade, so no rule here carries over
+to another grade or another spelling of a name.
 
 **Proved of the whole journal** (the claims on `replay` in src/docket.stet, whose terms are in
 src/history.stet, src/contest.stet and src/evidence.stet):
 - Each event up to the day asked about is taken once, by date and then in the order written.
-- A request's reply period starts on the day that its own events made the required information
-  complete, and no sooner. It ends on the first open day that gives the council all of its days.
+- A request's reply period starts on the day that its required information is complete, and no
+  sooner. A timely question about a required item stops it, and more on such an item restarts it. It
+  ends on the first open day that gives the council all of its days.
 - Until the council consents or the tribunal finally rules on consent, a request is objected to
   exactly when an objection that names it was timely, properly adopted and on a listed ground. It
   then has just the listed grounds of all such objections, in the policy's spelling.
-- A measure is allowed exactly when a request for that same kind, person, post and grade is still
-  open and has consent, or an earlier consent lasts. Consent is the council's own, or else the
-  tribunal's latest final ruling on consent, or else a whole reply period with no objection that
-  counted.
+- A measure is allowed exactly when its open request has consent, or an earlier consent lasts.
+- A request has consent if the council gave it. If not, the tribunal's latest final ruling on
+  consent decides, for or against. With neither, it has consent once a whole reply period has passed
+  with no objection that counted.
 - No request permits a measure, by consent or by urgency, on any day after its `until`.
 - A consent that was extended allows its measure through its own `until`, unless the measure ends
   first. Nothing that happens to the extension takes that away or lengthens it.
@@ -170,19 +173,19 @@ src/history.stet, src/contest.stet and src/evidence.stet):
 
 **Proved of each event that's taken, and of the days between** (`Docket.follows` and
 `Docket.has_waited`, whose terms are in src/effects.stet, and the claims on `Request`):
-- An event reaches the request that it names, as of its own date, and leaves every other as it was.
-  The exceptions are that an `end` uses up its measure's consent, and an extension closes the
-  request that it extends. Only one with consent, an `until` and no pending application is ever
-  extended.
-- An objection that blocks keeps its date. A further one changes nothing but the grounds. A request's
-  standing shows its decision as it was made.
-- A vote is adopted or not by the quorum of the latest election on or before its event's date, or
-  of `council` if there's none. No later election changes that.
+- An event changes only the open request that it names, as of the event's own date. The exceptions
+  are that an `end` uses up its measure's consent, and an extension closes the request it extends.
+- Only a request with consent, an `until` and no pending application is ever extended.
+- An objection, a consent or a ruling that decides a request carries its own event's date. A further
+  objection only adds grounds.
+- A vote is properly adopted exactly when the meeting was convened, had a quorum, and more than half
+  of those present were in favour. The quorum is that of the latest election on or before the
+  event's date, or of `council` if there's none. No later election changes that.
 - No question, disclosure or objection takes consent back.
 - A first claim of urgency is ignored exactly when its request already has consent, the notice
-  period has passed, or the measure is barred.
-- A measure is barred just when a request with no consent is withdrawn or runs out, after its
-  urgency was challenged or ruled out. It stays barred until a later request for it has consent.
+  period has passed, or urgency is barred for the measure.
+- Urgency is barred just when a request with no consent is withdrawn or runs out, after its urgency
+  was challenged or ruled out. It stays barred until a later request for that measure has consent.
 - The first challenge to urgency starts the filing period. Without consent, the measure then
   continues only until that ends, or while a timely application is pending. A late application
   doesn't revive it.
@@ -190,8 +193,11 @@ src/history.stet, src/contest.stet and src/evidence.stet):
   or up to the request's `until` if that's sooner, and nothing extends it.
 
 **Proved of the next tasks:** every requested measure that has no consent has one. They show the
-last day for a reply that's awaited, for defending urgency, for undoing, and for ending a measure
-that has a term. Nobody is told to go ahead with a measure that isn't allowed.
+last day for a reply that's awaited, for defending urgency, and for undoing a measure after a
+ruling. A measure that's in force and permitted has a task to end it by the `until` of the request
+that permits it, or else of its earlier consent. One that hasn't started has no such task, and nor
+has one that a request with no `until` permits, even if only by urgency. Nobody is told to go ahead
+with a measure that isn't allowed.
 
 **Proved of `findings_due_by`,** for any date: it has just the findings that have a task with a last
 day on or before that date, or that must be undone. They're unchanged, and in the full list's order.
@@ -201,9 +207,9 @@ permission.
 **Only tested:** that a journal is refused just when it has a mistake, such as more members than had
 seats that day, and for which event; that no election changes anything else about an earlier event;
 the rest of who acts next, and in what order; the remarks; the count of later events; the order of
-the findings; that each ground is shown once, in the order first named; reading the files, and the
-spelling of their names; and writing the report, including which remarks `--due-by` keeps, its count
-of the measures not shown, and the dates that it refuses.
+the findings, and that no measure is listed twice; that each ground is shown once, in the order
+first named; reading the files, and the names in them; and writing the report, including which
+remarks `--due-by` keeps, its count of the measures not shown, and the dates that it refuses.
 
 An independent model (src/model.tests) is compared with the library on generated policies and
 histories, with every kind of measure, with elections, terms, extensions and mixed case, both in
