@@ -52,3 +52,59 @@ the demo's policy, in 2027. R1 is a complete request on 03-01, with a last day t
 
 NOTES.md's open question stands too: `--due-by` shows every measure that must be undone, where its
 ticket would hide some.
+
+## 2027-01-09, at 3d700a5: a second look, and no bug found
+
+### What was tried
+This review looked where the one above didn't.
+- **Other policies, and following the report's advice.** 2,000 random policies each got a journal
+  that grew an event at a time. They had every kind of measure, periods of 0 days, empty lists, six
+  closed weekdays and dense holidays, around New Year and the end of February. After each event the
+  report's tasks were carried out, and replies and applications were tried on their last day and a
+  day late. Every task could be done, and every last day was exact. No measure that `--due-by` hid
+  became allowed, or one to undo, just by waiting through DATE. No event touched another measure.
+- **Whether remarks are true.** Of about 40,000 events said to have no effect, just one kind changed
+  the report. A final ruling after the council's own consent rightly ends the tribunal's task.
+- **Arguments.** Repeated, joined, empty and misspelt options, odd dates, swapped files, a folder,
+  `-` and a closed output. Each exit code was README.md's. Of a repeated option, the last counts.
+- **Text and numbers.** All 2,927 cased characters of Unicode 14 in a ground, in each case and with
+  accents taken apart. Only "ı" missed its capital, as README.md says. Persian, Sinhala, Mongolian
+  and Japanese names, and the policy's numbers from -1 to 2^63.
+- **The library.** README.md's `may_start` as printed, a policy and events built in code, and a
+  policy written as JSON and read back.
+- **Size.** 100,000 objections with non-ASCII names took 1.4 seconds. 10,000 requests with 50 items
+  each, and a year of holidays, took 1.1.
+
+### For the owner to decide
+Again none is a bug, since each follows README.md or NOTES.md. The policy and R1 are as above, unless
+the case changes them.
+
+9. **Editing the policy rewrites the past.** The council objects on "unlawful" on 03-03. Once that
+   ground is reworded as "against the law", the hire has had consent by silence since March, with
+   only a remark. Or R1 has consent by silence, the hire starts on 04-01, and a required item is
+   added later. The hire must then be undone at once, and if it has been extended, the journal is
+   refused. Should these lists have a `from` day, as councils do?
+10. **A wrong year can turn an objection into consent, with no remark.** The objection of 03-03 is
+    dated 2028. On 03-09 the report says "go ahead with the measure", and the only sign is "Left
+    out: 1 event with a later date". Such an event's id isn't checked either. Should the report name
+    the events that it leaves out?
+11. **Time in force without permission can leave no trace.** R1 has consent until 06-30, and the
+    hire starts on 04-01 and is never ended. R2 comes on 09-01. On 09-09 the hire is allowed, "in
+    force since 2027-04-01", and nothing shows the 70 days that had no permission. A start that's
+    too soon does keep its remark.
+12. **A repeated request doesn't show that the council has already won.** The council objects to R1,
+    and the tribunal finally refuses consent on 04-06. On 04-07 the employer withdraws, and asks
+    again for the same hire. The report shows an ordinary request, and on 04-15 consent by silence.
+    Should it mention the refusal while the council can still object?
+13. **An election can void the old council's objection.** It votes with 4 present and 3 in favour,
+    and the objection arrives on 03-05, the first day of a council with a quorum of 5. It has "no
+    quorum", and silence becomes consent. If 7 were present and the new council has 5 seats, the
+    whole journal is refused. Should a vote be able to give its meeting's date?
+14. **Two refusals don't say what to mend.** R1 is until 06-30. The council objects, the employer
+    applies, and the council then consents. Unless `application_dropped` is recorded too, an
+    extension is refused with "a request for this measure is still open". And a pasted name with an
+    invisible direction mark, such as U+200F, is refused with "must be one line of text, with no
+    space at either end", though it looks like just that.
+
+The Turkish gap in README.md is one more way into point 1. An objection on "iş güvenliği", where the
+policy says "İş güvenliği", has no effect, and silence becomes consent.
