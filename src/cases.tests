@@ -585,3 +585,21 @@ test "just the remarks on a shown measure are kept, even those on its closed req
 
     """
 }
+
+// The lines below the report's REMARKS heading.
+fn remarks_on(today: Str, events: [Event]) -> List<Text> {
+  report = report_on(today, events)
+  (_, some(remarks)) = report.cut_text("REMARKS\n") else return []
+  remarks.lines().map(line => Text(line.trim()))
+}
+
+test "an objection that counts is remarked on if one of its grounds is misspelt" {
+  grounds = `["unlawful", "not advertized"]`
+  events = [asks("03-01"), objects("03-03", grounds), objects("03-04", grounds)]
+  expect report_on("03-09", events).starts_with("BLOCKED (1)")
+  expect report_on("03-09", events).contains("R1: the council objected on 2027-03-03 (unlawful)\n")
+  expect remarks_on("03-09", events) == [
+    "2027-03-03 objection (R1): counts only in part, as it names a ground that isn't listed",
+    "2027-03-04 objection (R1): no effect, as the request was already decided",
+  ]
+}
