@@ -4,7 +4,7 @@ import time { Date }
 import ./clock { ReplyClock }
 import ./effects { follows }
 import ./journal { Event, Outcome, Opposition }
-import ./listing { entries_for, entry_for, mentioned, mentions, names_an_entry }
+import ./listing { entries_for, entry_for, matches, mentioned, mentions, names_an_entry }
 import ./policy { Measure, Name, Policy, Vote }
 import ./remark { Remark }
 import ./urgency { Urgency }
@@ -248,6 +248,13 @@ internal fn Request.object(
       date,
       action: :objection(Opposition { request: @id, vote, grounds }),
     })
+  }
+
+  // No ground is dropped without a word.
+  claim if succeeds and result is none {
+    @decision is :objected(objection) and every ground in grounds {
+      any shown in objection.grounds { matches(ground, shown) }
+    }
   }
 
   // An objection never takes back consent.
