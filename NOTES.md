@@ -81,7 +81,8 @@ undone is shown, whatever DATE is. To hide any of them, the owner would have to 
 - Every timely question about a required item stops the clock, however often it's asked. An employer
   who is being stalled can apply to the tribunal at any time.
 - A question needs no vote. A question or a disclosure after the reply period has no effect.
-- One listed ground is enough for an objection, whatever others it names.
+- One listed ground is enough for an objection. If it has an effect and also names an unlisted
+  ground, it's remarked on as counting only in part.
 - While a request stands objected to, a further objection that's timely and properly adopted adds its
   listed grounds. Each is shown once, in the order first named. The objection keeps its first date,
   and no deadline moves. One that adds nothing is remarked on.

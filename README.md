@@ -69,7 +69,8 @@ The journal's items and grounds match the policy's whatever their case, and the 
 policy's spelling. That uses Unicode's full case folding, so "VERSTOSS" matches "Verstoß", and one
 list can't have both. Its rules aren't those of Turkish, so "İ" doesn't match "i", nor "I" "ı".
 **Any other misspelling stays unlisted.** An objection on just "unlawfull" gets a remark and has no
-effect, so silence can still become consent. People, posts, grades and ids keep their case.
+effect, so silence can still become consent. Beside a listed ground, a misspelt one is left out, and
+the objection is remarked on as counting only in part. People, posts, grades and ids keep their case.
 
 ## The journal
 Each line is a JSON event, as in [demo/journal.jsonl](demo/journal.jsonl). It has a `type`, and the

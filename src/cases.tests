@@ -248,6 +248,7 @@ test "a further objection in time adds its grounds" {
         clock     started 2027-03-01, last day 2027-03-08
         next      employer: apply to the tribunal or withdraw the request
     REMARKS
+      2027-03-05 objection (R1): counts only in part, as it names a ground that isn't listed
       2027-03-08 objection (R1): no effect, as the request was already decided
       2027-03-09 objection (R1): no effect, as the reply period was over
     """

@@ -61,3 +61,11 @@ pub fn entries_for(listing: Listing, names: [Name]) -> List<Name> {
 
   Set.of(names.filter_map(name => entry_for(listing, name))).keys()
 }
+
+pub fn are_all_listed(listing: Listing, names: [Name]) -> Bool {
+  claim result == every name in names {
+    any entry in listing { matches(name, entry) }
+  }
+
+  names.all(name => entry_for(listing, name) is not none)
+}

@@ -364,6 +364,7 @@ pub fn Model.remark_on(self, day: Int, move: Move) -> Str? {
     :object(_, grounds)
       if @objection() is some((_, shown))
         and grounds.all(it => shown.has(it) or not terms.grounds.has(it)) => "already_decided"
+    :object(_, grounds) if grounds.any(it => not terms.grounds.has(it)) => "partly_unlisted"
     :rule(:appealed) => "not_final"
     :agree(_) | :rule(_) if @is_agreed() => "already_decided"
     :urge if @is_past_notice(day) => "late_notice"

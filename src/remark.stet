@@ -7,6 +7,7 @@ pub table Remark     | text: Str {
   no_quorum          | "no effect, as the meeting had no quorum"
   no_majority        | "no effect, as it had no majority of those present"
   no_listed_ground   | "no effect, as it names no listed ground"
+  partly_unlisted    | "counts only in part, as it names a ground that isn't listed"
   already_decided    | "no effect, as the request was already decided"
   closed             | "no effect, as the request was closed"
   without_permission | "no permission was on record when it started"

@@ -1,10 +1,12 @@
-// One request for consent, and what has become of it. Each step returns a remark if it had no
-// effect.
+// One request for consent, and what has become of it. Each step returns a remark if it didn't
+// have its whole effect.
 import time { Date }
 import ./clock { ReplyClock }
 import ./effects { follows }
 import ./journal { Event, Outcome, Opposition }
-import ./listing { entries_for, entry_for, matches, mentioned, mentions, names_an_entry }
+import ./listing {
+  are_all_listed, entries_for, entry_for, matches, mentioned, mentions, names_an_entry,
+}
 import ./policy { Measure, Name, Policy, Vote }
 import ./remark { Remark }
 import ./urgency { Urgency }
@@ -232,13 +234,13 @@ internal fn Request.object(
   claim if counts and old @decision is :undecided {
     if succeeds { @decision is :objected(_) }
   } else if counts and old @decision is :objected(before) {
-    // A further objection only adds grounds, and is remarked on if it has none to add.
+    // A further objection only adds grounds, and is said to have no effect if it has none to add.
     @decision is :objected(after)
       and after.date == before.date
       and @urgency == old @urgency
       and @is_before_tribunal == old @is_before_tribunal
       and succeeds
-      and (result is none) == (after.grounds.size > before.grounds.size)
+      and (result is none | some(:partly_unlisted)) == (after.grounds.size > before.grounds.size)
   } else {
     self == old self
   }
@@ -262,14 +264,17 @@ internal fn Request.object(
 
   if @clock.has_run_out(date) { return :late }
   if policy.council_on(date).flaw_in(vote) is some(flaw) { return flaw }
-  listed = entries_for(policy.procedure(@measure.kind).grounds, grounds)
+  listing = policy.procedure(@measure.kind).grounds
+  listed = entries_for(listing, grounds)
   if listed.is_empty() { return :no_listed_ground }
-  if edit @decision is :objected(objection) { return objection.add_grounds(listed) }
+
+  caveat: Remark? = if are_all_listed(listing, grounds) { none } else { :partly_unlisted }
+  if edit @decision is :objected(objection) { return objection.add_grounds(listed) else caveat }
   if @decision is not :undecided { return :already_decided }
 
   if @urgency is :unchallenged { @urgency = @challenged_urgency(policy, date) }
   @decision = :objected(Objection { date, grounds: listed })
-  none
+  caveat
 }
 
 fn Objection.add_grounds(edit self, grounds: [Name]) -> Remark? {

@@ -19,7 +19,7 @@ test "silence about an incomplete request is never consent" {
 
 test "an objection on the last day blocks for good, on its listed grounds" {
   var request = complete_request()
-  expect request.object(workplace, day(8), carried, ["dislike", "unlawful"]) is none
+  expect request.object(workplace, day(8), carried, ["dislike", "unlawful"]) == :partly_unlisted
   expect request.standing(day(9000)) == :objected(Objection { date: day(8), grounds: ["unlawful"] })
 }
 
