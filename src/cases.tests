@@ -604,3 +604,43 @@ test "an objection that counts is remarked on if one of its grounds is misspelt"
     "2027-03-04 objection (R1): no effect, as the request was already decided",
   ]
 }
+
+fn questions(on: Str, item: Str) -> Event { step(on, "question", "\"item\": \"{item}\"") }
+
+test "--due-by shows a hire that has consent by silence over a misspelt objection" {
+  expect short_report("03-09", "03-16", [asks("03-01"), objects("03-03", `["unlawfull"]`)]) == """
+    As of 2027-03-09
+    Not shown: 0 measures with nothing due by 2027-03-16
+
+    ALLOWED (1)
+      hire Ann Weber as Welder, grade E5
+        request   R1: consent by silence after 2027-03-08
+        clock     started 2027-03-01, last day 2027-03-08
+        next      employer: go ahead with the measure
+
+    ALLOWED PROVISIONALLY (0)
+
+    BLOCKED (0)
+
+    MUST BE UNDONE (0)
+
+    REMARKS
+      2027-03-03 objection (R1): no effect, as it names no listed ground
+
+    """
+}
+
+test "--due-by shows silence over any reply that had no effect, until a start after the period" {
+  misspelt = objects("03-03", `["unlawfull"]`)
+  events = each<List<Event>>(
+    [asks("03-01"), questions("03-03", "salary")],
+    [asks("03-01"), objects("03-09")],
+    [asks("03-01"), urges("03-01"), starts("03-01"), misspelt],
+    [asks("03-01"), misspelt, starts("03-08")],
+  )
+  expect short_report("03-09", "03-16", events).contains("ALLOWED (1)\n  hire Ann Weber")
+
+  started = [asks("03-01"), misspelt, starts("03-09")]
+  expect shows_nothing("03-09", "03-16", started, hidden: "1 measure")
+  expect shows_nothing("03-09", "03-16", [asks("03-01")], hidden: "1 measure")
+}
