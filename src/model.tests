@@ -239,7 +239,23 @@ pub fn Model.is_listed(self, today: Int) -> Bool {
 
 pub fn Model.is_listed_by(self, today: Int, due_by: Int) -> Bool {
   earliest = @next(today).filter_map(turn => turn.by).min()
-  (earliest is some(last) and last <= due_by) or (@since is not none and not @is_permitted(today))
+  (earliest is some(last) and last <= due_by)
+    or (@since is not none and not @is_permitted(today))
+    or @was_not_really_silent(today)
+}
+
+// The request has consent by silence although the council spoke, and no start has relied on it.
+pub fn Model.was_not_really_silent(self, today: Int) -> Bool {
+  (_, last_day) = @clock() else return false
+  if not @has_consent(today) or @is_agreed() or @is_ruled() { return false }
+  if @since is some(start) and start > last_day { return false }
+
+  // An objection that had any effect would have prevented that consent.
+  @history.any(entry => match entry.move {
+    :object(_, _) => true
+    :query(item) => entry.day > last_day or not @rules.terms.required.has(item)
+    else => false
+  })
 }
 
 // The required items that keep the clock from starting.
