@@ -4,12 +4,6 @@
 SPEC.md is a short brief and names no country's law. Where it's silent, the program follows the
 outline of the German procedure, with every period and list left to the secretary.
 
-**Should `--due-by` ever hide a measure that must be undone?** Its ticket shows only measures with a
-last day on or before DATE. That would hide one that's to be undone "at once", which has no last
-day, or by a day after DATE, and print "MUST BE UNDONE (0)" while it's in force without permission.
-Rule 6 forbids that, and the ticket doesn't name rule 6. So for now every measure that must be
-undone is shown, whatever DATE is. To hide any of them, the owner would have to narrow rule 6.
-
 ## Rules that must always hold
 1. The reply period never starts before the required information is complete.
 2. An objection blocks a measure only if it's timely, properly adopted and names a listed ground,
@@ -111,9 +105,13 @@ undone is shown, whatever DATE is. To hide any of them, the owner would have to 
 - A measure that's in force and permitted is to be ended by its open request's `until` if that
   request permits it, and otherwise by its earlier consent's. There's no such task if a request with
   no `until` permits it.
-- With `--due-by`, the report lists just the measures that must be undone, or that have a next task
-  with a last day on or before its date, whoever has to act. That date never moves for a closed day.
-  The command refuses one before the `--on` day, but the library takes any.
+- With `--due-by`, the report lists the measures that must be undone, or that have a next task with
+  a last day on or before its date, whoever has to act. That date never moves for a closed day. The
+  command refuses one before the `--on` day, but the library takes any.
+- The only others that it lists have consent by silence on their open request, and an objection or a
+  question on that request that's remarked on as having no effect. Such a measure is left out just
+  while it's in force from a start after the reply period. A timely question about an item that's
+  already missing counts, so it isn't one of those.
 - That report always counts the full report's measures that it doesn't show, with commas from 1,000
   on, as in the "Left out" line. It keeps just the remarks on a shown measure's start or end, or on
   any request for it, open or closed.

@@ -16,6 +16,11 @@ file, with 2 for a wrong argument or a file that can't be read, and with 3 if ou
 before DATE, whoever has to act. Overdue tasks count, and a task with no last day doesn't. But **a
 measure that must be undone is always shown,** even if that's due at once or only after DATE.
 
+Whatever DATE is, it also shows a measure whose open request has **consent by silence, if an
+objection or a question on that request had no effect,** for any reason. That stops once the measure
+is in force from a start after the reply period. It doesn't stop the silence from being consent, and
+nothing warns of a reply that's left out because it's dated after the `--on` day.
+
     tmp/main demo/policy.json demo/journal.jsonl --on 2027-03-10 --due-by 2027-03-15
 
 That prints:

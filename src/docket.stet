@@ -678,11 +678,12 @@ pub fn Docket.findings(self) -> List<Finding> {
   measures.map(measure => @finding(measure))
 }
 
-// The findings that have a task with a last day on or before this date, and all that must be
-// undone.
+// The findings that have a task with a last day on or before this date, all that must be undone,
+// and those that rest on the silence of a council that had in fact replied.
 pub fn Docket.findings_due_by(self, date: Date) -> List<Finding> {
   // They're as in the full list, and in the same order.
-  claim result == @findings().filter(finding => is_due_or_unpermitted(finding, date))
+  claim result == @findings()
+    .filter(finding => is_due_or_unpermitted(finding, date) or @is_silent_over_reply(finding))
   claim every finding in result { finding == @finding(finding.measure) }
 
   // No measure at all is left out if it has a task that's due.
@@ -707,7 +708,30 @@ pub fn Docket.findings_due_by(self, date: Date) -> List<Finding> {
       or result.any(finding => finding.measure == measure and finding.verdict is :must_undo)
   }
 
-  @findings().filter(finding => finding.needs_attention_by(date))
+  unheard = Set.of(@notes.filter_map(note => note.unheard_request()))
+  @findings().filter(finding => finding.needs_attention_by(date, @today, unheard))
+}
+
+// The request's id, if the note is on an objection or a question that had no effect.
+fn Note.unheard_request(self) -> Name? {
+  match @event.action {
+    :objection(step) if @remark is not :partly_unlisted => step.request
+    :question(step) => step.request
+    else => none
+  }
+}
+
+// The open request has consent by silence, though an objection or a question on it had no effect,
+// and the measure isn't in force from a start after the reply period.
+spec fn Docket.is_silent_over_reply(self, finding: Finding) -> Bool {
+  request = finding.request else return false
+  :silent(last_day) = request.standing(@today) else return false
+  if finding.in_force is some(in_force) and last_day < in_force.since { return false }
+  any note in @notes {
+    note.event.action is :objection(_) | :question(_)
+      and names(note.event, request.id)
+      and not (note.event.action is :objection(_) and note.remark is :partly_unlisted)
+  }
 }
 
 spec fn is_due_or_unpermitted(finding: Finding, date: Date) -> Bool {

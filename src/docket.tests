@@ -1,7 +1,7 @@
 import ./finding { Verdict }
 import ./samples {
-  applies, asks, consents, day, drops, ends, hire_ann, objects, rules, starts, urges, withdraws,
-  workplace,
+  applies, asks, consents, day, drops, ends, hire_ann, objects, rules, starts, tied, urges,
+  withdraws, workplace,
 }
 
 fn on_day(today: Int, events: [Event]) -> Docket { replay(workplace, events, day(today)) }
@@ -204,4 +204,13 @@ test "a measure that must be undone is listed for any date, whether it has time 
   events = [asks(1), applies(2), starts(9), rules(10, :consent_refused)]
   expect undo_by(10, events) == day(24)
   expect on_day(10, events).is_listed_by(due_by)
+}
+
+test "silence over an objection that had no effect is listed for any date, but no other consent" {
+  due_by = each(-400, 9, 2_000_000)
+  ignored = objects(2, vote: tied)
+  expect on_day(9, [asks(1), ignored]).is_listed_by(due_by)
+  expect not on_day(9, [asks(1), ignored, consents(9)]).is_listed_by(due_by)
+  expect not on_day(9, [asks(1), consents(2, vote: tied)]).is_listed_by(due_by)
+  expect not on_day(20, [asks(1), ignored, withdraws(3), asks(3, "R2")]).is_listed_by(due_by)
 }

@@ -14,7 +14,7 @@ data Options {
   policy: cli.File,   // the workplace's rules, as JSON
   journal: cli.File,  // what has happened, with one JSON event on each line
   on: Date,           // report how things stand at the end of this day
-  due_by: Date?,      // show only what's due by this day, and what must be undone
+  due_by: Date?,      // show only what's due by this day, or needs attention anyway
 }
 
 Options is cli.Cli {
