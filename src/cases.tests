@@ -644,3 +644,37 @@ test "--due-by shows silence over any reply that had no effect, until a start af
   expect shows_nothing("03-09", "03-16", started, hidden: "1 measure")
   expect shows_nothing("03-09", "03-16", [asks("03-01")], hidden: "1 measure")
 }
+
+fn lapse_on(day: Str) -> Text {
+  "2027-{day} lapse (hire Ann Weber as Welder, grade E5): in force without permission from this day"
+}
+
+test "a hire that ran past its term keeps a lapse, once it has new consent or has ended" {
+  renewed = summer_hire([asks("09-01", "R2")])
+  expect report_on("09-09", renewed).starts_with("ALLOWED (1)")
+  expect report_on("09-09", renewed).contains("in force  since 2027-04-01\n")
+  expect remarks_on(each("09-09", "07-01"), renewed) == [lapse_on("07-01")]
+  expect remarks_on("09-09", summer_hire([ends("09-01")])) == [lapse_on("07-01")]
+  expect remarks_on("09-09", summer_hire([ends("07-01")])) == []
+  expect shows_nothing("09-09", "09-16", renewed, hidden: "1 measure")
+}
+
+test "urgency that wasn't defended in time leaves a lapse, after that day's other remarks" {
+  events = [
+    asks("03-01"),
+    urges("03-01"),
+    starts("03-01"),
+    objects("03-03"),
+    applies("03-09"),
+    step("03-15", "consent", vote()),
+  ]
+  expect report_on("03-16", events).starts_with("ALLOWED (1)")
+  expect remarks_on("03-16", events)
+    == ["2027-03-09 application (R1): too late to keep the urgent measure going", lapse_on("03-09")]
+}
+
+test "a start that's remarked on gets no lapse too" {
+  expect remarks_on("03-16", [starts("03-01")]) == [
+    "2027-03-01 start (hire Ann Weber as Welder, grade E5): no permission was on record when it started",
+  ]
+}
