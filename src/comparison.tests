@@ -9,6 +9,7 @@ import ./journal { Disclosure, Event, Opposition, Submission }
 import ./model { Ballot, Bench, ElectionDay, Ground, House, Item, Model, Move, Rules, Terms }
 import ./policy { Council, Election, Measure, Name, Policy, Procedure, Vote }
 import ./remark { Remark }
+import ./report { render }
 import ./request { Objection }
 import ./samples {
   applies, consents, day, disputes, drops, ends, hire_ann, questions, rules, starts, urges,
@@ -186,6 +187,29 @@ fn compare_subjects(docket: Docket, remarked_on: [(Event, Measure)], edit rng: R
     == remarked_on.filter(((_, measure)) => chosen.has(measure)).map(((event, _)) => event)
 }
 
+// The days at whose end a measure had to be undone, if that wasn't so the evening before.
+fn stretches_in(evenings: Map<Int, List<Model>>) -> List<(Date, Measure)> {
+  var first_days = List<(Date, Measure)>()
+  for on, evening in evenings {
+    for at in listing_order {
+      was_so = evenings.get(on - 1) is some(eve) and eve[at].verdict(on - 1) == "must_undo"
+      if evening[at].verdict(on) == "must_undo" and not was_so {
+        first_days.push((day(on), measures[at]))
+      }
+    }
+  }
+
+  first_days
+}
+
+// Whatever caused a stretch, and whatever came after it, the report has a remark on its first day.
+fn expect_traces(docket: Docket, stretches: [(Date, Measure)]) {
+  report = render(docket)
+  for (date, measure) in stretches {
+    expect ["start", "lapse"].count(label => report.contains("{date} {label} ({measure}): ")) == 1
+  }
+}
+
 // The same events in a random order, except that those of one day keep theirs.
 fn shuffled(events: [Event], edit rng: Rng) -> List<Event> {
   var dates = events.map(event => event.date), left = copy events
@@ -275,6 +299,7 @@ fn compare(workplace: Workplace, steps: [Step], edit rng: Rng, edit seen: Set<Te
     expect docket.later_events == events.count(event => event.date > day(on))
   }
 
+  expect_traces(replay(policy, journal, day(today)), stretches_in(evenings))
   expect_no_hindsight(policy, journal, edit rng)
 }
 
