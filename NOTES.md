@@ -25,6 +25,8 @@ outline of the German procedure, with every period and list left to the secretar
 12. Nothing that happens to an extension takes away or lengthens the earlier consent.
 13. `--due-by` leaves out no measure that has a task due by its date.
 14. `--due-by` never changes a measure's verdict, rows or deadlines.
+15. Every stretch of days on which a measure had to be undone has a remark on its first day in the
+    full report.
 
 ## Other rules
 - People, posts, grades and ids are compared exactly, including their case.
@@ -93,6 +95,8 @@ outline of the German procedure, with every period and list left to the secretar
   until then. That time stops at the `until` of the request ruled on, and there's none while an
   earlier consent lasts. It's spent once the measure is permitted again. Anything else has to be
   undone at once.
+- Lapses go by the ends of days alone. Permission that's lost and regained within a day leaves none,
+  and permission that's gained and lost within a day starts no new stretch.
 - An event that only repeats what already stands, such as a second application, may get no remark.
 - The report lists measures that have an open request, are in force, or have an earlier consent that
   lasts. They go by person, and then by post, grade and kind. Names are in Unicode's order, so "Zoe"
@@ -113,5 +117,5 @@ outline of the German procedure, with every period and list left to the secretar
   while it's in force from a start after the reply period. A timely question about an item that's
   already missing counts, so it isn't one of those.
 - That report always counts the full report's measures that it doesn't show, with commas from 1,000
-  on, as in the "Left out" line. It keeps just the remarks on a shown measure's start or end, or on
-  any request for it, open or closed.
+  on, as in the "Left out" line. It keeps just a shown measure's lapses, and the remarks on its
+  start or end, or on any request for it, open or closed.

@@ -103,6 +103,17 @@ changing any of them takes a new request. A `vote` says whether the meeting was 
 how many were `present` and how many were `in_favour`. It's adopted if the meeting was convened, had
 a quorum, and more than half of those present were in favour.
 
+## Time without permission
+If a measure must be undone at the end of a day, and that wasn't so at the end of the day before,
+the report remarks on a lapse:
+
+    2027-07-01 lapse (hire Ann Weber as Welder, grade E5): in force without permission from this day
+
+The cause makes no difference, nor does any time to undo the measure. There's no lapse if a start of
+that measure on that day is already remarked on. Lapses follow their day's other remarks, by person,
+post, grade and kind. They stay whatever happens later, and `--due-by` keeps those of the measures
+that it shows.
+
 ## Fixed terms and extensions
 A request with `"until": "2027-06-30"` works as usual through that day, which never moves for a
 closed day. From the next it's closed as if it had been withdrawn, which can bar urgency. The
@@ -141,7 +152,8 @@ pub fn may_start(policy: Policy, events: [Event], measure: Measure, today: Date)
 A finding also has the request, with its clock, standing and `until`, any `earlier` consent, and the
 next tasks. It has the earlier consent even once the request has its own, when the report leaves it
 out. `findings()` lists them all, and `findings_due_by(date)` those that `--due-by` shows, for any
-date, even a past one. `replay` fails with a `BadEvent` if the journal has a mistake.
+date, even a past one. The remarks on events are in `notes`. `lapses` has each lapse's `date` and
+`measure`, in the report's order. `replay` fails with a `BadEvent` if the journal has a mistake.
 `Event.parse` reads a line of the journal, and `Name.read` makes a name from text that somebody
 typed.
 

@@ -10,6 +10,7 @@ import ./src/docket
 import ./src/duties
 import ./src/finding
 import ./src/journal
+import ./src/lapse
 import ./src/listing
 import ./src/policy
 import ./src/remark
@@ -70,6 +71,7 @@ pub type Task = duties.Task
 pub type Duty = duties.Duty
 pub type Actor = duties.Actor
 pub type Note = docket.Note
+pub type Lapse = lapse.Lapse
 pub type Remark = remark.Remark
 pub type BadEvent = docket.BadEvent
 pub type Mistake = docket.Mistake

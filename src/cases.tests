@@ -94,6 +94,7 @@ test "a hire that the tribunal refused isn't urgent again when it's asked for an
         next      employer: undo the measure at once
         next      employer: supply the missing information
     REMARKS
+      2027-05-03 lapse (hire Ann Weber as Welder, grade E5): in force without permission from this day
       2027-05-04 urgency (R2): no effect, as urgency was challenged or ruled out under an earlier request
       2027-05-04 start (hire Ann Weber as Welder, grade E5): no permission was on record when it started
     """
@@ -123,6 +124,7 @@ test "asking again doesn't shed a dispute, until the hire has had consent" {
         next      council: consent or object by 2027-03-09
     REMARKS
       2027-03-02 urgency (R2): no effect, as urgency was challenged or ruled out under an earlier request
+      2027-03-02 lapse (hire Ann Weber as Welder, grade E5): in force without permission from this day
     """
   expect report_on("03-10", events) == """
     ALLOWED (1)
@@ -132,6 +134,7 @@ test "asking again doesn't shed a dispute, until the hire has had consent" {
         in force  since 2027-03-01
     REMARKS
       2027-03-02 urgency (R2): no effect, as urgency was challenged or ruled out under an earlier request
+      2027-03-02 lapse (hire Ann Weber as Welder, grade E5): in force without permission from this day
     """
   expect report_on("06-01", events) == """
     ALLOWED PROVISIONALLY (1)
@@ -143,6 +146,7 @@ test "asking again doesn't shed a dispute, until the hire has had consent" {
         next      council: consent or object by 2027-06-08
     REMARKS
       2027-03-02 urgency (R2): no effect, as urgency was challenged or ruled out under an earlier request
+      2027-03-02 lapse (hire Ann Weber as Welder, grade E5): in force without permission from this day
     """
 }
 
@@ -273,6 +277,8 @@ test "a term that ends on a Sunday closes an undecided request, and bars its cha
         request   none is open for exactly this measure
         in force  since 2027-03-01
         next      employer: undo the measure at once
+    REMARKS
+      2027-04-05 lapse (hire Ann Weber as Welder, grade E5): in force without permission from this day
     """
   expect report_on("05-03", events) == """
     BLOCKED (1)
@@ -281,6 +287,7 @@ test "a term that ends on a Sunday closes an undecided request, and bars its cha
         clock     started 2027-05-03, last day 2027-05-10
         next      council: consent or object by 2027-05-10
     REMARKS
+      2027-04-05 lapse (hire Ann Weber as Welder, grade E5): in force without permission from this day
       2027-04-06 ruling (R1): no effect, as the request was closed
       2027-05-03 urgency (R2): no effect, as urgency was challenged or ruled out under an earlier request
     """
@@ -311,6 +318,8 @@ test "a summer hire is allowed through its last day, and then has to be undone" 
         earlier   R1: consent until 2027-06-30
         in force  since 2027-04-01
         next      employer: undo the measure at once
+    REMARKS
+      2027-07-01 lapse (hire Ann Weber as Welder, grade E5): in force without permission from this day
     """
 }
 
@@ -358,6 +367,8 @@ test "an extension waits for the council under the earlier consent, and then tak
         earlier   R2: consent until 2027-09-30
         in force  since 2027-04-01
         next      employer: undo the measure at once
+    REMARKS
+      2027-10-01 lapse (hire Ann Weber as Welder, grade E5): in force without permission from this day
     """
 }
 
@@ -434,6 +445,8 @@ test "an extension's notice period counts from the day after the earlier consent
         in force  since 2027-04-01
         next      employer: defend the urgent measure at the tribunal by 2027-07-05
         next      employer: end the measure by 2027-09-30
+    REMARKS
+      2027-07-01 lapse (hire Ann Weber as Welder, grade E5): in force without permission from this day
     """
 
   late = report_on("07-05", opposed_extension([urges("07-05", "R2")]))
@@ -546,6 +559,9 @@ test "an overdue task is due" {
         in force  since 2027-03-01
         next      employer: undo the measure, overdue since the end of 2027-04-20
         next      employer: withdraw the request
+
+    REMARKS
+      2027-04-06 lapse (hire Ann Weber as Welder, grade E5): in force without permission from this day
 
     """)
 }

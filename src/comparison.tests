@@ -6,6 +6,7 @@ import ./docket { Docket, Mistake, replay }
 import ./duties { Duty }
 import ./finding { EarlierConsent, Finding }
 import ./journal { Disclosure, Event, Opposition, Submission }
+import ./lapse { Lapse }
 import ./model { Ballot, Bench, ElectionDay, Ground, House, Item, Model, Move, Rules, Terms }
 import ./policy { Council, Election, Measure, Name, Policy, Procedure, Vote }
 import ./remark { Remark }
@@ -290,11 +291,21 @@ fn compare(workplace: Workplace, steps: [Step], edit rng: Rng, edit seen: Set<Te
     today += step.then_wait
   }
 
+  lapses = stretches_in(evenings)
+    .filter(
+      ((date, measure)) => not remarked_on.any(
+        ((event, about)) => event.action is :start(_) and event.date == date and about == measure
+      )
+    )
+    .map(((date, measure)) => Lapse { date, measure })
+  if not lapses.is_empty() { seen.add("lapse") }
+
   journal = shuffled(events, edit rng)
   for on, evening in evenings {
     docket = replay(policy, journal, day(on))
     compare_day(docket, evening, workplace.casing, on, edit seen)
     expect remarks_in(docket) == remarks.filter(((event, _)) => event.date <= day(on))
+    expect docket.lapses == lapses.filter(lapse => lapse.date <= day(on))
     compare_subjects(docket, remarked_on.filter(((event, _)) => event.date <= day(on)), edit rng)
     expect docket.later_events == events.count(event => event.date > day(on))
   }
@@ -422,7 +433,7 @@ test "long histories agree with the model, and reach every verdict, duty, remark
   for remark in Remark.all { expect seen.has(remark.name) }
   for mistake in Mistake.all { expect seen.has(mistake.name) or mistake is :past_calendar }
   for duty in Duty.all { expect seen.has(duty.name) }
-  expect seen.has("not really silent")
+  expect seen.has("not really silent") and seen.has("lapse")
   for kind in ["hire", "transfer", "regrade"] {
     for outcome in ["allowed", "blocked", "given time to undo", "must_undo", "provisional"] {
       expect seen.has("{kind} {outcome}")

@@ -1,5 +1,5 @@
-// The days on which measures' terms end. It lets the replay find the terms that are over without
-// looking at every request on every day.
+// The days on which to look at measures, such as those on which their terms end. It saves the
+// replay from looking at every measure on every day.
 import sorted { SortedMap }
 import time { Date }
 import ./journal { Event }
@@ -26,11 +26,20 @@ pub fn Diary.note(edit self, event: Event) {
     }
   }
 
-  if event.action is :request(step) and step.until is some(until) {
-    var measures = @days.remove(until) else []
-    measures.push(step.measure)
-    _ = @days.put(until, measures)
-  }
+  if event.action is :request(step) and step.until is some(until) { @add(until, step.measure) }
+}
+
+pub fn Diary.add(edit self, day: Date, measure: Measure) {
+  var measures = @days.remove(day) else []
+  measures.push(measure)
+  _ = @days.put(day, measures)
+}
+
+// Removes and returns the first day and its entries, unless it's after this one.
+pub fn Diary.take_first_by(edit self, date: Date) -> (Date, List<Measure>)? {
+  if (try @days.first()).key > date { return none }
+  first = try @days.pop_first()
+  (first.key, first.value)
 }
 
 // Removes and returns the entries for the days before this one.

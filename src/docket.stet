@@ -19,6 +19,7 @@ import ./history {
   open_on, run_out_by, steps_of,
 }
 import ./journal { Event, Notice, Ruling, Submission }
+import ./lapse { Lapse, Watch }
 import ./policy { Measure, Name, Policy, Vote }
 import ./remark { Remark }
 import ./request { Request }
@@ -51,8 +52,9 @@ pub type Docket {
   pub readonly earlier: Map<Measure, EarlierConsent> = Map(),
   pub readonly in_force: Map<Measure, InForce> = Map(),
   pub readonly notes: List<Note> = [],
-  pub readonly later_events: Size,  // How many events are dated after today, and so left out.
-  ids: Map<Name, Measure> = Map(),  // Closed requests stay here, so that no id is used twice.
+  pub readonly lapses: List<Lapse> = [],  // By date, and then in the order of the findings.
+  pub readonly later_events: Size,        // How many events are dated after today, and so left out.
+  ids: Map<Name, Measure> = Map(),        // Closed requests stay here, so that no id is used twice.
   // Measures whose urgency was challenged or ruled out under a request that's been closed. One
   // stays here until a request with consent is closed, as a claim can't count before then anyway.
   barred: Set<Measure> = Set(),
@@ -192,7 +194,7 @@ pub fn replay(policy: Policy, events: [Event], today: Date) -> Docket {
   due = due_in_order(events, today)
   prove is_history_of(history, events, today)
   var docket = Docket { today, later_events: events.size - due.size }
-  var diary = Diary()
+  var diary = Diary(), watch = Watch()
   for at, index in due {
     invariant docket.today == today
     invariant docket.has_taken(policy, history[..at])
@@ -207,6 +209,7 @@ pub fn replay(policy: Policy, events: [Event], today: Date) -> Docket {
     invariant every measure: Measure { docket.honours_extended(policy, history[..at], measure) }
 
     event = events[index]
+    if event.date.plus_days(-1) is some(eve) { watch.look_through(docket, eve) }
     spec before = docket
     docket.end_terms(edit diary, event.date)
     spec waited = docket
@@ -218,6 +221,7 @@ pub fn replay(policy: Policy, events: [Event], today: Date) -> Docket {
     }
 
     diary.note(event)
+    watch.note(docket, event)
 
     prove history[..at + 1] == history[..at] + [event]
     prove comes_next(history[..at], event)
@@ -250,8 +254,10 @@ pub fn replay(policy: Policy, events: [Event], today: Date) -> Docket {
   }
 
   prove history[..due.size] == history
+  watch.look_through(docket, today)
   spec before = docket
   docket.end_terms(edit diary, today)
+  docket.lapses = watch.lapses
 
   proof waiting_agrees(docket, before, policy, history, today)
   proof waiting_keeps_evidence(docket, before, policy, history, events, today, today)
@@ -599,6 +605,43 @@ fn Docket.end(edit self, date: Date, measure: Measure) -> Remark? {
   none
 }
 
+// The verdict at the end of this day, if no event comes before then.
+internal fn Docket.must_undo(self, measure: Measure, date: Date) -> Bool {
+  claim result == (@in_force.has(measure) and not @permits(measure, date))
+
+  @in_force.has(measure)
+    and not (@open.get(measure) is some(request) and request.is_permitted(date))
+    and not @has_earlier_consent(measure, date)
+}
+
+// The next day on which waiting alone could change whether the measure must be undone.
+internal fn Docket.next_turn(self, measure: Measure, date: Date) -> Date? {
+  claim if result is some(turn) { date < turn }
+  claim every later: Date {
+    if date <= later and not (result is some(turn) and turn <= later) {
+      @must_undo(measure, later) == @must_undo(measure, date)
+    }
+  }
+
+  if not @in_force.has(measure) { return none }
+
+  request = @open.get(measure)
+  filing: Date? = if request?.urgency is some(:challenged(period)) { period.last_day } else { none }
+  var soonest: Date? = none
+  for deadline in [
+    request?.clock.period?.last_day,
+    filing,
+    request?.until,
+    @earlier.get(measure)?.until,
+  ] {
+    if deadline is some(last_day) and date <= last_day {
+      soonest = min(last_day, soonest else last_day)
+    }
+  }
+
+  (try soonest).plus_days(1)
+}
+
 // Answers for any measure, even one that the journal never mentions.
 pub fn Docket.finding(self, measure: Measure) -> Finding {
   claim result.measure == measure
@@ -674,7 +717,7 @@ pub fn Docket.findings(self) -> List<Finding> {
   var measures = @open.keys() + @in_force.keys().filter(measure => not @open.has(measure))
   measures += @earlier.keys()
     .filter(measure => not @open.has(measure) and not @in_force.has(measure))
-  measures.sort_by(it => (Str(it.person), Str(it.post), Str(it.grade), Int(it.kind)))
+  measures.sort_by(measure => measure.listing_key())
   measures.map(measure => @finding(measure))
 }
 
@@ -741,8 +784,13 @@ spec fn is_due_or_unpermitted(finding: Finding, date: Date) -> Bool {
 
 // The notes on these measures' starts and ends, and on any request for them, open or closed.
 internal fn Docket.notes_about(self, measures: Set<Measure>) -> List<Note> {
-  @notes.filter(note => match note.event.action.target() {
-    :request(id) => measures.has(@ids.get(id) else panic("a note's request has been made"))
-    :measure(measure) => measures.has(measure)
-  })
+  @notes.filter(note => measures.has(@measure_of(note.event)))
+}
+
+// The measure that an event is about, once the docket has taken it.
+internal fn Docket.measure_of(self, event: Event) -> Measure {
+  match event.action.target() {
+    :request(id) => @ids.get(id) else panic("the event's request has been made")
+    :measure(measure) => measure
+  }
 }

@@ -50,6 +50,11 @@ pub Measure is Shown {
   fn text(self) -> Text { "{@kind.name} {@person} as {@post}, grade {@grade}" }
 }
 
+// Measures are listed by person, and then by post, grade and kind.
+internal fn Measure.listing_key(self) -> (Str, Str, Str, Int) {
+  (Str(@person), Str(@post), Str(@grade), Int(@kind))
+}
+
 // How the council is consulted about one kind of measure.
 pub data Procedure { required_information: Listing, reply_days: Days, grounds: Listing }
   where reply_days >= 1, "needs a reply period of at least one day"

@@ -4,6 +4,7 @@ import ./clock { ReplyClock }
 import ./docket { Docket, Note }
 import ./duties { Task }
 import ./finding { Finding, Verdict }
+import ./lapse { Lapse }
 import ./policy { Name }
 import ./request { Standing }
 import ./urgency { Urgency }
@@ -25,25 +26,41 @@ pub fn render(docket: Docket, due_by: Date? = none) -> Text {
     shown = docket.findings_due_by(date)
     hidden = docket.findings().size - shown.size
     text.add("Not shown: {hidden.with_noun("measure", "measures")} with nothing due by {date}\n")
-    notes = docket.notes_about(Set.of(shown.map(finding => finding.measure)))
-    add_sections(edit text, shown, notes, docket.today)
+    add_sections(edit text, shown, docket.today)
+    measures = Set.of(shown.map(finding => finding.measure))
+    lapses = docket.lapses.filter(lapse => measures.has(lapse.measure))
+    add_remarks(edit text, docket.notes_about(measures), lapses)
   } else {
-    add_sections(edit text, docket.findings(), docket.notes, docket.today)
+    add_sections(edit text, docket.findings(), docket.today)
+    add_remarks(edit text, docket.notes, docket.lapses)
   }
 
   text
 }
 
-fn add_sections(edit text: Text, findings: [Finding], notes: [Note], today: Date) {
+fn add_sections(edit text: Text, findings: [Finding], today: Date) {
   for verdict in Verdict.all {
     text.add("\n{heading(verdict)} ({findings.count(finding => finding.verdict == verdict)})\n")
     for finding in findings {
       if finding.verdict == verdict { text.add(describe_finding(finding, today)) }
     }
   }
+}
 
-  if not notes.is_empty() { text.add("\nREMARKS\n") }
-  for note in notes { text.add("  {describe_note(note)}\n") }
+// Both lists are by date. A lapse follows its day's notes.
+fn add_remarks(edit text: Text, notes: [Note], lapses: [Lapse]) {
+  if not notes.is_empty() or not lapses.is_empty() { text.add("\nREMARKS\n") }
+  var written = 0
+  for note in notes {
+    while lapses.get(written) is some(lapse) and lapse.date < note.event.date {
+      text.add("  {describe_lapse(lapse)}\n")
+      written += 1
+    }
+
+    text.add("  {describe_note(note)}\n")
+  }
+
+  for lapse in lapses[written..] { text.add("  {describe_lapse(lapse)}\n") }
 }
 
 fn describe_finding(finding: Finding, today: Date) -> Text {
@@ -114,4 +131,8 @@ fn describe_task(task: Task, today: Date) -> Text {
 fn describe_note(note: Note) -> Text {
   action = note.event.action
   "{note.event.date} {action.label()} ({action.subject()}): {note.remark.text}"
+}
+
+fn describe_lapse(lapse: Lapse) -> Text {
+  "{lapse.date} lapse ({lapse.measure}): in force without permission from this day"
 }

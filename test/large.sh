@@ -54,3 +54,4 @@ grep -qx 'ALLOWED (50000)' out
 "$PROGRAM" "$(dirname "$0")/../demo/policy.json" terms.jsonl --on 9999-12-31 > out
 grep -qx 'ALLOWED (50000)' out
 grep -qx 'MUST BE UNDONE (50000)' out
+test "$(grep -c ' lapse (' out)" = 50000

@@ -12,7 +12,7 @@ cp "$project/demo/policy.json" "$project/demo/journal.jsonl" .
 cat > src/main.stet <<'END'
 import json
 import time { Date }
-import council/consent { Event, Measure, Name, Policy, Submission }
+import council/consent { Change, Event, Lapse, Measure, Name, Policy, Submission }
 
 const policy_json: [u8] = embed "../policy.json"
 const journal: [u8] = embed "../journal.jsonl"
@@ -48,6 +48,11 @@ fn main() {
     Console.print("{earlier.request}: consent until {earlier.until}")
   }
 
+  started = Event { date: today, action: :start(Change { measure }) }
+  autumn = Date { year: 2027, month: 10, day: 1 }
+  lapses: List<Lapse> = consent.replay(policy, [extended[0], started], autumn).lapses
+  for lapse in lapses { Console.print("{lapse.measure.person}: lapse on {lapse.date}") }
+
   _ = consent.replay(policy, events[1..], today) catch bad {
     Console.print("event {bad.index}: {bad.mistake.name}")
   }
@@ -68,5 +73,6 @@ due by 2027-03-16: [Ann Weber, Cem Aydin]
 due by 2027-12-31: [Ann Weber, Cem Aydin]
 hire Ann Weber as Welder, grade E5: allowed
 T1: consent until 2027-06-30
+Ann Weber: lapse on 2027-07-01
 event 0: unknown_request
 END

@@ -1,0 +1,60 @@
+// Finds the days on which measures came to be in force without permission. Such a day may bring no
+// event, so a measure is looked at after each of its events, and after each of its deadlines.
+import time { Date }
+import ./diary { Diary }
+import ./docket { Docket }
+import ./journal { Event }
+import ./policy { Measure }
+
+// The measure had to be undone at the end of this day, and not at the end of the day before.
+pub data Lapse { date: Date, measure: Measure }
+
+internal type Watch {
+  diary: Diary = Diary(),          // The days at whose end a measure is to be looked at.
+  remarked: Set<Measure> = Set(),  // Measures whose present time without permission has its remark.
+  pub readonly lapses: List<Lapse> = [],
+}
+
+internal fn Watch.new() -> Watch { Watch {} }
+
+// The docket has just taken this event.
+internal fn Watch.note(edit self, docket: Docket, event: Event) {
+  measure = docket.measure_of(event)
+  if not docket.in_force.has(measure) and event.action is not :end(_) { return }
+
+  must_undo = docket.must_undo(measure, event.date)
+  if must_undo and event.action is :start(_) { @remarked.add(measure) }  // It has its own remark.
+
+  // A change counts only if it lasts until the end of the day.
+  if must_undo != @remarked.has(measure) {
+    @diary.add(event.date, measure)
+  } else {
+    @look_ahead(docket, measure, event.date)
+  }
+}
+
+fn Watch.look_ahead(edit self, docket: Docket, measure: Measure, date: Date) {
+  if docket.next_turn(measure, date) is some(turn) and turn <= docket.today {
+    @diary.add(turn, measure)
+  }
+}
+
+// The docket has taken every event up to this day, and no later one.
+internal fn Watch.look_through(edit self, docket: Docket, last_day: Date) {
+  while @diary.take_first_by(last_day) is some((date, measures)) {
+    var lapsed = List<Measure>()
+    for measure in Set.of(measures) {
+      if not docket.must_undo(measure, date) {
+        _ = @remarked.swap_remove(measure)
+      } else if not @remarked.has(measure) {
+        @remarked.add(measure)
+        lapsed.push(measure)
+      }
+
+      @look_ahead(docket, measure, date)
+    }
+
+    lapsed.sort_by(measure => measure.listing_key())
+    for measure in take lapsed { @lapses.push(Lapse { date, measure }) }
+  }
+}
