@@ -694,3 +694,33 @@ test "a start that's remarked on gets no lapse too" {
     "2027-03-01 start (hire Ann Weber as Welder, grade E5): no permission was on record when it started",
   ]
 }
+
+// The council consents to extending the summer hire to the end of September.
+fn extended_and_restarted(ends_on: Str) -> List<Event> {
+  summer_hire([
+    asks_until("06-14", "R2", "09-30"),
+    step("06-16", "consent", vote(), "R2"),
+    ends(ends_on),
+    starts("07-01"),
+  ])
+}
+
+test "an end on the old term's last day leaves the extension its consent" {
+  expect report_on("07-01", extended_and_restarted(ends_on: "06-30")) == """
+    ALLOWED (1)
+      hire Ann Weber as Welder, grade E5
+        request   R2: the council consented on 2027-06-16
+        clock     started 2027-06-14, last day 2027-06-21
+        term      until 2027-09-30
+        in force  since 2027-07-01
+        next      employer: end the measure by 2027-09-30
+    """
+
+  between = report_on("06-30", extended_and_restarted(ends_on: "06-30"))
+  expect between.starts_with("ALLOWED (1)")
+  expect between.ends_with("employer: go ahead with the measure")
+}
+
+test "an end on any other day uses up the extension's consent too" {
+  expect must_be_undone_at_once(report_on("07-01", extended_and_restarted(each("06-29", "07-01"))))
+}
