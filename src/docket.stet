@@ -595,6 +595,15 @@ fn Docket.start(edit self, date: Date, measure: Measure) -> Remark? {
 // A consent is used up when its measure ends, and so is an earlier one. A request that has none yet
 // stays open, so that an employer who started too soon can undo the measure and wait.
 fn Docket.end(edit self, date: Date, measure: Measure) -> Remark? {
+  // Ending a term on its last day costs the employer no permission for any later day.
+  claim if (old @earlier).get(measure)?.until == date {
+    every later: Date {
+      if date < later {
+        @permits(measure, later) == (old self).permits(measure, later)
+      }
+    }
+  }
+
   _ = @in_force.swap_remove(measure) else fail Mistake.not_in_force
   _ = @earlier.swap_remove(measure)
   if @open.get(measure) is some(request) and request.has_consent(date) {
