@@ -72,6 +72,9 @@ outline of the German procedure, with every period and list left to the secretar
 - A consent is used up when its measure ends, even if that only undoes an early start, and so is an
   earlier consent. An open request that has no consent yet stays open. An unused consent expires
   only at its `until`.
+- But an end that's dated exactly on the earlier consent's last day uses up only that consent. The
+  open request stays open, with any consent that it has. A second end on that day finds no earlier
+  consent, so it works like any other.
 - The council may object or consent before the information is complete. Only silence needs the clock.
 - The council can't take back its consent, but it can lift its objection by consenting.
 - Every timely question about a required item stops the clock, however often it's asked. An employer

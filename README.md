@@ -132,6 +132,11 @@ day, unless the measure ends first. The report shows both:
     next      council: consent or object by 2027-06-21
     next      employer: end the measure by 2027-06-30
 
+**Which consent an `end` uses up** depends on its date. An end exactly on the earlier consent's last
+day uses up only that consent, and the open request stays open with any consent that it has. So you
+may record the old term's end on its last day, and a start on the next. Any other end uses up both
+the earlier consent and the open request's, and closes that request if it had consent.
+
 After an earlier consent, `notice_days` count as if the measure started the day after its `until`.
 A ruling's `undo_days` stop at the `until` of the request ruled on, and there are none while an
 earlier consent lasts.

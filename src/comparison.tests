@@ -278,6 +278,7 @@ fn compare(workplace: Workplace, steps: [Step], edit rng: Rng, edit seen: Set<Te
 
     expect remarks_in(replay(policy, events, event.date)) == remarks
     if not is_closed { model.play(today, step.move) }
+    if step.move is :end and model.verdict(today) == "allowed" { seen.add("allowed after an end") }
 
     for on in today..=today + step.then_wait {
       if on > today {
@@ -453,4 +454,28 @@ test "long histories agree with the model in a generated workplace" (
   var rng = random.new(seed), seen = Set<Text>()
   steps = random_steps(edit rng, has_terms)
   compare(workplace, steps, edit rng, edit seen)
+}
+
+fn step_of(move: Move, which: Which, then_wait: Wait = 0) -> Step {
+  Step { move, which, names: :latest, casing: :lower, then_wait }
+}
+
+// Other histories hardly ever end an extended measure on the very day that its old term ends.
+test "histories that end an extended term on or near its last day agree with the model" {
+  var rng = random.new(1), seen = Set<Text>()
+  for _ in 0..300 {
+    later = random_steps(edit rng, has_terms: true)[..20]
+    (which, term) = (later[0].which, 1 + rng.below(8))
+    var moves: List<Move> = [:ask(Item.all, term), :agree(carried), :start]
+    moves.push(:ask(Item.all, if rng.below(2) == 0 { none } else { 20 }))
+    for _ in 0..rng.below(6) { moves.push(random_move(edit rng, has_terms: true)) }
+
+    var steps = moves.map(move => step_of(move, which))
+    steps[steps.size - 1].then_wait = term + [-1, 0, 0, 1][rng.below(4)]
+    steps.push(step_of(:end, which))
+    steps.extend(later)
+    compare(random_workplace(edit rng), steps, edit rng, edit seen)
+  }
+
+  expect seen.has("allowed after an end")
 }

@@ -363,9 +363,9 @@ spec fn Docket.follows_wait(self, before: Docket, measure: Measure, date: Date) 
 
 // What one event does to the docket.
 spec fn Docket.follows(self, before: Docket, policy: Policy, event: Event) -> Bool {
-  is_routed(@open, before.open, policy, event)
+  is_routed(@open, before.open, before.earlier, policy, event)
     and tracks_starts(@in_force, before.in_force, event)
-    and tracks_bars(@barred, before.barred, before.open, event)
+    and tracks_bars(@barred, before.barred, before.open, before.earlier, event)
     and tracks_earlier(@earlier, before.earlier, before.open, event)
     and @tracks_undoing(before, policy, event)
     and @tracks_ids(before, event)
@@ -436,9 +436,12 @@ spec fn Docket.tracks_ids(self, before: Docket, event: Event) -> Bool {
 
 fn Docket.apply(edit self, policy: Policy, event: Event) -> Remark? {
   proved require @has_reached(event.date)
-  claim if succeeds or fails Closed(_) { is_routed(@open, old @open, policy, event) }
+  claim if succeeds or fails Closed(_) { is_routed(@open, old @open, old @earlier, policy, event) }
   claim if succeeds or fails Closed(_) { tracks_starts(@in_force, old @in_force, event) }
-  claim if succeeds or fails Closed(_) { tracks_bars(@barred, old @barred, old @open, event) }
+  claim if succeeds or fails Closed(_) {
+    tracks_bars(@barred, old @barred, old @open, old @earlier, event)
+  }
+
   claim if succeeds or fails Closed(_) { tracks_earlier(@earlier, old @earlier, old @open, event) }
   claim if succeeds or fails Closed(_) { @tracks_undoing(old self, policy, event) }
   claim if succeeds or fails Closed(_) { @tracks_ids(old self, event) }
@@ -593,7 +596,8 @@ fn Docket.start(edit self, date: Date, measure: Measure) -> Remark? {
 }
 
 // A consent is used up when its measure ends, and so is an earlier one. A request that has none yet
-// stays open, so that an employer who started too soon can undo the measure and wait.
+// stays open, so that an employer who started too soon can undo the measure and wait. An end on the
+// earlier consent's last day only ends that term, and leaves the open request alone.
 fn Docket.end(edit self, date: Date, measure: Measure) -> Remark? {
   // Ending a term on its last day costs the employer no permission for any later day.
   claim if (old @earlier).get(measure)?.until == date {
@@ -605,7 +609,9 @@ fn Docket.end(edit self, date: Date, measure: Measure) -> Remark? {
   }
 
   _ = @in_force.swap_remove(measure) else fail Mistake.not_in_force
-  _ = @earlier.swap_remove(measure)
+  earlier = @earlier.swap_remove(measure)
+  if earlier?.until == date { return none }
+
   if @open.get(measure) is some(request) and request.has_consent(date) {
     _ = @open.swap_remove(measure)
     _ = @barred.swap_remove(measure)

@@ -43,6 +43,7 @@ pub spec fn is_final(event: Event, outcome: Outcome) -> Bool {
 pub spec fn is_routed(
   after: Map<Measure, Request>,
   before: Map<Measure, Request>,
+  earlier: Map<Measure, EarlierConsent>,
   policy: Policy,
   event: Event,
 ) -> Bool {
@@ -58,7 +59,7 @@ pub spec fn is_routed(
         and not was.is_before_tribunal
         and after.get(measure) is some(request)
         and is_fresh(request, policy, event.date, step)
-      some(was) if closes(event, was) => not after.has(measure)
+      some(was) if closes(event, was, earlier.get(measure)) => not after.has(measure)
       some(was) if names(event, was.id) =>
         after.get(measure) is some(request) and follows(request, was, policy, event)
       some(was) => after.get(measure) == was
@@ -192,12 +193,15 @@ spec fn urgency_follows(after: Request, before: Request, policy: Policy, event: 
   }
 }
 
-// A withdrawal closes a request, and so do its extension and the end of a measure that has consent.
-pub spec fn closes(event: Event, request: Request) -> Bool {
+// A withdrawal closes a request, and so do its extension and the end of a measure that has consent,
+// unless that's on the earlier consent's last day.
+pub spec fn closes(event: Event, request: Request, earlier: EarlierConsent?) -> Bool {
   match event.action {
     :request(step) => step.measure == request.measure
     :withdrawal(step) => step.request == request.id
-    :end(change) => change.measure == request.measure and request.has_consent(event.date)
+    :end(change) => change.measure == request.measure
+      and request.has_consent(event.date)
+      and earlier?.until != event.date
     else => false
   }
 }
@@ -214,11 +218,12 @@ pub spec fn tracks_bars(
   after: Set<Measure>,
   before: Set<Measure>,
   open: Map<Measure, Request>,
+  earlier: Map<Measure, EarlierConsent>,
   event: Event,
 ) -> Bool {
   every measure: Measure {
     after.has(measure) == match open.get(measure) {
-      some(request) if closes(event, request) =>
+      some(request) if closes(event, request, earlier.get(measure)) =>
         leaves_bar(request, before.has(measure), event.date)
       else => before.has(measure)
     }

@@ -77,6 +77,18 @@ test "using up an earlier consent lifts no bar" {
   expect after_consent(6, events).notes.map(note => note.remark) == [:urgency_barred]
 }
 
+test "an end on the earlier consent's last day spares any consent of the extension, just once" {
+  var events = each<List<Event>>(
+    [],
+    [consents(4, "R2")],
+    [objects(4, "R2"), applies(4, "R2"), rules(5, :consent_replaced, request: "R2")],
+  )
+  events.extend([starts(3), asks(3, "R2"), ends(30)])
+  expect after_consent(30, events).hire().verdict == :allowed
+  expect after_consent(30, events).hire().earlier is none
+  expect after_consent(30, events + [starts(30), ends(30)]).hire().verdict == :blocked
+}
+
 test "a consent until the calendar's last day leaves urgency open to its extension" {
   last = Date { year: 9999, month: 12, day: 31 }
   step = Submission { request: "R1", measure: hire_ann, until: last }

@@ -124,6 +124,7 @@ pub spec fn open_id(policy: Policy, history: [Event], measure: Measure) -> Name?
     :withdrawal(step) => step.request == id
     :end(change) => change.measure == measure
       and has_consent(policy, measure.kind, steps_of(earlier, id), last.date)
+      and earlier_on(policy, earlier, measure, last.date)?.until != last.date
     else => false
   }
 

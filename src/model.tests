@@ -412,7 +412,7 @@ pub fn Model.play(edit self, day: Int, move: Move) {
     }
     :start => @since = day
     :end => {
-      if @rules.has_consent(@history, day) { @history.clear() }
+      if @rules.has_consent(@history, day) and @earlier?.until != day { @history.clear() }
       @earlier = none
       @since = none
       @ruled_undo_by = none

@@ -77,7 +77,7 @@ proof fn event_agrees(
   require comes_next(history, event)
   claim after.agrees(policy, history + [event], measure)
 
-  measure_keeps_up(after.open, waited.open, policy, history, event, measure)
+  measure_keeps_up(after.open, waited.open, waited.earlier, policy, history, event, measure)
   if waited.open.get(measure) is some(was) {
     consent_agrees(was, policy, steps_of(history, was.id), event.date)
   }

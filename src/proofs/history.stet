@@ -92,6 +92,7 @@ pub spec fn comes_next(history: [Event], event: Event) -> Bool {
 pub proof fn measure_keeps_up(
   after: Map<Measure, Request>,
   before: Map<Measure, Request>,
+  earlier: Map<Measure, EarlierConsent>,
   policy: Policy,
   history: [Event],
   event: Event,
@@ -104,7 +105,8 @@ pub proof fn measure_keeps_up(
     history,
     measure,
   )
-  require is_routed(after, before, policy, event), comes_next(history, event)
+  require earlier.get(measure) == earlier_on(policy, history, measure, event.date)
+  require is_routed(after, before, earlier, policy, event), comes_next(history, event)
   claim entry_agrees(
     after.get(measure),
     open_id(policy, history + [event], measure),
