@@ -724,3 +724,58 @@ test "an end on the old term's last day leaves the extension its consent" {
 test "an end on any other day uses up the extension's consent too" {
   expect must_be_undone_at_once(report_on("07-01", extended_and_restarted(each("06-29", "07-01"))))
 }
+
+// The tribunal rules twice on an urgent hire that the council has objected to.
+fn judged(first: Event, second: Event) -> List<Event> {
+  [
+    asks("03-01"),
+    urges("03-01"),
+    starts("03-01"),
+    objects("03-03"),
+    applies("03-05"),
+    first,
+    second,
+  ]
+}
+
+test "one judgment may refuse consent and urgency, in either order" {
+  (refused, not_urgent) = (rules("04-06", "consent_refused"), rules("04-06", "not_urgent"))
+  events = each(judged(refused, not_urgent), judged(not_urgent, refused))
+  expect report_on("04-07", events) == """
+    MUST BE UNDONE (1)
+      hire Ann Weber as Welder, grade E5
+        request   R1: the tribunal refused consent on 2027-04-06
+        clock     started 2027-03-01, last day 2027-03-08
+        urgency   ruled out by the tribunal
+        in force  since 2027-03-01
+        next      employer: undo the measure by 2027-04-20
+        next      employer: withdraw the request
+    REMARKS
+      {lapse_on("04-06")}
+    """
+}
+
+test "one judgment may replace consent and deny urgency, in either order" {
+  (replaced, not_urgent) = (rules("04-06", "consent_replaced"), rules("04-06", "not_urgent"))
+  events = each(judged(replaced, not_urgent), judged(not_urgent, replaced))
+  expect report_on("04-07", events) == """
+    ALLOWED (1)
+      hire Ann Weber as Welder, grade E5
+        request   R1: the tribunal replaced consent on 2027-04-06
+        clock     started 2027-03-01, last day 2027-03-08
+        in force  since 2027-03-01
+    """
+}
+
+test "any other ruling after the one on consent still needs an application" {
+  second = each(
+    rules("04-07", "not_urgent"),
+    step("04-06", "ruling", `"outcome": "not_urgent", "final": false`),
+    rules("04-06", "consent_refused"),
+    rules("04-06", "consent_replaced"),
+  )
+  expect report_on("04-07", judged(rules("04-06", "consent_refused"), second)) fails BadEvent {
+    index: 6,
+    mistake: :no_application,
+  }
+}
