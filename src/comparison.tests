@@ -5,7 +5,7 @@ import ./calendar { Calendar, Period, Weekday }
 import ./docket { Docket, Mistake, replay }
 import ./duties { Duty }
 import ./finding { EarlierConsent, Finding }
-import ./journal { Disclosure, Event, Opposition, Submission }
+import ./journal { Disclosure, Event, Opposition, Outcome, Submission }
 import ./lapse { Lapse }
 import ./model { Ballot, Bench, ElectionDay, Ground, House, Item, Model, Move, Rules, Terms }
 import ./policy { Council, Election, Measure, Name, Policy, Procedure, Vote }
@@ -242,6 +242,30 @@ fn expect_no_hindsight(policy: Policy, journal: [Event], edit rng: Rng) {
   expect replay(policy, earlier, day(400)) == replay(without, earlier, day(400))
 }
 
+fn report_or_mistake(policy: Policy, events: [Event], today: Date) -> Text {
+  docket = replay(policy, events, today) catch bad { return "{bad.index}: {bad.mistake.name}" }
+  render(docket)
+}
+
+// Puts a judgment on both consent and urgency somewhere after one of these events' applications.
+// The order of its rulings makes no difference, on its own day or after all that follows.
+fn expect_either_order(policy: Policy, events: [Event], edit rng: Rng) {
+  filings = List.filled_by(events.size, at => at).filter(at => events[at].action is :application(_))
+  filed = rng.choice(filings) else return
+  :application(application) = events[filed].action else panic("that's an application")
+  at = min(filed + rng.below(8), events.size - 1)
+  on = time.days_between(day(0), events[at].date)
+
+  outcome: Outcome = if rng.below(2) == 0 { :consent_replaced } else { :consent_refused }
+  on_consent = rules(on, outcome, request: application.request)
+  on_urgency = rules(on, :not_urgent, request: application.request)
+  one = events[..at + 1] + [on_consent, on_urgency] + events[at + 1..]
+  other = events[..at + 1] + [on_urgency, on_consent] + events[at + 1..]
+  for today in [day(on), day(on + 1 + rng.below(10)), day(400)] {
+    expect report_or_mistake(policy, one, today) == report_or_mistake(policy, other, today)
+  }
+}
+
 // Compares after each step and each day of waiting. Then it shuffles the finished journal, and
 // compares each day again, now with the later events present.
 fn compare(workplace: Workplace, steps: [Step], edit rng: Rng, edit seen: Set<Text>) {
@@ -313,6 +337,7 @@ fn compare(workplace: Workplace, steps: [Step], edit rng: Rng, edit seen: Set<Te
 
   expect_traces(replay(policy, journal, day(today)), stretches_in(evenings))
   expect_no_hindsight(policy, journal, edit rng)
+  expect_either_order(policy, events, edit rng)
 }
 
 test "generated histories agree with the model" (
