@@ -27,6 +27,8 @@ outline of the German procedure, with every period and list left to the secretar
 14. `--due-by` never changes a measure's verdict, rows or deadlines.
 15. Every stretch of days on which a measure had to be undone has a remark on its first day in the
     full report.
+16. Swapping one judgment's two adjacent final rulings, on consent and on urgency, never changes the
+    report.
 
 ## Other rules
 - People, posts, grades and ids are compared exactly, including their case.
@@ -91,8 +93,10 @@ outline of the German procedure, with every period and list left to the secretar
 - An objection that counts challenges urgency just as a dispute does. Only the first challenge sets
   a deadline, and an application that's already pending meets it.
 - Dropping the application ends a challenged measure at once, and applying again doesn't revive it.
-- A ruling needs a pending application, and the latest final ruling on consent stands. A ruling that
-  upholds urgency changes nothing, so there's no event for it.
+- A ruling needs a pending application, except for a final `not_urgent` that follows a final ruling
+  on consent for that request with the same date, even one that had no effect.
+- The latest final ruling on consent stands. A ruling that upholds urgency changes nothing, so
+  there's no event for it.
 - The tribunal's final refusal outweighs consent by silence, but not the council's own consent.
 - Only a ruling gives time to undo a measure, and only if the measure was in force and permitted
   until then. That time stops at the `until` of the request ruled on, and there's none while an

@@ -94,7 +94,7 @@ came too late or didn't count, and says why.
 | `dispute` | `request`, `vote` | The council denies that it's urgent |
 | `application` | `request` | The employer asks the tribunal to replace consent, and to confirm any urgency |
 | `application_dropped` | `request` | It drops that application |
-| `ruling` | `request`, `outcome`, `final` | `consent_replaced`, `consent_refused` or `not_urgent`. Only a final ruling counts |
+| `ruling` | `request`, `outcome`, `final` | `consent_replaced`, `consent_refused` or `not_urgent`. Only a final ruling counts. One judgment's final rulings on consent and on urgency may come in either order, with the same date |
 | `withdrawal` | `request` | The employer withdraws the request. If its urgency was challenged or ruled out and it has no consent, that bars urgency for the measure until it gets consent |
 | `start`, `end` | `measure` | It actually puts a measure into effect, or ends it |
 

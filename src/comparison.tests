@@ -242,8 +242,12 @@ fn expect_no_hindsight(policy: Policy, journal: [Event], edit rng: Rng) {
   expect replay(policy, earlier, day(400)) == replay(without, earlier, day(400))
 }
 
-fn report_or_mistake(policy: Policy, events: [Event], today: Date) -> Text {
-  docket = replay(policy, events, today) catch bad { return "{bad.index}: {bad.mistake.name}" }
+// A mistake in either of the two rulings that begin at `judgment` is put down to the judgment.
+fn report_or_mistake(policy: Policy, events: [Event], judgment: Size, today: Date) -> Text {
+  docket = replay(policy, events, today) catch bad {
+    return "{if bad.index == judgment + 1 { judgment } else { bad.index }}: {bad.mistake.name}"
+  }
+
   render(docket)
 }
 
@@ -262,7 +266,8 @@ fn expect_either_order(policy: Policy, events: [Event], edit rng: Rng) {
   one = events[..at + 1] + [on_consent, on_urgency] + events[at + 1..]
   other = events[..at + 1] + [on_urgency, on_consent] + events[at + 1..]
   for today in [day(on), day(on + 1 + rng.below(10)), day(400)] {
-    expect report_or_mistake(policy, one, today) == report_or_mistake(policy, other, today)
+    expect report_or_mistake(policy, one, at + 1, today)
+      == report_or_mistake(policy, other, at + 1, today)
   }
 }
 

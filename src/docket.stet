@@ -548,7 +548,10 @@ fn Docket.rule(edit self, policy: Policy, date: Date, ruling: Ruling) -> Remark?
   }
 
   edit request = @request(ruling.request)
-  check_application(request)
+
+  // One judgment may decide both points, and its ruling on consent has ended the application.
+  completes_judgment = ruling.final and ruling.outcome is :not_urgent and request.ruled_on == date
+  if not completes_judgment { check_application(request) }
   if not ruling.final { return :not_final }
 
   was_permitted = request.is_permitted(date)

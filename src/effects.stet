@@ -38,6 +38,10 @@ pub spec fn is_final(event: Event, outcome: Outcome) -> Bool {
   event.action is :ruling(step) and step.final and step.outcome == outcome
 }
 
+spec fn rules_on_consent(event: Event) -> Bool {
+  is_final(event, :consent_replaced) or is_final(event, :consent_refused)
+}
+
 // An event reaches the request that it names, and leaves every other as it was. Only a `request`
 // opens one, for just its own measure, and it replaces only one that it can extend.
 pub spec fn is_routed(
@@ -77,6 +81,7 @@ pub spec fn is_fresh(request: Request, policy: Policy, date: Date, step: Submiss
     and request.decision is :undecided
     and request.urgency is :unclaimed
     and not request.is_before_tribunal
+    and request.ruled_on is none
     and request.clock.reply_days == procedure.reply_days
     and request.clock.starts_on(policy.calendar, date)
     and every item: Name {
@@ -94,6 +99,7 @@ pub spec fn follows(after: Request, before: Request, policy: Policy, event: Even
     and clock_follows(after.clock, before.clock, policy, before.measure.kind, event)
     and decision_follows(after, before, policy, event)
     and after.is_before_tribunal == is_pending_after(before.is_before_tribunal, event)
+    and after.ruled_on == (if rules_on_consent(event) { event.date } else { before.ruled_on })
     and urgency_follows(after, before, policy, event)
 }
 
@@ -159,10 +165,7 @@ spec fn blocks(policy: Policy, event: Event, request: Request) -> Bool {
 
 pub spec fn is_pending_after(was_pending: Bool, event: Event) -> Bool {
   if event.action is :application(_) { return true }
-  was_pending
-    and event.action is not :application_dropped(_)
-    and not is_final(event, :consent_replaced)
-    and not is_final(event, :consent_refused)
+  was_pending and event.action is not :application_dropped(_) and not rules_on_consent(event)
 }
 
 spec fn urgency_follows(after: Request, before: Request, policy: Policy, event: Event) -> Bool {

@@ -345,6 +345,9 @@ pub fn Model.mistake_in(self, day: Int, move: Move, request: Int) -> Str? {
     :end if @since is none => "not_in_force"
     :ask(_, _) | :start | :end => none
     _ if request > @requests => "unknown_request"
+    :rule(:not_urgent)
+      if @history.any(entry => entry.day == day and entry.move is :rule(:replaced | :refused)) =>
+        none
     :drop | :rule(_) if not @is_too_late_for(move, request) and not is_pending(@history) =>
       "no_application"
     else => none

@@ -46,6 +46,7 @@ pub type Request {
   pub readonly clock: ReplyClock,
   pub readonly decision: Decision = :undecided,
   pub readonly is_before_tribunal: Bool = false,
+  pub readonly ruled_on: Date? = none,  // The day of the latest final ruling on consent.
   pub readonly urgency: Urgency = :unclaimed,
 }
   // No step changes what was submitted.
@@ -98,7 +99,7 @@ internal fn Request.new(
     result.decision is :undecided and result.urgency is :unclaimed
   }
 
-  claim if succeeds { not result.is_before_tribunal }
+  claim if succeeds { not result.is_before_tribunal and result.ruled_on is none }
 
   // The clock waits for just what the policy requires of this kind of measure.
   spec procedure = policy.procedure(measure.kind)
@@ -391,7 +392,11 @@ internal fn Request.rule(edit self, date: Date, outcome: Outcome) -> Remark? {
     }
   }
 
-  if outcome is not :not_urgent { @is_before_tribunal = false }
+  if outcome is not :not_urgent {
+    @is_before_tribunal = false
+    @ruled_on = date
+  }
+
   if @decision is :consented(_) { return :already_decided }
 
   match outcome {
