@@ -779,3 +779,29 @@ test "any other ruling after the one on consent still needs an application" {
     mistake: :no_application,
   }
 }
+
+fn discloses(on: Str, item: Str) -> Event { step(on, "disclosure", "\"items\": [\"{item}\"]") }
+
+test "a question or a disclosure after the council's consent leaves the clock alone" {
+  clock = "clock     started 2027-03-01, last day 2027-03-08\n"
+  events = [asks("03-01"), step("03-03", "consent", vote()), questions("03-04", "pay")]
+  expect report_on("03-09", events).contains(clock)
+
+  answered = events[..] + [discloses("03-05", "pay")]
+  expect report_on("03-09", answered).contains(clock)
+  expect remarks_on("03-09", answered) == [
+    "2027-03-04 question (R1): no effect, as the request was already decided",
+    "2027-03-05 disclosure (R1): no effect, as the request was already decided",
+  ]
+}
+
+test "the clock still starts after consent, and still stops after a mere objection" {
+  without_pay = asks("03-01", enclosed: `["applications", "effect on staff"]`)
+  completed = [without_pay, step("03-03", "consent", vote()), discloses("03-05", "pay")]
+  expect report_on("03-09", completed).contains("started 2027-03-05, last day 2027-03-12\n")
+  expect remarks_on("03-09", completed) == []
+
+  questioned = [asks("03-01"), objects("03-03"), questions("03-04", "pay")]
+  expect report_on("03-09", questioned).contains("clock     not started, missing: pay\n")
+  expect remarks_on("03-09", questioned) == []
+}
