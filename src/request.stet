@@ -55,6 +55,14 @@ pub type Request {
   }
   // Only questions and disclosures move the clock.
   claim every method except [disclose, question] { @clock == old @clock }
+  // Once it's decided, no step makes an item missing, or changes a clock that has started.
+  claim every method {
+    if old @decision is :consented(_) | :replaced(_) | :refused(_) {
+      (every item in @clock.missing { (old @clock).missing.has(item) })
+        and ((old @clock).period is none or @clock == old @clock)
+    }
+  }
+
   // The council's own consent is never lost.
   claim every method {
     if old @decision is :consented(_) { @decision == old @decision }
