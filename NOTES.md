@@ -79,8 +79,12 @@ outline of the German procedure, with every period and list left to the secretar
   consent, so it works like any other.
 - The council may object or consent before the information is complete. Only silence needs the clock.
 - The council can't take back its consent, but it can lift its objection by consenting.
-- Every timely question about a required item stops the clock, however often it's asked. An employer
-  who is being stalled can apply to the tribunal at any time.
+- Every timely question about a required item stops the clock, however often it's asked, and even
+  after an objection. An employer who is being stalled can apply to the tribunal at any time.
+- But once the council has consented, or the tribunal has finally ruled on consent, no question
+  changes the clock or what's missing, and no disclosure restarts a clock that has started. One that
+  would have counted is remarked on as "already decided". One that's late, or not about a required
+  item, keeps that remark. While items are missing, disclosures still supply them.
 - A question needs no vote. A question or a disclosure after the reply period has no effect.
 - One listed ground is enough for an objection. If it has an effect and also names an unlisted
   ground, it's remarked on as counting only in part.

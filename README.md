@@ -98,6 +98,9 @@ came too late or didn't count, and says why.
 | `withdrawal` | `request` | The employer withdraws the request. If its urgency was challenged or ruled out and it has no consent, that bars urgency for the measure until it gets consent |
 | `start`, `end` | `measure` | It actually puts a measure into effect, or ends it |
 
+Once the council has consented, or the tribunal has finally ruled on consent, a question no longer
+changes the clock, and a disclosure no longer restarts one that has started.
+
 `request` is an id of your choice. A `measure` has a `kind`, a `person`, a `post` and a `grade`, and
 changing any of them takes a new request. A `vote` says whether the meeting was properly `convened`,
 how many were `present` and how many were `in_favour`. It's adopted if the meeting was convened, had

@@ -369,6 +369,11 @@ fn Model.is_past_notice(self, day: Int) -> Bool {
   day > @rules.last_day(start, @rules.house.notice_days)
 }
 
+// After consent or a ruling on it, no question counts, nor does a disclosure once the clock runs.
+fn Model.is_past_mattering(self, move: Move) -> Bool {
+  (@is_agreed() or @is_ruled()) and (move is :query(_) or @clock() is not none)
+}
+
 // What's said of a move that's no mistake, and that names no closed request.
 pub fn Model.remark_on(self, day: Int, move: Move) -> Str? {
   terms = @rules.terms
@@ -376,6 +381,7 @@ pub fn Model.remark_on(self, day: Int, move: Move) -> Str? {
     :supply(_) | :query(_) | :object(_, _) if @rules.time_is_up(@history, day) => "late"
     :supply(items) if not items.any(item => terms.required.has(item)) => "not_required"
     :query(item) if not terms.required.has(item) => "not_required"
+    :supply(_) | :query(_) if @is_past_mattering(move) => "already_decided"
     :object(ballot, _) | :agree(ballot) | :dispute(ballot) if not @rules.carries(ballot, day) =>
       @rules.flaw_in(ballot, day)
     :object(_, grounds) if not grounds.any(it => terms.grounds.has(it)) => "no_listed_ground"
@@ -422,6 +428,7 @@ pub fn Model.play(edit self, day: Int, move: Move) {
     }
     :withdraw => @history.clear()
     :urge if @is_past_notice(day) or @is_barred => {}
+    :supply(_) | :query(_) if @is_past_mattering(move) => {}
     else => @history.push(Entry { day, move })
   }
 

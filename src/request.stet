@@ -23,6 +23,9 @@ pub type Decision =
   | replaced(Date)  // The tribunal consented in the council's place.
   | refused(Date)   // The tribunal refused to.
 
+// A mere objection isn't, since further grounds still depend on the clock.
+pub fn Decision.is_settled(self) -> Bool { self is :consented(_) | :replaced(_) | :refused(_) }
+
 pub type Standing =
   | awaiting_information
   | awaiting_reply(last_day: Date)
@@ -202,7 +205,9 @@ pub fn Request.is_permitted(self, today: Date) -> Bool {
 internal fn Request.disclose(edit self, policy: Policy, date: Date, items: [Name]) -> Remark? {
   claim @decision == old @decision
   spec required = policy.procedure((old @measure).kind).required_information
-  claim if succeeds {
+  claim if @decision.is_settled() and (old @clock).period is not none {
+    @clock == old @clock
+  } else if succeeds {
     @clock.follows_disclosure(old @clock, policy.calendar, date, mentioned(required, items))
   }
 
@@ -210,24 +215,34 @@ internal fn Request.disclose(edit self, policy: Policy, date: Date, items: [Name
   claim if (old self).has_consent(date) { @has_consent(date) }
 
   supplied = entries_for(policy.procedure(@measure.kind).required_information, items)
-  if @clock.disclose(policy.calendar, date, supplied) { none } else { @why_clock_ignores(date) }
+  is_fixed = @decision.is_settled() and @clock.period is not none
+  if not is_fixed and @clock.disclose(policy.calendar, date, supplied) { return none }
+  @why_clock_ignores(date, is_required: not supplied.is_empty())
 }
 
 internal fn Request.question(edit self, policy: Policy, date: Date, item: Name) -> Remark? {
   claim @decision == old @decision
   spec required = policy.procedure((old @measure).kind).required_information
-  claim @clock.follows_question_about(old @clock, date, required, item)
+  claim if @decision.is_settled() {
+    @clock == old @clock
+  } else {
+    @clock.follows_question_about(old @clock, date, required, item)
+  }
 
   // A question never takes back consent.
   claim if (old self).has_consent(date) { @has_consent(date) }
 
   asked = entry_for(policy.procedure(@measure.kind).required_information, item)
-  if asked is some(entry) and @clock.question(date, entry) { return none }
-  @why_clock_ignores(date)
+  if not @decision.is_settled() and asked is some(entry) and @clock.question(date, entry) {
+    return none
+  }
+
+  @why_clock_ignores(date, is_required: asked is not none)
 }
 
-fn Request.why_clock_ignores(self, date: Date) -> Remark {
-  if @clock.has_run_out(date) { :late } else { :not_required }
+fn Request.why_clock_ignores(self, date: Date, is_required: Bool) -> Remark {
+  if @clock.has_run_out(date) { return :late }
+  if is_required { :already_decided } else { :not_required }
 }
 
 internal fn Request.object(

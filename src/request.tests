@@ -71,6 +71,18 @@ test "a question stops the clock, and a disclosure supplies only what it lists" 
   expect request.standing(day(4)) == :awaiting_reply(day(11))
 }
 
+test "a decided request ignores questions, but still takes the items that it lacks" {
+  var request = Request.new(workplace, day(1), "R1", hire_ann, ["cv"])
+  expect request.rule(day(2), each(:consent_replaced, :consent_refused)) is none
+  expect request.question(workplace, day(3), each("cv", "pay")) == :already_decided
+  expect request.question(workplace, day(3), "photo") == :not_required
+  expect request.disclose(workplace, day(3), ["cv"]) is none
+  expect request.disclose(workplace, day(4), ["pay"]) is none
+  expect request.disclose(workplace, day(5), ["pay"]) == :already_decided
+  expect request.disclose(workplace, day(12), ["pay"]) == :late
+  expect request.clock.period?.start == day(4)
+}
+
 // A letter in three cases. None of these is a case of another.
 table Letter  | listed: Str | other: Str       | third: Str {
   k           | "k"         | "K"              | "\u{212a}"
