@@ -42,6 +42,11 @@ spec fn rules_on_consent(event: Event) -> Bool {
   is_final(event, :consent_replaced) or is_final(event, :consent_refused)
 }
 
+// The council's consent, or a final ruling on it. A mere objection decides nothing.
+pub spec fn decides(policy: Policy, event: Event) -> Bool {
+  is_adopted_consent(policy, event) or rules_on_consent(event)
+}
+
 // An event reaches the request that it names, and leaves every other as it was. Only a `request`
 // opens one, for just its own measure, and it replaces only one that it can extend.
 pub spec fn is_routed(
@@ -96,7 +101,14 @@ pub spec fn follows(after: Request, before: Request, policy: Policy, event: Even
   after.id == before.id
     and after.measure == before.measure
     and after.until == before.until
-    and clock_follows(after.clock, before.clock, policy, before.measure.kind, event)
+    and clock_follows(
+      after.clock,
+      before.clock,
+      before.decision is :consented(_) | :replaced(_) | :refused(_),
+      policy,
+      before.measure.kind,
+      event,
+    )
     and decision_follows(after, before, policy, event)
     and after.is_before_tribunal == is_pending_after(before.is_before_tribunal, event)
     and after.ruled_on == (if rules_on_consent(event) { event.date } else { before.ruled_on })
@@ -106,15 +118,17 @@ pub spec fn follows(after: Request, before: Request, policy: Policy, event: Even
 pub spec fn clock_follows(
   after: ReplyClock,
   before: ReplyClock,
+  is_decided: Bool,
   policy: Policy,
   kind: Kind,
   event: Event,
 ) -> Bool {
   required = policy.procedure(kind).required_information
   match event.action {
-    :disclosure(step) =>
+    :disclosure(step) if not is_decided or before.period is none =>
       after.follows_disclosure(before, policy.calendar, event.date, mentioned(required, step.items))
-    :question(step) => after.follows_question_about(before, event.date, required, step.item)
+    :question(step) if not is_decided =>
+      after.follows_question_about(before, event.date, required, step.item)
     else => after == before
   }
 }

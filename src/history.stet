@@ -4,8 +4,8 @@
 import time { Date }
 import ./clock { ReplyClock }
 import ./effects {
-  clock_follows, follows, is_adopted_consent, is_final, is_fresh, is_proper_objection, is_routed,
-  names, remembered,
+  clock_follows, decides, follows, is_adopted_consent, is_final, is_fresh, is_proper_objection,
+  is_routed, names, remembered,
 }
 import ./finding { EarlierConsent }
 import ./journal { Event }
@@ -35,25 +35,37 @@ pub spec fn questions(event: Event, item: Name) -> Bool {
   event.action is :question(step) and matches(step.item, item)
 }
 
-// The item has been supplied, and not questioned since.
-pub spec fn has_item(steps: [Event], item: Name) -> Bool {
-  last = steps.last() else return false
-  supplies(last, item) or (not questions(last, item) and has_item(steps[..steps.size - 1], item))
+pub spec fn is_decided(policy: Policy, steps: [Event]) -> Bool {
+  steps.any(step => decides(policy, step))
 }
 
-// The day on which the information became complete. Once a whole period has passed, that's fixed.
+// The item has been supplied, and not questioned since while the request was undecided.
+pub spec fn has_item(policy: Policy, steps: [Event], item: Name) -> Bool {
+  last = steps.last() else return false
+  earlier = steps[..steps.size - 1]
+  is_questioned = questions(last, item) and not is_decided(policy, earlier)
+  supplies(last, item) or (not is_questioned and has_item(policy, earlier, item))
+}
+
+// The day on which the information became complete. Once a whole period has passed, or the request
+// has been decided, that's fixed.
 pub spec fn reply_start(policy: Policy, kind: Kind, steps: [Event]) -> Date? {
   last = steps.last() else return none
   procedure = policy.procedure(kind)
-  before = reply_start(policy, kind, steps[..steps.size - 1])
+  earlier = steps[..steps.size - 1]
+  before = reply_start(policy, kind, earlier)
   if before is some(start) and policy.calendar.has_passed(start, procedure.reply_days, last.date) {
+    return before
+  }
+
+  if is_decided(policy, earlier) and (before is not none or last.action is :question(_)) {
     return before
   }
 
   is_relevant = last.action is :request(_)
     or any item in procedure.required_information { supplies(last, item) or questions(last, item) }
   if not is_relevant { return before }
-  if every item in procedure.required_information { has_item(steps, item) } {
+  if every item in procedure.required_information { has_item(policy, steps, item) } {
     last.date
   } else {
     none
@@ -272,7 +284,8 @@ pub spec fn clock_agrees(clock: ReplyClock, policy: Policy, kind: Kind, steps: [
   has_right_period and clock.reply_days == procedure.reply_days and every item: Name {
     clock.required.has(item) == procedure.required_information.has(item)
       and (clock.has_run_out(last.date)
-        or clock.missing.has(item) == (clock.required.has(item) and not has_item(steps, item)))
+        or clock.missing.has(item)
+          == (clock.required.has(item) and not has_item(policy, steps, item)))
   }
 }
 

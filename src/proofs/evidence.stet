@@ -12,16 +12,18 @@ proof fn steps_are_by_date(history: [Event], id: Name) {
   claim is_by_date(steps_of(history, id))
 }
 
-proof fn item_was_supplied(steps: [Event], item: Name) {
-  require is_by_date(steps), has_item(steps, item)
+proof fn item_was_supplied(policy: Policy, steps: [Event], item: Name) {
+  require is_by_date(steps), has_item(policy, steps, item)
   claim any supply in steps {
     supplies(supply, item) and every event in steps {
-      if questions(event, item) { event.date <= supply.date }
+      if questions(event, item) {
+        event.date <= supply.date or was_decided_by(policy, steps, event.date)
+      }
     }
   }
 
   last = steps.last() else return
-  if not supplies(last, item) { item_was_supplied(steps[..steps.size - 1], item) }
+  if not supplies(last, item) { item_was_supplied(policy, steps[..steps.size - 1], item) }
 }
 
 proof fn start_was_complete(policy: Policy, kind: Kind, steps: [Event], start: Date) {
@@ -31,11 +33,12 @@ proof fn start_was_complete(policy: Policy, kind: Kind, steps: [Event], start: D
   last = steps.last() else return
   earlier = steps[..steps.size - 1]
   procedure = policy.procedure(kind)
-  if every item in procedure.required_information { has_item(steps, item) } and start == last.date {
+  if every item in procedure.required_information { has_item(policy, steps, item) }
+      and start == last.date {
     prove every item in procedure.required_information {
-      was_supplied(steps, item, start, procedure.reply_days)
+      was_supplied(policy, steps, item, start, procedure.reply_days)
     } by {
-      item_was_supplied(steps, item)
+      item_was_supplied(policy, steps, item)
     }
   } else {
     start_was_complete(policy, kind, earlier, start)
@@ -108,6 +111,7 @@ pub proof fn bears_out(
   file_has_the_steps(history, events, request.id, today)
   objected_in_time(policy, kind, steps)
   ruling_is_on_file(steps)
+  decided_by_a_step(policy, steps)
   prove file.has(steps[0])
   if request.clock.period is some(period) {
     start_was_complete(policy, kind, steps, period.start)

@@ -12,15 +12,20 @@ pub proof fn ends_on_time(
   claim clock.has_run_out(today) == time_is_up(policy, kind, steps, today)
 }
 
-proof fn runs_once_complete(clock: ReplyClock, required: Set<Name>, steps: [Event]) {
+proof fn runs_once_complete(
+  clock: ReplyClock,
+  policy: Policy,
+  required: Set<Name>,
+  steps: [Event],
+) {
   require every item: Name {
-    clock.missing.has(item) == (required.has(item) and not has_item(steps, item))
+    clock.missing.has(item) == (required.has(item) and not has_item(policy, steps, item))
   }
 
-  claim (clock.period is not none) == every item in required { has_item(steps, item) }
+  claim (clock.period is not none) == every item in required { has_item(policy, steps, item) }
 
   prove if clock.period is none {
-    required.has(clock.missing[0]) and not has_item(steps, clock.missing[0])
+    required.has(clock.missing[0]) and not has_item(policy, steps, clock.missing[0])
   }
 }
 
@@ -33,7 +38,7 @@ proof fn clock_keeps_up(
   event: Event,
 ) {
   require clock_agrees(before, policy, kind, steps),
-    clock_follows(after, before, policy, kind, event)
+    clock_follows(after, before, is_decided(policy, steps), policy, kind, event)
   require event.action is not :request(_), every step in steps { step.date <= event.date }
   claim clock_agrees(after, policy, kind, steps + [event])
 
@@ -42,9 +47,23 @@ proof fn clock_keeps_up(
 
   required = policy.procedure(kind).required_information
   prove not before.has_run_out(steps[steps.size - 1].date)
-  runs_once_complete(after, required, steps + [event])
+  if is_decided(policy, steps) and (before.period is not none or event.action is :question(_)) {
+    prove after == before
+    prove every item in required {
+      has_item(policy, steps + [event], item) == has_item(policy, steps, item)
+    }
+
+    return
+  }
+
+  runs_once_complete(after, policy, required, steps + [event])
   is_relevant = any item in required { supplies(event, item) or questions(event, item) }
   prove if is_relevant { after.starts_on(policy.calendar, event.date) }
+}
+
+pub proof fn decided_by_a_step(policy: Policy, steps: [Event]) {
+  claim is_decided(policy, steps)
+    == (steps.any(step => is_adopted_consent(policy, step)) or is_replaced(steps) is not none)
 }
 
 proof fn request_keeps_up(
@@ -58,6 +77,7 @@ proof fn request_keeps_up(
   require event.action is not :request(_), every step in steps { step.date <= event.date }
   claim agrees(after, policy, steps + [event])
 
+  decided_by_a_step(policy, steps)
   clock_keeps_up(after.clock, before.clock, policy, before.measure.kind, steps, event)
   ends_on_time(before.clock, policy, before.measure.kind, steps, event.date)
 }
@@ -71,9 +91,12 @@ proof fn fresh_request_agrees(request: Request, policy: Policy, event: Event) {
   require event.action is :request(step) and is_fresh(request, policy, event.date, step)
   claim agrees(request, policy, [event])
 
-  runs_once_complete(request.clock, policy.procedure(request.measure.kind).required_information, [
-    event,
-  ])
+  runs_once_complete(
+    request.clock,
+    policy,
+    policy.procedure(request.measure.kind).required_information,
+    [event],
+  )
 }
 
 proof fn steps_after(history: [Event], event: Event, id: Name) {
