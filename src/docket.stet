@@ -644,20 +644,16 @@ internal fn Docket.next_turn(self, measure: Measure, date: Date) -> Date? {
   if not @in_force.has(measure) { return none }
 
   request = @open.get(measure)
-  filing: Date? = if request?.urgency is some(:challenged(period)) { period.last_day } else { none }
-  var soonest: Date? = none
-  for deadline in [
-    request?.clock.period?.last_day,
-    filing,
-    request?.until,
-    @earlier.get(measure)?.until,
-  ] {
-    if deadline is some(last_day) and date <= last_day {
-      soonest = min(last_day, soonest else last_day)
-    }
-  }
+  filing: Date? = if request?.urgency is some(:challenged(it)) { it.last_day } else { none }
+  period = sooner(request?.clock.period?.last_day, filing, from: date)
+  term = sooner(request?.until, @earlier.get(measure)?.until, from: date)
+  (try sooner(period, term, from: date)).plus_days(1)
+}
 
-  (try soonest).plus_days(1)
+// The first of two last days that isn't before `from`.
+fn sooner(one: Date?, other: Date?, from: Date) -> Date? {
+  first: Date? = if one is some(day) and from <= day { day } else { none }
+  if other is some(day) and from <= day { min(day, first else day) } else { first }
 }
 
 // Answers for any measure, even one that the journal never mentions.
@@ -769,17 +765,24 @@ pub fn Docket.findings_due_by(self, date: Date) -> List<Finding> {
       or result.any(finding => finding.measure == measure and finding.verdict is :must_undo)
   }
 
-  unheard = Set.of(@notes.filter_map(note => note.unheard_request()))
+  unheard = @unheard_requests()
+  prove every finding: Finding {
+    finding.needs_attention_by(date, @today, unheard)
+      == (is_due_or_unpermitted(finding, date) or @is_silent_over_reply(finding))
+  }
+
   @findings().filter(finding => finding.needs_attention_by(date, @today, unheard))
 }
 
-// The request's id, if the note is on an objection or a question that had no effect.
-fn Note.unheard_request(self) -> Name? {
-  match @event.action {
-    :objection(step) if @remark is not :partly_unlisted => step.request
+// The ids of the requests on which an objection or a question had no effect.
+fn Docket.unheard_requests(self) -> Set<Name> {
+  claim every id: Name { result.has(id) == @has_unheard_reply(id) }
+
+  Set.of(@notes.filter_map(note => match note.event.action {
+    :objection(step) if note.remark is not :partly_unlisted => step.request
     :question(step) => step.request
     else => none
-  }
+  }))
 }
 
 // The open request has consent by silence, though an objection or a question on it had no effect,
@@ -788,9 +791,14 @@ spec fn Docket.is_silent_over_reply(self, finding: Finding) -> Bool {
   request = finding.request else return false
   :silent(last_day) = request.standing(@today) else return false
   if finding.in_force is some(in_force) and last_day < in_force.since { return false }
+  @has_unheard_reply(request.id)
+}
+
+spec fn Docket.has_unheard_reply(self, id: Name) -> Bool {
+  opaque
   any note in @notes {
     note.event.action is :objection(_) | :question(_)
-      and names(note.event, request.id)
+      and names(note.event, id)
       and not (note.event.action is :objection(_) and note.remark is :partly_unlisted)
   }
 }
