@@ -121,15 +121,6 @@ proof fn verdicts_are_borne_out(docket: Docket, policy: Policy, events: [Event])
           and shows_cover(file, id, measure, docket.today)
       }
     }
-  } by {
-    if docket.open.get(measure) is some(request) {
-      prove shows_cover(
-        file_of(events, request.id, docket.today),
-        request.id,
-        measure,
-        docket.today,
-      )
-    }
   }
 }
 

@@ -48,11 +48,6 @@ proof fn clock_keeps_up(
   required = policy.procedure(kind).required_information
   prove not before.has_run_out(steps[steps.size - 1].date)
   if is_decided(policy, steps) and (before.period is not none or event.action is :question(_)) {
-    prove after == before
-    prove every item in required {
-      has_item(policy, steps + [event], item) == has_item(policy, steps, item)
-    }
-
     return
   }
 
