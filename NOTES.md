@@ -4,6 +4,15 @@
 SPEC.md is a short brief and names no country's law. Where it's silent, the program follows the
 outline of the German procedure, with every period and list left to the secretary.
 
+**Should an end on an old term's last day spare consent if the extension has itself been extended?**
+R1 has consent until 06-30, R2 until 09-30, and R3 is asked for in May. The earlier consent is then
+R2's, so an end on 06-30 is like any other. It uses up R2's consent and R3's, and a start on 07-01
+must be undone at once.
+
+**Does rule 16 reach a journal that's refused for passing the year 9999?** If the time to undo would
+end after 9999-12-31, a `not_urgent` that takes permission away is refused, even if
+`consent_replaced` comes next. In the other order no such time is counted, and there's a report.
+
 ## Rules that must always hold
 1. The reply period never starts before the required information is complete.
 2. An objection blocks a measure only if it's timely, properly adopted and names a listed ground,

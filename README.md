@@ -176,8 +176,9 @@ to another grade or another spelling of a name.
 src/history.stet, src/contest.stet and src/evidence.stet):
 - Each event up to the day asked about is taken once, by date and then in the order written.
 - A request's reply period starts on the day that its required information is complete, and no
-  sooner. A timely question about a required item stops it, and more on such an item restarts it. It
-  ends on the first open day that gives the council all of its days.
+  sooner. Until the council consents or the tribunal finally rules on consent, a timely question
+  about a required item stops it, and more on such an item restarts it. After that, a period that
+  has started never changes. It ends on the first open day that gives the council all of its days.
 - Until the council consents or the tribunal finally rules on consent, a request is objected to
   exactly when an objection that names it was timely, properly adopted and on a listed ground. It
   then has just the listed grounds of all such objections, in the policy's spelling.
@@ -201,9 +202,13 @@ src/history.stet, src/contest.stet and src/evidence.stet):
 `Docket.has_waited`, whose terms are in src/effects.stet, and the claims on `Request`):
 - An event changes only the open request that it names, as of the event's own date. The exceptions
   are that an `end` uses up its measure's consent, and an extension closes the request it extends.
+- An `end` on the earlier consent's last day leaves the open request as it was, and takes away no
+  permission for any later day.
 - Only a request with consent, an `until` and no pending application is ever extended.
 - An objection, a consent or a ruling that decides a request carries its own event's date. A further
   objection only adds grounds.
+- If a request takes an objection and gives no remark, every ground that it named is among those
+  that stand.
 - A vote is properly adopted exactly when the meeting was convened, had a quorum, and more than half
   of those present were in favour. The quorum is that of the latest election on or before the
   event's date, or of `council` if there's none. No later election changes that.
@@ -226,24 +231,32 @@ has one that a request with no `until` permits, even if only by urgency. Nobody 
 with a measure that isn't allowed.
 
 **Proved of `findings_due_by`,** for any date: it has just the findings that have a task with a last
-day on or before that date, or that must be undone. They're unchanged, and in the full list's order.
-It never leaves out a measure whose awaited reply is due by then, or one that's in force without
-permission.
+day on or before that date, or that must be undone, or that have consent by silence though an
+objection or a question on the open request is remarked on as having no effect, unless the measure
+is in force from a start after the reply period. That each such reply gets its remark is only
+tested. The findings are unchanged, and in the full list's order. It never leaves out a measure
+whose awaited reply is due by then, or one that's in force without permission.
+
+**Of lapses, just this is proved:** between a measure's events, whether it must be undone can change
+only on the days that the search for lapses looks ahead to. That the search then finds every lapse,
+and no other, is only tested.
 
 **Only tested:** that a journal is refused just when it has a mistake, such as more members than had
 seats that day, and for which event; that no election changes anything else about an earlier event;
-the rest of who acts next, and in what order; the remarks; the count of later events; the order of
-the findings, and that no measure is listed twice; that each ground is shown once, in the order
-first named; reading the files, and the names in them; and writing the report, including which
-remarks `--due-by` keeps, its count of the measures not shown, and the dates that it refuses.
+that the order of one judgment's two rulings never changes the report; that every stretch without
+permission has a remark on its first day; the rest of who acts next, and in what order; the rest of
+the remarks; the count of later events; the order of the findings, and that no measure is listed
+twice; that each ground is shown once, in the order first named; reading the files, and the names in
+them; and writing the report, including which remarks `--due-by` keeps, its count of the measures
+not shown, and the dates that it refuses.
 
 An independent model (src/model.tests) is compared with the library on generated policies and
 histories, with every kind of measure, with elections, terms, extensions and mixed case, both in
 order and shuffled. That covers verdicts, reply periods, missing items, objections and their
-grounds, earlier consents, next tasks and their dates, remarks, the full and the shorter list of
-findings, and every mistake except a date past the year 9999, which has a plain test. A script
-replays 100,000 requests, which takes about a second and 270 MB, and then 100,000 terms with an
-extension each, in a second and 320 MB. It shortens both reports too.
+grounds, earlier consents, next tasks and their dates, remarks, lapses, the full and the shorter
+list of findings, and every mistake except a date past the year 9999, which has a plain test. A
+script replays 100,000 requests, which takes about a second and 290 MB, and then 100,000 terms with
+an extension each, in a second and 380 MB. It shortens both reports too.
 
 **Checked at run time:** names, vote counts, the policy's numbers, and that it repeats no item,
 ground or election day, as they're read.
