@@ -7,6 +7,7 @@ import ./journal { Event }
 import ./policy { Measure }
 
 // The measure had to be undone at the end of this day, and not at the end of the day before.
+// There's none for a day on which a start of the measure has a remark of its own.
 pub data Lapse { date: Date, measure: Measure }
 
 internal type Watch {
