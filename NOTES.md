@@ -1,17 +1,7 @@
 # Notes
 
-## Open questions
 SPEC.md is a short brief and names no country's law. Where it's silent, the program follows the
 outline of the German procedure, with every period and list left to the secretary.
-
-**Should an end on an old term's last day spare consent if the extension has itself been extended?**
-R1 has consent until 06-30, R2 until 09-30, and R3 is asked for in May. The earlier consent is then
-R2's, so an end on 06-30 is like any other. It uses up R2's consent and R3's, and a start on 07-01
-must be undone at once.
-
-**Does rule 16 reach a journal that's refused for passing the year 9999?** If the time to undo would
-end after 9999-12-31, a `not_urgent` that takes permission away is refused, even if
-`consent_replaced` comes next. In the other order no such time is counted, and there's a report.
 
 ## Rules that must always hold
 1. The reply period never starts before the required information is complete.
@@ -37,7 +27,7 @@ end after 9999-12-31, a `not_urgent` that takes permission away is refused, even
 15. Every stretch of days on which a measure had to be undone has a remark on its first day in the
     full report.
 16. Swapping one judgment's two adjacent final rulings, on consent and on urgency, never changes the
-    report.
+    report. This doesn't reach a journal that's refused for passing the year 9999.
 
 ## Other rules
 - People, posts, grades and ids are compared exactly, including their case.
@@ -83,9 +73,9 @@ end after 9999-12-31, a `not_urgent` that takes permission away is refused, even
 - A consent is used up when its measure ends, even if that only undoes an early start, and so is an
   earlier consent. An open request that has no consent yet stays open. An unused consent expires
   only at its `until`.
-- But an end that's dated exactly on the earlier consent's last day uses up only that consent. The
-  open request stays open, with any consent that it has. A second end on that day finds no earlier
-  consent, so it works like any other.
+- But an end that's dated exactly on the latest earlier consent's last day uses up only that
+  consent. The open request stays open, with any consent that it has. A second end on that day finds
+  no earlier consent, so it works like any other.
 - The council may object or consent before the information is complete. Only silence needs the clock.
 - The council can't take back its consent, but it can lift its objection by consenting.
 - Every timely question about a required item stops the clock, however often it's asked, and even
