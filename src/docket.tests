@@ -1,39 +1,22 @@
-import ./finding { Verdict }
 import ./samples {
-  applies, asks, consents, day, drops, ends, hire_ann, objects, rules, starts, tied, urges,
-  withdraws, workplace,
+  applies, asks, consents, day, drops, ends, hire_ann, objects, on_day, remarks_on, rules, starts,
+  tied, undo_by, urges, verdict_on, withdraws, workplace,
 }
-
-fn on_day(today: Int, events: [Event]) -> Docket { replay(workplace, events, day(today)) }
-
-fn verdict_on(today: Int, events: [Event]) -> Verdict {
-  on_day(today, events).finding(hire_ann).verdict
-}
-
-fn undo_by(today: Int, events: [Event]) -> Date? {
-  finding = on_day(today, events).finding(hire_ann)
-  expect finding.verdict == :must_undo
-  try finding.in_force?.undo_by
-}
-
-fn Docket.may_go_ahead(self, measure: Measure) -> Bool { @finding(measure).verdict is :allowed }
-
-fn Docket.remarks(self) -> List<Remark> { @notes.map(note => note.remark) }
 
 test "consent covers exactly the measure that was submitted" {
-  docket = on_day(2, [asks(1), consents(2)])
-  expect docket.may_go_ahead(hire_ann)
-  expect not docket.may_go_ahead(Measure { ..hire_ann, person: "Anne" })
-  expect not docket.may_go_ahead(Measure { ..hire_ann, post: "Foreman" })
-  expect not docket.may_go_ahead(Measure { ..hire_ann, grade: "E4" })
-  expect not docket.may_go_ahead(Measure { ..hire_ann, kind: :transfer })
+  events = [asks(1), consents(2)]
+  expect verdict_on(2, events) == :allowed
+  expect verdict_on(2, events, Measure { ..hire_ann, person: "Anne" }) == :blocked
+  expect verdict_on(2, events, Measure { ..hire_ann, post: "Foreman" }) == :blocked
+  expect verdict_on(2, events, Measure { ..hire_ann, grade: "E4" }) == :blocked
+  expect verdict_on(2, events, Measure { ..hire_ann, kind: :transfer }) == :blocked
 }
 
 test "people, posts, grades and ids keep their case" {
-  docket = on_day(2, [asks(1), consents(2)])
-  expect not docket.may_go_ahead(Measure { ..hire_ann, person: "ANN" })
-  expect not docket.may_go_ahead(Measure { ..hire_ann, post: "welder" })
-  expect not docket.may_go_ahead(Measure { ..hire_ann, grade: "e5" })
+  events = [asks(1), consents(2)]
+  expect verdict_on(2, events, Measure { ..hire_ann, person: "ANN" }) == :blocked
+  expect verdict_on(2, events, Measure { ..hire_ann, post: "welder" }) == :blocked
+  expect verdict_on(2, events, Measure { ..hire_ann, grade: "e5" }) == :blocked
   expect on_day(2, [asks(1), consents(2, "r1")]) fails BadEvent {
     index: 1,
     mistake: :unknown_request,
@@ -41,26 +24,26 @@ test "people, posts, grades and ids keep their case" {
 }
 
 test "events are taken by date, and those of one day as they're listed" {
-  expect not on_day(20, [objects(3), asks(1)]).may_go_ahead(hire_ann)
-  expect on_day(20, [objects(3), consents(3), asks(1)]).remarks() == []
-  expect on_day(20, [consents(3), objects(3), asks(1)]).remarks() == [:already_decided]
+  expect verdict_on(20, [objects(3), asks(1)]) == :blocked
+  expect remarks_on(20, [objects(3), consents(3), asks(1)]) == []
+  expect remarks_on(20, [consents(3), objects(3), asks(1)]) == [:already_decided]
 }
 
 test "later events are left out, and counted" {
-  docket = on_day(2, [asks(1), consents(3)])
-  expect not docket.may_go_ahead(hire_ann)
-  expect docket.later_events == 1
+  events = [asks(1), consents(3)]
+  expect verdict_on(2, events) == :blocked
+  expect on_day(2, events).later_events == 1
 }
 
 test "withdrawing a request gives up its consent" {
-  expect not on_day(20, [asks(1), consents(2), withdraws(3)]).may_go_ahead(hire_ann)
+  expect verdict_on(20, [asks(1), consents(2), withdraws(3)]) == :blocked
 }
 
 test "a step on a closed request doesn't reach the one that followed it" {
-  docket = on_day(4, [asks(1), withdraws(2), asks(3, "R2"), consents(4), withdraws(4)])
-  expect not docket.may_go_ahead(hire_ann)
-  expect docket.open.size == 1
-  expect docket.remarks() == [:closed, :closed]
+  events = [asks(1), withdraws(2), asks(3, "R2"), consents(4), withdraws(4)]
+  expect verdict_on(4, events) == :blocked
+  expect on_day(4, events).open.size == 1
+  expect remarks_on(4, events) == [:closed, :closed]
 }
 
 test "a mistake stops the replay, and says which event it's in" {
@@ -104,8 +87,8 @@ test "a measure that's started at another grade has to be undone, and the consen
 test "a measure that's started too soon has to be undone until consent comes" {
   expect verdict_on(8, [asks(1), starts(8)]) == :must_undo
   expect verdict_on(9, [asks(1), starts(8)]) == :allowed
-  expect on_day(9, [asks(1), starts(8)]).remarks() == [:without_permission]
-  expect on_day(9, [asks(1), starts(9)]).remarks() == []
+  expect remarks_on(9, [asks(1), starts(8)]) == [:without_permission]
+  expect remarks_on(9, [asks(1), starts(9)]) == []
 }
 
 test "a consent is used once, but undoing an early start keeps the request" {
@@ -127,7 +110,7 @@ test "only a final ruling replaces the council's consent" {
     rules(40, :consent_replaced),
   ]
   expect verdict_on(39, events) == :blocked
-  expect on_day(39, events).remarks() == [:not_final]
+  expect remarks_on(39, events) == [:not_final]
   expect verdict_on(40, events) == :allowed
 }
 

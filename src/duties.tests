@@ -1,18 +1,14 @@
-import ./docket { replay }
-import ./journal { Event, Question }
+import ./journal { Event }
 import ./samples {
-  applies, asks, day, disputes, hire_ann, objects, rules, starts, urges, workplace,
+  applies, asks, day, disputes, finding_on, objects, questions, rules, starts, urges,
 }
 
-fn next_on(today: Int, events: [Event]) -> List<Task> {
-  replay(workplace, events, day(today)).finding(hire_ann).next
-}
+fn next_on(today: Int, events: [Event]) -> List<Task> { finding_on(today, events).next }
 
 fn task(duty: Duty, by: Int? = none) -> Task { Task { duty, by: by.map(number => day(number)) } }
 
 test "the turn passes from one side to the other" {
-  question = Event { date: day(2), action: :question(Question { request: "R1", item: "pay" }) }
-  events = [asks(1), question, objects(3), applies(4), rules(5, :consent_refused)]
+  events = [asks(1), questions(2, "pay"), objects(3), applies(4), rules(5, :consent_refused)]
   expect next_on(1, events) == [task(:reply, by: 8)]
   expect next_on(2, events) == [task(:supply_information)]
   expect next_on(3, events) == [task(:apply_or_withdraw)]

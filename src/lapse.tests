@@ -1,11 +1,8 @@
-import ./docket { replay }
 import ./policy { Name }
-import ./samples {
-  asks, consents, day, disputes, ends, hire_ann, starts, urges, withdraws, workplace,
-}
+import ./samples { asks, consents, day, disputes, ends, hire_ann, on_day, starts, urges, withdraws }
 
 fn lapses_by(today: Int, events: [Event]) -> List<Date> {
-  replay(workplace, events, day(today)).lapses.map(lapse => lapse.date)
+  on_day(today, events).lapses.map(lapse => lapse.date)
 }
 
 test "waiting alone can bring two lapses, if silence becomes consent between them" {
@@ -44,8 +41,7 @@ test "the lapses of one day go by person, post, grade and kind" {
     events.extend([asks(1, Name("R{at}"), measure, until: 20), starts(10, measure)])
   }
 
-  expect replay(workplace, events, day(21)).lapses
-    == in_order.map(measure => Lapse { date: day(21), measure })
+  expect on_day(21, events).lapses == in_order.map(measure => Lapse { date: day(21), measure })
 }
 
 test "a lapse can fall on the calendar's last day" {

@@ -1,12 +1,11 @@
-import ./docket { replay }
 import ./journal { Action, Event, Opposition, Submission }
 import ./policy { Measure }
 import ./samples {
-  applies, asks, carried, consents, day, disputes, drops, ends, hire_ann, objects, rules, starts,
-  urges, workplace,
+  applies, asks, carried, consents, day, disputes, drops, ends, hire_ann, objects, on_day, rules,
+  starts, urges,
 }
 
-fn report_on(today: Int, events: [Event]) -> Text { render(replay(workplace, events, day(today))) }
+fn report_on(today: Int, events: [Event]) -> Text { render(on_day(today, events)) }
 
 test "a whole report" {
   expect report_on(10, [asks(1), starts(2), objects(9), consents(11)]) == """
@@ -80,7 +79,7 @@ test "a ruling that replaces consent is told apart from the council's own" {
 test "a shortened report keeps a measure that's to be undone at once, with the remark on its start" {
   hire_bo = Measure { ..hire_ann, person: "Bo" }
   events = [starts(1), starts(1, hire_bo), asks(2, measure: hire_bo), consents(3), ends(11)]
-  expect render(replay(workplace, events, day(10)), due_by: day(10)) == """
+  expect render(on_day(10, events), due_by: day(10)) == """
     As of 2027-03-10
     Left out: 1 event with a later date
     Not shown: 1 measure with nothing due by 2027-03-10
@@ -104,7 +103,7 @@ test "a shortened report keeps a measure that's to be undone at once, with the r
 }
 
 test "a measure that the full report doesn't list isn't counted, and its remarks aren't kept" {
-  docket = replay(workplace, [starts(1), ends(2)], day(2))
+  docket = on_day(2, [starts(1), ends(2)])
   expect render(docket).contains("REMARKS")
 
   short = render(docket, due_by: day(9))

@@ -1,10 +1,13 @@
-// Values that several test files use.
+// What the test files share: a workplace, a builder for each event, and ways to ask about a hire.
 import time { Date }
 import ./calendar { Calendar }
+import ./docket { Docket, replay }
+import ./finding { Finding, Verdict }
 import ./journal {
   Change, Event, Notice, Opposition, Outcome, Question, Reference, Resolution, Ruling, Submission,
 }
 import ./policy { Council, Measure, Name, Policy, Procedure, Vote }
+import ./remark { Remark }
 
 // Day 1 is Monday, 1 March 2027.
 pub fn day(number: Int) -> Date {
@@ -100,4 +103,25 @@ pub fn urges(on: Int, request: Name = "R1") -> Event {
 
 pub fn disputes(on: Int, request: Name = "R1", vote: Vote = carried) -> Event {
   Event { date: day(on), action: :dispute(Resolution { request, vote }) }
+}
+
+pub fn on_day(today: Int, events: [Event]) -> Docket { replay(workplace, events, day(today)) }
+
+pub fn finding_on(today: Int, events: [Event], measure: Measure = hire_ann) -> Finding {
+  on_day(today, events).finding(measure)
+}
+
+pub fn verdict_on(today: Int, events: [Event], measure: Measure = hire_ann) -> Verdict {
+  finding_on(today, events, measure).verdict
+}
+
+// Expects that the hire must be undone. Returns the last day for that, or none if it's due at once.
+pub fn undo_by(today: Int, events: [Event]) -> Date? {
+  finding = finding_on(today, events)
+  expect finding.verdict == :must_undo
+  try finding.in_force?.undo_by
+}
+
+pub fn remarks_on(today: Int, events: [Event]) -> List<Remark> {
+  on_day(today, events).notes.map(note => note.remark)
 }
