@@ -6,7 +6,7 @@ import ./samples {
 test "consent covers exactly the measure that was submitted" {
   events = [asks(1), consents(2)]
   expect verdict_on(2, events) == :allowed
-  expect verdict_on(2, events, Measure { ..hire_ann, person: "Anne" }) == :blocked
+  expect verdict_on(2, events, Measure { ..hire_ann, person: "Anne Weber" }) == :blocked
   expect verdict_on(2, events, Measure { ..hire_ann, post: "Foreman" }) == :blocked
   expect verdict_on(2, events, Measure { ..hire_ann, grade: "E4" }) == :blocked
   expect verdict_on(2, events, Measure { ..hire_ann, kind: :transfer }) == :blocked
@@ -14,7 +14,7 @@ test "consent covers exactly the measure that was submitted" {
 
 test "people, posts, grades and ids keep their case" {
   events = [asks(1), consents(2)]
-  expect verdict_on(2, events, Measure { ..hire_ann, person: "ANN" }) == :blocked
+  expect verdict_on(2, events, Measure { ..hire_ann, person: "ANN WEBER" }) == :blocked
   expect verdict_on(2, events, Measure { ..hire_ann, post: "welder" }) == :blocked
   expect verdict_on(2, events, Measure { ..hire_ann, grade: "e5" }) == :blocked
   expect on_day(2, [asks(1), consents(2, "r1")]) fails BadEvent {

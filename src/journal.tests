@@ -2,7 +2,7 @@ import ./samples { carried, day, hire_ann }
 
 const request_line = `
   {"date": "2027-03-01", "type": "request", "request": "R1", "enclosed": ["cv"],
-  "measure": {"kind": "hire", "person": "Ann", "post": "Welder", "grade": "E5"}}
+  "measure": {"kind": "hire", "person": "Ann Weber", "post": "Welder", "grade": "E5"}}
   `
 
 test "a line is read as an event" {
@@ -17,7 +17,7 @@ test "a request may have a last day, which has to be a date" {
   expect Event.parse(line.replace("03-20", "02-30")) fails json.Error { .. }
 }
 
-const vote = `"vote": {"convened": true, "present": 5, "in_favour": 3}`
+const vote = `"vote": {"convened": true, "present": 4, "in_favour": 3}`
 
 test "each step on a request is read as itself, and is named as it was written" {
   request: Name = "R7"
@@ -55,7 +55,7 @@ test "a start or an end names a measure" {
   (label, action) = each<(Str, Action)>(("start", :start(change)), ("end", :end(change)))
   line = request_line.replace(`"request", "request": "R1", "enclosed": ["cv"]`, json.quote(label))
   expect Event.parse(line) == Event { date: day(1), action }
-  expect action.label() == label and action.subject() == "hire Ann as Welder, grade E5"
+  expect action.label() == label and action.subject() == "hire Ann Weber as Welder, grade E5"
 }
 
 test "a ruling has to say whether it's final" {
@@ -65,7 +65,7 @@ test "a ruling has to say whether it's final" {
 
 test "fields may come in any order" {
   line = `
-    {"vote": {"convened": true, "present": 5, "in_favour": 3}, "request": "R1",
+    {"vote": {"convened": true, "present": 4, "in_favour": 3}, "request": "R1",
     "type": "consent", "date": "2027-03-02"}
     `
   expect Event.parse(line).action == :consent(Resolution { request: "R1", vote: carried })
@@ -76,7 +76,7 @@ test "a slip in a line is refused" {
     ("enclosed", "enclosd"),
     ("03-01", "02-30"),
     (`"type": "request"`, `"type": "plea"`),
-    (`"Ann"`, `"Ann "`),
+    (`"Ann Weber"`, `"Ann Weber "`),
     (`, "grade": "E5"`, ""),
     (`"request": "R1"`, `"request": "R1", "request": "R2"`),
   )

@@ -1,8 +1,11 @@
 // These tests run the real main on a simulated machine.
 import tasks
 import server/scenarios { CommandResult, run_command, start_command, write_file }
+import ./samples {
+  april, asks, consents, demo_policy, ends, hire_bo, inquorate, journal_of, june, march, objects,
+  september, starts, withdraws,
+}
 
-const demo_policy: [u8] = embed "../demo/policy.json"
 const demo_journal: [u8] = embed "../demo/journal.jsonl"
 const demo_report: [u8] = embed "../demo/report.txt"
 
@@ -56,38 +59,24 @@ test "a mistake in the journal names its line, and no report is printed" with sc
   })
 }
 
-const hire = `{"kind": "hire", "person": "Ann Weber", "post": "Welder", "grade": "E5"}`
-const vote = `{"convened": true, "present": 4, "in_favour": 3}`
-
-// A line of the journal that asks to hire Ann Weber in 2027.
-fn request_line(on: Str, request: Str, until: Str) -> Text {
-  items = `["applications", "pay", "effect on staff"]`
-  "\{\"date\": \"2027-{on}\", \"type\": \"request\", \"request\": \"{request}\", "
-    + "\"measure\": {hire}, \"enclosed\": {items}, \"until\": \"2027-{until}\"}\n"
-}
-
 test "a term can't end before its request's date, but may end on it" with scenarios {
   with_demo(() => {
-    write_file("journal", request_line("03-01", "R1", until: "02-28"))
+    write_file("journal", journal_of([asks(1, until: 0)]))
     expect run_command(command)
       == refusal("journal line 1: the term ends before the request's date")
-    write_file("journal", request_line("03-01", "R1", until: "03-01"))
+    write_file("journal", journal_of([asks(1, until: 1)]))
     expect run_command(command).exit_code == 0
   })
 }
 
 test "only a consent can be extended, and only to a later day" with scenarios {
-  first = request_line("03-01", "R1", until: "06-30")
-  consent_and_start = """
-    \{"date": "2027-03-03", "type": "consent", "request": "R1", "vote": {vote}}
-    \{"date": "2027-04-01", "type": "start", "measure": {hire}}
-
-    """
+  first = asks(march(1), until: june(30))
+  no_later = [first, consents(march(3)), starts(april(1)), asks(june(14), "R2", until: june(30))]
   with_demo(() => {
-    write_file("journal", first + consent_and_start + request_line("06-14", "R2", until: "06-30"))
+    write_file("journal", journal_of(no_later))
     expect run_command("policy journal --on 2027-06-14")
       == refusal("journal line 4: an extension must end later than the consent it extends")
-    write_file("journal", first + request_line("03-02", "R2", until: "09-30"))
+    write_file("journal", journal_of([first, asks(march(2), "R2", until: september(30))]))
     expect run_command(command)
       == refusal("journal line 2: a request for this measure is still open")
   })
@@ -280,24 +269,19 @@ test "--due-by may be the --on day, and doesn't move from a Sunday" with scenari
 }
 
 test "a mistake is refused even if --due-by would hide its measure" with scenarios {
-  hire_bo = hire.replace("Ann Weber", "Bo Lind")
-  items = `"enclosed": ["applications", "pay", "effect on staff"]`
-  no_quorum = `"vote": {"convened": true, "present": 3, "in_favour": 3}, "grounds": ["unlawful"]`
+  events = [
+    asks(1),
+    asks(1, "R2", hire_bo),
+    withdraws(2),
+    consents(2, "R2"),
+    consents(3),
+    consents(3, "R2"),
+    asks(4, "R3"),
+    ends(4, hire_bo),
+    objects(5, "R3", inquorate),
+  ]
   with_demo(() => {
-    write_file(
-      "journal",
-      """
-        \{"date": "2027-03-01", "type": "request", "request": "R1", "measure": {hire}, {items}}
-        \{"date": "2027-03-01", "type": "request", "request": "R2", "measure": {hire_bo}, {items}}
-        \{"date": "2027-03-02", "type": "withdrawal", "request": "R1"}
-        \{"date": "2027-03-02", "type": "consent", "request": "R2", "vote": {vote}}
-        \{"date": "2027-03-03", "type": "consent", "request": "R1", "vote": {vote}}
-        \{"date": "2027-03-03", "type": "consent", "request": "R2", "vote": {vote}}
-        \{"date": "2027-03-04", "type": "request", "request": "R3", "measure": {hire}, {items}}
-        \{"date": "2027-03-04", "type": "end", "measure": {hire_bo}}
-        \{"date": "2027-03-05", "type": "objection", "request": "R3", {no_quorum}}
-        """,
-    )
+    write_file("journal", journal_of(events))
     expect run_command("policy journal --on 2027-03-05 --due-by 2027-03-11")
       == refusal("journal line 8: this measure isn't in force")
   })

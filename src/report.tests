@@ -1,8 +1,7 @@
-import ./journal { Action, Event, Opposition, Submission }
-import ./policy { Measure }
+import ./journal { Event }
 import ./samples {
-  applies, asks, carried, consents, day, disputes, drops, ends, hire_ann, objects, on_day, rules,
-  starts, urges,
+  applies, asks, consents, day, disputes, drops, ends, hire_bo, objects, on_day, rules, starts,
+  urges,
 }
 
 fn report_on(today: Int, events: [Event]) -> Text { render(on_day(today, events)) }
@@ -13,7 +12,7 @@ test "a whole report" {
     Left out: 1 event with a later date
 
     ALLOWED (1)
-      hire Ann as Welder, grade E5
+      hire Ann Weber as Welder, grade E5
         request   R1: consent by silence after 2027-03-08
         clock     started 2027-03-01, last day 2027-03-08
         in force  since 2027-03-02
@@ -25,7 +24,7 @@ test "a whole report" {
     MUST BE UNDONE (0)
 
     REMARKS
-      2027-03-02 start (hire Ann as Welder, grade E5): no permission was on record when it started
+      2027-03-02 start (hire Ann Weber as Welder, grade E5): no permission was on record when it started
       2027-03-09 objection (R1): no effect, as the reply period was over
 
     """
@@ -53,14 +52,11 @@ test "a term follows the clock, and stays on a closed day" {
 }
 
 test "every missing item is shown" {
-  bare = Event { date: day(1), action: :request(Submission { request: "R1", measure: hire_ann }) }
-  expect report_on(1, [bare]).contains("clock     not started, missing: cv, pay\n")
+  expect report_on(1, [asks(1, enclosed: [])]).contains("clock     not started, missing: cv, pay\n")
 }
 
 test "every listed ground of an objection is shown, and no other" {
-  grounds: List<Name> = ["not advertised", "dislike", "unlawful"]
-  action = Action.objection(Opposition { request: "R1", vote: carried, grounds })
-  expect report_on(2, [asks(1), Event { date: day(2), action }])
+  expect report_on(2, [asks(1), objects(2, grounds: ["not advertised", "dislike", "unlawful"])])
     .contains("R1: the council objected on 2027-03-02 (not advertised, unlawful)\n")
 }
 
@@ -77,7 +73,6 @@ test "a ruling that replaces consent is told apart from the council's own" {
 }
 
 test "a shortened report keeps a measure that's to be undone at once, with the remark on its start" {
-  hire_bo = Measure { ..hire_ann, person: "Bo" }
   events = [starts(1), starts(1, hire_bo), asks(2, measure: hire_bo), consents(3), ends(11)]
   expect render(on_day(10, events), due_by: day(10)) == """
     As of 2027-03-10
@@ -91,13 +86,13 @@ test "a shortened report keeps a measure that's to be undone at once, with the r
     BLOCKED (0)
 
     MUST BE UNDONE (1)
-      hire Ann as Welder, grade E5
+      hire Ann Weber as Welder, grade E5
         request   none is open for exactly this measure
         in force  since 2027-03-01
         next      employer: undo the measure at once
 
     REMARKS
-      2027-03-01 start (hire Ann as Welder, grade E5): no permission was on record when it started
+      2027-03-01 start (hire Ann Weber as Welder, grade E5): no permission was on record when it started
 
     """
 }

@@ -1,10 +1,13 @@
 // What the test files share: a workplace, a builder for each event, and ways to ask about a hire.
+import format
+import json { Json }
 import time { Date }
 import ./calendar { Calendar }
 import ./docket { Docket, replay }
 import ./finding { Finding, Verdict }
 import ./journal {
-  Change, Event, Notice, Opposition, Outcome, Question, Reference, Resolution, Ruling, Submission,
+  Action, Change, Event, Notice, Opposition, Outcome, Question, Reference, Resolution, Ruling,
+  Submission,
 }
 import ./policy { Council, Measure, Name, Policy, Procedure, Vote }
 import ./remark { Remark }
@@ -13,6 +16,20 @@ import ./remark { Remark }
 pub fn day(number: Int) -> Date {
   Date { year: 2027, month: 3, day: 1 }.plus_days(number - 1) else panic("too far from 2027")
 }
+
+// The numbers of other days in 2027, so that `june(14)` can be passed for one.
+pub fn march(day_of_month: Int) -> Int { day_of_month }
+pub fn april(day_of_month: Int) -> Int { march(31) + day_of_month }
+pub fn may(day_of_month: Int) -> Int { april(30) + day_of_month }
+pub fn june(day_of_month: Int) -> Int { may(31) + day_of_month }
+pub fn july(day_of_month: Int) -> Int { june(30) + day_of_month }
+pub fn august(day_of_month: Int) -> Int { july(31) + day_of_month }
+pub fn september(day_of_month: Int) -> Int { august(31) + day_of_month }
+pub fn october(day_of_month: Int) -> Int { september(30) + day_of_month }
+pub fn november(day_of_month: Int) -> Int { october(31) + day_of_month }
+pub fn december(day_of_month: Int) -> Int { november(30) + day_of_month }
+
+pub const demo_policy: [u8] = embed "../demo/policy.json"
 
 // Each kind of measure differs from the others, so that a test notices if they're mixed up.
 pub const workplace = Policy {
@@ -34,25 +51,25 @@ pub const workplace = Policy {
   undo_days: 14,
 }
 
-pub const hire_ann = Measure { kind: :hire, person: "Ann", post: "Welder", grade: "E5" }
+pub const hire_ann = Measure { kind: :hire, person: "Ann Weber", post: "Welder", grade: "E5" }
+pub const hire_bo = Measure { ..hire_ann, person: "Bo Lind" }
 
-pub const carried = Vote { convened: true, present: 5, in_favour: 3 }
+pub const carried = Vote { convened: true, present: 4, in_favour: 3 }
 pub const tied = Vote { convened: true, present: 6, in_favour: 3 }
+pub const inquorate = Vote { convened: true, present: 3, in_favour: 3 }
 
-// A request with all of its information. For a hire on day 1, the reply period ends on day 8.
+// All that `workplace` or the demo's policy requires for a hire.
+const all_items: List<Name> = ["applications", "cv", "effect on staff", "pay"]
+
+// For a hire on day 1 with all of its information, the reply period ends on day 8.
 pub fn asks(
   on: Int,
   request: Name = "R1",
   measure: Measure = hire_ann,
   until: Int? = none,
+  enclosed: List<Name> = all_items,
 ) -> Event {
-  step = Submission {
-    request,
-    measure,
-    enclosed: ["cv", "pay"],
-    until: until.map(last => day(last)),
-  }
-
+  step = Submission { request, measure, enclosed, until: until.map(last => day(last)) }
   Event { date: day(on), action: :request(step) }
 }
 
@@ -103,6 +120,16 @@ pub fn urges(on: Int, request: Name = "R1") -> Event {
 
 pub fn disputes(on: Int, request: Name = "R1", vote: Vote = carried) -> Event {
   Event { date: day(on), action: :dispute(Resolution { request, vote }) }
+}
+
+data Line { date: Date, action: format.Flat<Action> }
+
+Line is Json
+
+// The text of a journal that has these events.
+pub fn journal_of(events: [Event]) -> Text {
+  lines = events.map(event => Line { date: event.date, action: format.Flat(event.action) })
+  lines.map(line => "{json.encode(line)}\n").join("")
 }
 
 pub fn on_day(today: Int, events: [Event]) -> Docket { replay(workplace, events, day(today)) }
