@@ -170,94 +170,6 @@ test "withdrawing an unchallenged claim bars nothing" {
     """
 }
 
-test "items and grounds count whatever their case, and are shown as the policy spells them" {
-  events = [
-    asks("03-01", enclosed: `["Applications", "PAY", "Effect on Staff"]`),
-    step("03-03", "question", `"item": "Pay"`),
-    step("03-05", "disclosure", `"items": ["pAy"]`),
-    objects("03-12", `["Unlawful", "UNLAWFUL"]`),
-  ]
-  expect report_on("03-04", events).contains("clock     not started, missing: pay\n")
-  expect report_on("03-15", events) == """
-    BLOCKED (1)
-      hire Ann Weber as Welder, grade E5
-        request   R1: the council objected on 2027-03-12 (unlawful)
-        clock     started 2027-03-05, last day 2027-03-12
-        next      employer: apply to the tribunal or withdraw the request
-    """
-}
-
-test "any other misspelling stays unlisted" {
-  report = report_on("03-15", [asks("03-01"), objects("03-03", `["Unlawfull", "unláwful"]`)])
-  expect report.starts_with("ALLOWED (1)")
-  expect report.ends_with("no effect, as it names no listed ground")
-}
-
-test "case is folded in full" {
-  policy = demo_policy.replace(`"not advertised"`, `"not advertised", "Verstoß"`)
-  report = report_on("03-15", [asks("03-01"), objects("03-03", `["VERSTOSS"]`)], policy)
-  expect report.starts_with("BLOCKED")
-  expect report.contains("the council objected on 2027-03-03 (Verstoß)\n")
-}
-
-// The council of seven, with a quorum of four, grows on 1 May.
-fn with_election() -> List<u8> {
-  elections = `"elections": [{"from": "2027-05-01", "seats": 9, "quorum": 5}]`
-  demo_policy.replace(`"calendar"`, "{elections}, \"calendar\"")
-}
-
-test "an election doesn't undo an earlier objection" {
-  for (asked, objected) in [("03-01", "03-03"), ("04-28", "04-30")] {
-    report = report_on("06-01", [asks(asked), objects(objected)], with_election())
-    expect report.starts_with("BLOCKED (1)")
-    expect report.contains("the council objected on 2027-{objected} (unlawful)\n")
-  }
-}
-
-test "the new quorum applies from the election's own day, and no deadline moves" {
-  expect report_on("05-07", [asks("04-28"), objects("05-01")], with_election()) == """
-    ALLOWED (1)
-      hire Ann Weber as Welder, grade E5
-        request   R1: consent by silence after 2027-05-05
-        clock     started 2027-04-28, last day 2027-05-05
-        next      employer: go ahead with the measure
-    REMARKS
-      2027-05-01 objection (R1): no effect, as the meeting had no quorum
-    """
-}
-
-test "the new seats count from the election's own day" {
-  full_house = vote(present: 9, in_favour: 5)
-  expect report_on(
-    "05-07",
-    [asks("04-28"), objects("04-30", voted: full_house)],
-    with_election(),
-  ) fails BadEvent { index: 1, mistake: :too_many_present }
-  expect report_on("05-07", [asks("04-28"), objects("05-01", voted: full_house)], with_election())
-    .contains("the council objected on 2027-05-01 (unlawful)\n")
-}
-
-test "a further objection in time adds its grounds" {
-  events = [
-    asks("03-01"),
-    objects("03-03"),
-    objects("03-05", `["dislike", "not advertised", "unlawful"]`),
-    objects("03-08"),
-    objects("03-09", `["harms other staff"]`),
-  ]
-  expect report_on("03-10", events) == """
-    BLOCKED (1)
-      hire Ann Weber as Welder, grade E5
-        request   R1: the council objected on 2027-03-03 (unlawful, not advertised)
-        clock     started 2027-03-01, last day 2027-03-08
-        next      employer: apply to the tribunal or withdraw the request
-    REMARKS
-      2027-03-05 objection (R1): counts only in part, as it names a ground that isn't listed
-      2027-03-08 objection (R1): no effect, as the request was already decided
-      2027-03-09 objection (R1): no effect, as the reply period was over
-    """
-}
-
 test "a term that ends on a Sunday closes an undecided request, and bars its challenged urgency" {
   events = [
     asks_until("03-01", "R1", "04-04"),
@@ -610,17 +522,6 @@ fn remarks_on(today: Str, events: [Event]) -> List<Text> {
   remarks.lines().map(line => Text(line.trim()))
 }
 
-test "an objection that counts is remarked on if one of its grounds is misspelt" {
-  grounds = `["unlawful", "not advertized"]`
-  events = [asks("03-01"), objects("03-03", grounds), objects("03-04", grounds)]
-  expect report_on("03-09", events).starts_with("BLOCKED (1)")
-  expect report_on("03-09", events).contains("R1: the council objected on 2027-03-03 (unlawful)\n")
-  expect remarks_on("03-09", events) == [
-    "2027-03-03 objection (R1): counts only in part, as it names a ground that isn't listed",
-    "2027-03-04 objection (R1): no effect, as the request was already decided",
-  ]
-}
-
 fn questions(on: Str, item: Str) -> Event { step(on, "question", "\"item\": \"{item}\"") }
 
 test "--due-by shows a hire that has consent by silence over a misspelt objection" {
@@ -778,30 +679,4 @@ test "any other ruling after the one on consent still needs an application" {
     index: 6,
     mistake: :no_application,
   }
-}
-
-fn discloses(on: Str, item: Str) -> Event { step(on, "disclosure", "\"items\": [\"{item}\"]") }
-
-test "a question or a disclosure after the council's consent leaves the clock alone" {
-  clock = "clock     started 2027-03-01, last day 2027-03-08\n"
-  events = [asks("03-01"), step("03-03", "consent", vote()), questions("03-04", "pay")]
-  expect report_on("03-09", events).contains(clock)
-
-  answered = events[..] + [discloses("03-05", "pay")]
-  expect report_on("03-09", answered).contains(clock)
-  expect remarks_on("03-09", answered) == [
-    "2027-03-04 question (R1): no effect, as the request was already decided",
-    "2027-03-05 disclosure (R1): no effect, as the request was already decided",
-  ]
-}
-
-test "the clock still starts after consent, and still stops after a mere objection" {
-  without_pay = asks("03-01", enclosed: `["applications", "effect on staff"]`)
-  completed = [without_pay, step("03-03", "consent", vote()), discloses("03-05", "pay")]
-  expect report_on("03-09", completed).contains("started 2027-03-05, last day 2027-03-12\n")
-  expect remarks_on("03-09", completed) == []
-
-  questioned = [asks("03-01"), objects("03-03"), questions("03-04", "pay")]
-  expect report_on("03-09", questioned).contains("clock     not started, missing: pay\n")
-  expect remarks_on("03-09", questioned) == []
 }

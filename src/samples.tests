@@ -6,8 +6,8 @@ import ./calendar { Calendar }
 import ./docket { Docket, replay }
 import ./finding { Finding, Verdict }
 import ./journal {
-  Action, Change, Event, Notice, Opposition, Outcome, Question, Reference, Resolution, Ruling,
-  Submission,
+  Action, Change, Disclosure, Event, Notice, Opposition, Outcome, Question, Reference, Resolution,
+  Ruling, Submission,
 }
 import ./policy { Council, Measure, Name, Policy, Procedure, Vote }
 import ./remark { Remark }
@@ -71,6 +71,10 @@ pub fn asks(
 ) -> Event {
   step = Submission { request, measure, enclosed, until: until.map(last => day(last)) }
   Event { date: day(on), action: :request(step) }
+}
+
+pub fn discloses(on: Int, item: Name, request: Name = "R1") -> Event {
+  Event { date: day(on), action: :disclosure(Disclosure { request, items: [item] }) }
 }
 
 pub fn questions(on: Int, item: Name, request: Name = "R1") -> Event {

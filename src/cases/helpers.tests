@@ -1,0 +1,28 @@
+// This folder has the owner's worked cases, in a file for each group of rules. They use the demo's
+// policy, and go from the text of the two files to the report.
+import json
+import ../docket { Docket, replay }
+import ../journal { Event }
+import ../policy { Policy }
+import ../report { render }
+import ../samples { day, demo_policy, journal_of }
+
+fn replay_files(today: Int, policy_json: [u8], journal: Str) -> Docket {
+  events = journal.lines().map(line => Event.parse(line))
+  replay(json.decode_strict<Policy>(policy_json), events, day(today))
+}
+
+// The report from the heading that the hire is under, without the headings that list nothing.
+pub fn report_on(today: Int, events: [Event], policy_json: [u8] = demo_policy) -> Text {
+  report = render(replay_files(today, policy_json, journal_of(events)))
+  report.lines()[1..]
+    .filter(line => not (line.is_empty() or line.ends_with("(0)") or line.starts_with("Left out")))
+    .join("\n")
+}
+
+// The lines below the report's REMARKS heading.
+pub fn remark_lines(today: Int, events: [Event]) -> List<Text> {
+  report = report_on(today, events)
+  (_, some(remarks)) = report.cut_text("REMARKS\n") else return []
+  remarks.lines().map(line => Text(line.trim()))
+}
