@@ -71,140 +71,6 @@ fn report_on(today: Str, events: [Event], policy_json: [u8] = demo_policy) -> Te
     .join("\n")
 }
 
-test "a hire that the tribunal refused isn't urgent again when it's asked for and started afresh" {
-  events = [
-    asks("03-01"),
-    urges("03-01"),
-    starts("03-01"),
-    objects("03-03"),
-    event("03-05", "application", `"request": "R1"`),
-    step("05-03", "ruling", `"outcome": "consent_refused", "final": true`),
-    withdraws("05-04"),
-    ends("05-04"),
-    asks("05-04", "R2", enclosed: "[]"),
-    urges("05-04", "R2"),
-    starts("05-04"),
-  ]
-  expect report_on("12-01", events) == """
-    MUST BE UNDONE (1)
-      hire Ann Weber as Welder, grade E5
-        request   R2: waiting for information
-        clock     not started, missing: applications, pay, effect on staff
-        in force  since 2027-05-04
-        next      employer: undo the measure at once
-        next      employer: supply the missing information
-    REMARKS
-      2027-05-03 lapse (hire Ann Weber as Welder, grade E5): in force without permission from this day
-      2027-05-04 urgency (R2): no effect, as urgency was challenged or ruled out under an earlier request
-      2027-05-04 start (hire Ann Weber as Welder, grade E5): no permission was on record when it started
-    """
-}
-
-test "asking again doesn't shed a dispute, until the hire has had consent" {
-  events = [
-    asks("03-01"),
-    urges("03-01"),
-    starts("03-01"),
-    step("03-02", "dispute", vote()),
-    withdraws("03-02"),
-    asks("03-02", "R2"),
-    urges("03-02", "R2"),
-    ends("04-01"),
-    asks("06-01", "R3"),
-    urges("06-01", "R3"),
-    starts("06-01"),
-  ]
-  expect report_on("03-02", events) == """
-    MUST BE UNDONE (1)
-      hire Ann Weber as Welder, grade E5
-        request   R2: waiting for the council
-        clock     started 2027-03-02, last day 2027-03-09
-        in force  since 2027-03-01
-        next      employer: undo the measure at once
-        next      council: consent or object by 2027-03-09
-    REMARKS
-      2027-03-02 urgency (R2): no effect, as urgency was challenged or ruled out under an earlier request
-      2027-03-02 lapse (hire Ann Weber as Welder, grade E5): in force without permission from this day
-    """
-  expect report_on("03-10", events) == """
-    ALLOWED (1)
-      hire Ann Weber as Welder, grade E5
-        request   R2: consent by silence after 2027-03-09
-        clock     started 2027-03-02, last day 2027-03-09
-        in force  since 2027-03-01
-    REMARKS
-      2027-03-02 urgency (R2): no effect, as urgency was challenged or ruled out under an earlier request
-      2027-03-02 lapse (hire Ann Weber as Welder, grade E5): in force without permission from this day
-    """
-  expect report_on("06-01", events) == """
-    ALLOWED PROVISIONALLY (1)
-      hire Ann Weber as Welder, grade E5
-        request   R3: waiting for the council
-        clock     started 2027-06-01, last day 2027-06-08
-        urgency   claimed, and not challenged
-        in force  since 2027-06-01
-        next      council: consent or object by 2027-06-08
-    REMARKS
-      2027-03-02 urgency (R2): no effect, as urgency was challenged or ruled out under an earlier request
-      2027-03-02 lapse (hire Ann Weber as Welder, grade E5): in force without permission from this day
-    """
-}
-
-test "withdrawing an unchallenged claim bars nothing" {
-  events = [
-    asks("03-01"),
-    urges("03-01"),
-    starts("03-01"),
-    withdraws("03-02"),
-    asks("03-02", "R2"),
-    urges("03-02", "R2"),
-  ]
-  expect report_on("03-02", events) == """
-    ALLOWED PROVISIONALLY (1)
-      hire Ann Weber as Welder, grade E5
-        request   R2: waiting for the council
-        clock     started 2027-03-02, last day 2027-03-09
-        urgency   claimed, and not challenged
-        in force  since 2027-03-01
-        next      council: consent or object by 2027-03-09
-    """
-}
-
-test "a term that ends on a Sunday closes an undecided request, and bars its challenged urgency" {
-  events = [
-    asks_until("03-01", "R1", "04-04"),
-    urges("03-01"),
-    starts("03-01"),
-    objects("03-03"),
-    applies("03-05"),
-    rules("04-06", "consent_replaced"),
-    ends("04-07"),
-    asks("05-03", "R2"),
-    urges("05-03", "R2"),
-  ]
-  expect report_on("04-04", events).starts_with("ALLOWED PROVISIONALLY (1)")
-  expect report_on("04-05", events) == """
-    MUST BE UNDONE (1)
-      hire Ann Weber as Welder, grade E5
-        request   none is open for exactly this measure
-        in force  since 2027-03-01
-        next      employer: undo the measure at once
-    REMARKS
-      2027-04-05 lapse (hire Ann Weber as Welder, grade E5): in force without permission from this day
-    """
-  expect report_on("05-03", events) == """
-    BLOCKED (1)
-      hire Ann Weber as Welder, grade E5
-        request   R2: waiting for the council
-        clock     started 2027-05-03, last day 2027-05-10
-        next      council: consent or object by 2027-05-10
-    REMARKS
-      2027-04-05 lapse (hire Ann Weber as Welder, grade E5): in force without permission from this day
-      2027-04-06 ruling (R1): no effect, as the request was closed
-      2027-05-03 urgency (R2): no effect, as urgency was challenged or ruled out under an earlier request
-    """
-}
-
 // Ann is hired from April to the end of June, with the council's consent.
 fn summer_hire(then: [Event] = []) -> List<Event> {
   var events: List<Event> = [asks_until("03-01", "R1", "06-30"), step("03-03", "consent", vote())]
@@ -624,59 +490,4 @@ test "an end on the old term's last day leaves the extension its consent" {
 
 test "an end on any other day uses up the extension's consent too" {
   expect must_be_undone_at_once(report_on("07-01", extended_and_restarted(each("06-29", "07-01"))))
-}
-
-// The tribunal rules twice on an urgent hire that the council has objected to.
-fn judged(first: Event, second: Event) -> List<Event> {
-  [
-    asks("03-01"),
-    urges("03-01"),
-    starts("03-01"),
-    objects("03-03"),
-    applies("03-05"),
-    first,
-    second,
-  ]
-}
-
-test "one judgment may refuse consent and urgency, in either order" {
-  (refused, not_urgent) = (rules("04-06", "consent_refused"), rules("04-06", "not_urgent"))
-  events = each(judged(refused, not_urgent), judged(not_urgent, refused))
-  expect report_on("04-07", events) == """
-    MUST BE UNDONE (1)
-      hire Ann Weber as Welder, grade E5
-        request   R1: the tribunal refused consent on 2027-04-06
-        clock     started 2027-03-01, last day 2027-03-08
-        urgency   ruled out by the tribunal
-        in force  since 2027-03-01
-        next      employer: undo the measure by 2027-04-20
-        next      employer: withdraw the request
-    REMARKS
-      {lapse_on("04-06")}
-    """
-}
-
-test "one judgment may replace consent and deny urgency, in either order" {
-  (replaced, not_urgent) = (rules("04-06", "consent_replaced"), rules("04-06", "not_urgent"))
-  events = each(judged(replaced, not_urgent), judged(not_urgent, replaced))
-  expect report_on("04-07", events) == """
-    ALLOWED (1)
-      hire Ann Weber as Welder, grade E5
-        request   R1: the tribunal replaced consent on 2027-04-06
-        clock     started 2027-03-01, last day 2027-03-08
-        in force  since 2027-03-01
-    """
-}
-
-test "any other ruling after the one on consent still needs an application" {
-  second = each(
-    rules("04-07", "not_urgent"),
-    step("04-06", "ruling", `"outcome": "not_urgent", "final": false`),
-    rules("04-06", "consent_refused"),
-    rules("04-06", "consent_replaced"),
-  )
-  expect report_on("04-07", judged(rules("04-06", "consent_refused"), second)) fails BadEvent {
-    index: 6,
-    mistake: :no_application,
-  }
 }

@@ -5,7 +5,7 @@ import ../docket { Docket, replay }
 import ../journal { Event }
 import ../policy { Policy }
 import ../report { render }
-import ../samples { day, demo_policy, journal_of }
+import ../samples { asks, day, demo_policy, journal_of, march, objects, starts, urges }
 
 fn replay_files(today: Int, policy_json: [u8], journal: Str) -> Docket {
   events = journal.lines().map(line => Event.parse(line))
@@ -25,4 +25,13 @@ pub fn remark_lines(today: Int, events: [Event]) -> List<Text> {
   report = report_on(today, events)
   (_, some(remarks)) = report.cut_text("REMARKS\n") else return []
   remarks.lines().map(line => Text(line.trim()))
+}
+
+pub fn lapse_on(on: Int) -> Text {
+  "{day(on)} lapse (hire Ann Weber as Welder, grade E5): in force without permission from this day"
+}
+
+// Ann is hired urgently on 1 March, and the council objects two days later.
+pub fn opposed_urgent_hire(until: Int? = none) -> List<Event> {
+  [asks(march(1), until: until), urges(march(1)), starts(march(1)), objects(march(3))]
 }
