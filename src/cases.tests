@@ -79,204 +79,6 @@ fn summer_hire(then: [Event] = []) -> List<Event> {
   events
 }
 
-test "a summer hire is allowed through its last day, and then has to be undone" {
-  expect report_on("06-30", summer_hire()) == """
-    ALLOWED (1)
-      hire Ann Weber as Welder, grade E5
-        request   R1: the council consented on 2027-03-03
-        clock     started 2027-03-01, last day 2027-03-08
-        term      until 2027-06-30
-        in force  since 2027-04-01
-        next      employer: end the measure by 2027-06-30
-    """
-  expect report_on("07-01", summer_hire()) == """
-    MUST BE UNDONE (1)
-      hire Ann Weber as Welder, grade E5
-        request   none is open for exactly this measure
-        earlier   R1: consent until 2027-06-30
-        in force  since 2027-04-01
-        next      employer: undo the measure at once
-    REMARKS
-      2027-07-01 lapse (hire Ann Weber as Welder, grade E5): in force without permission from this day
-    """
-}
-
-test "a consent that has run out is forgotten unless its measure is in force" {
-  unstarted = summer_hire().filter(it => it != starts("04-01"))
-  expect report_on("07-01", summer_hire([ends("06-30")])) == ""
-  expect report_on("07-01", unstarted) == ""
-  expect report_on("07-01", unstarted + [starts("07-01")]) == """
-    MUST BE UNDONE (1)
-      hire Ann Weber as Welder, grade E5
-        request   none is open for exactly this measure
-        in force  since 2027-07-01
-        next      employer: undo the measure at once
-    REMARKS
-      2027-07-01 start (hire Ann Weber as Welder, grade E5): no permission was on record when it started
-    """
-}
-
-test "an extension waits for the council under the earlier consent, and then takes its place" {
-  events = summer_hire([asks_until("06-14", "R2", "09-30")])
-  expect report_on("06-15", events) == """
-    ALLOWED (1)
-      hire Ann Weber as Welder, grade E5
-        request   R2: waiting for the council
-        clock     started 2027-06-14, last day 2027-06-21
-        term      until 2027-09-30
-        earlier   R1: consent until 2027-06-30
-        in force  since 2027-04-01
-        next      council: consent or object by 2027-06-21
-        next      employer: end the measure by 2027-06-30
-    """
-  expect report_on("06-22", events) == """
-    ALLOWED (1)
-      hire Ann Weber as Welder, grade E5
-        request   R2: consent by silence after 2027-06-21
-        clock     started 2027-06-14, last day 2027-06-21
-        term      until 2027-09-30
-        in force  since 2027-04-01
-        next      employer: end the measure by 2027-09-30
-    """
-  expect report_on("10-01", events) == """
-    MUST BE UNDONE (1)
-      hire Ann Weber as Welder, grade E5
-        request   none is open for exactly this measure
-        earlier   R2: consent until 2027-09-30
-        in force  since 2027-04-01
-        next      employer: undo the measure at once
-    REMARKS
-      2027-10-01 lapse (hire Ann Weber as Welder, grade E5): in force without permission from this day
-    """
-}
-
-test "an extension with no last day makes the hire permanent" {
-  expect report_on("12-01", summer_hire([asks("06-14", "R2")])) == """
-    ALLOWED (1)
-      hire Ann Weber as Welder, grade E5
-        request   R2: consent by silence after 2027-06-21
-        clock     started 2027-06-14, last day 2027-06-21
-        in force  since 2027-04-01
-    """
-}
-
-test "an extension that's asked for late leaves a gap" {
-  events = summer_hire([asks_until("06-28", "R2", "09-30")])
-  expect must_be_undone_at_once(report_on("07-01", events))
-  expect report_on("07-06", events).starts_with("ALLOWED (1)")
-}
-
-// The council objects to extending the summer hire to the end of September.
-fn opposed_extension(then: [Event] = []) -> List<Event> {
-  var events = summer_hire([asks_until("06-14", "R2", "09-30"), objects("06-16", request: "R2")])
-  events.extend(then)
-  events
-}
-
-fn must_be_undone_at_once(report: Str) -> Bool {
-  report.starts_with("MUST BE UNDONE (1)") and report.contains("undo the measure at once")
-}
-
-test "an objection to an extension leaves the earlier consent as it was" {
-  expect report_on("06-30", opposed_extension()) == """
-    ALLOWED (1)
-      hire Ann Weber as Welder, grade E5
-        request   R2: the council objected on 2027-06-16 (unlawful)
-        clock     started 2027-06-14, last day 2027-06-21
-        term      until 2027-09-30
-        earlier   R1: consent until 2027-06-30
-        in force  since 2027-04-01
-        next      employer: apply to the tribunal or withdraw the request
-        next      employer: end the measure by 2027-06-30
-    """
-  expect must_be_undone_at_once(report_on("07-01", opposed_extension()))
-}
-
-test "withdrawing an extension keeps the earlier consent, and ending the hire uses it up" {
-  expect report_on("06-30", opposed_extension([withdraws("06-17", "R2")])) == """
-    ALLOWED (1)
-      hire Ann Weber as Welder, grade E5
-        request   none is open for exactly this measure
-        earlier   R1: consent until 2027-06-30
-        in force  since 2027-04-01
-        next      employer: end the measure by 2027-06-30
-    """
-  expect report_on("06-18", opposed_extension([ends("06-18")])) == """
-    BLOCKED (1)
-      hire Ann Weber as Welder, grade E5
-        request   R2: the council objected on 2027-06-16 (unlawful)
-        clock     started 2027-06-14, last day 2027-06-21
-        term      until 2027-09-30
-        next      employer: apply to the tribunal or withdraw the request
-    """
-}
-
-test "an extension's notice period counts from the day after the earlier consent" {
-  expect report_on("07-02", opposed_extension([urges("07-02", "R2")])) == """
-    ALLOWED PROVISIONALLY (1)
-      hire Ann Weber as Welder, grade E5
-        request   R2: the council objected on 2027-06-16 (unlawful)
-        clock     started 2027-06-14, last day 2027-06-21
-        term      until 2027-09-30
-        urgency   challenged on 2027-07-02
-        earlier   R1: consent until 2027-06-30
-        in force  since 2027-04-01
-        next      employer: defend the urgent measure at the tribunal by 2027-07-05
-        next      employer: end the measure by 2027-09-30
-    REMARKS
-      2027-07-01 lapse (hire Ann Weber as Welder, grade E5): in force without permission from this day
-    """
-
-  late = report_on("07-05", opposed_extension([urges("07-05", "R2")]))
-  expect must_be_undone_at_once(late)
-  expect late.ends_with(
-    "no effect, as the measure had been in force for longer than the notice period"
-  )
-}
-
-test "an extension's urgency has to be defended while the earlier consent lasts" {
-  events = opposed_extension([urges("06-17", "R2"), applies("06-18", "R2")])
-  expect report_on("06-17", events) == """
-    ALLOWED (1)
-      hire Ann Weber as Welder, grade E5
-        request   R2: the council objected on 2027-06-16 (unlawful)
-        clock     started 2027-06-14, last day 2027-06-21
-        term      until 2027-09-30
-        urgency   challenged on 2027-06-17
-        earlier   R1: consent until 2027-06-30
-        in force  since 2027-04-01
-        next      employer: defend the urgent measure at the tribunal by 2027-06-21
-        next      employer: end the measure by 2027-09-30
-    """
-  expect report_on("07-01", events).starts_with("ALLOWED PROVISIONALLY (1)")
-}
-
-test "a refusal gives no time to undo beyond the term, and none while an earlier consent lasts" {
-  events = opposed_extension([urges("06-17", "R2"), applies("06-18", "R2")])
-  late = events + [rules("09-24", "consent_refused", "R2")]
-  expect report_on("09-24", late).contains("undo the measure by 2027-09-30")
-  expect report_on("10-01", late).contains("undo the measure, overdue since the end of 2027-09-30")
-
-  early = events + [rules("06-28", "consent_refused", "R2")]
-  expect report_on("06-30", early).starts_with("ALLOWED (1)")
-  expect must_be_undone_at_once(report_on("07-01", early))
-}
-
-test "an earlier consent doesn't lift the bar that its extension earned" {
-  events = opposed_extension([
-    urges("06-17", "R2"),
-    withdraws("06-18", "R2"),
-    asks_until("06-28", "R3", "09-30"),
-    urges("06-28", "R3"),
-  ])
-  expect report_on("06-28", events).ends_with(
-    "urgency (R3): no effect, as urgency was challenged or ruled out under an earlier request"
-  )
-  expect must_be_undone_at_once(report_on("07-01", events))
-  expect report_on("07-06", events).starts_with("ALLOWED (1)")
-  expect report_on("07-06", events).contains("R3: consent by silence after 2027-07-05\n")
-}
-
 // The whole of a report that's shortened to what's due by a day.
 fn short_report(today: Str, due_by: Str, events: [Event]) -> Text {
   render(replay(json.decode_strict<Policy>(demo_policy), events, date_of(today)), date_of(due_by))
@@ -460,34 +262,4 @@ test "a start that's remarked on gets no lapse too" {
   expect remarks_on("03-16", [starts("03-01")]) == [
     "2027-03-01 start (hire Ann Weber as Welder, grade E5): no permission was on record when it started",
   ]
-}
-
-// The council consents to extending the summer hire to the end of September.
-fn extended_and_restarted(ends_on: Str) -> List<Event> {
-  summer_hire([
-    asks_until("06-14", "R2", "09-30"),
-    step("06-16", "consent", vote(), "R2"),
-    ends(ends_on),
-    starts("07-01"),
-  ])
-}
-
-test "an end on the old term's last day leaves the extension its consent" {
-  expect report_on("07-01", extended_and_restarted(ends_on: "06-30")) == """
-    ALLOWED (1)
-      hire Ann Weber as Welder, grade E5
-        request   R2: the council consented on 2027-06-16
-        clock     started 2027-06-14, last day 2027-06-21
-        term      until 2027-09-30
-        in force  since 2027-07-01
-        next      employer: end the measure by 2027-09-30
-    """
-
-  between = report_on("06-30", extended_and_restarted(ends_on: "06-30"))
-  expect between.starts_with("ALLOWED (1)")
-  expect between.ends_with("employer: go ahead with the measure")
-}
-
-test "an end on any other day uses up the extension's consent too" {
-  expect must_be_undone_at_once(report_on("07-01", extended_and_restarted(each("06-29", "07-01"))))
 }

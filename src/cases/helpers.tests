@@ -5,7 +5,9 @@ import ../docket { Docket, replay }
 import ../journal { Event }
 import ../policy { Policy }
 import ../report { render }
-import ../samples { asks, day, demo_policy, journal_of, march, objects, starts, urges }
+import ../samples {
+  april, asks, consents, day, demo_policy, journal_of, june, march, objects, starts, urges,
+}
 
 fn replay_files(today: Int, policy_json: [u8], journal: Str) -> Docket {
   events = journal.lines().map(line => Event.parse(line))
@@ -27,6 +29,10 @@ pub fn remark_lines(today: Int, events: [Event]) -> List<Text> {
   remarks.lines().map(line => Text(line.trim()))
 }
 
+pub fn must_be_undone_at_once(report: Str) -> Bool {
+  report.starts_with("MUST BE UNDONE (1)") and report.contains("undo the measure at once")
+}
+
 pub fn lapse_on(on: Int) -> Text {
   "{day(on)} lapse (hire Ann Weber as Welder, grade E5): in force without permission from this day"
 }
@@ -34,4 +40,9 @@ pub fn lapse_on(on: Int) -> Text {
 // Ann is hired urgently on 1 March, and the council objects two days later.
 pub fn opposed_urgent_hire(until: Int? = none) -> List<Event> {
   [asks(march(1), until: until), urges(march(1)), starts(march(1)), objects(march(3))]
+}
+
+// Ann is hired from April to the end of June, with the council's consent.
+pub fn summer_hire(then: [Event] = []) -> List<Event> {
+  [asks(march(1), until: june(30)), consents(march(3)), starts(april(1))] + then
 }
