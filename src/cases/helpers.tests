@@ -29,6 +29,27 @@ pub fn remark_lines(today: Int, events: [Event]) -> List<Text> {
   remarks.lines().map(line => Text(line.trim()))
 }
 
+// The whole of a report that's shortened to what's due by a day.
+pub fn short_report(today: Int, due_by: Int, events: [Event]) -> Text {
+  render(replay_files(today, demo_policy, journal_of(events)), day(due_by))
+}
+
+pub fn shows_nothing(today: Int, due_by: Int, events: [Event], hidden: Str) -> Bool {
+  short_report(today, due_by, events) == """
+    As of {day(today)}
+    Not shown: {hidden} with nothing due by {day(due_by)}
+
+    ALLOWED (0)
+
+    ALLOWED PROVISIONALLY (0)
+
+    BLOCKED (0)
+
+    MUST BE UNDONE (0)
+
+    """
+}
+
 pub fn must_be_undone_at_once(report: Str) -> Bool {
   report.starts_with("MUST BE UNDONE (1)") and report.contains("undo the measure at once")
 }
