@@ -2,8 +2,8 @@
 import tasks
 import server/scenarios { CommandResult, run_command, start_command, write_file }
 import ./samples {
-  april, asks, consents, demo_policy, ends, hire_bo, inquorate, journal_of, june, march, objects,
-  september, starts, withdraws,
+  applies, april, asks, consents, day, demo_policy, ends, hire_bo, inquorate, journal_of, june,
+  march, objects, rules, september, starts, urges, withdraws,
 }
 
 const demo_journal: [u8] = embed "../demo/journal.jsonl"
@@ -79,6 +79,24 @@ test "only a consent can be extended, and only to a later day" with scenarios {
     write_file("journal", journal_of([first, asks(march(2), "R2", until: september(30))]))
     expect run_command(command)
       == refusal("journal line 2: a request for this measure is still open")
+  })
+}
+
+test "the order of a judgment's rulings matters if the time to undo would pass 9999"
+    with scenarios {
+  first = time.days_between(day(0), Date { year: 9999, month: 12, day: 1 })
+  pending = [asks(first), urges(first), starts(first), objects(first + 1), applies(first + 2)]
+  (replaced, not_urgent) = (rules(first + 19, :consent_replaced), rules(first + 19, :not_urgent))
+  with_demo(() => {
+    write_file("journal", journal_of(pending + [replaced, not_urgent]))
+    expect run_command("policy journal --on 9999-12-20").stdout.contains("""
+      ALLOWED (1)
+        hire Ann Weber as Welder, grade E5
+          request   R1: the tribunal replaced consent on 9999-12-20
+      """)
+    write_file("journal", journal_of(pending + [not_urgent, replaced]))
+    expect run_command("policy journal --on 9999-12-20")
+      == refusal("journal line 6: a period would end after 9999-12-31")
   })
 }
 

@@ -18,3 +18,9 @@ code=0
 "$PROGRAM" policy.json missing --on 2027-03-18 2> err || code=$?
 test "$code" = 2
 grep -q 'no such file or folder' err
+
+# A full disk is reported, so that nobody takes a cut report for a whole one.
+code=0
+"$PROGRAM" policy.json journal.jsonl --on 2027-03-18 > /dev/full 2> err || code=$?
+test "$code" = 3
+grep -q '^consent: the output is incomplete: ' err

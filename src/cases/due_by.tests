@@ -1,10 +1,12 @@
 // What `--due-by` keeps of the report.
 import ../journal { Event }
 import ../samples {
-  applies, april, asks, consents, hire_bo, inquorate, june, march, objects, questions, rules,
+  applies, april, asks, consents, hire_bo, inquorate, july, june, march, objects, questions, rules,
   september, starts, urges, withdraws,
 }
-import ./helpers { opposed_urgent_hire, report_on, short_report, shows_nothing, summer_hire }
+import ./helpers {
+  lapse_on, opposed_urgent_hire, remark_lines, report_on, short_report, shows_nothing, summer_hire,
+}
 
 test "a summer hire is due by its last day, and no sooner" {
   expect shows_nothing(june(15), june(29), summer_hire(), hidden: "1 measure")
@@ -120,4 +122,36 @@ test "--due-by shows silence over any reply that had no effect, until a start af
   started = [asks(march(1)), misspelt, starts(march(9))]
   expect shows_nothing(march(9), march(16), started, hidden: "1 measure")
   expect shows_nothing(march(9), march(16), [asks(march(1))], hidden: "1 measure")
+}
+
+test "just the lapses of a shown measure are kept" {
+  events = summer_hire([
+    asks(march(1), "B1", hire_bo, until: june(30)),
+    consents(march(3), "B1"),
+    starts(april(1), hire_bo),
+    asks(september(1), "R2"),
+  ])
+  expect remark_lines(september(9), events)
+    == [lapse_on(july(1)), lapse_on(july(1)).replace("Ann Weber", "Bo Lind")]
+  expect short_report(september(9), september(16), events) == """
+    As of 2027-09-09
+    Not shown: 1 measure with nothing due by 2027-09-16
+
+    ALLOWED (0)
+
+    ALLOWED PROVISIONALLY (0)
+
+    BLOCKED (0)
+
+    MUST BE UNDONE (1)
+      hire Bo Lind as Welder, grade E5
+        request   none is open for exactly this measure
+        earlier   B1: consent until 2027-06-30
+        in force  since 2027-04-01
+        next      employer: undo the measure at once
+
+    REMARKS
+      2027-07-01 lapse (hire Bo Lind as Welder, grade E5): in force without permission from this day
+
+    """
 }

@@ -1,10 +1,10 @@
 // A new request for a measure that has consent for a term.
 import ../journal { Event }
 import ../samples {
-  applies, asks, consents, december, ends, july, june, objects, october, rules, september, starts,
-  urges, withdraws,
+  applies, asks, consents, december, ends, july, june, march, objects, october, rules, september,
+  starts, urges, withdraws,
 }
-import ./helpers { must_be_undone_at_once, report_on, summer_hire }
+import ./helpers { must_be_undone_at_once, report_on, summer_hire, unpermitted_start_on }
 
 test "an extension waits for the council under the earlier consent, and then takes its place" {
   events = summer_hire([asks(june(14), "R2", until: september(30))])
@@ -190,4 +190,50 @@ test "an end on the old term's last day leaves the extension its consent" {
 
 test "an end on any other day uses up the extension's consent too" {
   expect must_be_undone_at_once(report_on(july(1), extended_and_restarted(each(june(29), july(1)))))
+}
+
+test "only an end on the latest earlier consent's last day spares the extension's consent" {
+  extended_twice = summer_hire([
+    asks(june(14), "R2", until: september(30)),
+    consents(june(16), "R2"),
+    asks(june(20), "R3", until: december(31)),
+    consents(june(22), "R3"),
+  ])
+  expect report_on(october(1), extended_twice + [ends(september(30)), starts(october(1))]) == """
+    ALLOWED (1)
+      hire Ann Weber as Welder, grade E5
+        request   R3: the council consented on 2027-06-22
+        clock     started 2027-06-20, last day 2027-06-28
+        term      until 2027-12-31
+        in force  since 2027-10-01
+        next      employer: end the measure by 2027-12-31
+    """
+  expect report_on(july(1), extended_twice + [ends(june(30)), starts(july(1))]) == """
+    MUST BE UNDONE (1)
+      hire Ann Weber as Welder, grade E5
+        request   none is open for exactly this measure
+        in force  since 2027-07-01
+        next      employer: undo the measure at once
+    REMARKS
+      {unpermitted_start_on(july(1))}
+    """
+}
+
+test "an earlier consent can't be given up before the hire starts" {
+  events = [
+    asks(march(1), until: june(30)),
+    consents(march(3)),
+    asks(march(10), "R2"),
+    withdraws(march(11), "R2"),
+    withdraws(march(11)),
+  ]
+  expect report_on(march(12), events) == """
+    ALLOWED (1)
+      hire Ann Weber as Welder, grade E5
+        request   none is open for exactly this measure
+        earlier   R1: consent until 2027-06-30
+        next      employer: go ahead with the measure
+    REMARKS
+      2027-03-11 withdrawal (R1): no effect, as the request was closed
+    """
 }

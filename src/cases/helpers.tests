@@ -14,10 +14,14 @@ fn replay_files(today: Int, policy_json: [u8], journal: Str) -> Docket {
   replay(json.decode_strict<Policy>(policy_json), events, day(today))
 }
 
+pub fn full_report(today: Int, events: [Event], policy_json: [u8] = demo_policy) -> Text {
+  render(replay_files(today, policy_json, journal_of(events)))
+}
+
 // The report from the heading that the hire is under, without the headings that list nothing.
 pub fn report_on(today: Int, events: [Event], policy_json: [u8] = demo_policy) -> Text {
-  report = render(replay_files(today, policy_json, journal_of(events)))
-  report.lines()[1..]
+  full_report(today, events, policy_json)
+    .lines()[1..]
     .filter(line => not (line.is_empty() or line.ends_with("(0)") or line.starts_with("Left out")))
     .join("\n")
 }
@@ -56,6 +60,10 @@ pub fn must_be_undone_at_once(report: Str) -> Bool {
 
 pub fn lapse_on(on: Int) -> Text {
   "{day(on)} lapse (hire Ann Weber as Welder, grade E5): in force without permission from this day"
+}
+
+pub fn unpermitted_start_on(on: Int) -> Text {
+  "{day(on)} start (hire Ann Weber as Welder, grade E5): no permission was on record when it started"
 }
 
 // Ann is hired urgently on 1 March, and the council objects two days later.

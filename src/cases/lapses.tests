@@ -2,6 +2,7 @@
 import ../samples { applies, asks, consents, ends, july, march, september, starts }
 import ./helpers {
   lapse_on, opposed_urgent_hire, remark_lines, report_on, shows_nothing, summer_hire,
+  unpermitted_start_on,
 }
 
 test "a hire that ran past its term keeps a lapse, once it has new consent or has ended" {
@@ -24,7 +25,5 @@ test "urgency that wasn't defended in time leaves a lapse, after that day's othe
 }
 
 test "a start that's remarked on gets no lapse too" {
-  expect remark_lines(march(16), [starts(march(1))]) == [
-    "2027-03-01 start (hire Ann Weber as Welder, grade E5): no permission was on record when it started",
-  ]
+  expect remark_lines(march(16), [starts(march(1))]) == [unpermitted_start_on(march(1))]
 }

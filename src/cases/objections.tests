@@ -1,7 +1,9 @@
-// Which grounds an objection counts with, and how items and grounds are matched.
+// Whether an objection counts and on which grounds, and how items and grounds are matched.
+import time { Date }
+import ../journal { Event }
 import ../policy { Name }
 import ../samples { asks, demo_policy, discloses, march, objects, questions }
-import ./helpers { remark_lines, report_on }
+import ./helpers { full_report, remark_lines, report_on }
 
 test "items and grounds count whatever their case, and are shown as the policy spells them" {
   events = [
@@ -68,4 +70,16 @@ test "an objection that counts is remarked on if one of its grounds is misspelt"
     "2027-03-03 objection (R1): counts only in part, as it names a ground that isn't listed",
     "2027-03-04 objection (R1): no effect, as the request was already decided",
   ]
+}
+
+test "an objection that's dated a year late is only counted, even if it names no request" {
+  misdated = Event {
+    ..objects(march(3), each("R1", "R9")),
+    date: Date { year: 2028, month: 3, day: 3 },
+  }
+
+  events = [asks(march(1)), misdated]
+  expect full_report(march(9), events).lines()[1] == "Left out: 1 event with a later date"
+  expect report_on(march(9), events).contains("R1: consent by silence after 2027-03-08\n")
+  expect remark_lines(march(9), events) == []
 }

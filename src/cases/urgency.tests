@@ -1,8 +1,12 @@
-// What bars urgency for a measure, and what lifts the bar.
+// When urgency can be claimed, what bars it for a measure, and what lifts the bar.
+import ../journal { Event }
 import ../samples {
-  applies, april, asks, december, disputes, ends, june, march, may, rules, starts, urges, withdraws,
+  applies, april, asks, december, disputes, ends, june, march, may, rules, september, starts, urges,
+  withdraws,
 }
-import ./helpers { opposed_urgent_hire, report_on }
+import ./helpers {
+  must_be_undone_at_once, opposed_urgent_hire, remark_lines, report_on, unpermitted_start_on,
+}
 
 test "a hire that the tribunal refused isn't urgent again when it's asked for and started afresh" {
   events = opposed_urgent_hire() + [
@@ -128,4 +132,19 @@ test "a term that ends on a Sunday closes an undecided request, and bars its cha
       2027-04-06 ruling (R1): no effect, as the request was closed
       2027-05-03 urgency (R2): no effect, as urgency was challenged or ruled out under an earlier request
     """
+}
+
+test "urgency comes too late for a hire that has long been in force, unless it's started afresh" {
+  asked_late: List<Event> = [starts(march(1)), asks(september(1))]
+  late = report_on(september(1), asked_late + [urges(september(1))])
+  expect must_be_undone_at_once(late)
+  expect late.ends_with(
+    "urgency (R1): no effect, as the measure had been in force for longer than the notice period"
+  )
+
+  restarted = asked_late + [ends(september(1)), starts(september(1)), urges(september(1))]
+  expect report_on(september(1), restarted).starts_with("ALLOWED PROVISIONALLY (1)")
+  expect report_on(september(1), restarted).contains("in force  since 2027-09-01\n")
+  expect remark_lines(september(1), restarted)
+    == [unpermitted_start_on(march(1)), unpermitted_start_on(september(1))]
 }
