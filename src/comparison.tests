@@ -177,38 +177,19 @@ fn compare_day(docket: Docket, models: [Model], casing: Casing, on: Int, edit se
   expect docket.findings_due_by(day(due_by)) == due.map(at => docket.finding(measures[at]))
 }
 
-fn remarks_in(docket: Docket) -> List<(Event, Text)> {
-  docket.notes.map(note => (note.event, Text(note.remark.name)))
+// The name of a remark that the model makes, and the measure that its step was drawn for.
+data Remarked { event: Event, measure: Measure, name: Text }
+
+fn compare_remarks(docket: Docket, remarks: [Remarked]) {
+  expect docket.notes.map(note => (note.event, Text(note.remark.name)))
+    == remarks.map(remark => (remark.event, remark.name))
 }
 
 // Each remark is about the measure that its step was drawn for, and no other.
-fn compare_subjects(docket: Docket, remarked_on: [(Event, Measure)], edit rng: Rng) {
+fn compare_subjects(docket: Docket, remarks: [Remarked], edit rng: Rng) {
   chosen = Set.of(measures.filter(_ => rng.below(2) == 0))
   expect docket.notes_about(chosen).map(note => note.event)
-    == remarked_on.filter(((_, measure)) => chosen.has(measure)).map(((event, _)) => event)
-}
-
-// The days at whose end a measure had to be undone, if that wasn't so the evening before.
-fn stretches_in(evenings: Map<Int, List<Model>>) -> List<(Date, Measure)> {
-  var first_days = List<(Date, Measure)>()
-  for on, evening in evenings {
-    for at in listing_order {
-      was_so = evenings.get(on - 1) is some(eve) and eve[at].verdict(on - 1) == "must_undo"
-      if evening[at].verdict(on) == "must_undo" and not was_so {
-        first_days.push((day(on), measures[at]))
-      }
-    }
-  }
-
-  first_days
-}
-
-// Whatever caused a stretch, and whatever came after it, the report has a remark on its first day.
-fn expect_traces(docket: Docket, stretches: [(Date, Measure)]) {
-  report = render(docket)
-  for (date, measure) in stretches {
-    expect ["start", "lapse"].count(label => report.contains("{date} {label} ({measure}): ")) == 1
-  }
+    == remarks.filter(remark => chosen.has(remark.measure)).map(remark => remark.event)
 }
 
 // The same events in a random order, except that those of one day keep theirs.
@@ -231,6 +212,121 @@ fn expect_refusal(policy: Policy, events: [Event], date: Date, mistake: Str) {
   }
 
   panic("the replay accepted a journal with the mistake {mistake}")
+}
+
+// A history as far as it has been played, and what the model has made of it.
+type Play {
+  policy: Policy,
+  casing: Casing,       // That of the policy's items and grounds.
+  models: List<Model>,  // One for each of `measures`.
+  today: Int = 1,
+  events: List<Event> = [],
+  remarks: List<Remarked> = [],
+  evenings: Map<Int, List<Model>> = Map(),  // The models at the end of each day.
+}
+
+fn Play.new(workplace: Workplace) -> Play {
+  models = measures.map(measure => workplace.model_of(measure))
+  Play { policy: workplace.policy(), casing: workplace.casing, models }
+}
+
+// The number of the request that the step names.
+fn request_named(step: Step, model: Model) -> Int {
+  latest = model.requests + if step.move is :ask(_, _) { 1 } else { 0 }
+  match step.names {
+    :latest => max(latest, 1)
+    :earlier => max(latest - 1, 1)
+    :unmade => model.requests + 1
+  }
+}
+
+// A step that's a mistake has to be refused, and is then left out of the history.
+fn Play.take_step(edit self, step: Step, edit rng: Rng, edit seen: Set<Text>) {
+  edit model = @models[step.which]
+  (measure, request) = (measures[step.which], request_named(step, model))
+  event = event_for(@today, step.move, id_for(step.which, request), measure, step.casing)
+  if model.mistake_in(@today, step.move, request) is some(mistake) {
+    expect_refusal(@policy, shuffled(@events + [event], edit rng), event.date, mistake)
+    seen.add(mistake)
+    return
+  }
+
+  @events.push(event)
+  is_closed = model.is_too_late_for(step.move, request)
+  remark: Str? = if is_closed { "closed" } else { model.remark_on(@today, step.move) }
+  if remark is some(name) {
+    @remarks.push(Remarked { event, measure, name })
+    seen.add(name)
+  }
+
+  compare_remarks(replay(@policy, @events, event.date), @remarks)
+  if not is_closed { model.play(@today, step.move) }
+  if step.move is :end and model.verdict(@today) == "allowed" { seen.add("allowed after an end") }
+  @wait(step.then_wait, edit seen)
+}
+
+// Compares at the end of today, and of each day that's waited.
+fn Play.wait(edit self, days: Wait, edit seen: Set<Text>) {
+  for on in @today..=@today + days {
+    if on > @today {
+      for edit model in @models { model.end_day(on - 1) }
+    }
+
+    compare_day(replay(@policy, @events, day(on)), @models, @casing, on, edit seen)
+    @evenings[on] = @models
+  }
+
+  @today += days
+}
+
+// The days at whose end a measure had to be undone, if that wasn't so the evening before.
+fn Play.stretches(self) -> List<(Date, Measure)> {
+  var first_days = List<(Date, Measure)>()
+  for on, evening in @evenings {
+    for at in listing_order {
+      was_so = @evenings.get(on - 1) is some(eve) and eve[at].verdict(on - 1) == "must_undo"
+      if evening[at].verdict(on) == "must_undo" and not was_so {
+        first_days.push((day(on), measures[at]))
+      }
+    }
+  }
+
+  first_days
+}
+
+fn Play.has_remarked_start(self, date: Date, measure: Measure) -> Bool {
+  @remarks.any(
+    it => it.event.action is :start(_) and it.event.date == date and it.measure == measure
+  )
+}
+
+fn Play.lapses(self) -> List<Lapse> {
+  @stretches()
+    .filter(((date, measure)) => not @has_remarked_start(date, measure))
+    .map(((date, measure)) => Lapse { date, measure })
+}
+
+// Compares each day again, now from the finished journal, which has the later events too.
+fn Play.look_back(self, journal: [Event], edit rng: Rng, edit seen: Set<Text>) {
+  lapses = @lapses()
+  if not lapses.is_empty() { seen.add("lapse") }
+  for on, evening in @evenings {
+    docket = replay(@policy, journal, day(on))
+    remarks = @remarks.filter(remark => remark.event.date <= day(on))
+    compare_day(docket, evening, @casing, on, edit seen)
+    compare_remarks(docket, remarks)
+    compare_subjects(docket, remarks, edit rng)
+    expect docket.lapses == lapses.filter(lapse => lapse.date <= day(on))
+    expect docket.later_events == @events.count(event => event.date > day(on))
+  }
+}
+
+// Whatever caused a stretch, and whatever came after it, the report has a remark on its first day.
+fn expect_traces(docket: Docket, stretches: [(Date, Measure)]) {
+  report = render(docket)
+  for (date, measure) in stretches {
+    expect ["start", "lapse"].count(label => report.contains("{date} {label} ({measure}): ")) == 1
+  }
 }
 
 // The events before an election have the same effects without it, even when seen long after it.
@@ -271,78 +367,20 @@ fn expect_either_order(policy: Policy, events: [Event], edit rng: Rng) {
   }
 }
 
-// Compares after each step and each day of waiting. Then it shuffles the finished journal, and
-// compares each day again, now with the later events present.
+// Three of the rules in NOTES.md that must always hold, which no single day's comparison shows.
+fn expect_rules(play: Play, journal: [Event], edit rng: Rng) {
+  expect_traces(replay(play.policy, journal, day(play.today)), play.stretches())
+  expect_no_hindsight(play.policy, journal, edit rng)
+  expect_either_order(play.policy, play.events, edit rng)
+}
+
 fn compare(workplace: Workplace, steps: [Step], edit rng: Rng, edit seen: Set<Text>) {
-  policy = workplace.policy()
-  var models = measures.map(measure => workplace.model_of(measure))
-  var events = List<Event>(), today = 1
-  var evenings = Map<Int, List<Model>>(), remarks = List<(Event, Text)>()
-  var remarked_on = List<(Event, Measure)>()
-  for step in steps {
-    edit model = models[step.which]
-    latest = model.requests + if step.move is :ask(_, _) { 1 } else { 0 }
-    request = match step.names {
-      :latest => max(latest, 1)
-      :earlier => max(latest - 1, 1)
-      :unmade => model.requests + 1
-    }
+  var play = Play(workplace)
+  for step in steps { play.take_step(step, edit rng, edit seen) }
 
-    id = id_for(step.which, request)
-    event = event_for(today, step.move, id, measures[step.which], step.casing)
-    if model.mistake_in(today, step.move, request) is some(mistake) {
-      expect_refusal(policy, shuffled(events + [event], edit rng), event.date, mistake)
-      seen.add(mistake)
-      continue
-    }
-
-    events.push(event)
-    is_closed = model.is_too_late_for(step.move, request)
-    remark: Str? = if is_closed { "closed" } else { model.remark_on(today, step.move) }
-    if remark is some(name) {
-      remarks.push((event, name))
-      remarked_on.push((event, measures[step.which]))
-      seen.add(name)
-    }
-
-    expect remarks_in(replay(policy, events, event.date)) == remarks
-    if not is_closed { model.play(today, step.move) }
-    if step.move is :end and model.verdict(today) == "allowed" { seen.add("allowed after an end") }
-
-    for on in today..=today + step.then_wait {
-      if on > today {
-        for edit each_model in models { each_model.end_day(on - 1) }
-      }
-
-      compare_day(replay(policy, events, day(on)), models, workplace.casing, on, edit seen)
-      evenings[on] = models
-    }
-
-    today += step.then_wait
-  }
-
-  lapses = stretches_in(evenings)
-    .filter(
-      ((date, measure)) => not remarked_on.any(
-        ((event, about)) => event.action is :start(_) and event.date == date and about == measure
-      )
-    )
-    .map(((date, measure)) => Lapse { date, measure })
-  if not lapses.is_empty() { seen.add("lapse") }
-
-  journal = shuffled(events, edit rng)
-  for on, evening in evenings {
-    docket = replay(policy, journal, day(on))
-    compare_day(docket, evening, workplace.casing, on, edit seen)
-    expect remarks_in(docket) == remarks.filter(((event, _)) => event.date <= day(on))
-    expect docket.lapses == lapses.filter(lapse => lapse.date <= day(on))
-    compare_subjects(docket, remarked_on.filter(((event, _)) => event.date <= day(on)), edit rng)
-    expect docket.later_events == events.count(event => event.date > day(on))
-  }
-
-  expect_traces(replay(policy, journal, day(today)), stretches_in(evenings))
-  expect_no_hindsight(policy, journal, edit rng)
-  expect_either_order(policy, events, edit rng)
+  journal = shuffled(play.events, edit rng)
+  play.look_back(journal, edit rng, edit seen)
+  expect_rules(play, journal, edit rng)
 }
 
 test "generated histories agree with the model" (
