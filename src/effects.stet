@@ -42,8 +42,9 @@ spec fn rules_on_consent(event: Event) -> Bool {
   is_final(event, :consent_replaced) or is_final(event, :consent_refused)
 }
 
-// The council's consent, or a final ruling on it. A mere objection decides nothing.
-pub spec fn decides(policy: Policy, event: Event) -> Bool {
+// The council's consent settles a request, and so does a final ruling on consent. An objection is a
+// decision too, but it leaves the request unsettled.
+pub spec fn settles(policy: Policy, event: Event) -> Bool {
   is_adopted_consent(policy, event) or rules_on_consent(event)
 }
 
@@ -118,16 +119,16 @@ pub spec fn follows(after: Request, before: Request, policy: Policy, event: Even
 pub spec fn clock_follows(
   after: ReplyClock,
   before: ReplyClock,
-  is_decided: Bool,
+  is_settled: Bool,
   policy: Policy,
   kind: Kind,
   event: Event,
 ) -> Bool {
   required = policy.procedure(kind).required_information
   match event.action {
-    :disclosure(step) if not is_decided or before.period is none =>
+    :disclosure(step) if not is_settled or before.period is none =>
       after.follows_disclosure(before, policy.calendar, event.date, mentioned(required, step.items))
-    :question(step) if not is_decided =>
+    :question(step) if not is_settled =>
       after.follows_question_about(before, event.date, required, step.item)
     else => after == before
   }

@@ -1,11 +1,11 @@
 // What a journal has to hold before an answer may rest on it. These terms for claims look only at
 // dates, and not at the order of events, so they share none of the replay's bookkeeping.
 import time { Date }
-import ./effects { decides, is_adopted_consent, is_final, is_proper_objection, names }
+import ./effects { is_adopted_consent, is_final, is_proper_objection, names, settles }
 import ./finding { EarlierConsent }
 import ./history {
-  agrees, decided_by_a_step, ends_on_time, has_item, is_decided, is_objected, is_replaced,
-  questions, reply_start, steps_of, submits, supplies, time_is_up,
+  agrees, ends_on_time, has_item, is_objected, is_replaced, is_settled, questions, reply_start,
+  settled_by_a_step, steps_of, submits, supplies, time_is_up,
 }
 import ./journal { Event }
 import ./policy { Kind, Measure, Name, Policy }
@@ -19,7 +19,7 @@ pub spec fn file_of(events: [Event], id: Name, today: Date) -> [Event] {
 }
 
 // Every required item had been supplied by `start`, and wasn't then questioned in the reply days,
-// unless the request had been decided by the day of the question.
+// unless the request had been settled by the day of the question.
 pub spec fn was_complete(policy: Policy, kind: Kind, file: [Event], start: Date) -> Bool {
   procedure = policy.procedure(kind)
   every item in procedure.required_information {
@@ -39,24 +39,24 @@ spec fn was_supplied(
       if questions(event, item) {
         event.date <= supply.date
           or time.days_between(start, event.date) > reply_days
-          or was_decided_by(policy, file, event.date)
+          or was_settled_by(policy, file, event.date)
       }
     }
   }
 }
 
-spec fn was_decided_by(policy: Policy, file: [Event], day: Date) -> Bool {
-  any event in file { decides(policy, event) and event.date <= day }
+spec fn was_settled_by(policy: Policy, file: [Event], day: Date) -> Bool {
+  any event in file { settles(policy, event) and event.date <= day }
 }
 
 // The council had complete information for all of its days from `start`, and didn't object in them.
-// Nor was the request decided by their end, so every question in them counted.
+// Nor was the request settled by their end, so every question in them counted.
 spec fn was_silent(policy: Policy, kind: Kind, file: [Event], start: Date, today: Date) -> Bool {
   reply_days = policy.procedure(kind).reply_days
   was_complete(policy, kind, file, start)
     and time.days_between(start, today) > reply_days
     and every event in file {
-      if is_proper_objection(policy, kind, event) or decides(policy, event) {
+      if is_proper_objection(policy, kind, event) or settles(policy, event) {
         time.days_between(start, event.date) > reply_days
       }
     }

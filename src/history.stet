@@ -4,8 +4,8 @@
 import time { Date }
 import ./clock { ReplyClock }
 import ./effects {
-  clock_follows, decides, follows, is_adopted_consent, is_final, is_fresh, is_proper_objection,
-  is_routed, names, remembered,
+  clock_follows, follows, is_adopted_consent, is_final, is_fresh, is_proper_objection, is_routed,
+  names, remembered, settles,
 }
 import ./finding { EarlierConsent }
 import ./journal { Event }
@@ -35,20 +35,20 @@ pub spec fn questions(event: Event, item: Name) -> Bool {
   event.action is :question(step) and matches(step.item, item)
 }
 
-pub spec fn is_decided(policy: Policy, steps: [Event]) -> Bool {
-  steps.any(step => decides(policy, step))
+pub spec fn is_settled(policy: Policy, steps: [Event]) -> Bool {
+  steps.any(step => settles(policy, step))
 }
 
-// The item has been supplied, and not questioned since while the request was undecided.
+// The item has been supplied, and not questioned since before the request was settled.
 pub spec fn has_item(policy: Policy, steps: [Event], item: Name) -> Bool {
   last = steps.last() else return false
   earlier = steps[..steps.size - 1]
-  is_questioned = questions(last, item) and not is_decided(policy, earlier)
+  is_questioned = questions(last, item) and not is_settled(policy, earlier)
   supplies(last, item) or (not is_questioned and has_item(policy, earlier, item))
 }
 
 // The day on which the information became complete. Once a whole period has passed, or the request
-// has been decided, that's fixed.
+// has been settled, that's fixed.
 pub spec fn reply_start(policy: Policy, kind: Kind, steps: [Event]) -> Date? {
   last = steps.last() else return none
   procedure = policy.procedure(kind)
@@ -58,7 +58,7 @@ pub spec fn reply_start(policy: Policy, kind: Kind, steps: [Event]) -> Date? {
     return before
   }
 
-  if is_decided(policy, earlier) and (before is not none or last.action is :question(_)) {
+  if is_settled(policy, earlier) and (before is not none or last.action is :question(_)) {
     return before
   }
 

@@ -23,7 +23,9 @@ pub type Decision =
   | replaced(Date)  // The tribunal consented in the council's place.
   | refused(Date)   // The tribunal refused to.
 
-// A mere objection isn't, since further grounds still depend on the clock.
+// A request is settled once the council has consented, or the tribunal has finally ruled on
+// consent. One that's objected to is decided but not settled, since further grounds still depend on
+// its clock.
 pub fn Decision.is_settled(self) -> Bool { self is :consented(_) | :replaced(_) | :refused(_) }
 
 pub type Standing =
@@ -58,7 +60,7 @@ pub type Request {
   }
   // Only questions and disclosures move the clock.
   claim every method except [disclose, question] { @clock == old @clock }
-  // Once it's decided, no step makes an item missing, or changes a clock that has started.
+  // Once it's settled, no step makes an item missing, or changes a clock that has started.
   claim every method {
     if old @decision is :consented(_) | :replaced(_) | :refused(_) {
       (every item in @clock.missing { (old @clock).missing.has(item) })

@@ -71,7 +71,7 @@ test "a question stops the clock, and a disclosure supplies only what it lists" 
   expect request.standing(day(4)) == :awaiting_reply(day(11))
 }
 
-test "a decided request ignores questions, but still takes the items that it lacks" {
+test "a settled request ignores questions, but still takes the items that it lacks" {
   var request = Request.new(workplace, day(1), "R1", hire_ann, ["cv"])
   expect request.rule(day(2), each(:consent_replaced, :consent_refused)) is none
   expect request.question(workplace, day(3), each("cv", "pay")) == :already_decided

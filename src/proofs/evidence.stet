@@ -17,7 +17,7 @@ proof fn item_was_supplied(policy: Policy, steps: [Event], item: Name) {
   claim any supply in steps {
     supplies(supply, item) and every event in steps {
       if questions(event, item) {
-        event.date <= supply.date or was_decided_by(policy, steps, event.date)
+        event.date <= supply.date or was_settled_by(policy, steps, event.date)
       }
     }
   }
@@ -111,7 +111,7 @@ pub proof fn bears_out(
   file_has_the_steps(history, events, request.id, today)
   objected_in_time(policy, kind, steps)
   ruling_is_on_file(steps)
-  decided_by_a_step(policy, steps)
+  settled_by_a_step(policy, steps)
   prove file.has(steps[0])
   if request.clock.period is some(period) {
     start_was_complete(policy, kind, steps, period.start)

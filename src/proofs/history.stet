@@ -38,7 +38,7 @@ proof fn clock_keeps_up(
   event: Event,
 ) {
   require clock_agrees(before, policy, kind, steps),
-    clock_follows(after, before, is_decided(policy, steps), policy, kind, event)
+    clock_follows(after, before, is_settled(policy, steps), policy, kind, event)
   require event.action is not :request(_), every step in steps { step.date <= event.date }
   claim clock_agrees(after, policy, kind, steps + [event])
 
@@ -47,7 +47,7 @@ proof fn clock_keeps_up(
 
   required = policy.procedure(kind).required_information
   prove not before.has_run_out(steps[steps.size - 1].date)
-  if is_decided(policy, steps) and (before.period is not none or event.action is :question(_)) {
+  if is_settled(policy, steps) and (before.period is not none or event.action is :question(_)) {
     return
   }
 
@@ -56,8 +56,8 @@ proof fn clock_keeps_up(
   prove if is_relevant { after.starts_on(policy.calendar, event.date) }
 }
 
-pub proof fn decided_by_a_step(policy: Policy, steps: [Event]) {
-  claim is_decided(policy, steps)
+pub proof fn settled_by_a_step(policy: Policy, steps: [Event]) {
+  claim is_settled(policy, steps)
     == (steps.any(step => is_adopted_consent(policy, step)) or is_replaced(steps) is not none)
 }
 
@@ -72,7 +72,7 @@ proof fn request_keeps_up(
   require event.action is not :request(_), every step in steps { step.date <= event.date }
   claim agrees(after, policy, steps + [event])
 
-  decided_by_a_step(policy, steps)
+  settled_by_a_step(policy, steps)
   clock_keeps_up(after.clock, before.clock, policy, before.measure.kind, steps, event)
   ends_on_time(before.clock, policy, before.measure.kind, steps, event.date)
 }
