@@ -11,13 +11,13 @@ import ./policy { Measure, Name, Policy }
 // Urgency was claimed for the measure's latest request, within the notice period.
 pub spec fn is_claimed(policy: Policy, history: [Event], measure: Measure) -> Bool {
   last = history.last() else return false
-  earlier = history[..history.size - 1]
+  preceding = history[..history.size - 1]
   if last.action is :request(step) and step.measure == measure { return false }
 
-  id = open_on(policy, earlier, measure, last.date) else return false
-  consent = earlier_on(policy, earlier, measure, last.date)
-  is_late = is_past_notice(policy, consent, in_force_since(earlier, measure), last.date)
-  is_claimed(policy, earlier, measure)
+  id = open_on(policy, preceding, measure, last.date) else return false
+  consent = earlier_on(policy, preceding, measure, last.date)
+  is_late = is_past_notice(policy, consent, in_force_since(preceding, measure), last.date)
+  is_claimed(policy, preceding, measure)
     or (last.action is :urgency(_) and names(last, id) and not is_late)
 }
 
@@ -25,12 +25,12 @@ pub spec fn is_claimed(policy: Policy, history: [Event], measure: Measure) -> Bo
 // measure last got consent. An earlier consent that merely still lasts makes no difference.
 pub spec fn contested_under(policy: Policy, history: [Event], measure: Measure) -> Name? {
   last = history.last() else return none
-  earlier = history[..history.size - 1]
-  before = contested_under(policy, earlier, measure)
-  if run_out_by(policy, earlier, measure, last.date) is not none { return none }
+  preceding = history[..history.size - 1]
+  before = contested_under(policy, preceding, measure)
+  if run_out_by(policy, preceding, measure, last.date) is not none { return none }
 
-  id = open_on(policy, earlier, measure, last.date) else return before
-  if has_consent(policy, measure.kind, steps_of(earlier, id), last.date) { return none }
+  id = open_on(policy, preceding, measure, last.date) else return before
+  if has_consent(policy, measure.kind, steps_of(preceding, id), last.date) { return none }
   if before is not none { return before }
 
   steps = steps_of(history, id)

@@ -249,7 +249,7 @@ pub fn replay(policy: Policy, events: [Event], today: Date) -> Docket {
     } by {
       event_agrees(docket, waited, policy, history[..at], event, measure)
       waiting_keeps_contest(waited, before, policy, history[..at], event.date, measure)
-      keeps_contest(docket, waited, policy, history[..at], event, measure)
+      event_keeps_contest(docket, waited, policy, history[..at], event, measure)
     }
   }
 

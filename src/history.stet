@@ -1,6 +1,7 @@
 // What a journal says about a request, read from its events alone. These are terms for claims, and
 // never run. A `history` is the events up to some day, in order, and `steps` are those of them that
-// name one request.
+// name one request. `preceding` is either of those without its last event, and "earlier" always
+// refers to the earlier consent.
 import time { Date }
 import ./clock { ReplyClock }
 import ./effects {
@@ -42,9 +43,9 @@ pub spec fn is_settled(policy: Policy, steps: [Event]) -> Bool {
 // The item has been supplied, and not questioned since before the request was settled.
 pub spec fn has_item(policy: Policy, steps: [Event], item: Name) -> Bool {
   last = steps.last() else return false
-  earlier = steps[..steps.size - 1]
-  is_questioned = questions(last, item) and not is_settled(policy, earlier)
-  supplies(last, item) or (not is_questioned and has_item(policy, earlier, item))
+  preceding = steps[..steps.size - 1]
+  is_questioned = questions(last, item) and not is_settled(policy, preceding)
+  supplies(last, item) or (not is_questioned and has_item(policy, preceding, item))
 }
 
 // The day on which the information became complete. Once a whole period has passed, or the request
@@ -52,13 +53,13 @@ pub spec fn has_item(policy: Policy, steps: [Event], item: Name) -> Bool {
 pub spec fn reply_start(policy: Policy, kind: Kind, steps: [Event]) -> Date? {
   last = steps.last() else return none
   procedure = policy.procedure(kind)
-  earlier = steps[..steps.size - 1]
-  before = reply_start(policy, kind, earlier)
+  preceding = steps[..steps.size - 1]
+  before = reply_start(policy, kind, preceding)
   if before is some(start) and policy.calendar.has_passed(start, procedure.reply_days, last.date) {
     return before
   }
 
-  if is_settled(policy, earlier) and (before is not none or last.action is :question(_)) {
+  if is_settled(policy, preceding) and (before is not none or last.action is :question(_)) {
     return before
   }
 
@@ -80,10 +81,10 @@ pub spec fn time_is_up(policy: Policy, kind: Kind, steps: [Event], today: Date) 
 // Some objection was timely, properly adopted and on a listed ground.
 pub spec fn is_objected(policy: Policy, kind: Kind, steps: [Event]) -> Bool {
   last = steps.last() else return false
-  earlier = steps[..steps.size - 1]
-  is_objected(policy, kind, earlier)
+  preceding = steps[..steps.size - 1]
+  is_objected(policy, kind, preceding)
     or (is_proper_objection(policy, kind, last)
-      and not time_is_up(policy, kind, earlier, last.date))
+      and not time_is_up(policy, kind, preceding, last.date))
 }
 
 // Some objection that was timely and properly adopted named this ground, in any case.
@@ -91,12 +92,12 @@ spec fn is_objected_on(policy: Policy, kind: Kind, steps: [Event], ground: Name)
   claim if result { is_objected(policy, kind, steps) }
 
   last = steps.last() else return false
-  earlier = steps[..steps.size - 1]
-  is_objected_on(policy, kind, earlier, ground)
+  preceding = steps[..steps.size - 1]
+  is_objected_on(policy, kind, preceding, ground)
     or (last.action is :objection(step)
       and mentions(step.grounds, ground)
       and is_proper_objection(policy, kind, last)
-      and not time_is_up(policy, kind, earlier, last.date))
+      and not time_is_up(policy, kind, preceding, last.date))
 }
 
 // Whether the latest final ruling on consent replaced it, or none if there's no such ruling.
@@ -130,17 +131,17 @@ pub spec fn open_id(policy: Policy, history: [Event], measure: Measure) -> Name?
   last = history.last() else return none
   if last.action is :request(step) and step.measure == measure { return step.request }
 
-  earlier = history[..history.size - 1]
-  id = try open_id(policy, earlier, measure)
+  preceding = history[..history.size - 1]
+  id = try open_id(policy, preceding, measure)
   is_closed = match last.action {
     :withdrawal(step) => step.request == id
     :end(change) => change.measure == measure
-      and has_consent(policy, measure.kind, steps_of(earlier, id), last.date)
-      and earlier_on(policy, earlier, measure, last.date)?.until != last.date
+      and has_consent(policy, measure.kind, steps_of(preceding, id), last.date)
+      and earlier_on(policy, preceding, measure, last.date)?.until != last.date
     else => false
   }
 
-  if is_closed or is_over(steps_of(earlier, id), last.date) { none } else { id }
+  if is_closed or is_over(steps_of(preceding, id), last.date) { none } else { id }
 }
 
 // The same on a day that may be later.
@@ -175,10 +176,10 @@ pub spec fn has_extended_consent(
   today: Date,
 ) -> Bool {
   last = history.last() else return false
-  earlier = history[..history.size - 1]
+  preceding = history[..history.size - 1]
   if last.action is :end(change) and change.measure == measure { return false }
-  has_extended_consent(policy, earlier, measure, today)
-    or (extended_by(policy, earlier, measure, last) is some(consent) and today <= consent.until)
+  has_extended_consent(policy, preceding, measure, today)
+    or (extended_by(policy, preceding, measure, last) is some(consent) and today <= consent.until)
 }
 
 // The consent that runs out between the last event and this day.
@@ -198,13 +199,13 @@ pub spec fn run_out_by(
 // The measure's earlier consent at the time of the last event.
 pub spec fn earlier_consent(policy: Policy, history: [Event], measure: Measure) -> EarlierConsent? {
   last = history.last() else return none
-  earlier = history[..history.size - 1]
+  preceding = history[..history.size - 1]
   if last.action is :end(change) and change.measure == measure { return none }
-  if extended_by(policy, earlier, measure, last) is some(consent) { return consent }
+  if extended_by(policy, preceding, measure, last) is some(consent) { return consent }
 
-  latest =
-    run_out_by(policy, earlier, measure, last.date) else earlier_consent(policy, earlier, measure)
-  remembered(latest, in_force_since(earlier, measure) is not none, last.date)
+  latest = run_out_by(policy, preceding, measure, last.date)
+    else earlier_consent(policy, preceding, measure)
+  remembered(latest, in_force_since(preceding, measure) is not none, last.date)
 }
 
 // The same on a day that may be later.

@@ -264,26 +264,26 @@ proof fn waiting_keeps_contest(
   }
 }
 
-proof fn keeps_contest(
+proof fn event_keeps_contest(
   after: Docket,
-  before: Docket,
+  waited: Docket,
   policy: Policy,
   history: [Event],
   event: Event,
   measure: Measure,
 ) {
-  require before.remembers_contest_on(policy, history, measure, event.date),
-    after.follows(before, policy, event)
-  require before.agrees_on(policy, history, measure, event.date)
+  require waited.remembers_contest_on(policy, history, measure, event.date),
+    after.follows(waited, policy, event)
+  require waited.agrees_on(policy, history, measure, event.date)
   require after.agrees(policy, history + [event], measure)
   require comes_next(history, event)
   claim after.remembers_contest(policy, history + [event], measure)
 
   if event.action is :request(step) and step.measure == measure {
-    if before.open.get(measure) is some(was) {
+    if waited.open.get(measure) is some(was) {
       consent_agrees(was, policy, steps_of(history, was.id), event.date)
     }
-  } else if before.open.get(measure) is some(was) {
+  } else if waited.open.get(measure) is some(was) {
     consent_agrees(was, policy, steps_of(history, was.id), event.date)
     if after.open.get(measure) is some(request) {
       prove if was.has_consent(event.date) {
@@ -293,13 +293,13 @@ proof fn keeps_contest(
       prove if request.urgency is :unclaimed { was.urgency is :unclaimed }
       prove if request.urgency is :unclaimed
           and not request.has_consent(event.date)
-          and not before.barred.has(measure) {
+          and not waited.barred.has(measure) {
         not is_claimed(policy, history, measure)
       }
 
       prove if request.urgency is :unclaimed
           and not request.has_consent(event.date)
-          and not before.barred.has(measure) {
+          and not waited.barred.has(measure) {
         not is_claimed(policy, history + [event], measure)
       }
     }

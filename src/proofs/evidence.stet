@@ -31,7 +31,7 @@ proof fn start_was_complete(policy: Policy, kind: Kind, steps: [Event], start: D
   claim was_complete(policy, kind, steps, start)
 
   last = steps.last() else return
-  earlier = steps[..steps.size - 1]
+  preceding = steps[..steps.size - 1]
   procedure = policy.procedure(kind)
   if every item in procedure.required_information { has_item(policy, steps, item) }
       and start == last.date {
@@ -41,7 +41,7 @@ proof fn start_was_complete(policy: Policy, kind: Kind, steps: [Event], start: D
       item_was_supplied(policy, steps, item)
     }
   } else {
-    start_was_complete(policy, kind, earlier, start)
+    start_was_complete(policy, kind, preceding, start)
   }
 }
 
@@ -52,12 +52,12 @@ proof fn objected_in_time(policy: Policy, kind: Kind, steps: [Event]) {
   }
 
   last = steps.last() else return
-  earlier = steps[..steps.size - 1]
-  objected_in_time(policy, kind, earlier)
+  preceding = steps[..steps.size - 1]
+  objected_in_time(policy, kind, preceding)
 
   // A later event never changes whether the time was up on an earlier day.
   prove every event in steps {
-    time_is_up(policy, kind, steps, event.date) == time_is_up(policy, kind, earlier, event.date)
+    time_is_up(policy, kind, steps, event.date) == time_is_up(policy, kind, preceding, event.date)
   }
 }
 

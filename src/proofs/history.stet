@@ -101,9 +101,8 @@ proof fn steps_after(history: [Event], event: Event, id: Name) {
 
 // The event comes after all of the history, and if it's a request, its id is new.
 pub spec fn comes_next(history: [Event], event: Event) -> Bool {
-  every earlier in history {
-    earlier.date <= event.date
-      and not (event.action is :request(step) and names(earlier, step.request))
+  every taken in history {
+    taken.date <= event.date and not (event.action is :request(step) and names(taken, step.request))
   }
 }
 
