@@ -3,6 +3,7 @@ import time { Date }
 import ./calendar { Calendar, Days, Period }
 import ./listing { Listing, matches }
 import ./policy { Name, Procedure }
+import ./remark { Remark }
 
 pub type ReplyClock {
   pub readonly required: List<Name>,
@@ -57,22 +58,57 @@ pub fn ReplyClock.has_run_out(self, today: Date) -> Bool {
   @period is some(period) and period.is_over(today)
 }
 
+type Message = disclosure | question
+
+// Why a message leaves the clock alone, or none if it counts. The first reason that applies is
+// given.
+fn ReplyClock.reason_to_ignore(
+  self,
+  message: Message,
+  date: Date,
+  is_required: Bool,
+  is_settled: Bool,
+) -> Remark? {
+  if @has_run_out(date) { return :late }
+  if not is_required { return :not_required }
+
+  // A settled request still takes the items that it lacks, and nothing else.
+  may_complete = message is :disclosure and @period is none
+  if is_settled and not may_complete { :already_decided } else { none }
+}
+
 // More on a required item shows that the information wasn't complete before, so a period that's
-// running starts again. Returns false if the disclosure doesn't bear on the clock.
-internal fn ReplyClock.disclose(edit self, calendar: Calendar, date: Date, items: [Name]) -> Bool {
-  claim if succeeds { @follows_disclosure(old self, calendar, date, items) }
+// running starts again. Returns the reason if the disclosure has no effect.
+internal fn ReplyClock.disclose(
+  edit self,
+  calendar: Calendar,
+  date: Date,
+  items: [Name],
+  is_settled: Bool,
+) -> Remark? {
+  spec is_fixed = is_settled and old @period is not none
+  claim if is_fixed {
+    self == old self
+  } else if succeeds {
+    @follows_disclosure(old self, calendar, date, items)
+  }
+
   claim if succeeds {
-    result == (not (old self).has_run_out(date) and items.any(item => @required.has(item)))
+    (result is none)
+      == (not is_fixed
+        and not (old self).has_run_out(date)
+        and items.any(item => @required.has(item)))
   }
 
   claim if fails { self == old self }
 
-  if @has_run_out(date) or not items.any(item => @required.has(item)) { return false }
+  is_required = items.any(item => @required.has(item))
+  if @reason_to_ignore(:disclosure, date, is_required, is_settled) is some(reason) { return reason }
 
   missing = @missing.filter(item => not items.has(item))
   @period = if missing.is_empty() { calendar.period(date, @reply_days) } else { none }
   @missing = missing
-  true
+  none
 }
 
 // A timely disclosure of a required item supplies the items that it lists, and no others.
@@ -96,16 +132,22 @@ pub spec fn ReplyClock.follows_disclosure(
 }
 
 // A question about a required item says that the item is incomplete, so the period that seemed to
-// be running never started. Returns false if the question doesn't bear on the clock.
-internal fn ReplyClock.question(edit self, date: Date, item: Name) -> Bool {
-  claim @follows_question(old self, date, item)
-  claim result == (not (old self).has_run_out(date) and @required.has(item))
+// be running never started. `item` is none if the policy doesn't list it. Returns the reason if the
+// question has no effect.
+internal fn ReplyClock.question(edit self, date: Date, item: Name?, is_settled: Bool) -> Remark? {
+  claim if not is_settled and item is some(asked) {
+    @follows_question(old self, date, asked)
+      and (result is none) == (not (old self).has_run_out(date) and @required.has(asked))
+  } else {
+    self == old self and result is not none
+  }
 
-  if @has_run_out(date) or not @required.has(item) { return false }
+  is_required = item is some(asked) and @required.has(asked)
+  if @reason_to_ignore(:question, date, is_required, is_settled) is some(reason) { return reason }
 
-  if not @missing.has(item) { @missing.push(item) }
+  if item is some(asked) { @missing.push_unique(asked) }
   @period = none
-  true
+  none
 }
 
 // A timely question about a required item makes that item missing, and no other.

@@ -217,9 +217,9 @@ internal fn Request.disclose(edit self, policy: Policy, date: Date, items: [Name
   claim if (old self).has_consent(date) { @has_consent(date) }
 
   supplied = entries_for(policy.procedure(@measure.kind).required_information, items)
-  is_fixed = @decision.is_settled() and @clock.period is not none
-  if not is_fixed and @clock.disclose(policy.calendar, date, supplied) { return none }
-  @why_clock_ignores(date, is_required: not supplied.is_empty())
+  prove supplied.any(item => @clock.required.has(item))
+    == mentioned(required, items).any(item => @clock.required.has(item))
+  @clock.disclose(policy.calendar, date, supplied, @decision.is_settled())
 }
 
 internal fn Request.question(edit self, policy: Policy, date: Date, item: Name) -> Remark? {
@@ -235,16 +235,7 @@ internal fn Request.question(edit self, policy: Policy, date: Date, item: Name) 
   claim if (old self).has_consent(date) { @has_consent(date) }
 
   asked = entry_for(policy.procedure(@measure.kind).required_information, item)
-  if not @decision.is_settled() and asked is some(entry) and @clock.question(date, entry) {
-    return none
-  }
-
-  @why_clock_ignores(date, is_required: asked is not none)
-}
-
-fn Request.why_clock_ignores(self, date: Date, is_required: Bool) -> Remark {
-  if @clock.has_run_out(date) { return :late }
-  if is_required { :already_decided } else { :not_required }
+  @clock.question(date, asked, @decision.is_settled())
 }
 
 internal fn Request.object(
