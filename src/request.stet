@@ -284,22 +284,19 @@ internal fn Request.object(
   listing = policy.procedure(@measure.kind).grounds
   listed = entries_for(listing, grounds)
   if listed.is_empty() { return :no_listed_ground }
+  if @decision.is_settled() { return :already_decided }
 
-  caveat: Remark? = if are_all_listed(listing, grounds) { none } else { :partly_unlisted }
-  if edit @decision is :objected(objection) { return objection.add_grounds(listed) else caveat }
-  if @decision is not :undecided { return :already_decided }
+  if edit @decision is :objected(objection) {
+    added = listed.filter(ground => not objection.grounds.has(ground))
+    if added.is_empty() { return :already_decided }
+    objection.grounds.append(added)
+  } else {
+    if @urgency is :unchallenged { @urgency = @challenged_urgency(policy, date) }
+    @decision = :objected(Objection { date, grounds: listed })
+  }
 
-  if @urgency is :unchallenged { @urgency = @challenged_urgency(policy, date) }
-  @decision = :objected(Objection { date, grounds: listed })
-  caveat
-}
-
-fn Objection.add_grounds(edit self, grounds: [Name]) -> Remark? {
-  added = grounds.filter(ground => not @grounds.has(ground))
-  if added.is_empty() { return :already_decided }
-
-  @grounds.append(added)
-  none
+  // Only an objection that had an effect can count in part, so every other remark comes first.
+  if are_all_listed(listing, grounds) { none } else { :partly_unlisted }
 }
 
 // The council may consent at any time, which also lifts its own objection.
