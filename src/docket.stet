@@ -194,7 +194,7 @@ pub fn replay(policy: Policy, events: [Event], today: Date) -> Docket {
   due = due_in_order(events, today)
   prove is_history_of(history, events, today)
   var docket = Docket { today, later_events: events.size - due.size }
-  var diary = Diary(), watch = Watch()
+  var term_ends = Diary(), watch = Watch()
   for at, index in due {
     invariant docket.today == today
     invariant docket.has_taken(policy, history[..at])
@@ -202,7 +202,7 @@ pub fn replay(policy: Policy, events: [Event], today: Date) -> Docket {
       docket.ids.has(id) == history[..at].any(event => names(event, id))
     }
 
-    invariant every measure: Measure { docket.is_in_diary(diary, measure) }
+    invariant every measure: Measure { docket.is_in_diary(term_ends, measure) }
     invariant every measure: Measure { docket.agrees(policy, history[..at], measure) }
     invariant every measure: Measure { docket.remembers_contest(policy, history[..at], measure) }
     invariant docket.has_evidence(policy, events, today)
@@ -211,7 +211,7 @@ pub fn replay(policy: Policy, events: [Event], today: Date) -> Docket {
     event = events[index]
     if event.date.plus_days(-1) is some(eve) { watch.look_through(docket, eve) }
     spec before = docket
-    docket.end_terms(edit diary, event.date)
+    docket.end_terms(edit term_ends, event.date)
     spec waited = docket
     docket.record(policy, event) catch e {
       fail match e {
@@ -220,8 +220,8 @@ pub fn replay(policy: Policy, events: [Event], today: Date) -> Docket {
       }
     }
 
-    diary.note(event)
-    watch.note(docket, event)
+    enter_term(edit term_ends, event)
+    watch.observe(docket, event)
 
     prove history[..at + 1] == history[..at] + [event]
     prove comes_next(history[..at], event)
@@ -256,7 +256,7 @@ pub fn replay(policy: Policy, events: [Event], today: Date) -> Docket {
   prove history[..due.size] == history
   watch.look_through(docket, today)
   spec before = docket
-  docket.end_terms(edit diary, today)
+  docket.end_terms(edit term_ends, today)
   docket.lapses = watch.lapses
 
   proof waiting_agrees(docket, before, policy, history, today)
@@ -275,16 +275,59 @@ pub fn replay(policy: Policy, events: [Event], today: Date) -> Docket {
   docket
 }
 
+// Enters the last day of a request. The entry stays even if the request is closed early.
+fn enter_term(edit term_ends: Diary, event: Event) {
+  claim if event.action is :request(step) and step.until is some(until) {
+    term_ends.has(until, step.measure)
+  }
+
+  claim every day: Date {
+    every measure: Measure {
+      if (old term_ends).has(day, measure) { term_ends.has(day, measure) }
+    }
+  }
+
+  if event.action is :request(step) and step.until is some(until) {
+    term_ends.add(until, step.measure)
+  }
+}
+
+// Removes and returns the measures that have a term which ends before this date.
+fn take_ended(edit term_ends: Diary, date: Date) -> List<Measure> {
+  claim every until: Date {
+    every measure: Measure {
+      if (old term_ends).has(until, measure) {
+        if until < date { result.has(measure) } else { term_ends.has(until, measure) }
+      }
+    }
+  }
+
+  var ended = List<Measure>()
+  eve = date.plus_days(-1) else return ended
+  loop {
+    invariant every until: Date {
+      every measure: Measure {
+        if (old term_ends).has(until, measure) {
+          term_ends.has(until, measure) or (until < date and ended.has(measure))
+        }
+      }
+    }
+
+    (_, measures) = term_ends.take_first_by(eve) else return ended
+    ended.append(measures)
+  }
+}
+
 // Moves on to this date, past the end of every term before it.
-fn Docket.end_terms(edit self, edit diary: Diary, date: Date) {
-  proved require every measure: Measure { @is_in_diary(diary, measure) }
-  claim every measure: Measure { @is_in_diary(diary, measure) }
+fn Docket.end_terms(edit self, edit term_ends: Diary, date: Date) {
+  proved require every measure: Measure { @is_in_diary(term_ends, measure) }
+  claim every measure: Measure { @is_in_diary(term_ends, measure) }
   claim @has_waited(old self, date)
 
-  due = diary.take_before(date)
-  for at, measure in due {
+  ended = take_ended(edit term_ends, date)
+  for at, measure in ended {
     invariant every other: Measure {
-      if due[..at].has(other) {
+      if ended[..at].has(other) {
         @follows_wait(old self, other, date)
       } else {
         @is_same_for(old self, other)

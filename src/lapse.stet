@@ -1,5 +1,6 @@
 // Finds the days on which measures came to be in force without permission. Such a day may bring no
 // event, so a measure is looked at after each of its events, and after each of its deadlines.
+// A "stretch" is a run of days at whose end the measure had to be undone.
 import time { Date }
 import ./diary { Diary }
 import ./docket { Docket }
@@ -12,22 +13,25 @@ pub data Lapse { date: Date, measure: Measure }
 
 internal type Watch {
   diary: Diary = Diary(),          // The days at whose end a measure is to be looked at.
-  remarked: Set<Measure> = Set(),  // Measures whose present time without permission has its remark.
+  remarked: Set<Measure> = Set(),  // Measures whose present stretch has its remark.
   pub readonly lapses: List<Lapse> = [],
 }
 
 internal fn Watch.new() -> Watch { Watch {} }
 
 // The docket has just taken this event.
-internal fn Watch.note(edit self, docket: Docket, event: Event) {
+internal fn Watch.observe(edit self, docket: Docket, event: Event) {
   measure = docket.measure_of(event)
   if not docket.in_force.has(measure) and event.action is not :end(_) { return }
 
   must_undo = docket.must_undo(measure, event.date)
   if must_undo and event.action is :start(_) { @remarked.add(measure) }  // It has its own remark.
 
-  // A change counts only if it lasts until the end of the day.
-  if must_undo != @remarked.has(measure) {
+  // Only the end of a day counts, so a stretch that seems to begin or end is looked at again then.
+  is_remarked = @remarked.has(measure)
+  stretch_begins = must_undo and not is_remarked
+  stretch_ends = is_remarked and not must_undo
+  if stretch_begins or stretch_ends {
     @diary.add(event.date, measure)
   } else {
     @look_ahead(docket, measure, event.date)

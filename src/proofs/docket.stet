@@ -9,10 +9,10 @@ spec fn Docket.is_same_for(self, before: Docket, measure: Measure) -> Bool {
 }
 
 // The diary has every day after which waiting would change something for this measure.
-spec fn Docket.is_in_diary(self, diary: Diary, measure: Measure) -> Bool {
-  if @open.get(measure)?.until is some(until) and not diary.has(until, measure) { return false }
+spec fn Docket.is_in_diary(self, term_ends: Diary, measure: Measure) -> Bool {
+  if @open.get(measure)?.until is some(until) and not term_ends.has(until, measure) { return false }
   consent = @earlier.get(measure) else return true
-  @in_force.has(measure) or diary.has(consent.until, measure)
+  @in_force.has(measure) or term_ends.has(consent.until, measure)
 }
 
 proof fn takes_one_more(
