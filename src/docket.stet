@@ -20,6 +20,7 @@ import ./history {
 }
 import ./journal { Event, Notice, Ruling, Submission }
 import ./lapse { Lapse, Watch }
+import ./permission { permission_on }
 import ./policy { Measure, Name, Policy, Vote }
 import ./remark { Remark }
 import ./request { Request }
@@ -597,14 +598,13 @@ fn Docket.rule(edit self, policy: Policy, date: Date, ruling: Ruling) -> Remark?
   if not completes_judgment { check_application(request) }
   if not ruling.final { return :not_final }
 
-  was_permitted = request.is_permitted(date)
+  earlier = @earlier.get(request.measure)
+  was_permitted = permission_on(date, request, earlier) is not none
   remark = request.rule(date, ruling.outcome)
-  if was_permitted and not request.is_permitted(date) {
-    (measure, until) = (request.measure, request.until)
-    if not @has_earlier_consent(measure, date) and edit @in_force.get(measure) is some(in_force) {
-      last_day = policy.calendar.period(date, policy.undo_days).last_day
-      in_force.undo_by = if until is some(end) and end < last_day { end } else { last_day }
-    }
+  is_permitted = permission_on(date, request, earlier) is not none
+  if was_permitted and not is_permitted and edit @in_force.get(request.measure) is some(in_force) {
+    last_day = policy.calendar.period(date, policy.undo_days).last_day
+    in_force.undo_by = if request.until is some(end) and end < last_day { end } else { last_day }
   }
 
   remark
@@ -636,9 +636,7 @@ fn Docket.start(edit self, date: Date, measure: Measure) -> Remark? {
   if @in_force.has(measure) { fail Mistake.already_in_force }
 
   @in_force[measure] = InForce { since: date }
-  if @open.get(measure) is some(request) and request.is_permitted(date) { return none }
-  if @has_earlier_consent(measure, date) { return none }
-  :without_permission
+  if @has_permission(measure, date) { none } else { :without_permission }
 }
 
 // A consent is used up when its measure ends, and so is an earlier one. A request that has none yet
@@ -666,13 +664,17 @@ fn Docket.end(edit self, date: Date, measure: Measure) -> Remark? {
   none
 }
 
+fn Docket.has_permission(self, measure: Measure, date: Date) -> Bool {
+  claim result == @permits(measure, date)
+
+  permission_on(date, @open.get(measure), @earlier.get(measure)) is not none
+}
+
 // The verdict at the end of this day, if no event comes before then.
 internal fn Docket.must_undo(self, measure: Measure, date: Date) -> Bool {
   claim result == (@in_force.has(measure) and not @permits(measure, date))
 
-  @in_force.has(measure)
-    and not (@open.get(measure) is some(request) and request.is_permitted(date))
-    and not @has_earlier_consent(measure, date)
+  @in_force.has(measure) and not @has_permission(measure, date)
 }
 
 // The next day on which waiting alone could change whether the measure must be undone.

@@ -1,6 +1,7 @@
 // The answer for one measure.
 import time { Date }
 import ./duties { Task, tasks_for }
+import ./permission { permission_on }
 import ./policy { Measure, Name }
 import ./request { Request }
 
@@ -33,17 +34,10 @@ internal fn Finding.new(
   in_force: InForce?,
   today: Date,
 ) -> Finding {
-  request_permits = request is some(open) and open.is_permitted(today)
-  verdict: Verdict = if request_permits and request is some(open) and open.has_consent(today) {
-    :allowed
-  } else if earlier is some(consent) and consent.lasts(today) {
-    :allowed
-  } else if request_permits {
-    :provisional
-  } else if in_force is none {
-    :blocked
-  } else {
-    :must_undo
+  permission = permission_on(today, request, earlier)
+  verdict: Verdict = match permission {
+    some(given) => if given.is_provisional { :provisional } else { :allowed }
+    none => if in_force is none { :blocked } else { :must_undo }
   }
 
   var next = List<Task>()
@@ -53,9 +47,8 @@ internal fn Finding.new(
 
   if verdict is :allowed and in_force is none { next.push(Task { duty: :go_ahead }) }
   if request is some(open) { next.append(tasks_for(open, today)) }
-  if in_force is not none and verdict is not :must_undo {
-    until = if request_permits { request?.until } else { earlier?.until }
-    if until is not none { next.push(Task { duty: :end, by: until }) }
+  if in_force is not none and permission?.until is some(until) {
+    next.push(Task { duty: :end, by: until })
   }
 
   // Permission that has come back leaves nothing to undo.
