@@ -615,6 +615,8 @@ fn Docket.withdraw(edit self, date: Date, id: Name) -> Remark? {
   none
 }
 
+// Closing a request that has consent lifts its measure's bar on urgency. Closing any other sets the
+// bar if its urgency was contested.
 fn Docket.close(edit self, measure: Measure, date: Date) -> Request {
   request = @open.swap_remove(measure) else panic("only an open request is closed")
   if request.has_consent(date) {
@@ -656,10 +658,7 @@ fn Docket.end(edit self, date: Date, measure: Measure) -> Remark? {
   earlier = @earlier.swap_remove(measure)
   if earlier?.until == date { return none }
 
-  if @open.get(measure) is some(request) and request.has_consent(date) {
-    _ = @open.swap_remove(measure)
-    _ = @barred.swap_remove(measure)
-  }
+  if @open.get(measure) is some(request) and request.has_consent(date) { _ = @close(measure, date) }
 
   none
 }
