@@ -5,8 +5,9 @@ import ./contest { contested_under, is_claimed }
 import ./diary { Diary }
 import ./duties { Task, tasks_for }
 import ./effects {
-  consent_of, gets_time_to_undo, is_past_notice, is_routed, leaves_bar, names, remembered,
-  tracks_bars, tracks_earlier, tracks_starts,
+  consent_of, docket_follows, follows_wait, has_reached, has_taken, has_waited, is_routed, names,
+  permits, results_from, tracks_bars, tracks_earlier, tracks_ids, tracks_notice, tracks_starts,
+  tracks_undoing,
 }
 import ./evidence {
   bears_out, closed_consent_was_given, file_of, is_borne_out, is_history_of, is_taken_by,
@@ -55,10 +56,11 @@ pub type Docket {
   pub readonly notes: List<Note> = [],
   pub readonly lapses: List<Lapse> = [],  // By date, and then in the order of the findings.
   pub readonly later_events: Size,        // How many events are dated after today, and so left out.
-  ids: Map<Name, Measure> = Map(),        // Closed requests stay here, so that no id is used twice.
+  // Closed requests stay here, so that no id is used twice.
+  internal readonly ids: Map<Name, Measure> = Map(),
   // Measures whose urgency was challenged or ruled out under a request that's been closed. One
   // stays here until a request with consent is closed, as a claim can't count before then anyway.
-  barred: Set<Measure> = Set(),
+  internal readonly barred: Set<Measure> = Set(),
 }
   // A request is only ever found under the measure that it submitted.
   claim every measure, request in @open { request.measure == measure }
@@ -113,7 +115,7 @@ fn due_in_order(events: [Event], today: Date) -> List<Size> {
 pub fn replay(policy: Policy, events: [Event], today: Date) -> Docket {
   spec history = due_in_order(events, today).map(index => events[index])
   claim if succeeds {
-    result.today == today and result.results_from(policy, history, today)
+    result.today == today and results_from(result, policy, history, today)
   }
 
   // The right requests are open, and each is what the events that name it make it.
@@ -155,7 +157,7 @@ pub fn replay(policy: Policy, events: [Event], today: Date) -> Docket {
     }
   }
 
-  claim if succeeds { result.has_reached(today) }
+  claim if succeeds { has_reached(result, today) }
 
   // No period, objection or consent is made up, or borrowed from another request or measure.
   claim if succeeds {
@@ -198,7 +200,7 @@ pub fn replay(policy: Policy, events: [Event], today: Date) -> Docket {
   var term_ends = Diary(), watch = Watch()
   for at, index in due {
     invariant docket.today == today
-    invariant docket.has_taken(policy, history[..at])
+    invariant has_taken(docket, policy, history[..at])
     invariant every id: Name {
       docket.ids.has(id) == history[..at].any(event => names(event, id))
     }
@@ -323,13 +325,13 @@ fn take_ended(edit term_ends: Diary, date: Date) -> List<Measure> {
 fn Docket.end_terms(edit self, edit term_ends: Diary, date: Date) {
   proved require every measure: Measure { @is_in_diary(term_ends, measure) }
   claim every measure: Measure { @is_in_diary(term_ends, measure) }
-  claim @has_waited(old self, date)
+  claim has_waited(self, old self, date)
 
   ended = take_ended(edit term_ends, date)
   for at, measure in ended {
     invariant every other: Measure {
       if ended[..at].has(other) {
-        @follows_wait(old self, other, date)
+        follows_wait(self, old self, other, date)
       } else {
         @is_same_for(old self, other)
       }
@@ -342,7 +344,7 @@ fn Docket.end_terms(edit self, edit term_ends: Diary, date: Date) {
 // A request is closed as of its last day, so silence that would become consent later never does.
 fn Docket.end_term(edit self, measure: Measure, date: Date) {
   claim @today == old @today and identical(@ids, old @ids)
-  claim @follows_wait(old self, measure, date)
+  claim follows_wait(self, old self, measure, date)
   claim every other: Measure { other == measure or @is_same_for(old self, other) }
 
   if @open.get(measure)?.until is some(until) and until < date { @retire(measure, until) }
@@ -366,120 +368,15 @@ fn Docket.has_earlier_consent(self, measure: Measure, date: Date) -> Bool {
 type Closed {}
 
 fn Docket.record(edit self, policy: Policy, event: Event) {
-  proved require @has_reached(event.date)
-  claim if succeeds { @follows(old self, policy, event) }
+  proved require has_reached(self, event.date)
+  claim if succeeds { docket_follows(self, old self, policy, event) }
 
   outcome = @apply(policy, event) catch Closed(_) { Remark.closed }
   if outcome is some(remark) { @notes.push(Note { event, remark }) }
 }
 
-// No open request's term ended before this date.
-spec fn Docket.has_reached(self, date: Date) -> Bool {
-  every _, request in @open { request.covers(date) }
-}
-
-// What the days up to this date do to the docket, if they bring no event.
-spec fn Docket.has_waited(self, before: Docket, date: Date) -> Bool {
-  @today == before.today
-    and identical(@ids, before.ids)
-    and every measure: Measure { @follows_wait(before, measure, date) }
-}
-
-// A request whose term is over is closed as if it had been withdrawn on its last day, except that
-// any consent becomes the earlier one. The measure doesn't end, and gets no time to be undone.
-spec fn Docket.follows_wait(self, before: Docket, measure: Measure, date: Date) -> Bool {
-  (in_force, earlier) = (before.in_force.get(measure), before.earlier.get(measure))
-  if before.open.get(measure) is some(was) and was.until is some(until) and until < date {
-    latest = if was.has_consent(until) { consent_of(was) } else { earlier }
-    return not @open.has(measure)
-      and @barred.has(measure) == leaves_bar(was, before.barred.has(measure), until)
-      and @earlier.get(measure) == remembered(latest, in_force is not none, date)
-      and @in_force.get(measure)?.since == in_force?.since
-      and @in_force.get(measure)?.undo_by
-        == if was.has_consent(until) { none } else { in_force?.undo_by }
-  }
-
-  @open.get(measure) == before.open.get(measure)
-    and @barred.has(measure) == before.barred.has(measure)
-    and @earlier.get(measure) == remembered(earlier, in_force is not none, date)
-    and @in_force.get(measure) == in_force
-}
-
-// What one event does to the docket.
-spec fn Docket.follows(self, before: Docket, policy: Policy, event: Event) -> Bool {
-  is_routed(@open, before.open, before.earlier, policy, event)
-    and tracks_starts(@in_force, before.in_force, event)
-    and tracks_bars(@barred, before.barred, before.open, before.earlier, event)
-    and tracks_earlier(@earlier, before.earlier, before.open, event)
-    and @tracks_undoing(before, policy, event)
-    and @tracks_ids(before, event)
-    and @tracks_notice(before, policy, event)
-}
-
-spec fn Docket.results_from(self, policy: Policy, history: [Event], today: Date) -> Bool {
-  any before: Docket {
-    before.has_taken(policy, history) and @has_waited(before, today)
-  }
-}
-
-// The docket has taken just these events, each once and in this order, after waiting for its date.
-spec fn Docket.has_taken(self, policy: Policy, history: [Event]) -> Bool {
-  last = history.last()
-    else return @open.is_empty()
-      and @earlier.is_empty()
-      and @in_force.is_empty()
-      and @ids.is_empty()
-      and @barred.is_empty()
-
-  any before: Docket {
-    before.has_taken(policy, history[..history.size - 1]) and any waited: Docket {
-      waited.has_waited(before, last.date) and @follows(waited, policy, last)
-    }
-  }
-}
-
-// A first claim of urgency is ignored exactly when the notice period has passed, there's consent,
-// or the measure is barred.
-spec fn Docket.tracks_notice(self, before: Docket, policy: Policy, event: Event) -> Bool {
-  :urgency(notice) = event.action else return true
-  every measure, was in before.open {
-    if was.id == notice.request and was.urgency is :unclaimed {
-      since = before.in_force.get(measure)?.since
-      is_late = is_past_notice(policy, before.earlier.get(measure), since, event.date)
-      @open.get(measure) is some(request)
-        and (request.urgency is :unclaimed)
-          == (is_late or was.has_consent(event.date) or before.barred.has(measure))
-    }
-  }
-}
-
-spec fn Docket.tracks_undoing(self, before: Docket, policy: Policy, event: Event) -> Bool {
-  every measure, was in before.in_force {
-    match @in_force.get(measure) {
-      none => true
-      some(in_force) if @permits(measure, event.date) => in_force.undo_by is none or in_force == was
-      some(in_force) => {
-        until = before.open.get(measure)?.until
-        gets_time_to_undo(in_force, was, before.permits(measure, event.date), until, policy, event)
-      }
-    }
-  }
-}
-
-spec fn Docket.permits(self, measure: Measure, date: Date) -> Bool {
-  (@open.get(measure) is some(request) and request.is_permitted(date))
-    or (@earlier.get(measure) is some(consent) and date <= consent.until)
-}
-
-// No id is used twice, and nothing names an id before its request does.
-spec fn Docket.tracks_ids(self, before: Docket, event: Event) -> Bool {
-  if event.action is :request(step) and before.ids.has(step.request) { return false }
-
-  every id: Name { @ids.has(id) == (before.ids.has(id) or names(event, id)) }
-}
-
 fn Docket.apply(edit self, policy: Policy, event: Event) -> Remark? {
-  proved require @has_reached(event.date)
+  proved require has_reached(self, event.date)
   claim if succeeds or fails Closed(_) { is_routed(@open, old @open, old @earlier, policy, event) }
   claim if succeeds or fails Closed(_) { tracks_starts(@in_force, old @in_force, event) }
   claim if succeeds or fails Closed(_) {
@@ -487,9 +384,9 @@ fn Docket.apply(edit self, policy: Policy, event: Event) -> Remark? {
   }
 
   claim if succeeds or fails Closed(_) { tracks_earlier(@earlier, old @earlier, old @open, event) }
-  claim if succeeds or fails Closed(_) { @tracks_undoing(old self, policy, event) }
-  claim if succeeds or fails Closed(_) { @tracks_ids(old self, event) }
-  claim if succeeds or fails Closed(_) { @tracks_notice(old self, policy, event) }
+  claim if succeeds or fails Closed(_) { tracks_undoing(self, old self, policy, event) }
+  claim if succeeds or fails Closed(_) { tracks_ids(self, old self, event) }
+  claim if succeeds or fails Closed(_) { tracks_notice(self, old self, policy, event) }
 
   date = event.date
   match event.action {
@@ -538,9 +435,9 @@ fn Docket.request(self, id: Name) -> edit Request fails Mistake | Closed {
 }
 
 fn Docket.submit(edit self, policy: Policy, date: Date, step: Submission) -> Remark? {
-  proved require @has_reached(date)
+  proved require has_reached(self, date)
   claim if succeeds {
-    @follows(old self, policy, Event { date, action: :request(step) })
+    docket_follows(self, old self, policy, Event { date, action: :request(step) })
   }
 
   if @ids.has(step.request) { fail Mistake.reused_id }
@@ -564,7 +461,10 @@ fn Docket.submit(edit self, policy: Policy, date: Date, step: Submission) -> Rem
 fn Docket.claim_urgency(edit self, policy: Policy, date: Date, id: Name) -> Remark? {
   claim if succeeds or fails Closed(_) {
     every reason: Name {
-      @follows(old self, policy, Event { date, action: :urgency(Notice { request: id, reason }) })
+      docket_follows(self, old self, policy, Event {
+        date,
+        action: :urgency(Notice { request: id, reason }),
+      })
     }
   }
 
@@ -586,9 +486,9 @@ fn Docket.notice_start(self, measure: Measure, date: Date) -> Date? {
 // Only an employer who was acting with permission gets time to undo the measure, and never beyond
 // the request's term. There's nothing to undo yet while an earlier consent lasts.
 fn Docket.rule(edit self, policy: Policy, date: Date, ruling: Ruling) -> Remark? {
-  proved require @has_reached(date)
+  proved require has_reached(self, date)
   claim if succeeds or fails Closed(_) {
-    @follows(old self, policy, Event { date, action: :ruling(ruling) })
+    docket_follows(self, old self, policy, Event { date, action: :ruling(ruling) })
   }
 
   edit request = @request(ruling.request)
@@ -649,7 +549,7 @@ fn Docket.end(edit self, date: Date, measure: Measure) -> Remark? {
   claim if (old @earlier).get(measure)?.until == date {
     every later: Date {
       if date < later {
-        @permits(measure, later) == (old self).permits(measure, later)
+        permits(self, measure, later) == permits(old self, measure, later)
       }
     }
   }
@@ -664,14 +564,14 @@ fn Docket.end(edit self, date: Date, measure: Measure) -> Remark? {
 }
 
 fn Docket.has_permission(self, measure: Measure, date: Date) -> Bool {
-  claim result == @permits(measure, date)
+  claim result == permits(self, measure, date)
 
   permission_on(date, @open.get(measure), @earlier.get(measure)) is not none
 }
 
 // The verdict at the end of this day, if no event comes before then.
 internal fn Docket.must_undo(self, measure: Measure, date: Date) -> Bool {
-  claim result == (@in_force.has(measure) and not @permits(measure, date))
+  claim result == (@in_force.has(measure) and not permits(self, measure, date))
 
   @in_force.has(measure) and not @has_permission(measure, date)
 }
@@ -735,7 +635,7 @@ pub fn Docket.finding(self, measure: Measure) -> Finding {
   // Somebody acts next on every known measure that has no consent.
   claim if result.verdict is not :allowed
       and (@open.has(measure) or @in_force.has(measure))
-      and @has_reached(@today) {
+      and has_reached(self, @today) {
     not result.next.is_empty()
   }
 
@@ -805,7 +705,7 @@ pub fn Docket.findings_due_by(self, date: Date) -> List<Finding> {
 
   // No date hides a measure that's in force without permission.
   claim every measure, _ in @in_force {
-    @permits(measure, @today)
+    permits(self, measure, @today)
       or result.any(finding => finding.measure == measure and finding.verdict is :must_undo)
   }
 

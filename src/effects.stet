@@ -1,8 +1,9 @@
-// What one event does to the request or measure that it names. These are terms for claims, and
-// never run.
+// What one event does to the request or measure that it names, and then what an event or a wait
+// does to the whole docket. These are terms for claims, and never run.
 import time { Date }
 import ./calendar { Period }
 import ./clock { ReplyClock }
+import ./docket { Docket }
 import ./finding { EarlierConsent, InForce }
 import ./journal { Event, Outcome, Submission }
 import ./listing { mentioned, mentions, names_an_entry }
@@ -196,7 +197,7 @@ spec fn urgency_follows(after: Request, before: Request, policy: Policy, event: 
       and policy.calendar.is_period(period, event.date, policy.filing_days)
   }
 
-  // Whether a notice comes in time depends on other events, so `Docket.tracks_notice` says that.
+  // Whether a notice comes in time depends on other events, so `tracks_notice` says that.
   takes_notice = event.action is :urgency(_) and after.urgency is not :unclaimed
   is_disputed = event.action is :dispute(step) and policy.council_on(event.date).adopts(step.vote)
   match before.urgency {
@@ -226,7 +227,7 @@ pub spec fn closes(event: Event, request: Request, earlier: EarlierConsent?) -> 
 
 // Closing a request that has consent lifts its measure's bar. Closing any other sets the bar if its
 // urgency was challenged or ruled out.
-pub spec fn leaves_bar(request: Request, was_barred: Bool, date: Date) -> Bool {
+spec fn leaves_bar(request: Request, was_barred: Bool, date: Date) -> Bool {
   not request.has_consent(date)
     and (was_barred or request.urgency is not :unclaimed | :unchallenged)
 }
@@ -308,7 +309,7 @@ pub spec fn tracks_starts(
 
 // For a measure that has no permission after this event. Only a ruling that takes permission away
 // gives time to undo it, which stops at `until`, and nothing extends that time.
-pub spec fn gets_time_to_undo(
+spec fn gets_time_to_undo(
   after: InForce,
   before: InForce,
   was_permitted: Bool,
@@ -324,4 +325,112 @@ pub spec fn gets_time_to_undo(
   }
 
   policy.calendar.is_period(Period { start: event.date, last_day }, event.date, policy.undo_days)
+}
+
+// No open request's term ended before this date.
+pub spec fn has_reached(docket: Docket, date: Date) -> Bool {
+  every _, request in docket.open { request.covers(date) }
+}
+
+// What the days up to this date do to the docket, if they bring no event.
+pub spec fn has_waited(after: Docket, before: Docket, date: Date) -> Bool {
+  after.today == before.today
+    and identical(after.ids, before.ids)
+    and every measure: Measure { follows_wait(after, before, measure, date) }
+}
+
+// A request whose term is over is closed as if it had been withdrawn on its last day, except that
+// any consent becomes the earlier one. The measure doesn't end, and gets no time to be undone.
+pub spec fn follows_wait(after: Docket, before: Docket, measure: Measure, date: Date) -> Bool {
+  (in_force, earlier) = (before.in_force.get(measure), before.earlier.get(measure))
+  if before.open.get(measure) is some(was) and was.until is some(until) and until < date {
+    latest = if was.has_consent(until) { consent_of(was) } else { earlier }
+    return not after.open.has(measure)
+      and after.barred.has(measure) == leaves_bar(was, before.barred.has(measure), until)
+      and after.earlier.get(measure) == remembered(latest, in_force is not none, date)
+      and after.in_force.get(measure)?.since == in_force?.since
+      and after.in_force.get(measure)?.undo_by
+        == if was.has_consent(until) { none } else { in_force?.undo_by }
+  }
+
+  after.open.get(measure) == before.open.get(measure)
+    and after.barred.has(measure) == before.barred.has(measure)
+    and after.earlier.get(measure) == remembered(earlier, in_force is not none, date)
+    and after.in_force.get(measure) == in_force
+}
+
+// What one event does to the docket.
+pub spec fn docket_follows(after: Docket, before: Docket, policy: Policy, event: Event) -> Bool {
+  is_routed(after.open, before.open, before.earlier, policy, event)
+    and tracks_starts(after.in_force, before.in_force, event)
+    and tracks_bars(after.barred, before.barred, before.open, before.earlier, event)
+    and tracks_earlier(after.earlier, before.earlier, before.open, event)
+    and tracks_undoing(after, before, policy, event)
+    and tracks_ids(after, before, event)
+    and tracks_notice(after, before, policy, event)
+}
+
+pub spec fn results_from(docket: Docket, policy: Policy, history: [Event], today: Date) -> Bool {
+  any before: Docket {
+    has_taken(before, policy, history) and has_waited(docket, before, today)
+  }
+}
+
+// The docket has taken just these events, each once and in this order, after waiting for its date.
+pub spec fn has_taken(docket: Docket, policy: Policy, history: [Event]) -> Bool {
+  last = history.last()
+    else return docket.open.is_empty()
+      and docket.earlier.is_empty()
+      and docket.in_force.is_empty()
+      and docket.ids.is_empty()
+      and docket.barred.is_empty()
+
+  any before: Docket {
+    has_taken(before, policy, history[..history.size - 1]) and any waited: Docket {
+      has_waited(waited, before, last.date) and docket_follows(docket, waited, policy, last)
+    }
+  }
+}
+
+// A first claim of urgency is ignored exactly when the notice period has passed, there's consent,
+// or the measure is barred.
+pub spec fn tracks_notice(after: Docket, before: Docket, policy: Policy, event: Event) -> Bool {
+  :urgency(notice) = event.action else return true
+  every measure, was in before.open {
+    if was.id == notice.request and was.urgency is :unclaimed {
+      since = before.in_force.get(measure)?.since
+      is_late = is_past_notice(policy, before.earlier.get(measure), since, event.date)
+      after.open.get(measure) is some(request)
+        and (request.urgency is :unclaimed)
+          == (is_late or was.has_consent(event.date) or before.barred.has(measure))
+    }
+  }
+}
+
+pub spec fn tracks_undoing(after: Docket, before: Docket, policy: Policy, event: Event) -> Bool {
+  every measure, was in before.in_force {
+    match after.in_force.get(measure) {
+      none => true
+      some(in_force) if permits(after, measure, event.date) =>
+        in_force.undo_by is none or in_force == was
+      some(in_force) => {
+        until = before.open.get(measure)?.until
+        gets_time_to_undo(in_force, was, permits(before, measure, event.date), until, policy, event)
+      }
+    }
+  }
+}
+
+pub spec fn permits(docket: Docket, measure: Measure, date: Date) -> Bool {
+  (docket.open.get(measure) is some(request) and request.is_permitted(date))
+    or (docket.earlier.get(measure) is some(consent) and date <= consent.until)
+}
+
+// No id is used twice, and nothing names an id before its request does.
+pub spec fn tracks_ids(after: Docket, before: Docket, event: Event) -> Bool {
+  if event.action is :request(step) and before.ids.has(step.request) { return false }
+
+  every id: Name {
+    after.ids.has(id) == (before.ids.has(id) or names(event, id))
+  }
 }

@@ -23,9 +23,9 @@ proof fn takes_one_more(
   history: [Event],
   event: Event,
 ) {
-  require before.has_taken(policy, history), waited.has_waited(before, event.date)
-  require after.follows(waited, policy, event)
-  claim after.has_taken(policy, history + [event])
+  require has_taken(before, policy, history), has_waited(waited, before, event.date)
+  require docket_follows(after, waited, policy, event)
+  claim has_taken(after, policy, history + [event])
 }
 
 // The docket has what the history says of this measure, at the time of its last event.
@@ -55,7 +55,7 @@ proof fn waiting_agrees(
   history: [Event],
   day: Date,
 ) {
-  require waited.has_waited(before, day)
+  require has_waited(waited, before, day)
   require every measure: Measure { before.agrees(policy, history, measure) }
   claim every measure: Measure { waited.agrees_on(policy, history, measure, day) } by {
     if before.open.get(measure) is some(was) and was.until is some(until) {
@@ -73,7 +73,7 @@ proof fn event_agrees(
   measure: Measure,
 ) {
   require waited.agrees_on(policy, history, measure, event.date),
-    after.follows(waited, policy, event)
+    docket_follows(after, waited, policy, event)
   require comes_next(history, event)
   claim after.agrees(policy, history + [event], measure)
 
@@ -102,7 +102,7 @@ spec fn Docket.has_evidence(self, policy: Policy, events: [Event], today: Date) 
 }
 
 proof fn verdicts_are_borne_out(docket: Docket, policy: Policy, events: [Event]) {
-  require docket.has_evidence(policy, events, docket.today), docket.has_reached(docket.today)
+  require docket.has_evidence(policy, events, docket.today), has_reached(docket, docket.today)
   require every _, request in docket.open { is_borne_out(request, policy, events, docket.today) }
   claim every _, request in docket.open {
     shows_cover(
@@ -133,7 +133,7 @@ proof fn waiting_keeps_evidence(
   day: Date,
   today: Date,
 ) {
-  require before.has_evidence(policy, events, today), waited.has_waited(before, day)
+  require before.has_evidence(policy, events, today), has_waited(waited, before, day)
   require every measure: Measure { before.agrees(policy, history, measure) }
   require is_taken_by(history, events, day), day <= today
   claim waited.has_evidence(policy, events, today)
@@ -158,7 +158,7 @@ proof fn event_keeps_evidence(
   event: Event,
   today: Date,
 ) {
-  require waited.has_evidence(policy, events, today), after.follows(waited, policy, event)
+  require waited.has_evidence(policy, events, today), docket_follows(after, waited, policy, event)
   require every measure: Measure { waited.agrees_on(policy, history, measure, event.date) }
   require is_taken_by(history, events, event.date), event.date <= today
   claim after.has_evidence(policy, events, today)
@@ -185,7 +185,7 @@ proof fn waiting_honours_extended(
   measure: Measure,
 ) {
   require before.honours_extended(policy, history, measure)
-  require waited.has_waited(before, day), day <= before.today
+  require has_waited(waited, before, day), day <= before.today
   claim waited.honours_extended(policy, history, measure)
 }
 
@@ -199,7 +199,7 @@ proof fn event_honours_extended(
 ) {
   require waited.honours_extended(policy, history, measure), after.today == waited.today
   require waited.agrees_on(policy, history, measure, event.date),
-    after.follows(waited, policy, event)
+    docket_follows(after, waited, policy, event)
   claim after.honours_extended(policy, history + [event], measure)
 
   if waited.open.get(measure) is some(was) {
@@ -253,7 +253,7 @@ proof fn waiting_keeps_contest(
 ) {
   require before.remembers_contest(policy, history, measure),
     before.agrees(policy, history, measure)
-  require waited.follows_wait(before, measure, day), every event in history { event.date <= day }
+  require follows_wait(waited, before, measure, day), every event in history { event.date <= day }
   claim waited.remembers_contest_on(policy, history, measure, day)
 
   was = before.open.get(measure) else return
@@ -273,7 +273,7 @@ proof fn event_keeps_contest(
   measure: Measure,
 ) {
   require waited.remembers_contest_on(policy, history, measure, event.date),
-    after.follows(waited, policy, event)
+    docket_follows(after, waited, policy, event)
   require waited.agrees_on(policy, history, measure, event.date)
   require after.agrees(policy, history + [event], measure)
   require comes_next(history, event)
