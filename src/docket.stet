@@ -576,30 +576,6 @@ internal fn Docket.must_undo(self, measure: Measure, date: Date) -> Bool {
   @in_force.has(measure) and not @has_permission(measure, date)
 }
 
-// The next day on which waiting alone could change whether the measure must be undone.
-internal fn Docket.next_turn(self, measure: Measure, date: Date) -> Date? {
-  claim if result is some(turn) { date < turn }
-  claim every later: Date {
-    if date <= later and not (result is some(turn) and turn <= later) {
-      @must_undo(measure, later) == @must_undo(measure, date)
-    }
-  }
-
-  if not @in_force.has(measure) { return none }
-
-  request = @open.get(measure)
-  filing: Date? = if request?.urgency is some(:challenged(it)) { it.last_day } else { none }
-  period = sooner(request?.clock.period?.last_day, filing, from: date)
-  term = sooner(request?.until, @earlier.get(measure)?.until, from: date)
-  (try sooner(period, term, from: date)).plus_days(1)
-}
-
-// The first of two last days that isn't before `from`.
-fn sooner(one: Date?, other: Date?, from: Date) -> Date? {
-  first: Date? = if one is some(day) and from <= day { day } else { none }
-  if other is some(day) and from <= day { min(day, first else day) } else { first }
-}
-
 // Answers for any measure, even one that the journal never mentions.
 pub fn Docket.finding(self, measure: Measure) -> Finding {
   claim result.measure == measure

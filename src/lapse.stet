@@ -39,7 +39,7 @@ internal fn Watch.observe(edit self, docket: Docket, event: Event) {
 }
 
 fn Watch.look_ahead(edit self, docket: Docket, measure: Measure, date: Date) {
-  if docket.next_turn(measure, date) is some(turn) and turn <= docket.today {
+  if next_turn(docket, measure, date) is some(turn) and turn <= docket.today {
     @diary.add(turn, measure)
   }
 }
@@ -62,4 +62,28 @@ internal fn Watch.look_through(edit self, docket: Docket, last_day: Date) {
     lapsed.sort_by(measure => measure.listing_key())
     for measure in take lapsed { @lapses.push(Lapse { date, measure }) }
   }
+}
+
+// The next day on which waiting alone could change whether the measure must be undone.
+fn next_turn(docket: Docket, measure: Measure, date: Date) -> Date? {
+  claim if result is some(turn) { date < turn }
+  claim every later: Date {
+    if date <= later and not (result is some(turn) and turn <= later) {
+      docket.must_undo(measure, later) == docket.must_undo(measure, date)
+    }
+  }
+
+  if not docket.in_force.has(measure) { return none }
+
+  request = docket.open.get(measure)
+  filing: Date? = if request?.urgency is some(:challenged(it)) { it.last_day } else { none }
+  period = sooner(request?.clock.period?.last_day, filing, from: date)
+  term = sooner(request?.until, docket.earlier.get(measure)?.until, from: date)
+  (try sooner(period, term, from: date)).plus_days(1)
+}
+
+// The first of two last days that isn't before `from`.
+fn sooner(one: Date?, other: Date?, from: Date) -> Date? {
+  first: Date? = if one is some(day) and from <= day { day } else { none }
+  if other is some(day) and from <= day { min(day, first else day) } else { first }
 }
