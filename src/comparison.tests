@@ -164,7 +164,7 @@ fn compare_day(docket: Docket, models: [Model], casing: Casing, on: Int, edit se
     expect finding.next.map(task => ("{task.duty.actor.name} {task.duty.name}", task.by))
       == model.next(on).map(turn => (turn.what, turn.by.map(last => day(last))))
     for task in finding.next { seen.add(task.duty.name) }
-    if model.was_not_really_silent(on) { seen.add("not really silent") }
+    if model.rests_on_unheard_reply(on) { seen.add("unheard reply") }
     if finding.earlier is not none { seen.add("{outcome} with an earlier consent") }
   }
 
@@ -502,7 +502,7 @@ test "long histories agree with the model, and reach every verdict, duty, remark
   for remark in Remark.all { expect seen.has(remark.name) }
   for mistake in Mistake.all { expect seen.has(mistake.name) or mistake is :past_calendar }
   for duty in Duty.all { expect seen.has(duty.name) }
-  expect seen.has("not really silent") and seen.has("lapse")
+  expect seen.has("unheard reply") and seen.has("lapse")
   for kind in ["hire", "transfer", "regrade"] {
     for outcome in ["allowed", "blocked", "given time to undo", "must_undo", "provisional"] {
       expect seen.has("{kind} {outcome}")

@@ -26,7 +26,7 @@ import ./policy { Measure, Name, Policy, Vote }
 import ./remark { Remark }
 import ./request { Request }
 
-part proofs/docket
+part due, proofs/docket
 
 // A mistake in the journal. Skipping such an event could lose an objection, so the replay stops.
 pub table Mistake   | text: Str {
@@ -653,84 +653,6 @@ pub fn Docket.findings(self) -> List<Finding> {
     .filter(measure => not @open.has(measure) and not @in_force.has(measure))
   measures.sort_by(measure => measure.listing_key())
   measures.map(measure => @finding(measure))
-}
-
-// The findings that have a task with a last day on or before this date, all that must be undone,
-// and those that rest on the silence of a council that had in fact replied.
-pub fn Docket.findings_due_by(self, date: Date) -> List<Finding> {
-  // They're as in the full list, and in the same order.
-  claim result == @findings()
-    .filter(finding => is_due_or_unpermitted(finding, date) or @is_silent_over_reply(finding))
-  claim every finding in result { finding == @finding(finding.measure) }
-
-  // No measure at all is left out if it has a task that's due.
-  claim every measure: Measure {
-    every task in @finding(measure).next {
-      if task.by is some(last_day) and last_day <= date { result.has(@finding(measure)) }
-    }
-  }
-
-  // The council never loses its say to a reply period that it wasn't shown.
-  claim every measure, request in @open {
-    if request.decision is :undecided
-        and request.clock.period is some(period)
-        and @today <= period.last_day <= date {
-      result.any(finding => finding.measure == measure)
-    }
-  }
-
-  // No date hides a measure that's in force without permission.
-  claim every measure, _ in @in_force {
-    permits(self, measure, @today)
-      or result.any(finding => finding.measure == measure and finding.verdict is :must_undo)
-  }
-
-  unheard = @unheard_requests()
-  prove every finding: Finding {
-    finding.needs_attention_by(date, @today, unheard)
-      == (is_due_or_unpermitted(finding, date) or @is_silent_over_reply(finding))
-  }
-
-  @findings().filter(finding => finding.needs_attention_by(date, @today, unheard))
-}
-
-// The ids of the requests on which an objection or a question had no effect.
-fn Docket.unheard_requests(self) -> Set<Name> {
-  claim every id: Name { result.has(id) == @has_unheard_reply(id) }
-
-  Set.of(@notes.filter_map(note => match note.event.action {
-    :objection(step) if note.remark is not :partly_unlisted => step.request
-    :question(step) => step.request
-    else => none
-  }))
-}
-
-// The open request has consent by silence, though an objection or a question on it had no effect,
-// and the measure isn't in force from a start after the reply period.
-spec fn Docket.is_silent_over_reply(self, finding: Finding) -> Bool {
-  request = finding.request else return false
-  :silent(last_day) = request.standing(@today) else return false
-  if finding.in_force is some(in_force) and last_day < in_force.since { return false }
-  @has_unheard_reply(request.id)
-}
-
-spec fn Docket.has_unheard_reply(self, id: Name) -> Bool {
-  opaque
-  any note in @notes {
-    note.event.action is :objection(_) | :question(_)
-      and names(note.event, id)
-      and not (note.event.action is :objection(_) and note.remark is :partly_unlisted)
-  }
-}
-
-spec fn is_due_or_unpermitted(finding: Finding, date: Date) -> Bool {
-  finding.verdict is :must_undo
-    or any task in finding.next { task.by is some(last_day) and last_day <= date }
-}
-
-// The notes on these measures' starts and ends, and on any request for them, open or closed.
-internal fn Docket.notes_about(self, measures: Set<Measure>) -> List<Note> {
-  @notes.filter(note => measures.has(@measure_of(note.event)))
 }
 
 // The measure that an event is about, once the docket has taken it.

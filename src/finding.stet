@@ -60,18 +60,3 @@ internal fn Finding.new(
 
   Finding { measure, verdict, request, earlier, in_force: shown, next }
 }
-
-// A measure that must be undone always does, even if that has no last day or a later one.
-// `unheard` has the ids of the requests on which an objection or a question had no effect.
-internal fn Finding.needs_attention_by(self, date: Date, today: Date, unheard: Set<Name>) -> Bool {
-  @verdict is :must_undo
-    or @next.any(task => task.by is some(last_day) and last_day <= date)
-    or @rests_on_doubtful_silence(today, unheard)
-}
-
-// The doubt lasts until the measure is in force from a start after the reply period.
-fn Finding.rests_on_doubtful_silence(self, today: Date, unheard: Set<Name>) -> Bool {
-  request = @request else return false
-  :silent(last_day) = request.standing(today) else return false
-  unheard.has(request.id) and not (@in_force?.since is some(start) and start > last_day)
-}

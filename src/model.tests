@@ -241,11 +241,11 @@ pub fn Model.is_listed_by(self, today: Int, due_by: Int) -> Bool {
   earliest = @next(today).filter_map(turn => turn.by).min()
   (earliest is some(last) and last <= due_by)
     or (@since is not none and not @is_permitted(today))
-    or @was_not_really_silent(today)
+    or @rests_on_unheard_reply(today)
 }
 
 // The request has consent by silence although the council spoke, and no start has relied on it.
-pub fn Model.was_not_really_silent(self, today: Int) -> Bool {
+pub fn Model.rests_on_unheard_reply(self, today: Int) -> Bool {
   (_, last_day) = @clock() else return false
   if not @has_consent(today) or @is_agreed() or @is_ruled() { return false }
   if @since is some(start) and start > last_day { return false }

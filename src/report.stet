@@ -23,13 +23,11 @@ pub fn render(docket: Docket, due_by: Date? = none) -> Text {
   }
 
   if due_by is some(date) {
-    shown = docket.findings_due_by(date)
-    hidden = docket.findings().size - shown.size
-    text.add("Not shown: {hidden.with_noun("measure", "measures")} with nothing due by {date}\n")
-    add_sections(edit text, shown, docket.today)
-    measures = Set.of(shown.map(finding => finding.measure))
-    lapses = docket.lapses.filter(lapse => measures.has(lapse.measure))
-    add_remarks(edit text, docket.notes_about(measures), lapses)
+    shortlist = docket.shortlist(date)
+    not_shown = shortlist.not_shown.with_noun("measure", "measures")
+    text.add("Not shown: {not_shown} with nothing due by {date}\n")
+    add_sections(edit text, shortlist.findings, docket.today)
+    add_remarks(edit text, shortlist.notes, shortlist.lapses)
   } else {
     add_sections(edit text, docket.findings(), docket.today)
     add_remarks(edit text, docket.notes, docket.lapses)
