@@ -4,6 +4,7 @@ part of docket
 // `index` is the event's position in the list that was given to `replay`.
 pub data BadEvent { index: Size, mistake: Mistake }
 
+// How things stand at the end of `today`. Other projects reach it through consent.stet.
 pub fn replay(policy: Policy, events: [Event], today: Date) -> Docket {
   spec history = due_in_order(events, today).map(index => events[index])
   claim if succeeds {
@@ -87,26 +88,20 @@ pub fn replay(policy: Policy, events: [Event], today: Date) -> Docket {
   }
 
   due = due_in_order(events, today)
-  prove is_history_of(history, events, today)
   var docket = Docket { today, later_events: events.size - due.size }
   var term_ends = Diary(), watch = Watch()
+  prove is_history_of(history, events, today)
   for at, index in due {
-    invariant docket.today == today
-    invariant has_taken(docket, policy, history[..at])
-    invariant every id: Name {
-      docket.ids.has(id) == history[..at].any(event => names(event, id))
-    }
-
+    invariant docket.today == today and docket.is_up_to_date(policy, events, history[..at])
     invariant every measure: Measure { docket.is_in_diary(term_ends, measure) }
-    invariant every measure: Measure { docket.agrees(policy, history[..at], measure) }
-    invariant every measure: Measure { docket.remembers_contest(policy, history[..at], measure) }
-    invariant docket.has_evidence(policy, events, today)
-    invariant every measure: Measure { docket.honours_extended(policy, history[..at], measure) }
 
+    // The watch judges the days since the last event by the requests that were open on them. So it
+    // has to look before `end_terms` closes any, or it would miss a lapse or date it too early.
     event = events[index]
     if event.date.plus_days(-1) is some(eve) { watch.look_through(docket, eve) }
     spec before = docket
     docket.end_terms(edit term_ends, event.date)
+
     spec waited = docket
     docket.record(policy, event) catch e {
       fail match e {
@@ -117,56 +112,22 @@ pub fn replay(policy: Policy, events: [Event], today: Date) -> Docket {
 
     enter_term(edit term_ends, event)
     watch.observe(docket, event)
-
-    prove history[..at + 1] == history[..at] + [event]
-    prove comes_next(history[..at], event)
-    prove is_taken_by(history[..at], events, event.date) by {
-      is_taken_so_far(history, events, at, today)
-    }
-
-    proof takes_one_more(docket, waited, before, policy, history[..at], event)
-    proof waiting_agrees(waited, before, policy, history[..at], event.date)
-    proof waiting_keeps_evidence(waited, before, policy, history[..at], events, event.date, today)
-    proof event_keeps_evidence(docket, waited, policy, history[..at], events, event, today)
-    prove every measure: Measure { docket.agrees(policy, history[..at + 1], measure) } by {
-      event_agrees(docket, waited, policy, history[..at], event, measure)
-    }
-
-    prove every measure: Measure {
-      docket.honours_extended(policy, history[..at + 1], measure)
-    } by {
-      waiting_honours_extended(waited, before, policy, history[..at], event.date, measure)
-      event_honours_extended(docket, waited, policy, history[..at], event, measure)
-    }
-
-    prove every measure: Measure {
-      docket.remembers_contest(policy, history[..at + 1], measure)
-    } by {
-      event_agrees(docket, waited, policy, history[..at], event, measure)
-      waiting_keeps_contest(waited, before, policy, history[..at], event.date, measure)
-      event_keeps_contest(docket, waited, policy, history[..at], event, measure)
-    }
+    proof event_keeps_up_to_date(docket, waited, before, policy, events, history, at)
   }
 
-  prove history[..due.size] == history
+  // The days after the last event pass in the same way.
   watch.look_through(docket, today)
   spec before = docket
   docket.end_terms(edit term_ends, today)
   docket.lapses = watch.lapses
 
-  proof waiting_agrees(docket, before, policy, history, today)
-  proof waiting_keeps_evidence(docket, before, policy, history, events, today, today)
-  prove every measure, request in docket.open { is_borne_out(request, policy, events, today) } by {
-    prove docket.open.get(measure) == request
-    bears_out(request, policy, history, events, today)
+  proof {
+    prove history[..due.size] == history
+    last_wait_agrees(docket, before, policy, events, history)
+    verdicts_agree(docket, policy, history)
+    verdicts_are_borne_out(docket, policy, events)
   }
 
-  prove every measure: Measure { docket.honours_extended(policy, history, measure) } by {
-    waiting_honours_extended(docket, before, policy, history, today, measure)
-  }
-
-  proof verdicts_agree(docket, policy, history)
-  proof verdicts_are_borne_out(docket, policy, events)
   docket
 }
 

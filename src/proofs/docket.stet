@@ -1,6 +1,86 @@
 // The lemmas that `replay` uses.
 part of docket
 
+// All that `replay` keeps true from one event to the next. `taken` is the events so far.
+spec fn Docket.is_up_to_date(self, policy: Policy, events: [Event], taken: [Event]) -> Bool {
+  has_taken(self, policy, taken)
+    and (every id: Name { @ids.has(id) == taken.any(event => names(event, id)) })
+    and (every measure: Measure { @agrees(policy, taken, measure) })
+    and (every measure: Measure { @remembers_contest(policy, taken, measure) })
+    and (every measure: Measure { @honours_extended(policy, taken, measure) })
+    and @has_evidence(policy, events, @today)
+}
+
+// One turn of `replay`'s loop, which waits for the date of `history[at]` and then takes it.
+proof fn event_keeps_up_to_date(
+  after: Docket,
+  waited: Docket,
+  before: Docket,
+  policy: Policy,
+  events: [Event],
+  history: [Event],
+  at: Size,
+) {
+  require is_history_of(history, events, before.today), at < history.size
+  require before.is_up_to_date(policy, events, history[..at])
+  require has_waited(waited, before, history[at].date)
+  require docket_follows(after, waited, policy, history[at]), after.today == before.today
+  claim after.is_up_to_date(policy, events, history[..at + 1])
+
+  (taken, event, today) = (history[..at], history[at], before.today)
+  prove history[..at + 1] == taken + [event]
+  prove comes_next(taken, event)
+  is_taken_so_far(history, events, at, today)
+
+  takes_one_more(after, waited, before, policy, taken, event)
+  waiting_agrees(waited, before, policy, taken, event.date)
+  waiting_keeps_evidence(waited, before, policy, taken, events, event.date, today)
+  event_keeps_evidence(after, waited, policy, taken, events, event, today)
+  prove every measure: Measure { after.agrees(policy, history[..at + 1], measure) } by {
+    event_agrees(after, waited, policy, taken, event, measure)
+  }
+
+  prove every measure: Measure { after.honours_extended(policy, history[..at + 1], measure) } by {
+    waiting_honours_extended(waited, before, policy, taken, event.date, measure)
+    event_honours_extended(after, waited, policy, taken, event, measure)
+  }
+
+  prove every measure: Measure { after.remembers_contest(policy, history[..at + 1], measure) } by {
+    event_agrees(after, waited, policy, taken, event, measure)
+    waiting_keeps_contest(waited, before, policy, taken, event.date, measure)
+    event_keeps_contest(after, waited, policy, taken, event, measure)
+  }
+}
+
+// The end of `replay`, which has taken the whole history and then waits for today.
+proof fn last_wait_agrees(
+  waited: Docket,
+  before: Docket,
+  policy: Policy,
+  events: [Event],
+  history: [Event],
+) {
+  spec today = waited.today
+
+  require is_history_of(history, events, today), before.is_up_to_date(policy, events, history)
+  require has_waited(waited, before, today)
+
+  claim every measure: Measure { waited.agrees_on(policy, history, measure, today) }
+  claim every measure: Measure { waited.honours_extended(policy, history, measure) } by {
+    waiting_honours_extended(waited, before, policy, history, today, measure)
+  }
+
+  claim waited.has_evidence(policy, events, today)
+  claim every _, request in waited.open { is_borne_out(request, policy, events, today) }
+
+  waiting_agrees(waited, before, policy, history, today)
+  waiting_keeps_evidence(waited, before, policy, history, events, today, today)
+  prove every measure, request in waited.open { is_borne_out(request, policy, events, today) } by {
+    prove waited.open.get(measure) == request
+    bears_out(request, policy, history, events, today)
+  }
+}
+
 spec fn Docket.is_same_for(self, before: Docket, measure: Measure) -> Bool {
   @open.get(measure) == before.open.get(measure)
     and @barred.has(measure) == before.barred.has(measure)
