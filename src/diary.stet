@@ -22,22 +22,24 @@ pub fn Diary.add(edit self, day: Date, measure: Measure) {
   _ = @days.put(day, measures)
 }
 
-// Removes and returns the first day and its entries, unless it's after `last_day`.
-pub fn Diary.take_first_by(edit self, last_day: Date) -> (Date, List<Measure>)? {
+// Removes and returns the first day and its entries, if it's before `limit`. With no limit, any
+// day will do.
+pub fn Diary.take_first_before(edit self, limit: Date?) -> (Date, List<Measure>)? {
   // An entry is either returned or kept, and one that's due is never passed over.
   claim every day: Date {
     every measure: Measure {
+      is_due = if limit is some(it) { day < it } else { true }
       if (old self).has(day, measure) {
         match result {
-          some((first, measures)) if day == first => day <= last_day and measures.has(measure)
+          some((first, measures)) if day == first => is_due and measures.has(measure)
           some(_) => @has(day, measure)
-          none => last_day < day and @has(day, measure)
+          none => not is_due and @has(day, measure)
         }
       }
     }
   }
 
-  if (try @days.first()).key > last_day { return none }
+  if limit is some(it) and (try @days.first()).key >= it { return none }
   first = try @days.pop_first()
   (first.key, first.value)
 }

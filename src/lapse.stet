@@ -38,15 +38,17 @@ internal fn Watch.observe(edit self, docket: Docket, event: Event) {
   }
 }
 
+// No day after the docket's `today` is entered.
 fn Watch.look_ahead(edit self, docket: Docket, measure: Measure, date: Date) {
   if next_turn(docket, measure, date) is some(turn) and turn <= docket.today {
     @diary.add(turn, measure)
   }
 }
 
-// The docket has taken every event up to this day, and no later one.
-internal fn Watch.look_through(edit self, docket: Docket, last_day: Date) {
-  while @diary.take_first_by(last_day) is some((date, measures)) {
+// Looks at the days before `limit`, or at all that are left. The docket has taken every event of
+// those days, and no later one.
+internal fn Watch.look_through(edit self, docket: Docket, limit: Date?) {
+  while @diary.take_first_before(limit) is some((date, measures)) {
     var lapsed = List<Measure>()
     for measure in Set.of(measures) {
       if not docket.must_undo(measure, date) {

@@ -8,7 +8,8 @@ import ./request { Request }
 internal data Permission { is_provisional: Bool, until: Date? }
 
 // What a measure's open request and its earlier consent give it, or none if it has no permission.
-internal fn permission_on(
+// It's inline, so that a caller who only asks whether there is any pays for no more.
+internal inline fn permission_on(
   date: Date,
   request: read Request?,
   earlier: read EarlierConsent?,

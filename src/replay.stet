@@ -98,7 +98,7 @@ pub fn replay(policy: Policy, events: [Event], today: Date) -> Docket {
     // The watch judges the days since the last event by the requests that were open on them. So it
     // has to look before `end_terms` closes any, or it would miss a lapse or date it too early.
     event = events[index]
-    if event.date.plus_days(-1) is some(eve) { watch.look_through(docket, eve) }
+    watch.look_through(docket, limit: event.date)
     spec before = docket
     docket.end_terms(edit term_ends, event.date)
 
@@ -115,8 +115,8 @@ pub fn replay(policy: Policy, events: [Event], today: Date) -> Docket {
     proof event_keeps_up_to_date(docket, waited, before, policy, events, history, at)
   }
 
-  // The days after the last event pass in the same way.
-  watch.look_through(docket, today)
+  // The days after the last event pass in the same way, up to and including today.
+  watch.look_through(docket, limit: none)
   spec before = docket
   docket.end_terms(edit term_ends, today)
   docket.lapses = watch.lapses
@@ -185,7 +185,6 @@ fn take_ended(edit term_ends: Diary, date: Date) -> List<Measure> {
   }
 
   var ended = List<Measure>()
-  eve = date.plus_days(-1) else return ended
   loop {
     invariant every until: Date {
       every measure: Measure {
@@ -195,7 +194,7 @@ fn take_ended(edit term_ends: Diary, date: Date) -> List<Measure> {
       }
     }
 
-    (_, measures) = term_ends.take_first_by(eve) else return ended
+    (_, measures) = term_ends.take_first_before(date) else return ended
     ended.append(measures)
   }
 }
