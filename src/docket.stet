@@ -7,9 +7,9 @@ import ./contest { contested_under, is_claimed }
 import ./diary { Diary }
 import ./duties { Task, tasks_for }
 import ./effects {
-  consent_of, docket_follows, follows_wait, has_reached, has_taken, has_waited, is_routed, names,
-  permits, results_from, tracks_bars, tracks_earlier, tracks_ids, tracks_notice, tracks_starts,
-  tracks_undoing,
+  consent_of, docket_follows, follows_wait, has_reached, has_taken, has_waited, is_past_notice,
+  is_routed, names, permits, results_from, tracks_bars, tracks_earlier, tracks_ids, tracks_notice,
+  tracks_starts, tracks_undoing,
 }
 import ./evidence {
   bears_out, closed_consent_was_given, file_of, is_borne_out, is_history_of, is_taken_by,

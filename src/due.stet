@@ -24,7 +24,7 @@ internal fn Docket.notes_about(self, measures: Set<Measure>) -> List<Note> {
 }
 
 // The findings that have a task with a last day on or before this date, all that must be undone,
-// and those whose consent is by silence over an unheard reply.
+// and those that have consent by silence though an objection or a question had no effect.
 pub fn Docket.findings_due_by(self, date: Date) -> List<Finding> {
   // They're as in the full list, and in the same order.
   claim result == @findings()

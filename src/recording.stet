@@ -120,12 +120,19 @@ fn Docket.claim_urgency(edit self, policy: Policy, date: Date, id: Name) -> Rema
   }
 
   measure = @request(id).measure
-  if @notice_start(measure, date) is some(start) {
-    if policy.calendar.period(start, policy.notice_days).is_over(date) { return :late_notice }
-  }
+  if @notice_is_over(policy, measure, date) { return :late_notice }
 
   is_barred = @barred.has(measure)
   @request(id).claim_urgency(policy, date, is_barred)
+}
+
+fn Docket.notice_is_over(self, policy: Policy, measure: Measure, date: Date) -> Bool {
+  claim if succeeds {
+    result == is_past_notice(policy, @earlier.get(measure), @in_force.get(measure)?.since, date)
+  }
+
+  start = @notice_start(measure, date) else return false
+  policy.calendar.period(start, policy.notice_days).is_over(date)
 }
 
 // The day from which the notice period counts, if that has come by this date.

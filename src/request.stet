@@ -3,7 +3,7 @@
 import time { Date }
 import ./clock { ReplyClock }
 import ./effects { follows }
-import ./journal { Event, Outcome, Opposition }
+import ./journal { Event, Notice, Opposition, Outcome }
 import ./listing {
   are_all_listed, entries_for, entry_for, matches, mentioned, mentions, names_an_entry,
 }
@@ -323,6 +323,14 @@ internal fn Request.claim_urgency(
 ) -> Remark? {
   claim @decision == old @decision
   claim if is_barred { self == old self }
+  claim if succeeds {
+    every reason: Name {
+      follows(self, old self, policy, Event {
+        date,
+        action: :urgency(Notice { request: @id, reason }),
+      })
+    }
+  }
 
   if @has_consent(date) { return :already_allowed }
   if @urgency is not :unclaimed { return :urgency_settled }
