@@ -8,11 +8,14 @@ cp "$demo/policy.json" "$demo/journal.jsonl" .
 "$PROGRAM" policy.json journal.jsonl --on 2027-03-18 > out
 diff "$demo/report.txt" out
 
-# README.md's example of --due-by prints what's shown below it.
+# README.md shows the journal that it names, and each of its commands prints what's shown below it.
 readme=$demo/../README.md
-arguments=$(sed -n 's|^    tmp/main \(.* --due-by .*\)|\1|p' "$readme")
-(cd "$demo/.." && "$PROGRAM" $arguments) > out
-sed -n '/^```text$/,/^```$/p' "$readme" | grep -v '^```' | diff - out
+blocks() { sed -n "/^\`\`\`$1\$/,/^\`\`\`\$/p" "$readme" | grep -v '^```'; }
+blocks jsonl | diff - "$demo/first.jsonl"
+sed -n 's|^    tmp/main ||p' "$readme" > commands
+test "$(wc -l < commands)" -eq 2
+while read -r arguments; do (cd "$demo/.." && "$PROGRAM" $arguments); done < commands > out
+blocks text | diff - out
 
 code=0
 "$PROGRAM" policy.json missing --on 2027-03-18 2> err || code=$?
