@@ -258,97 +258,58 @@ date, even a past one. The remarks on events are in `notes`. `lapses` has each l
 typed.
 
 ## What's proved, and what's only tested
-The proofs are about `replay` and its findings, for any policy, any day, and any journal that it
-accepts. They start from the policy and events as they were read, and stop before the report.
-They hold however items and grounds are capitalised, but telling which spellings match is only
-tested. A measure always means one exact kind, person, post and grade, so no rule here carries over
-to another grade or another spelling of a name.
+The proofs are about the library's answers, for any policy, any day, and any journal that it
+accepts. They start after the files have been read, and stop before the report is written.
 
-**Proved of the whole journal** (the claims on `replay` in src/docket.stet, whose terms are in
-src/history.stet, src/contest.stet and src/evidence.stet):
-- Each event up to the day asked about is taken once, by date and then in the order written.
-- A request's reply period starts on the day that its required information is complete, and no
-  sooner. Until the council consents or the tribunal finally rules on consent, a timely question
-  about a required item stops it, and more on such an item restarts it. After that, a period that
-  has started never changes. It ends on the first open day that gives the council all of its days.
-- Until the council consents or the tribunal finally rules on consent, a request is objected to
-  exactly when an objection that names it was timely, properly adopted and on a listed ground. It
-  then has just the listed grounds of all such objections, in the policy's spelling.
-- A measure is allowed exactly when its open request has consent, or an earlier consent lasts.
-- A request has consent if the council gave it. If not, the tribunal's latest final ruling on
-  consent decides, for or against. With neither, it has consent once a whole reply period has passed
-  with no objection that counted.
-- No request permits a measure, by consent or by urgency, on any day after its `until`.
-- A consent that was extended allows its measure through its own `until`, unless the measure ends
-  first. Nothing that happens to the extension takes that away or lengthens it.
-- The earlier consent is the latest that was extended or ran out. It's remembered while it lasts or
-  the measure stays in force, and the measure's end uses it up.
-- A measure is provisional only if urgency was claimed for its own open request, and there's no
-  final ruling against that request.
-- Once a measure's urgency has been challenged or ruled out, no later request makes it provisional
-  until it has had consent since.
-- A measure is in force exactly when it has started and not ended since. If it has no permission,
-  it's among the findings as one to undo.
+**The brief's three rules are proved:**
+1. The reply period never starts before the required information is complete.
+2. An objection blocks a measure only if it's timely, properly adopted and names a listed ground.
+   Such an objection stands, with all its listed grounds, until the request is closed, the council
+   consents or the tribunal finally rules on consent.
+3. Consent covers exactly the person, post and grade that were submitted, and the kind of measure.
 
-**Proved of each event that's taken, and of the days between** (`Docket.follows` and
-`Docket.has_waited`, whose terms are in src/effects.stet, and the claims on `Request`):
-- An event changes only the open request that it names, as of the event's own date. The exceptions
-  are that an `end` uses up its measure's consent, and an extension closes the request it extends.
-- An `end` on the earlier consent's last day leaves the open request as it was, and takes away no
-  permission for any later day.
-- Only a request with consent, an `until` and no pending application is ever extended.
-- An objection, a consent or a ruling that decides a request carries its own event's date. A further
-  objection only adds grounds.
-- If a request takes an objection and gives no remark, every ground that it named is among those
-  that stand.
-- A vote is properly adopted exactly when the meeting was convened, had a quorum, and more than half
-  of those present were in favour. The quorum is that of the latest election on or before the
-  event's date, or of `council` if there's none. No later election changes that.
-- No question, disclosure or objection takes consent back.
-- A first claim of urgency is ignored exactly when its request already has consent, the notice
-  period has passed, or urgency is barred for the measure.
-- Urgency is barred just when a request with no consent is withdrawn or runs out, after its urgency
-  was challenged or ruled out. It stays barred until a later request for that measure has consent.
-- The first challenge to urgency starts the filing period. Without consent, the measure then
-  continues only until that ends, or while a timely application is pending. A late application
-  doesn't revive it.
-- Only a ruling that takes permission away gives time to undo a measure. That's the policy's period,
-  or up to the request's `until` if that's sooner, and nothing extends it.
+**These are proved too:**
+- Events are taken in the order described above. Questions and disclosures move the clock as
+  described, and each vote is judged by the council of its date.
+- A measure is allowed exactly when its open request has consent or an earlier consent lasts.
+  Silence is consent only after the whole reply period, with no objection that counted.
+- No request permits a measure after its `until`. Nothing that happens to an extension takes away or
+  lengthens the earlier consent, and an `end` uses up just the consents described above.
+- A measure is provisional only on its own request's claim of urgency, and only for as long as
+  "Urgent measures" says. No new request gets round a bar on the same measure.
+- A measure that's in force without permission is always listed as one to undo. Only a ruling gives
+  time for that, and nothing extends that time.
+- Somebody acts next on every request that has no consent. The last days to reply, to defend
+  urgency, to undo a measure and to end it are shown, and nobody is told to go ahead with a measure
+  that isn't allowed.
+- `--due-by` keeps exactly the measures described above, and changes none of their findings. That
+  goes by the remarks, and it's only tested that each unheard reply gets its remark.
 
-**Proved of the next tasks:** every requested measure that has no consent has one. They show the
-last day for a reply that's awaited, for defending urgency, and for undoing a measure after a
-ruling. A measure that's in force and permitted has a task to end it by the `until` of the request
-that permits it, or else of its earlier consent. One that hasn't started has no such task, and nor
-has one that a request with no `until` permits, even if only by urgency. Nobody is told to go ahead
-with a measure that isn't allowed.
+**The rest is only tested.** That includes:
+- Reading the two files, and telling which spellings match.
+- Which journals are refused, and for which event.
+- The remarks and the lapses. It's proved only that the search for lapses never looks ahead past a
+  day on which one could begin.
+- The other next tasks, and the order of tasks, measures and grounds.
+- That an election changes nothing else about an earlier event, and that the order of one judgment's
+  two rulings doesn't matter.
+- The report's text and its counts, and the remarks that `--due-by` keeps.
 
-**Proved of `findings_due_by`,** for any date: it has just the findings that have a task with a last
-day on or before that date, or that must be undone, or that have consent by silence though an
-objection or a question on the open request is remarked on as having no effect, unless the measure
-is in force from a start after the reply period. That each such reply gets its remark is only
-tested. The findings are unchanged, and in the full list's order. It never leaves out a measure
-whose awaited reply is due by then, or one that's in force without permission.
+The tests compare the library with a slow, independent model on generated policies and journals. A
+script also replays 100,000 requests, and then 100,000 extended terms. Each of those takes one or
+two seconds, and less than 400 MB. Names, vote counts and the policy's numbers and lists are checked
+as they're read.
 
-**Of lapses, just this is proved:** between a measure's events, whether it must be undone can change
-only on the days that the search for lapses looks ahead to. That the search then finds every lapse,
-and no other, is only tested.
+## Finding your way in the code
+| To find | Look in |
+|-|-|
+| What other projects can use | consent.stet |
+| The walk through a journal, and what each event does | src/replay.stet and src/recording.stet |
+| One request, its reply period and its urgency | src/request.stet, src/clock.stet and src/urgency.stet |
+| Verdicts and next tasks | src/docket.stet, src/permission.stet, src/finding.stet and src/duties.stet |
+| Lapses, and what `--due-by` keeps | src/lapse.stet and src/due.stet |
+| The claims about whole journals | `replay` in src/replay.stet. Their terms are in src/effects.stet, src/history.stet, src/contest.stet and src/evidence.stet, and their lemmas are in src/proofs/ |
+| The owner's worked cases, by rule | src/cases/. Those that need the command itself are in src/main.tests |
+| The tests' event builders, and the model | src/samples.tests and src/model.tests |
 
-**Only tested:** that a journal is refused just when it has a mistake, such as more members than had
-seats that day, and for which event; that no election changes anything else about an earlier event;
-that the order of one judgment's two rulings never changes the report; that every stretch without
-permission has a remark on its first day; the rest of who acts next, and in what order; the rest of
-the remarks; the count of later events; the order of the findings, and that no measure is listed
-twice; that each ground is shown once, in the order first named; reading the files, and the names in
-them; and writing the report, including which remarks `--due-by` keeps, its count of the measures
-not shown, and the dates that it refuses.
-
-An independent model (src/model.tests) is compared with the library on generated policies and
-histories, with every kind of measure, with elections, terms, extensions and mixed case, both in
-order and shuffled. That covers verdicts, reply periods, missing items, objections and their
-grounds, earlier consents, next tasks and their dates, remarks, lapses, the full and the shorter
-list of findings, and every mistake except a date past the year 9999, which has a plain test. A
-script replays 100,000 requests, which takes about a second and 290 MB, and then 100,000 terms with
-an extension each, in a second and 380 MB. It shortens both reports too.
-
-**Checked at run time:** names, vote counts, the policy's numbers, and that it repeats no item,
-ground or election day, as they're read.
+`sh .ci/run` proves the claims and runs all the tests.
