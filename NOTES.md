@@ -32,19 +32,19 @@ These are the ones that neither SPEC.md nor README.md gives.
 ### Names and requests
 - Each name, item or ground is one line of text, with no space at either end. It makes no difference
   whether an accent is typed as its own character, or which kind of space is used. Soft hyphens and
-  other invisible hints about line breaks are dropped. Joiners are kept, since some scripts need them.
+  other invisible hints about line breaks are dropped. Joiners are kept, as some scripts need them.
 - Measures are independent, even if they're about the same person or the same post.
 - A request with several mistakes is refused for the first of these: a reused id, an `until` before
   its own date, an open request that it can't extend, and a term that extends nothing.
 
 ### The council's reply
-- The council may object or consent before the information is complete. Only silence needs the clock.
+- The council may object or consent before the information is complete. Only silence needs a clock.
 - The council can't take back its consent, but it can lift its objection by consenting.
 - Every timely question about a required item stops the clock, however often it's asked, and even
   after an objection. An employer who is being stalled can apply to the tribunal at any time.
-- After the council's consent or a final ruling on consent, disclosures still supply missing items.
-  Any other question or disclosure is remarked on as "already decided", unless it's late or isn't
-  about a required item.
+- After the council's consent or a final ruling on consent, disclosures still count while items are
+  missing. Any other question or disclosure is remarked on as "already decided", unless it's late or
+  isn't about a required item.
 - A further objection keeps the first one's date, and moves no deadline. Each ground is shown once,
   in the order first named. An objection that adds no ground is remarked on as having no effect.
 

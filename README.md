@@ -113,9 +113,10 @@ no longer changes the clock, and a disclosure no longer restarts one that has st
 
 ## Urgent measures
 A claim of urgency allows a measure provisionally. If the measure has already started, the claim has
-to come within `notice_days`. A dispute challenges it, and so does an objection that counts. The
-measure then continues only if the employer applies to the tribunal within `filing_days`, and only
-until the application is dropped or the tribunal finally rules against it.
+to come within `notice_days`. A dispute challenges it, and so does an objection that counts. Without
+consent, the measure then continues beyond `filing_days` only if the employer has applied to the
+tribunal by then, and only until the application is dropped or the tribunal finally rules against
+the measure.
 
 If a request is withdrawn without consent after its urgency was challenged or ruled out, urgency is
 barred for that measure until a later request for it gets consent.
@@ -126,7 +127,7 @@ closed day. From the next it's closed as if it had been withdrawn, which can bar
 measure doesn't end by itself, so record its `end`, or it's listed as one to undo.
 
 To extend it, make a new request for the same measure, with a later `until` or none. The open
-request has to have consent, an `until` and no pending application. That closes the old request, whose
+request has to have consent, an `until` and no pending application. It's then closed, and its
 consent becomes the measure's **earlier consent**. The extension is an ordinary request, and can
 itself be extended. Whatever becomes of it, the earlier consent keeps the measure allowed through
 its own last day, unless the measure ends first. The report shows both:
@@ -196,8 +197,8 @@ never moves for a closed day.
 ## Limits to know about
 **An objection can be lost, so that silence becomes consent.**
 - A misspelt ground or item has no effect, as with "unlawfull", a doubled space, or "salary" where
-  the policy says "pay". Nor does Turkish "İ" match "i", or "I" match "ı". The report has a remark,
-  so read the remarks.
+  the policy says "pay". Nor does Turkish "İ" match "i", or "I" match "ı". The journal isn't
+  refused, so read the report's remarks.
 - An event with a wrong, later year is left out, and its id isn't checked. The only sign is the
   report's "Left out" line, which counts such events and doesn't name them.
 - A vote is judged by the council that sits on the event's date, even if the meeting was earlier. So
@@ -282,8 +283,9 @@ accepts. They start after the files have been read, and stop before the report i
 - Somebody acts next on every request that has no consent. The last days to reply, to defend
   urgency, to undo a measure and to end it are shown, and nobody is told to go ahead with a measure
   that isn't allowed.
-- `--due-by` keeps exactly the measures described above, and changes none of their findings. That
-  goes by the remarks, and it's only tested that each unheard reply gets its remark.
+- `findings_due_by`, which `--due-by` uses, keeps exactly the measures described above, and changes
+  none of their findings. It goes by the remarks, and that each unheard reply gets one is only
+  tested.
 
 **The rest is only tested.** That includes:
 - Reading the two files, and telling which spellings match.
