@@ -70,6 +70,10 @@ proof fn last_wait_agrees(
     waiting_honours_extended(waited, before, policy, history, today, measure)
   }
 
+  claim every measure: Measure { waited.remembers_contest_on(policy, history, measure, today) } by {
+    waiting_keeps_contest(waited, before, policy, history, today, measure)
+  }
+
   claim waited.has_evidence(policy, events, today)
   claim every _, request in waited.open { is_borne_out(request, policy, events, today) }
 
