@@ -30,9 +30,10 @@ proof fn event_keeps_up_to_date(
   (taken, event, today) = (history[..at], history[at], before.today)
   prove history[..at + 1] == taken + [event]
   prove comes_next(taken, event)
+
+  // Nothing that's dated before this event is still to come, which the evidence relies on.
   is_taken_so_far(history, events, at, today)
 
-  takes_one_more(after, waited, before, policy, taken, event)
   waiting_agrees(waited, before, policy, taken, event.date)
   waiting_keeps_evidence(waited, before, policy, taken, events, event.date, today)
   event_keeps_evidence(after, waited, policy, taken, events, event, today)
@@ -46,7 +47,6 @@ proof fn event_keeps_up_to_date(
   }
 
   prove every measure: Measure { after.remembers_contest(policy, history[..at + 1], measure) } by {
-    event_agrees(after, waited, policy, taken, event, measure)
     waiting_keeps_contest(waited, before, policy, taken, event.date, measure)
     event_keeps_contest(after, waited, policy, taken, event, measure)
   }
@@ -97,19 +97,6 @@ spec fn Docket.is_in_diary(self, term_ends: Diary, measure: Measure) -> Bool {
   if @open.get(measure)?.until is some(until) and not term_ends.has(until, measure) { return false }
   consent = @earlier.get(measure) else return true
   @in_force.has(measure) or term_ends.has(consent.until, measure)
-}
-
-proof fn takes_one_more(
-  after: Docket,
-  waited: Docket,
-  before: Docket,
-  policy: Policy,
-  history: [Event],
-  event: Event,
-) {
-  require has_taken(before, policy, history), has_waited(waited, before, event.date)
-  require docket_follows(after, waited, policy, event)
-  claim has_taken(after, policy, history + [event])
 }
 
 // The docket has what the history says of this measure, at the time of its last event.
