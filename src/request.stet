@@ -3,7 +3,7 @@
 import time { Date }
 import ./clock { ReplyClock }
 import ./effects { follows }
-import ./journal { Event, Notice, Opposition, Outcome }
+import ./journal { Event, Notice, Opposition, Outcome, Resolution }
 import ./listing {
   are_all_listed, entries_for, entry_for, matches, mentioned, mentions, names_an_entry,
 }
@@ -353,6 +353,13 @@ internal fn Request.dispute(edit self, policy: Policy, date: Date, vote: Vote) -
     if succeeds { @urgency is :challenged(_) | :defended }
   } else {
     self == old self
+  }
+
+  claim if succeeds {
+    follows(self, old self, policy, Event {
+      date,
+      action: :dispute(Resolution { request: @id, vote }),
+    })
   }
 
   if policy.council_on(date).flaw_in(vote) is some(flaw) { return flaw }
